@@ -1,0 +1,16 @@
+# Notes
+
+## Open questions
+- **A protected beam that is already out of tolerance.** The spec says that an adjustment "keeps" the others in tolerance. Here such a beam doesn't block an adjustment that leaves it where it is, or two bad beams could never be mended. An adjustment that moves it has to bring it into tolerance.
+- **Does tolerance cover power?** It is taken to be about frequency alone, and a shifter's efficiency doesn't depend on its setting. A change of power is shown to the lab head, and never refused.
+- **What needs approval?** Recording a new part doesn't, since it alters no beam that is already there. Every change to a recorded part does, even the mending of a typo.
+
+## Rules that must always hold
+1. A beam's frequency is exactly its reference plus every shift along the way, in whole kilohertz, through any number of ties.
+2. A splitter never puts out more power than it receives, and no light is counted twice.
+3. A proposed adjustment stays within the shifter's range, and puts my beam within tolerance of its target.
+4. Nobody's adjustment takes my protected beam out of tolerance.
+5. A beam that is recorded only changes when the lab head approves a change, and then just as the head was shown.
+6. Every beam traces back to one reference laser: no part hangs from nothing, and ties never form a loop.
+
+## Other rules
