@@ -1,0 +1,92 @@
+// The parts on an optical table, as students record them. The types hold each part's own rules, so
+// a part that breaks one is refused as it's read.
+import json { Json }
+
+// A name goes in a URL as it is.
+pub type Name = Text
+  where is_name(it),
+    "must be 1 to 40 letters, digits, dots, hyphens or underscores, and can't begin with a dot"
+
+const name_characters =
+  ascii_set_where(c => c is 'a'..='z' | 'A'..='Z' | '0'..='9' | '.' | '-' | '_')
+
+fn is_name(text: Str) -> Bool {
+  1 <= text.size <= 40 and text[0] != '.' and text.bytes.all(c => name_characters.has(c))
+}
+
+// This reaches 60 nm. It's signed, so that a lab can count from an atomic line and not from zero.
+pub type Khz = Int where -5_000_000_000_000 <= it <= 5_000_000_000_000
+pub type ToleranceKhz = Int where 0 <= it <= 5_000_000_000_000
+
+// What a shifter adds on one pass. It's negative for a shifter that lowers the frequency.
+pub type ShiftKhz = Int where -1_000_000_000 <= it <= 1_000_000_000
+pub type Passes = Int where 1 <= it <= 16
+
+pub type Millionths = Decimal(6)
+pub type Milliwatts = Millionths where 0 <= it <= 1_000_000
+pub type Fraction = Millionths where 0 <= it <= 1
+
+// Outputs are numbered from 1. Only a splitter has more than one.
+pub type Output = Int where 1 <= it <= 16
+
+pub type Shares = List<Fraction>
+  where 2 <= it.size <= 16 and it.sum(share => share.units) <= 1_000_000,
+    "must be 2 to 16 fractions that add up to 1 at most"
+
+pub type Part =
+  | laser(Laser)
+  | tied_laser(TiedLaser)
+  | splitter(Splitter)
+  | loss(Loss)
+  | shifter(Shifter)
+  | endpoint(Endpoint)
+
+pub Part is Json {
+  tag = :member("kind")
+  is_saved = true
+}
+
+pub data Laser { name: Name, power_mw: Milliwatts, reference_khz: Khz }
+
+// A laser that's locked at an offset from the light that leaves another part. The tie draws no
+// power from that part.
+pub data TiedLaser { name: Name, power_mw: Milliwatts, tied_to: Name, offset_khz: Khz }
+
+// Output n gets the nth share of the light, and what the shares leave over is lost.
+pub data Splitter { name: Name, from: Name, output: Output = 1, shares: Shares }
+
+pub data Loss { name: Name, from: Name, output: Output = 1, transmission: Fraction }
+
+// The shift, its range and the efficiency are those of one pass.
+pub data Shifter {
+  name: Name,
+  from: Name,
+  output: Output = 1,
+  shift_khz: ShiftKhz,
+  min_khz: ShiftKhz,
+  max_khz: ShiftKhz,
+  passes: Passes = 1,
+  efficiency: Fraction = 1,
+} where min_khz <= shift_khz <= max_khz, "must have shift_khz between min_khz and max_khz"
+
+// Where a beam reaches the atoms.
+pub data Endpoint {
+  name: Name,
+  from: Name,
+  output: Output = 1,
+  experiment: Name,
+  target_khz: Khz,
+  tolerance_khz: ToleranceKhz,
+  protected: Bool,
+}
+
+pub fn Part.name(self) -> read Name {
+  match self {
+    :laser(laser) => laser.name
+    :tied_laser(laser) => laser.name
+    :splitter(splitter) => splitter.name
+    :loss(loss) => loss.name
+    :shifter(shifter) => shifter.name
+    :endpoint(endpoint) => endpoint.name
+  }
+}
