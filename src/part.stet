@@ -90,3 +90,69 @@ pub fn Part.name(self) -> read Name {
     :endpoint(endpoint) => endpoint.name
   }
 }
+
+// The part that this one's frequency comes from. Only a reference laser has none.
+pub fn Part.source(self) -> read Name? {
+  match self {
+    :laser(_) => none
+    :tied_laser(laser) => laser.tied_to
+    :splitter(splitter) => splitter.from
+    :loss(loss) => loss.from
+    :shifter(shifter) => shifter.from
+    :endpoint(endpoint) => endpoint.from
+  }
+}
+
+// The output of its source whose light this part takes. A laser makes its own light.
+pub fn Part.output_taken(self) -> Output? {
+  match self {
+    :laser(_) | :tied_laser(_) => none
+    :splitter(splitter) => splitter.output
+    :loss(loss) => loss.output
+    :shifter(shifter) => shifter.output
+    :endpoint(endpoint) => endpoint.output
+  }
+}
+
+// What this part adds to its source's frequency. A reference laser adds its frequency to zero.
+pub fn Part.added_khz(self) -> Int {
+  match self {
+    :laser(laser) => laser.reference_khz
+    :tied_laser(laser) => laser.offset_khz
+    :shifter(shifter) => shifter.shift_khz * shifter.passes
+    :splitter(_) | :loss(_) | :endpoint(_) => 0
+  }
+}
+
+// The power at each of this part's outputs, when it receives this much.
+pub fn Part.outputs_mw(self, received: Milliwatts) -> List<Milliwatts> {
+  match self {
+    :laser(laser) => [laser.power_mw]
+    :tied_laser(laser) => [laser.power_mw]
+    :splitter(splitter) => split(received, splitter.shares)
+    :loss(loss) => [attenuate(received, loss.transmission)]
+    :shifter(shifter) => [shifter.transmit(received)]
+    :endpoint(_) => []
+  }
+}
+
+// Rounds down to the nanowatt, since rounding up would make light.
+fn attenuate(power: Milliwatts, fraction: Fraction) -> Milliwatts {
+  Millionths.units(power.units * fraction.units / 1_000_000)
+}
+
+fn split(power: Milliwatts, shares: Shares) -> List<Milliwatts> {
+  var outputs = List<Milliwatts>()
+  for share in shares { outputs.push(attenuate(power, share)) }
+  outputs
+}
+
+fn Shifter.transmit(self, received: Milliwatts) -> Milliwatts {
+  var power = received
+  for _ in 0..@passes { power = attenuate(power, @efficiency) }
+  power
+}
+
+pub fn Endpoint.tolerates(self, khz: Int) -> Bool {
+  @target_khz - @tolerance_khz <= khz <= @target_khz + @tolerance_khz
+}

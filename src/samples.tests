@@ -1,0 +1,70 @@
+// Short ways to write parts, and a small rubidium lab, for the other tests.
+import ./part {
+  Endpoint, Fraction, Khz, Laser, Loss, Milliwatts, Name, Output, Part, Passes, Shares, ShiftKhz,
+  Shifter, Splitter, TiedLaser, ToleranceKhz,
+}
+
+pub fn laser(name: Name, reference_khz: Khz, power_mw: Milliwatts = 100) -> Part {
+  :laser(Laser { name, power_mw, reference_khz })
+}
+
+pub fn tied(name: Name, tied_to: Name, offset_khz: Khz, power_mw: Milliwatts = 100) -> Part {
+  :tied_laser(TiedLaser { name, power_mw, tied_to, offset_khz })
+}
+
+pub fn splitter(name: Name, from: Name, shares: Shares, output: Output = 1) -> Part {
+  :splitter(Splitter { name, from, output, shares })
+}
+
+pub fn loss(name: Name, from: Name, transmission: Fraction, output: Output = 1) -> Part {
+  :loss(Loss { name, from, output, transmission })
+}
+
+// Its range is 10 MHz to either side of its shift.
+pub fn shifter(
+  name: Name,
+  from: Name,
+  shift_khz: ShiftKhz,
+  output: Output = 1,
+  passes: Passes = 1,
+  efficiency: Fraction = 1,
+) -> Part {
+  (min_khz, max_khz) = (shift_khz - 10_000, shift_khz + 10_000)
+  :shifter(Shifter { name, from, output, shift_khz, min_khz, max_khz, passes, efficiency })
+}
+
+pub fn endpoint(
+  name: Name,
+  from: Name,
+  target_khz: Khz,
+  output: Output = 1,
+  experiment: Name = "bec",
+  tolerance_khz: ToleranceKhz = 500,
+  protected: Bool = true,
+) -> Part {
+  :endpoint(Endpoint { name, from, output, experiment, target_khz, tolerance_khz, protected })
+}
+
+pub const master_khz = 384_230_000_000
+pub const cooling_khz = master_khz + 240_000
+pub const imaging_khz = master_khz - 30_000
+pub const repump_khz = master_khz + 6_914_683
+
+// master - common - cube -1- cooling-aom (twice) - cooling
+//                    :   -2- imaging-aom - fiber - imaging
+//                    : tie
+//               repump-laser - repump
+pub fn rubidium_parts() -> List<Part> {
+  [
+    laser("master", master_khz, power_mw: 200),
+    shifter("common", "master", 80_000, efficiency: 0.8),
+    splitter("cube", "common", [0.75, 0.2]),
+    shifter("cooling-aom", "cube", 80_000, passes: 2, efficiency: 0.8),
+    endpoint("cooling", "cooling-aom", cooling_khz),
+    shifter("imaging-aom", "cube", -110_000, output: 2, efficiency: 0.5),
+    loss("fiber", "imaging-aom", 0.6),
+    endpoint("imaging", "fiber", imaging_khz, protected: false),
+    tied("repump-laser", "cube", 6_834_683, power_mw: 30),
+    endpoint("repump", "repump-laser", repump_khz, experiment: "clock", tolerance_khz: 2_000),
+  ]
+}
