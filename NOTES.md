@@ -14,3 +14,5 @@
 6. Every beam traces back to one reference laser: no part hangs from nothing, and ties never form a loop.
 
 ## Other rules
+- One server is one lab. Everyone with an account sees all of it, and anyone may record a part for any experiment.
+- Names are compared exactly, so `AOM` and `aom` are two parts. An experiment is just the name that its endpoints give.

@@ -59,4 +59,10 @@ Parts is tables.Shared {
   fixed = ["name"]
 }
 
-pub fn parts(_: Member) -> sql.Writable<Parts, sql.Everyone> { Parts.rows() }
+// This table's one row has the lab's revision, and is the lock that its writers take.
+pub type LabRow {}
+LabRow is tables.Shared { name = "lab" }
+
+// package.stet lets only lab_store.stet call these two.
+pub fn parts() -> sql.Writable<Parts, sql.Everyone> { Parts.rows() }
+pub fn lab() -> sql.Writable<LabRow, sql.Everyone> { LabRow.rows() }

@@ -33,5 +33,14 @@ pub Migrations is db.Schema {
           constraint part_has_its_name check (name = definition ->> 'name'))
         """,
     ),
+    db.step(
+      "create_lab",
+      """
+        create table lab (
+          is_the_lab boolean primary key default true check (is_the_lab),
+          revision bigint not null);
+        insert into lab (revision) values (0)
+        """,
+    ),
   ]
 }

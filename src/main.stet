@@ -12,6 +12,7 @@ import ./access { Role }
 import ./accounts
 import ./database
 import ./recording
+import ./refusal
 
 fn add_routes(edit router: http.Router<Text>) {
   accounts.add_routes(edit router)
@@ -34,9 +35,9 @@ fn main() {
   // Check the settings first, since a migration can't be undone.
   http_config.validate(host)
 
-  // Transactions behave as if they ran one at a time, across all copies of the server. So what a
-  // handler has checked is still true when it commits.
-  var opened = db.open_from_settings(db.all_serializable())
+  // Every write to the lab reads all of it, so serializable writers would only fail each other.
+  // They queue at `lab_store.lock` instead.
+  var opened = db.open_from_settings(db.all_read_committed())
   opened.migrate<database.Migrations>()
 
   // Up to four cores serve requests. They share what's created above, and the database's
@@ -49,7 +50,7 @@ fn main() {
         port,
         http_config,
         request => access.sign_in(request, admin_token),
-        http.json_errors,
+        refusal.respond,
         add_routes,
       )
     }

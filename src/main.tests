@@ -7,6 +7,8 @@ import server/scenarios {
   Reply, TestClient, anonymous, as_user, becomes_true, day, kill, start, wait,
 }
 import server/test_db
+import ./part { Part }
+import ./samples { laser, loss, rubidium_parts }
 
 with scenarios
 
@@ -41,6 +43,40 @@ test "only a head hands out tokens, and a new token ends the last one" {
   })
 }
 
-test "a new lab has no parts" {
-  with_server(() => { expect head().get("/parts").int_at("parts.size") == 0 })
+fn record(client: TestClient, part: Part) -> Reply { client.post("/parts", json.encode(part)) }
+
+fn record_rubidium_lab(client: TestClient) {
+  for part in rubidium_parts() { expect record(client, part).status() == 201 }
+}
+
+fn refusal_in(reply: Reply) -> Text {
+  "{reply.status()} {reply.text_at("code")} {reply.text_at("part")}"
+}
+
+test "recorded parts outlast a restart, and a refused one leaves no trace" {
+  with_server(() => {
+    ann = add_student("ann")
+    expect ann.get("/parts").int_at("parts.size") == 0
+    record_rubidium_lab(ann)
+    expect refusal_in(record(ann, loss("x", "cube", 1))) == "409 output_taken x"
+    expect refusal_in(record(ann, laser("cube", 0))) == "409 name_taken cube"
+    greedy = `{"kind":"splitter","name":"x","from":"master","shares":[0.6,0.6]}`
+    expect ann.post("/parts", greedy).status() == 400
+
+    kill()
+    start([])
+    listed = ann.get("/parts")
+    expect listed.int_at("revision") == 10 and listed.int_at("parts.size") == 10
+    expect json.decode<List<Part>>(listed.json_at("parts")).all(part => rubidium_parts().has(part))
+  })
+}
+
+test "when several students take one output at once, only one gets it" {
+  with_server(() => {
+    students = [add_student("ann"), add_student("bo"), add_student("cy")]
+    _ = record(students[0], laser("master", 0))
+    statuses = tasks.map_index(3, i => record(students[i], loss("fiber{i}", "master", 1)).status())
+    expect statuses.sorted() == [201, 409, 409]
+    expect head().get("/parts").int_at("revision") == 2
+  })
 }

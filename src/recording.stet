@@ -1,16 +1,31 @@
 // The routes by which students record the lab's parts.
 import json { Json }
 import server/db { Tx }
-import server/http
+import server/http { Created }
 import server/verbs { Verbs }
 import ./access { Member }
+import ./lab_store
 import ./part { Part }
+import ./refusal { Refusal }
 
-pub fn add_routes(edit router: http.Router<Text>) { router.query("GET /parts", list_parts) }
+pub fn add_routes(edit router: http.Router<Text>) {
+  router.query("GET /parts", list_parts)
+  router.change("POST /parts", record_part)
+}
 
-data PartList is Json { parts: List<Part> }
+data PartList is Json { revision: Int, parts: List<Part> }
 
-fn list_parts(member: Member, edit tx: Tx) -> PartList {
-  rows = tx.all<json.AsText<Part>>("select definition from {access.parts(member)} order by name")
-  PartList { parts: rows.map(row => row.value) }
+// Each part is listed after its source, so the list can be recorded again in this order.
+fn list_parts(_: Member, edit tx: Tx) -> PartList {
+  stored = lab_store.load(edit tx)
+  PartList { revision: stored.revision, parts: stored.lab.nodes.map(node => node.part) }
+}
+
+data Recorded is Json { revision: Int }
+
+// This needs no approval, since a new part changes no beam that's already there.
+fn record_part(_: Member, edit tx: Tx, part: Part) -> Created<Recorded> {
+  locked = lab_store.lock(edit tx)
+  revision = lab_store.record(edit tx, locked, part) catch Refusal(why) { fail why.error() }
+  Created(Recorded { revision })
 }

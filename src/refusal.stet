@@ -1,4 +1,7 @@
 // Why the lab won't take a part or a change, and which part is at fault.
+import error
+import json { Json }
+import server/http
 
 pub table Reason | sentence: Literal {
   name_taken     | "Another part has this name."
@@ -10,3 +13,21 @@ pub table Reason | sentence: Literal {
 }
 
 pub data Refusal { part: Text, reason: Reason }
+
+// The part's name travels beside the message, since a message can't hold a caller's text.
+pub fn Refusal.error(self) -> error.Error {
+  conflict = error.conflict("{@reason.sentence}", code: "{@reason}")
+  error.with_sentence(conflict, `{part}`, [("part", @part)])
+}
+
+data RefusalBody is Json { error: Text, code: Text, part: Text }
+
+// Makes the response for any failure. It's the library's own, with a `part` added for a Refusal.
+pub fn respond(request: http.Request, failure: error.Error) -> http.Response {
+  if failure.sentence() is some((_, [("part", part)])) {
+    body = RefusalBody { error: "{failure.public_message()}", code: failure.code, part }
+    return http.json(failure.status, json.encode(body))
+  }
+
+  http.json_errors(request, failure)
+}
