@@ -16,3 +16,4 @@
 ## Other rules
 - One server is one lab. Everyone with an account sees all of it, and anyone may record a part for any experiment.
 - Names are compared exactly, so `AOM` and `aom` are two parts. An experiment is just the name that its endpoints give.
+- A laser's frequency is worked out from its tie alone. A tie to a part that gets no power still holds.

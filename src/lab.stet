@@ -26,6 +26,17 @@ pub fn Lab.of(parts: [Part]) -> Lab {
 
 pub fn Lab.find(self, name: Str) -> Size? { @nodes.find_where(node => node.part.name() == name) }
 
+// The positions of the parts from the reference laser to this one.
+pub fn Lab.path_to(self, position: Size) -> List<Size> {
+  var path: List<Size> = [position], at = position
+  while @nodes[at].upstream is some(source) {
+    path.push(source)
+    at = source
+  }
+
+  path.reversed()
+}
+
 // Adds a part whose source is already in the lab.
 pub fn Lab.add(edit self, take part: Part) {
   if @find(part.name()) is not none { fail Refusal { part: part.name(), reason: :name_taken } }

@@ -13,10 +13,12 @@ import ./accounts
 import ./database
 import ./recording
 import ./refusal
+import ./viewing
 
 fn add_routes(edit router: http.Router<Text>) {
   accounts.add_routes(edit router)
   recording.add_routes(edit router)
+  viewing.add_routes(edit router)
   router.health("/healthz", () => true)
 }
 

@@ -8,7 +8,7 @@ import server/scenarios {
 }
 import server/test_db
 import ./part { Part }
-import ./samples { laser, loss, rubidium_parts }
+import ./samples { endpoint, laser, loss, rubidium_parts }
 
 with scenarios
 
@@ -78,5 +78,45 @@ test "when several students take one output at once, only one gets it" {
     statuses = tasks.map_index(3, i => record(students[i], loss("fiber{i}", "master", 1)).status())
     expect statuses.sorted() == [201, 409, 409]
     expect head().get("/parts").int_at("revision") == 2
+  })
+}
+
+test "each beam has its frequency, its power and whether it's in tolerance" {
+  with_server(() => {
+    ann = add_student("ann")
+    record_rubidium_lab(ann)
+    _ = record(ann, laser("dipole-laser", 501, power_mw: 5_000))
+    _ = record(ann, endpoint("dipole", "dipole-laser", 0))
+
+    listed = ann.get("/beams")
+    expect listed.int_at("beams.size") == 4
+    expect listed.json_at("beams.0")
+      == `{"name":"cooling","experiment":"bec","frequency_khz":384230240000,"power_mw":76.800000,`
+        + `"target_khz":384230240000,"tolerance_khz":500,"protected":true,"in_tolerance":true}`
+    expect listed.json_at("beams.1.in_tolerance") == "false"
+
+    of_clock = ann.get("/beams?experiment=clock")
+    expect of_clock.int_at("beams.size") == 1 and of_clock.text_at("beams.0.name") == "repump"
+  })
+}
+
+test "a beam's ancestry goes back across a tie to the reference laser" {
+  with_server(() => {
+    record_rubidium_lab(head())
+    shown = head().get("/beams/repump")
+    expect shown.int_at("beam.frequency_khz") == 384_236_914_683
+    expect shown.int_at("ancestry.size") == 5
+    for at, (name, added_khz) in [
+      ("master", 384_230_000_000),
+      ("common", 80_000),
+      ("cube", 0),
+      ("repump-laser", 6_834_683),
+      ("repump", 0),
+    ] {
+      expect shown.text_at("ancestry.{at}.part.name") == name
+      expect shown.int_at("ancestry.{at}.added_khz") == added_khz
+    }
+
+    expect head().get("/beams/cube").status() == 404 and head().get("/beams/x").status() == 404
   })
 }

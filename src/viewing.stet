@@ -1,0 +1,37 @@
+// The routes that show beams.
+import error
+import json { Json }
+import server/db { Tx }
+import server/http
+import server/verbs { Verbs }
+import ./access { Member }
+import ./beam { Ancestor, Beam }
+import ./lab_store
+
+pub fn add_routes(edit router: http.Router<Text>) {
+  router.query("GET /beams", list_beams)
+  router.query("GET /beams/:name", show_beam)
+}
+
+data Filter is http.Query { experiment: Text? = none }
+data BeamList is Json { revision: Int, beams: List<Beam> }
+
+fn list_beams(_: Member, edit tx: Tx, filter: Filter) -> BeamList {
+  stored = lab_store.load(edit tx)
+  var beams = beam.all(stored.lab)
+  if filter.experiment is some(experiment) { beams.retain(one => one.experiment == experiment) }
+  beams.sort_by(one => (one.experiment[..], one.name[..]))
+  BeamList { revision: stored.revision, beams }
+}
+
+data Lineage is Json { revision: Int, beam: Beam, ancestry: List<Ancestor> }
+
+fn show_beam(_: Member, edit tx: Tx, name: Str) -> Lineage {
+  lab_store.Stored { revision, lab } = lab_store.load(edit tx)
+  position = error.found(lab.find(name))
+  Lineage {
+    revision,
+    beam: error.found(beam.at(lab.nodes[position])),
+    ancestry: beam.ancestry(lab, position),
+  }
+}
