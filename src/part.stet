@@ -153,6 +153,8 @@ fn Shifter.transmit(self, received: Milliwatts) -> Milliwatts {
   power
 }
 
+pub fn Shifter.reaches(self, shift_khz: Int) -> Bool { @min_khz <= shift_khz <= @max_khz }
+
 pub fn Endpoint.tolerates(self, khz: Int) -> Bool {
   @target_khz - @tolerance_khz <= khz <= @target_khz + @tolerance_khz
 }

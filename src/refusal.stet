@@ -3,13 +3,17 @@ import error
 import json { Json }
 import server/http
 
-pub table Reason | sentence: Literal {
-  name_taken     | "Another part has this name."
-  unknown_source | "This part's source isn't in the lab."
-  no_such_output | "This part's source has no output of that number."
-  output_taken   | "That output already feeds another part. Record a splitter to share it."
-  in_a_loop      | "This part's frequency would come from itself."
-  lab_full       | "The lab has as many parts as it can hold."
+pub table Reason  | sentence: Literal {
+  name_taken      | "Another part has this name."
+  unknown_source  | "This part's source isn't in the lab."
+  no_such_output  | "This part's source has no output of that number."
+  output_taken    | "That output already feeds another part. Record a splitter to share it."
+  in_a_loop       | "This part's frequency would come from itself."
+  lab_full        | "The lab has as many parts as it can hold."
+  no_such_part    | "No part has this name."
+  no_such_shifter | "No shifter has this name."
+  no_such_beam    | "No beam has this name."
+  out_of_range    | "That shift is outside this shifter's range."
 }
 
 pub data Refusal { part: Text, reason: Reason }

@@ -1,4 +1,5 @@
-// Short ways to write parts, and a small rubidium lab, for the other tests.
+// Short ways to write parts and edits, and a small rubidium lab, for the other tests.
+import ./edits { Edit, NewShift, NewTarget }
 import ./part {
   Endpoint, Fraction, Khz, Laser, Loss, Milliwatts, Name, Output, Part, Passes, Shares, ShiftKhz,
   Shifter, Splitter, TiedLaser, ToleranceKhz,
@@ -43,6 +44,14 @@ pub fn endpoint(
   protected: Bool = true,
 ) -> Part {
   :endpoint(Endpoint { name, from, output, experiment, target_khz, tolerance_khz, protected })
+}
+
+pub fn set_shift(name: Name, shift_khz: ShiftKhz) -> Edit {
+  :set_shift(NewShift { shifter: name, shift_khz })
+}
+
+pub fn set_target(beam: Name, target_khz: Khz) -> Edit {
+  :set_target(NewTarget { beam, target_khz })
 }
 
 pub const master_khz = 384_230_000_000

@@ -1,0 +1,58 @@
+import ./beam
+import ./samples { cooling_khz, laser, loss, rubidium_parts, set_shift, set_target, shifter, tied }
+
+fn edited(edits: [Edit]) -> Lab { apply(Lab.of(rubidium_parts()), edits) }
+
+fn cooling_after(edits: [Edit]) -> beam.Beam {
+  beam.all(edited(edits)).first_where(one => one.name == "cooling") else panic("it was removed")
+}
+
+test "a double pass moves its beam by twice the change of shift" {
+  moved = cooling_after([set_shift("cooling-aom", 90_000)])
+  expect moved.frequency_khz == cooling_khz + 20_000 and not moved.in_tolerance
+}
+
+test "a target can be moved" {
+  expect cooling_after([set_target("cooling", 7)]).target_khz == 7
+}
+
+test "a part can be put into a beam's path" {
+  dimmed = cooling_after([
+    :replace(WholePart { part: shifter("common", "isolator", 80_000, efficiency: 0.8) }),
+    :add(WholePart { part: loss("isolator", "master", 0.5) }),
+  ])
+
+  expect dimmed.power_mw == 38.4 and dimmed.frequency_khz == cooling_khz
+}
+
+test "a part can only be removed along with what depends on it" {
+  (source, end) =
+    (Edit.remove(Removal { name: "repump-laser" }), Edit.remove(Removal { name: "repump" }))
+  expect edited([source]) fails Refusal { part: "repump", reason: :unknown_source }
+  expect edited([source, end]).nodes.size == 8
+}
+
+test "an edit that doesn't fit the lab is refused" {
+  expect edited([set_shift("common", each(69_999, 90_001))]) fails Refusal {
+    part: "common",
+    reason: :out_of_range,
+  }
+
+  expect edited([set_shift(each("cube", "x"), 0)]) fails Refusal { reason: :no_such_shifter, .. }
+  expect edited([set_target(each("cube", "x"), 0)]) fails Refusal { reason: :no_such_beam, .. }
+  expect edited([:remove(Removal { name: "x" })]) fails Refusal { reason: :no_such_part, .. }
+  expect edited([:replace(WholePart { part: laser("x", 0) })]) fails Refusal {
+    reason: :no_such_part,
+    ..,
+  }
+
+  expect edited([:add(WholePart { part: laser("cube", 0) })]) fails Refusal {
+    reason: :name_taken,
+    ..,
+  }
+
+  expect edited([:replace(WholePart { part: tied("master", "repump", 0) })]) fails Refusal {
+    reason: :in_a_loop,
+    ..,
+  }
+}
