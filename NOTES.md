@@ -17,3 +17,5 @@
 - One server is one lab. Everyone with an account sees all of it, and anyone may record a part for any experiment.
 - Names are compared exactly, so `AOM` and `aom` are two parts. An experiment is just the name that its endpoints give.
 - A laser's frequency is worked out from its tie alone. A tie to a part that gets no power still holds.
+- A beam counts as protected in a change if it is protected before or after it. So letting a beam go out of tolerance takes two approvals: one to drop its protection, and one to move it.
+- A change may remove a protected beam, widen its tolerance or move its target along with it. Each of those is shown in the effect, for the lab head to judge.

@@ -31,6 +31,8 @@ pub fn at(node: Node) -> Beam? {
   }
 }
 
+pub fn named(lab: Lab, name: Str) -> Beam? { at(lab.nodes[try lab.find(name)]) }
+
 pub fn all(lab: Lab) -> List<Beam> { lab.nodes.filter_map(node => at(node)) }
 
 // One part in a beam's ancestry, with the frequency after it.

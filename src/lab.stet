@@ -26,6 +26,8 @@ pub fn Lab.of(parts: [Part]) -> Lab {
 
 pub fn Lab.find(self, name: Str) -> Size? { @nodes.find_where(node => node.part.name() == name) }
 
+pub fn Lab.part_named(self, name: Str) -> Part? { @nodes[try @find(name)].part }
+
 // The positions of the parts from the reference laser to this one.
 pub fn Lab.path_to(self, position: Size) -> List<Size> {
   var path: List<Size> = [position], at = position

@@ -7,8 +7,9 @@ import server/scenarios {
   Reply, TestClient, anonymous, as_user, becomes_true, day, kill, start, wait,
 }
 import server/test_db
+import ./edits { Edit }
 import ./part { Part }
-import ./samples { endpoint, laser, loss, rubidium_parts }
+import ./samples { endpoint, laser, loss, rubidium_parts, set_shift }
 
 with scenarios
 
@@ -118,5 +119,25 @@ test "a beam's ancestry goes back across a tie to the reference laser" {
     }
 
     expect head().get("/beams/cube").status() == 404 and head().get("/beams/x").status() == 404
+  })
+}
+
+fn preview(client: TestClient, steps: List<Edit>) -> Reply {
+  client.post("/previews", json.object().put("edits", steps).finish())
+}
+
+test "a preview shows the harm that an adjustment would do, and does none" {
+  with_server(() => {
+    ann = add_student("ann")
+    record_rubidium_lab(ann)
+    beams = ann.get("/beams").body
+
+    shown = preview(ann, [set_shift("common", 81_000)])
+    expect shown.json_at("effect.experiments") == `["bec","clock"]`
+    expect shown.json_at("effect.harmed_beams") == `["cooling"]`
+    expect shown.int_at("effect.changed_beams.2.moved_khz") == 1_000
+    expect refusal_in(preview(ann, [set_shift("common", 0)])) == "409 out_of_range common"
+    expect preview(ann, []).status() == 400
+    expect ann.get("/beams").body == beams
   })
 }

@@ -1,4 +1,4 @@
-// The routes that show beams.
+// The routes that show beams, as they are and as they would be. None of them saves anything.
 import error
 import json { Json }
 import server/db { Tx }
@@ -6,11 +6,15 @@ import server/http
 import server/verbs { Verbs }
 import ./access { Member }
 import ./beam { Ancestor, Beam }
+import ./edits { Edits }
+import ./effect { Effect }
 import ./lab_store
+import ./refusal { Refusal }
 
 pub fn add_routes(edit router: http.Router<Text>) {
   router.query("GET /beams", list_beams)
   router.query("GET /beams/:name", show_beam)
+  router.query("POST /previews", preview)
 }
 
 data Filter is http.Query { experiment: Text? = none }
@@ -34,4 +38,13 @@ fn show_beam(_: Member, edit tx: Tx, name: Str) -> Lineage {
     beam: error.found(beam.at(lab.nodes[position])),
     ancestry: beam.ancestry(lab, position),
   }
+}
+
+data Trial is Json { edits: Edits }
+data Preview is Json { revision: Int, effect: Effect }
+
+fn preview(_: Member, edit tx: Tx, trial: Trial) -> Preview {
+  lab_store.Stored { revision, lab } = lab_store.load(edit tx)
+  after = edits.apply(lab, trial.edits) catch Refusal(why) { fail why.error() }
+  Preview { revision, effect: effect.between(lab, after) }
 }

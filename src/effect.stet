@@ -1,0 +1,110 @@
+// What a change does to every beam. This is what the lab head sees before approving it.
+import json { Json }
+import ./beam { Beam }
+import ./lab { Lab }
+import ./part { Millionths, Name, Part }
+
+pub data Effect {
+  experiments: List<Name>,   // Those that have a beam in `changed_beams`.
+  harmed_beams: List<Name>,  // A change that has any can't be approved.
+  changed_beams: List<BeamChange>,
+  unchanged_beams: List<Name>,
+  changed_parts: List<PartChange>,
+}
+
+pub Effect is Json { is_saved = true }
+
+// A beam that's added has no `before`, and one that's removed has no `after`. Neither has the
+// differences.
+pub data BeamChange {
+  name: Name,
+  moved_khz: Int?,
+  gained_mw: Millionths?,
+  before: Beam?,
+  after: Beam?,
+}
+
+pub data PartChange { name: Name, before: Part?, after: Part? }
+
+pub fn between(before: Lab, after: Lab) -> Effect {
+  changed_beams = beam_changes(before, after)
+  Effect {
+    experiments: experiments_in(changed_beams),
+    harmed_beams: harmed_beams(before, after),
+    unchanged_beams: beam.all(before)
+      .map(one => one.name)
+      .filter(name => not changed_beams.any(change => change.name == name)),
+    changed_beams,
+    changed_parts: part_changes(before, after),
+  }
+}
+
+// Names the protected beams that the change would put out of tolerance.
+pub fn harmed_beams(before: Lab, after: Lab) -> List<Name> {
+  var harmed = List<Name>()
+  for node in before.nodes {
+    was = beam.at(node) else continue
+    now = beam.named(after, was.name) else continue
+    if is_harmed(was, now) { harmed.push(was.name) }
+  }
+
+  harmed
+}
+
+// Protection on either side counts, so that one change can't both drop it and spoil the beam. A
+// beam that's already out of tolerance isn't harmed by being left where it is.
+fn is_harmed(was: Beam, now: Beam) -> Bool {
+  if now.in_tolerance or not (was.protected or now.protected) { return false }
+  was.in_tolerance or now.frequency_khz != was.frequency_khz
+}
+
+fn beam_changes(before: Lab, after: Lab) -> List<BeamChange> {
+  var changes = List<BeamChange>()
+  for name in names_in_either(before, after) {
+    (was, now) = (beam.named(before, name), beam.named(after, name))
+    if was != now { changes.push(BeamChange.of(name, was, now)) }
+  }
+
+  changes
+}
+
+fn BeamChange.of(name: Name, before: Beam?, after: Beam?) -> BeamChange {
+  var change = BeamChange { name, moved_khz: none, gained_mw: none, before, after }
+  if before is some(was) and after is some(now) {
+    change.moved_khz = now.frequency_khz - was.frequency_khz
+    change.gained_mw = now.power_mw - was.power_mw
+  }
+
+  change
+}
+
+pub fn part_changes(before: Lab, after: Lab) -> List<PartChange> {
+  var changes = List<PartChange>()
+  for name in names_in_either(before, after) {
+    (was, now) = (before.part_named(name), after.part_named(name))
+    if was != now { changes.push(PartChange { name, before: was, after: now }) }
+  }
+
+  changes
+}
+
+fn names_in_either(before: Lab, after: Lab) -> List<Name> {
+  var names = List<Name>()
+  for node in before.nodes { names.push(node.part.name()) }
+  for node in after.nodes {
+    if before.find(node.part.name()) is none { names.push(node.part.name()) }
+  }
+
+  names
+}
+
+// A beam that goes from one experiment to another counts for both.
+fn experiments_in(changes: [BeamChange]) -> List<Name> {
+  var experiments = Set<Name>()
+  for change in changes {
+    if change.before is some(was) { experiments.add(was.experiment) }
+    if change.after is some(now) { experiments.add(now.experiment) }
+  }
+
+  experiments.keys().sorted()
+}

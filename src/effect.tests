@@ -1,0 +1,55 @@
+import ./edits { Edit, Removal, WholePart }
+import ./samples { endpoint, loss, repump_khz, rubidium_parts, set_shift, set_target }
+
+fn effect_of(steps: [Edit], already: [Edit] = []) -> Effect {
+  lab = edits.apply(Lab.of(rubidium_parts()), already)
+  between(lab, edits.apply(lab, steps))
+}
+
+fn replacing(part: Part) -> Edit { :replace(WholePart { part }) }
+
+test "a shifter moves every beam behind it, even across a tie" {
+  effect = effect_of([set_shift("common", 80_100)])
+  expect effect.changed_beams.map(change => (change.name, change.moved_khz))
+    == [("cooling", 100), ("imaging", 100), ("repump", 100)]
+  expect effect.experiments == ["bec", "clock"] and effect.harmed_beams.is_empty()
+  expect effect.changed_parts.map(change => change.name) == ["common"]
+}
+
+test "a change of power is shown, and the other beams are listed as unchanged" {
+  effect = effect_of([replacing(loss("fiber", "imaging-aom", 0.5))])
+  expect effect.changed_beams is [BeamChange { name: "imaging", moved_khz: some(0), .. }]
+  expect effect.changed_beams[0].gained_mw == -1.6
+  expect effect.unchanged_beams == ["cooling", "repump"] and effect.experiments == ["bec"]
+}
+
+test "a beam that's removed or added is shown" {
+  effect = effect_of([
+    :remove(Removal { name: "repump" }),
+    :add(WholePart { part: endpoint("probe", "repump-laser", 0, experiment: "lattice") }),
+  ])
+
+  expect effect.changed_beams.map(change => (change.before?.name, change.after?.name))
+    == [("repump", none), (none, "probe")]
+  expect effect.experiments == ["clock", "lattice"] and effect.harmed_beams.is_empty()
+}
+
+test "a protected beam may go to the edge of its tolerance, and no further" {
+  expect effect_of([set_shift("common", each(79_500, 80_500))]).harmed_beams.is_empty()
+  expect effect_of([set_shift("common", each(79_499, 80_501))]).harmed_beams == ["cooling"]
+  expect effect_of([set_shift("common", 82_001)]).harmed_beams == ["cooling", "repump"]
+  expect effect_of([set_shift("imaging-aom", -100_000)]).harmed_beams.is_empty()
+}
+
+test "a protected beam can't be spoiled by moving its target, or by dropping its protection" {
+  expect effect_of([set_target("cooling", 0)]).harmed_beams == ["cooling"]
+  unprotected = endpoint("repump", "repump-laser", repump_khz + 501, protected: false)
+  expect effect_of([replacing(unprotected)]).harmed_beams == ["repump"]
+}
+
+test "a beam that's already out of tolerance may stay where it is, or come in" {
+  already = [set_shift("cooling-aom", 81_000)]
+  expect effect_of([set_shift("imaging-aom", -109_000)], already).harmed_beams.is_empty()
+  expect effect_of([set_shift("cooling-aom", 80_250)], already).harmed_beams.is_empty()
+  expect effect_of([set_shift("cooling-aom", 80_251)], already).harmed_beams == ["cooling"]
+}
