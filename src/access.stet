@@ -1,5 +1,5 @@
 // Who is calling, and which rows they may reach. A statement takes each table from one of these
-// functions. Everyone in the lab may read all of its parts.
+// functions. Everyone in the lab may read all of its parts and changes.
 
 import json { Json }
 import keys
@@ -39,6 +39,10 @@ pub fn sign_in(request: http.SignInRequest, admin_token: keys.Key) -> auth.SignI
   })
 }
 
+pub fn account_id(caller_id: Str) -> Int {
+  caller_id.to_int() else panic("sign_in names each caller by their account's id")
+}
+
 // ## Tables
 
 pub type Accounts {}
@@ -66,3 +70,18 @@ LabRow is tables.Shared { name = "lab" }
 // package.stet lets only lab_store.stet call these two.
 pub fn parts() -> sql.Writable<Parts, sql.Everyone> { Parts.rows() }
 pub fn lab() -> sql.Writable<LabRow, sql.Everyone> { LabRow.rows() }
+
+pub type Changes {}
+
+Changes is tables.Shared {
+  name = "lab_change"
+  fixed = ["author_id", "reason", "edits", "asked_at"]
+}
+
+pub fn changes(_: Member) -> sql.Rows<Changes> { Changes.rows().read_only() }
+
+pub fn own_changes(member: Member) -> sql.Writable<Changes, sql.Everyone> {
+  Changes.rows().restrict_to("author_id = {account_id(member.id)}")
+}
+
+pub fn changes_to_decide(_: Head) -> sql.Writable<Changes, sql.Everyone> { Changes.rows() }

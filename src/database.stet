@@ -1,5 +1,6 @@
 // The tables. `stet test` checks every statement in the program against them.
 import server/db
+import server/db_rules
 import server/idempotency_sql
 
 pub type Migrations {}
@@ -42,5 +43,25 @@ pub Migrations is db.Schema {
         insert into lab (revision) values (0)
         """,
     ),
+    db.step(
+      "create_lab_change",
+      """
+        create table lab_change (
+          id bigserial primary key,
+          author_id bigint not null references account,
+          reason text not null,
+          edits jsonb not null,
+          status text not null default 'pending'
+            check (status in ('pending', 'approved', 'rejected', 'withdrawn')),
+          asked_at timestamptz not null default now(),
+          decided_by bigint references account,
+          decided_at timestamptz,
+          constraint decision_is_signed
+            check ((status = 'pending') = (decided_by is null and decided_at is null)));
+        create index change_by_status on lab_change (status, id);
+        create index change_by_author on lab_change (author_id, status)
+        """,
+    ),
+    db_rules.on_update("decision_is_final", "lab_change", "old.status = 'pending'"),
   ]
 }

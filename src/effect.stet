@@ -3,6 +3,7 @@ import json { Json }
 import ./beam { Beam }
 import ./lab { Lab }
 import ./part { Millionths, Name, Part }
+import ./refusal { Refusal }
 
 pub data Effect {
   experiments: List<Name>,   // Those that have a beam in `changed_beams`.
@@ -39,8 +40,14 @@ pub fn between(before: Lab, after: Lab) -> Effect {
   }
 }
 
+pub fn require_harmless(before: Lab, after: Lab) {
+  if harmed_beams(before, after).first() is some(name) {
+    fail Refusal { part: name, reason: :harms_protected }
+  }
+}
+
 // Names the protected beams that the change would put out of tolerance.
-pub fn harmed_beams(before: Lab, after: Lab) -> List<Name> {
+fn harmed_beams(before: Lab, after: Lab) -> List<Name> {
   var harmed = List<Name>()
   for node in before.nodes {
     was = beam.at(node) else continue

@@ -141,3 +141,54 @@ test "a preview shows the harm that an adjustment would do, and does none" {
     expect ann.get("/beams").body == beams
   })
 }
+
+fn ask(client: TestClient, steps: List<Edit>) -> Reply {
+  client.post("/changes", json.object().put("reason", "a test").put("edits", steps).finish())
+}
+
+test "asking for a change does nothing yet, and a harmful one is refused" {
+  with_server(() => {
+    ann = add_student("ann")
+    record_rubidium_lab(ann)
+    beams = ann.get("/beams").body
+    expect refusal_in(ask(ann, [set_shift("common", 81_000)])) == "409 harms_protected cooling"
+    expect refusal_in(ask(ann, [set_shift("common", 90_001)])) == "409 out_of_range common"
+
+    id = ask(ann, [set_shift("common", 80_100)]).int_at("id")
+    review = head().get("/changes/{id}")
+    expect review.text_at("change.status") == "pending" and review.int_at("change.author_id") == 2
+    expect review.json_at("effect.experiments") == `["bec","clock"]`
+    expect head().get("/changes?status=pending").int_at("items.size") == 1
+    expect ann.get("/beams").body == beams
+  })
+}
+
+test "only its author withdraws a change, only a head rejects it, and either is final" {
+  with_server(() => {
+    (ann, bo) = (add_student("ann"), add_student("bo"))
+    record_rubidium_lab(ann)
+    first = ask(ann, [set_shift("common", 80_100)]).int_at("id")
+    second = ask(ann, [set_shift("common", 80_200)]).int_at("id")
+
+    expect bo.post("/changes/{first}/withdraw", "").status() == 404
+    expect ann.post("/changes/{first}/reject", "").status() == 403
+    expect ann.post("/changes/{first}/withdraw", "").status() == 204
+    expect head().post("/changes/{second}/reject", "").status() == 204
+    expect head().post("/changes/{first}/reject", "").text_at("code") == "already_decided"
+    expect ann.post("/changes/{second}/withdraw", "").text_at("code") == "already_decided"
+
+    expect bo.get("/changes?status=pending").int_at("items.size") == 0
+    expect bo.get("/changes?status=rejected").int_at("items.0.decided_by") == 1
+  })
+}
+
+test "an author has at most 100 pending changes" {
+  with_server(() => {
+    (ann, step) = (add_student("ann"), Edit.add(edits.WholePart { part: laser("new", 0) }))
+    for _ in 0..99 { expect ask(ann, [step]).status() == 201 }
+    expect tasks.map_index(2, _ => ask(ann, [step]).status()).sorted() == [201, 409]
+    expect ask(head(), [step]).status() == 201
+    _ = ann.post("/changes/1/withdraw", "")
+    expect ask(ann, [step]).status() == 201
+  })
+}

@@ -14,6 +14,7 @@ pub table Reason  | sentence: Literal {
   no_such_shifter | "No shifter has this name."
   no_such_beam    | "No beam has this name."
   out_of_range    | "That shift is outside this shifter's range."
+  harms_protected | "This protected beam would be out of tolerance."
 }
 
 pub data Refusal { part: Text, reason: Reason }
@@ -24,12 +25,18 @@ pub fn Refusal.error(self) -> error.Error {
   error.with_sentence(conflict, `{part}`, [("part", @part)])
 }
 
-data RefusalBody is Json { error: Text, code: Text, part: Text }
+// A refusal as a caller reads it.
+pub data Explanation { error: Text, code: Text, part: Text }
+pub Explanation is Json
+
+pub fn Refusal.explain(self) -> Explanation {
+  Explanation { error: @reason.sentence, code: @reason.name, part: @part }
+}
 
 // Makes the response for any failure. It's the library's own, with a `part` added for a Refusal.
 pub fn respond(request: http.Request, failure: error.Error) -> http.Response {
   if failure.sentence() is some((_, [("part", part)])) {
-    body = RefusalBody { error: "{failure.public_message()}", code: failure.code, part }
+    body = Explanation { error: "{failure.public_message()}", code: failure.code, part }
     return http.json(failure.status, json.encode(body))
   }
 

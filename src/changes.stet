@@ -1,0 +1,138 @@
+// Anyone may ask for a change to the lab, and a lab head decides on it.
+import error
+import json { Json }
+import sql { Row }
+import server/db { Page, Tx }
+import server/http { Created }
+import server/owned
+import server/row
+import server/verbs { Verbs }
+import ./access { Head, Member }
+import ./edits { Edit, Edits }
+import ./effect { Effect }
+import ./lab { Lab }
+import ./lab_store
+import ./refusal { Explanation, Refusal }
+
+pub fn add_routes(edit router: http.Router<Text>) {
+  router.change("POST /changes", ask)
+  router.read("GET /changes", list_changes)
+  router.query("GET /changes/:id", show_change)
+  router.change("POST /changes/:id/withdraw", withdraw)
+  router.change("POST /changes/:id/reject", reject)
+}
+
+const max_pending_per_author = 100
+
+type Status = pending | approved | rejected | withdrawn
+Status is Json
+Status is Row
+Status is http.Query
+
+data Summary is Json, Row {
+  id: Int,
+  author_id: Int,
+  reason: Text,
+  status: Status,
+  asked_at: Moment,
+  decided_by: Int?,
+  decided_at: Moment?,
+}
+
+// A list that's stored as JSON needs a type of its own.
+type StoredEdits = distinct List<Edit>
+StoredEdits is Json { is_saved = true }
+
+data Change is Row { summary: Summary, edits: json.AsText<StoredEdits> }
+
+fn Change.apply_to(self, lab: Lab) -> Lab { edits.apply(lab, @edits.value.value) }
+
+// ## Asking
+
+type Reason = Text where 1 <= it.char_count() <= 1_000
+data NewChange is Json { reason: Reason, edits: Edits }
+data Asked is Json, Row { id: Int }
+
+// A change that couldn't be approved as the lab now stands is refused at once.
+fn ask(member: Member, edit tx: Tx, new: NewChange) -> Created<Asked> {
+  // The lock also makes an author's requests take turns at the quota.
+  locked = lab_store.lock(edit tx)
+  effect.require_harmless(locked.lab, edits.apply(locked.lab, new.edits)) catch Refusal(why) {
+    fail why.error()
+  }
+
+  own = access.own_changes(member)
+  pending = row.required(tx.one<Int>("select count(*) from {own} where status = 'pending'"))
+  if pending >= max_pending_per_author {
+    fail error.conflict("Withdraw one of your pending changes first.", code: "too_many_pending")
+  }
+
+  Created(row.required(tx.execute_one<Asked>("""
+    insert into {own} (author_id, reason, edits)
+    values ({access.account_id(member.id)}, {new.reason}, {json.AsText(StoredEdits(new.edits))})
+    returning id
+    """)))
+}
+
+// ## Looking
+
+data Filter is http.Query { status: Status? = none }
+
+fn list_changes(member: Member, filter: Filter, paging: owned.Wanted<100>) -> Page<Summary> {
+  var rows = access.changes(member)
+  if filter.status is some(status) { rows = rows.where("status = {status}") }
+  db.page<Summary>(rows, "id desc", paging.page())
+}
+
+// A pending change has the effect that it would have on the lab at `revision`, or the `obstacle`
+// that its edits now meet.
+data Review is Json {
+  change: Summary,
+  edits: List<Edit>,
+  revision: Int? = none,
+  effect: Effect? = none,
+  obstacle: Explanation? = none,
+}
+
+fn show_change(member: Member, edit tx: Tx, id: Int) -> Review {
+  change = error.found(tx.find<Change>(access.changes(member), id))
+  review = Review { change: change.summary, edits: change.edits.value.value }
+  if change.summary.status != :pending { return review }
+
+  lab_store.Stored { revision, lab } = lab_store.load(edit tx)
+  after = change.apply_to(lab) catch Refusal(why) {
+    return Review { ..review, revision, obstacle: why.explain() }
+  }
+
+  Review { ..review, revision, effect: effect.between(lab, after) }
+}
+
+// ## Deciding
+
+type Changes = sql.Writable<access.Changes, sql.Everyone>
+
+// Someone else's change gets 404.
+fn withdraw(member: Member, edit tx: Tx, id: Int) {
+  close(edit tx, access.own_changes(member), id, :withdrawn, by: member.id)
+}
+
+fn reject(head: Head, edit tx: Tx, id: Int) {
+  close(edit tx, access.changes_to_decide(head), id, :rejected, by: head.id)
+}
+
+fn close(edit tx: Tx, changes: Changes, id: Int, status: Status, by: Str) {
+  _ = lock_pending(edit tx, changes, id)
+  tx.must_change("""
+    update {changes} set status = {status}, decided_by = {access.account_id(by)}, decided_at = now()
+    where id = {id}
+    """)
+}
+
+fn lock_pending(edit tx: Tx, changes: Changes, id: Int) -> Change {
+  change = error.found(tx.find_for_update<Change>(changes, id))
+  if change.summary.status != :pending {
+    fail error.conflict("This change has been {change.summary.status}.", code: "already_decided")
+  }
+
+  change
+}
