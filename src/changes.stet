@@ -20,6 +20,7 @@ pub fn add_routes(edit router: http.Router<Text>) {
   router.query("GET /changes/:id", show_change)
   router.change("POST /changes/:id/withdraw", withdraw)
   router.change("POST /changes/:id/reject", reject)
+  router.change("POST /changes/:id/approve", approve)
 }
 
 const max_pending_per_author = 100
@@ -43,7 +44,12 @@ data Summary is Json, Row {
 type StoredEdits = distinct List<Edit>
 StoredEdits is Json { is_saved = true }
 
-data Change is Row { summary: Summary, edits: json.AsText<StoredEdits> }
+data Change is Row {
+  summary: Summary,
+  edits: json.AsText<StoredEdits>,
+  seen_revision: Int?,
+  effect: json.AsText<Effect>?,
+}
 
 fn Change.apply_to(self, lab: Lab) -> Lab { edits.apply(lab, @edits.value.value) }
 
@@ -85,7 +91,7 @@ fn list_changes(member: Member, filter: Filter, paging: owned.Wanted<100>) -> Pa
 }
 
 // A pending change has the effect that it would have on the lab at `revision`, or the `obstacle`
-// that its edits now meet.
+// that its edits now meet. An approved one has those that the head saw.
 data Review is Json {
   change: Summary,
   edits: List<Edit>,
@@ -97,7 +103,9 @@ data Review is Json {
 fn show_change(member: Member, edit tx: Tx, id: Int) -> Review {
   change = error.found(tx.find<Change>(access.changes(member), id))
   review = Review { change: change.summary, edits: change.edits.value.value }
-  if change.summary.status != :pending { return review }
+  if change.summary.status != :pending {
+    return Review { ..review, revision: change.seen_revision, effect: change.effect?.value }
+  }
 
   lab_store.Stored { revision, lab } = lab_store.load(edit tx)
   after = change.apply_to(lab) catch Refusal(why) {
@@ -118,6 +126,31 @@ fn withdraw(member: Member, edit tx: Tx, id: Int) {
 
 fn reject(head: Head, edit tx: Tx, id: Int) {
   close(edit tx, access.changes_to_decide(head), id, :rejected, by: head.id)
+}
+
+// The revision that came with the effect which the head has seen.
+data Approval is Json { revision: Int }
+data Approved is Json { revision: Int }
+
+// A change's edits are fixed, so at the same revision it has the same effect.
+fn approve(head: Head, edit tx: Tx, id: Int, approval: Approval) -> Approved {
+  locked = lab_store.lock(edit tx)
+  changes = access.changes_to_decide(head)
+  change = lock_pending(edit tx, changes, id)
+  if approval.revision != locked.revision {
+    fail error.conflict("The lab has changed. Look at the effect again.", code: "stale_revision")
+  }
+
+  after = change.apply_to(locked.lab) catch Refusal(why) { fail why.error() }
+  seen = json.AsText(effect.between(locked.lab, after))
+  revision = lab_store.replace(edit tx, head, locked, after) catch Refusal(why) { fail why.error() }
+  tx.must_change("""
+    update {changes}
+    set status = 'approved', decided_by = {access.account_id(head.id)}, decided_at = now(),
+      seen_revision = {approval.revision}, effect = {seen}
+    where id = {id}
+    """)
+  Approved { revision }
 }
 
 fn close(edit tx: Tx, changes: Changes, id: Int, status: Status, by: Str) {

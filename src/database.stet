@@ -63,5 +63,15 @@ pub Migrations is db.Schema {
         """,
     ),
     db_rules.on_update("decision_is_final", "lab_change", "old.status = 'pending'"),
+    db.step(
+      "keep_approved_effect",
+      """
+        alter table lab_change
+          add column seen_revision bigint,
+          add column effect jsonb,
+          add constraint approval_keeps_its_effect
+            check ((status = 'approved') = (seen_revision is not null and effect is not null))
+        """,
+    ),
   ]
 }

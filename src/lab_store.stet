@@ -4,7 +4,8 @@ import json
 import sql { Row }
 import server/db { Tx }
 import server/row
-import ./access
+import ./access { Head }
+import ./effect
 import ./lab { Lab }
 import ./part { Part }
 import ./refusal { Refusal }
@@ -16,6 +17,10 @@ pub data Stored { revision: Int, lab: Lab }
 pub check Locked { pub readonly revision: Int, pub readonly lab: Lab }
 
 data PartRow is Row { name: Text, definition: json.AsText<Part> }
+
+fn PartRow.of(part: Part) -> PartRow {
+  PartRow { name: part.name(), definition: json.AsText(part) }
+}
 
 pub fn load(edit tx: Tx) -> Stored {
   revision = row.required(tx.one<Int>("select revision from {access.lab()}"))
@@ -39,7 +44,20 @@ fn load_parts(edit tx: Tx) -> Lab {
 pub fn record(edit tx: Tx, take locked: Locked, part: Part) -> Int {
   var lab = copy locked.lab
   lab.add(part)
-  tx.insert(access.parts(), PartRow { name: part.name(), definition: json.AsText(part) })
+  tx.insert(access.parts(), PartRow.of(part))
+  advance(edit tx, locked)
+}
+
+// Stores the lab as a change leaves it, and returns the new revision. This is the only way to alter
+// or remove a recorded part.
+pub fn replace(edit tx: Tx, _: Head, take locked: Locked, after: Lab) -> Int {
+  effect.require_harmless(locked.lab, after)
+
+  changes = effect.part_changes(locked.lab, after)
+  names = changes.map(change => change.name)
+  tx.execute("delete from {access.parts()} where name = any({names})")
+  rows = changes.filter_map(change => change.after.map(part => PartRow.of(part)))
+  _ = tx.insert_all(access.parts(), rows)
   advance(edit tx, locked)
 }
 

@@ -7,9 +7,9 @@ import server/scenarios {
   Reply, TestClient, anonymous, as_user, becomes_true, day, kill, start, wait,
 }
 import server/test_db
-import ./edits { Edit }
+import ./edits { Edit, Removal, WholePart }
 import ./part { Part }
-import ./samples { endpoint, laser, loss, rubidium_parts, set_shift }
+import ./samples { cooling_khz, endpoint, laser, loss, rubidium_parts, set_shift, tied }
 
 with scenarios
 
@@ -184,11 +184,127 @@ test "only its author withdraws a change, only a head rejects it, and either is 
 
 test "an author has at most 100 pending changes" {
   with_server(() => {
-    (ann, step) = (add_student("ann"), Edit.add(edits.WholePart { part: laser("new", 0) }))
+    (ann, step) = (add_student("ann"), Edit.add(WholePart { part: laser("new", 0) }))
     for _ in 0..99 { expect ask(ann, [step]).status() == 201 }
     expect tasks.map_index(2, _ => ask(ann, [step]).status()).sorted() == [201, 409]
     expect ask(head(), [step]).status() == 201
     _ = ann.post("/changes/1/withdraw", "")
     expect ask(ann, [step]).status() == 201
+  })
+}
+
+fn approve_at(client: TestClient, id: Int, revision: Int) -> Reply {
+  client.post("/changes/{id}/approve", json.object().put("revision", revision).finish())
+}
+
+fn review_and_approve(id: Int) -> Reply {
+  approve_at(head(), id, head().get("/changes/{id}").int_at("revision"))
+}
+
+fn khz_of(beam: Str) -> Int { head().get("/beams/{beam}").int_at("beam.frequency_khz") }
+
+test "a head's approval does just what was shown, which is kept" {
+  with_server(() => {
+    ann = add_student("ann")
+    record_rubidium_lab(ann)
+    id = ask(ann, [
+      set_shift("common", 80_100),
+      :remove(Removal { name: "imaging" }),
+      :add(WholePart { part: endpoint("probe", "fiber", 0, protected: false) }),
+    ]).int_at("id")
+    shown = head().get("/changes/{id}")
+
+    expect approve_at(ann, id, 10).status() == 403
+    expect approve_at(head(), id, 10).int_at("revision") == 11
+    expect approve_at(head(), id, 11).text_at("code") == "already_decided"
+    expect ann.post("/changes/{id}/withdraw", "").text_at("code") == "already_decided"
+
+    expect ann.get("/beams/imaging").status() == 404
+    for (position, name) in [(0, "cooling"), (2, "repump"), (3, "probe")] {
+      expect ann.get("/beams/{name}").json_at("beam")
+        == shown.json_at("effect.changed_beams.{position}.after")
+    }
+
+    kept = ann.get("/changes/{id}")
+    expect kept.text_at("change.status") == "approved" and kept.int_at("revision") == 10
+    expect kept.json_at("effect") == shown.json_at("effect")
+  })
+}
+
+test "an approval is refused if the lab has changed since the head looked" {
+  with_server(() => {
+    ann = add_student("ann")
+    record_rubidium_lab(ann)
+    id = ask(ann, [set_shift("common", 80_100)]).int_at("id")
+    seen = head().get("/changes/{id}").int_at("revision")
+    _ = record(ann, tied("lattice-laser", "common", 0))
+    _ = record(
+      ann,
+      endpoint("lattice", "lattice-laser", 0, experiment: "hubbard", protected: false),
+    )
+
+    expect approve_at(head(), id, seen).text_at("code") == "stale_revision"
+    expect khz_of("cooling") == cooling_khz
+    expect head().get("/changes/{id}").json_at("effect.experiments") == `["bec","clock","hubbard"]`
+    expect review_and_approve(id).status() == 200
+  })
+}
+
+test "two changes that are each harmless can't both be approved if together they'd do harm" {
+  with_server(() => {
+    ann = add_student("ann")
+    record_rubidium_lab(ann)
+    ids = [set_shift("common", 80_400), set_shift("cooling-aom", 80_200)].map(step => {
+      ask(ann, [step]).int_at("id")
+    })
+
+    statuses = tasks.map_index(2, i => approve_at(head(), ids[i], 10).status())
+    expect statuses.sorted() == [200, 409]
+    loser = if statuses[0] == 409 { ids[0] } else { ids[1] }
+    expect head().get("/changes/{loser}").json_at("effect.harmed_beams") == `["cooling"]`
+    expect refusal_in(review_and_approve(loser)) == "409 harms_protected cooling"
+    expect khz_of("cooling") == cooling_khz + 400
+  })
+}
+
+test "a change that no longer fits the lab shows why, and can't be approved" {
+  with_server(() => {
+    record_rubidium_lab(head())
+    id = ask(head(), [:remove(Removal { name: "repump" })]).int_at("id")
+    _ = record(head(), tied("follower", "repump", 0))
+    expect head().get("/changes/{id}").text_at("obstacle.part") == "follower"
+    expect refusal_in(review_and_approve(id)) == "409 unknown_source follower"
+  })
+}
+
+test "a change is either withdrawn or approved, when both are tried at once" {
+  with_server(() => {
+    ann = add_student("ann")
+    record_rubidium_lab(ann)
+    id = ask(ann, [set_shift("common", 80_100)]).int_at("id")
+    statuses = tasks.map_index(2, i => {
+      if i == 0 { return approve_at(head(), id, 10).status() }
+      ann.post("/changes/{id}/withdraw", "").status()
+    })
+
+    expect (statuses, khz_of("cooling") - cooling_khz) is ([200, 409], 100) | ([409, 204], 0)
+  })
+}
+
+test "an approval is saved whole or not at all, whatever fails" {
+  set_time_limit(5m)
+  with_server(() => {
+    _ = record(head(), laser("master", 0))
+    _ = record(head(), endpoint("probe", "master", 0))
+    id = ask(head(), [:replace(WholePart { part: laser("master", 100) })]).int_at("id")
+    _ = simulate(() => approve_at(head(), id, 2))
+
+    expect becomes_true(1m, () => head().get("/beams").end is :status(200))
+    status = head().get("/changes/{id}").text_at("change.status")
+    expect (status[..], khz_of("probe"), head().get("/parts").int_at("revision")) is (
+      "pending",
+      0,
+      2,
+    ) | ("approved", 100, 3)
   })
 }
