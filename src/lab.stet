@@ -39,6 +39,16 @@ pub fn Lab.path_to(self, position: Size) -> List<Size> {
   path.reversed()
 }
 
+// Says of each part whether the path to it goes through the one at this position.
+pub fn Lab.behind(self, position: Size) -> List<Bool> {
+  var is_behind = List<Bool>()
+  for at, node in @nodes {
+    is_behind.push(at == position or (node.upstream is some(source) and is_behind[source]))
+  }
+
+  is_behind
+}
+
 // Adds a part whose source is already in the lab.
 pub fn Lab.add(edit self, take part: Part) {
   if @find(part.name()) is not none { fail Refusal { part: part.name(), reason: :name_taken } }
