@@ -21,3 +21,5 @@
 - A change may remove a protected beam, widen its tolerance or move its target along with it. Each of those is shown in the effect, for the lab head to judge.
 - A change that doesn't fit the lab, or would harm a protected beam, is refused when it's asked for. It can't be edited afterward, only withdrawn.
 - A lab head may approve their own change, since a lab may have only one head.
+- A proposal keeps the beam's tolerance, and may miss the target by up to that much if the range, the passes or another beam leave nothing closer. Of two settings that are equally close, it takes the smaller move.
+- Only shifters are proposed, and never a tie's offset or a laser's reference.

@@ -308,3 +308,41 @@ test "an approval is saved whole or not at all, whatever fails" {
     ) | ("approved", 100, 3)
   })
 }
+
+test "a student retunes a beam by a proposal, and the gentlest comes first" {
+  with_server(() => {
+    ann = add_student("ann")
+    record_rubidium_lab(ann)
+    advice = ann.get("/beams/cooling/proposals?target_khz={cooling_khz + 1_001}")
+    expect advice.int_at("proposals.size") == 2 and advice.int_at("ruled_out.size") == 0
+    expect advice.text_at("proposals.0.shifter") == "cooling-aom"
+    expect advice.int_at("proposals.0.miss_khz") == -1
+    expect advice.text_at("proposals.1.shifter") == "common"
+    expect advice.json_at("proposals.1.also_moves") == `["imaging","repump"]`
+
+    id = ask(ann, json.decode<List<Edit>>(advice.json_at("proposals.1.edits"))).int_at("id")
+    expect review_and_approve(id).status() == 200
+    expect khz_of("cooling") == cooling_khz + 1_001
+    expect ann.get("/beams/cooling").int_at("beam.target_khz") == cooling_khz + 1_001
+
+    // That took imaging out of tolerance, and its own shifter can bring it back.
+    mending = ann.get("/beams/imaging/proposals")
+    expect mending.json_at("proposals.0.edits")
+      == `[{"op":"set_shift","shifter":"imaging-aom","shift_khz":-111001}]`
+  })
+}
+
+test "when no shifter will do, each says why" {
+  with_server(() => {
+    record_rubidium_lab(head())
+    advice = head().get("/beams/cooling/proposals?target_khz={cooling_khz + 30_000}")
+    expect advice.int_at("proposals.size") == 0
+    expect advice.json_at("ruled_out")
+      == `[{"shifter":"cooling-aom","why":"out_of_range"},{"shifter":"common","why":"out_of_range"}]`
+    expect head().get("/beams/repump/proposals?target_khz=384236919683").json_at("ruled_out")
+      == `[{"shifter":"common","why":"harms_protected","beam":"cooling"}]`
+
+    expect head().get("/beams/cube/proposals").status() == 404
+    expect head().get("/beams/cooling/proposals?target_khz=1.5").status() == 400
+  })
+}

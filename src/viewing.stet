@@ -8,12 +8,17 @@ import ./access { Member }
 import ./beam { Ancestor, Beam }
 import ./edits { Edits }
 import ./effect { Effect }
+import ./lab { Lab }
 import ./lab_store
+import ./part { Khz }
+import ./proposal { Proposal, RuledOut }
 import ./refusal { Refusal }
+import ./retune { Aim }
 
 pub fn add_routes(edit router: http.Router<Text>) {
   router.query("GET /beams", list_beams)
   router.query("GET /beams/:name", show_beam)
+  router.query("GET /beams/:name/proposals", propose)
   router.query("POST /previews", preview)
 }
 
@@ -32,12 +37,31 @@ data Lineage is Json { revision: Int, beam: Beam, ancestry: List<Ancestor> }
 
 fn show_beam(_: Member, edit tx: Tx, name: Str) -> Lineage {
   lab_store.Stored { revision, lab } = lab_store.load(edit tx)
+  (position, found) = find_beam(lab, name)
+  Lineage { revision, beam: found, ancestry: beam.ancestry(lab, position) }
+}
+
+fn find_beam(lab: Lab, name: Str) -> (Size, Beam) {
   position = error.found(lab.find(name))
-  Lineage {
-    revision,
-    beam: error.found(beam.at(lab.nodes[position])),
-    ancestry: beam.ancestry(lab, position),
-  }
+  (position, error.found(beam.at(lab.nodes[position])))
+}
+
+// With no target, the beam is brought to the one that it has.
+data Wish is http.Query { target_khz: Khz? = none }
+
+data Proposals is Json {
+  revision: Int,
+  beam: Beam,
+  proposals: List<Proposal>,
+  ruled_out: List<RuledOut>,
+}
+
+fn propose(_: Member, edit tx: Tx, name: Str, wish: Wish) -> Proposals {
+  lab_store.Stored { revision, lab } = lab_store.load(edit tx)
+  (position, found) = find_beam(lab, name)
+  aim = Aim { beam: position, target_khz: wish.target_khz else found.target_khz }
+  proposal.Advice { proposals, ruled_out } = proposal.advise(lab, aim)
+  Proposals { revision, beam: found, proposals, ruled_out }
 }
 
 data Trial is Json { edits: Edits }
