@@ -1,3 +1,6 @@
+import random
+import ./beam
+import ./model { Growths }
 import ./samples {
   cooling_khz, endpoint, imaging_khz, laser, loss, repump_khz, rubidium_parts, splitter, tied,
 }
@@ -52,4 +55,33 @@ test "a full lab holds the largest offsets exactly, and takes no more parts" {
   var lab = Lab.of(parts.reversed())
   expect lab.light_at("l999").0 == 5_000_000_000_000_000
   expect lab.add(laser("more", 0)) fails Refusal { reason: :lab_full, .. }
+}
+
+test "every beam agrees with the model, and the beams have no more power than the lasers" (
+  growths: Growths,
+  seed: u64,
+) {
+  var parts = model.grow(growths), rng = random.new(seed)
+  rng.shuffle(edit parts)
+  lab = Lab.of(parts)
+  expect lab.nodes.size == parts.size and lab.nodes.all(node => parts.has(node.part))
+
+  for end in model.endpoints(parts) {
+    shown = beam.named(lab, end.name) else panic("each endpoint has a beam")
+    expect shown.frequency_khz == model.khz(parts, end.name)
+    ancestry = beam.ancestry(lab, lab.find(end.name) else panic("it's in the lab"))
+    expect ancestry.sum(ancestor => ancestor.added_khz) == shown.frequency_khz
+
+    // Each of up to four passes through a part rounds off less than a nanowatt.
+    rounded_off = model.nanowatts(parts, end.from, end.output) - F64(shown.power_mw.units)
+    expect -0.001 < rounded_off < F64(4 * ancestry.size)
+  }
+
+  made = parts.sum(part => match part {
+    :laser(it) => it.power_mw.units
+    :tied_laser(it) => it.power_mw.units
+    else => 0
+  })
+
+  expect beam.all(lab).sum(shown => shown.power_mw.units) <= made
 }

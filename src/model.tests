@@ -1,0 +1,120 @@
+// A slow, plain version of the spec, which works on a list of parts by their names and calls none
+// of the program's functions. With it comes a way to grow small labs in which things overlap.
+import ./part { Endpoint, Fraction, Laser, Loss, Part, Shifter, Splitter, TiedLaser }
+
+pub fn name_of(part: Part) -> Text {
+  match part {
+    :laser(Laser { name, .. }) | :tied_laser(TiedLaser { name, .. }) => name
+    :splitter(Splitter { name, .. }) | :loss(Loss { name, .. }) => name
+    :shifter(Shifter { name, .. }) | :endpoint(Endpoint { name, .. }) => name
+  }
+}
+
+fn named(parts: [Part], name: Str) -> Part {
+  parts.first_where(part => name_of(part) == name) else panic("a grown lab has every source")
+}
+
+pub fn khz(parts: [Part], name: Str) -> Int {
+  match named(parts, name) {
+    :laser(laser) => laser.reference_khz
+    :tied_laser(laser) => khz(parts, laser.tied_to) + laser.offset_khz
+    :splitter(Splitter { from, .. }) | :loss(Loss { from, .. }) => khz(parts, from)
+    :endpoint(endpoint) => khz(parts, endpoint.from)
+    :shifter(shifter) => {
+      var total = khz(parts, shifter.from)
+      for _ in 0..shifter.passes { total += shifter.shift_khz }
+      total
+    }
+  }
+}
+
+// The nanowatts at one of a part's outputs, with no rounding.
+pub fn nanowatts(parts: [Part], name: Str, output: Int) -> F64 {
+  match named(parts, name) {
+    :laser(Laser { power_mw, .. }) | :tied_laser(TiedLaser { power_mw, .. }) => F64(power_mw.units)
+    :splitter(it) => nanowatts(parts, it.from, it.output) * float(it.shares[output - 1])
+    :loss(it) => nanowatts(parts, it.from, it.output) * float(it.transmission)
+    :shifter(it) => nanowatts(parts, it.from, it.output) * float(it.efficiency).pow(F64(it.passes))
+    :endpoint(_) => panic("nothing leaves an endpoint")
+  }
+}
+
+fn float(fraction: Fraction) -> F64 { F64(fraction.units) / 1e6 }
+
+pub fn with_shift(parts: [Part], shifter: Shifter, shift_khz: Int) -> List<Part> {
+  parts.map(part => {
+    if name_of(part) == shifter.name { :shifter(Shifter { ..shifter, shift_khz }) } else { part }
+  })
+}
+
+// ## Growing a lab
+
+pub type Small = Int where -6 <= it <= 6
+pub type Few = Int where 0 <= it <= 3
+
+// Each uses `pick` to choose the part or the free output that it hangs from.
+pub data Growth { pick: u8, kind: Kind, shift: Small, size: Few, fraction: Fraction }
+pub type Kind = laser | tie | splitter | loss | shifter | other_shifter | beam | protected_beam
+pub type Growths = List<Growth> where it.size <= 24
+
+// Every output that's still free at the end gets a protected beam, which is in tolerance.
+pub fn grow(growths: Growths) -> List<Part> {
+  var parts: List<Part> = [:laser(Laser { name: "first", power_mw: 100, reference_khz: 1_000 })]
+  var free: List<(Text, Int)> = [("first", 1)]
+  for n, growth in growths {
+    Growth { pick, kind, shift, size, fraction } = growth
+    name = "p{n}"
+    if kind == :laser {
+      parts.push(:laser(Laser { name, power_mw: 7, reference_khz: shift }))
+    } else if kind == :tie or free.is_empty() {
+      tied_to = name_of(parts[Int(pick) % parts.size])
+      parts.push(:tied_laser(TiedLaser { name, power_mw: 30, tied_to, offset_khz: shift }))
+    } else {
+      (from, output) = free.remove(Int(pick) % free.size)
+      parts.push(match kind {
+        :splitter => :splitter(Splitter { name, from, output, shares: [fraction, 1 - fraction] })
+        :loss => :loss(Loss { name, from, output, transmission: fraction })
+        :shifter | :other_shifter => :shifter(Shifter {
+          name,
+          from,
+          output,
+          shift_khz: shift,
+          min_khz: shift - Int(pick) % 5,
+          max_khz: shift + Int(pick) % 7,
+          passes: size + 1,
+          efficiency: fraction,
+        })
+        else => :endpoint(Endpoint {
+          name,
+          from,
+          output,
+          experiment: "e{size}",
+          target_khz: khz(parts, from) + shift / 2,
+          tolerance_khz: size,
+          protected: kind == :protected_beam,
+        })
+      })
+    }
+
+    if parts.last() is not some(:endpoint(_)) { free.push((name, 1)) }
+    if parts.last() is some(:splitter(_)) { free.push((name, 2)) }
+  }
+
+  for n, (from, output) in free {
+    parts.push(:endpoint(Endpoint {
+      name: "end{n}",
+      from,
+      output,
+      experiment: "last",
+      target_khz: khz(parts, from),
+      tolerance_khz: (n * 3 + 2) % 7,
+      protected: true,
+    }))
+  }
+
+  parts
+}
+
+pub fn endpoints(parts: [Part]) -> List<Endpoint> {
+  parts.filter_map(part => if part is :endpoint(endpoint) { endpoint } else { none })
+}
