@@ -1,6 +1,6 @@
 // The family tree of a lab's light: which part comes from which, and the frequency and the power
 // at each.
-import ./part { Milliwatts, Part }
+import ./part { Milliwatts, Part, makes_no_light }
 import ./refusal { Refusal }
 
 pub const max_parts = 1_000
@@ -16,6 +16,48 @@ pub data Node {
 
 // Each part comes after its source, so there can be no loop.
 pub type Lab { pub readonly nodes: List<Node> }
+  // Every part but a reference laser follows the part that it names, and no two have one name.
+  claim every at, node in @nodes {
+    match node.upstream {
+      some(up) => up < at and node.part.source() == @nodes[up].part.name()
+      none => node.part is :laser(_)
+    }
+  }
+  claim every i, a in @nodes, j, b in @nodes {
+    if i != j { a.part.name() != b.part.name() }
+  }
+  // Each frequency is its source's, plus the part's own shift.
+  claim every node in @nodes { node.khz == source_khz(@nodes, node) + shift_of(node.part) }
+  // A part receives what's at the output that it takes, no other part takes that output, and only
+  // a laser puts out more than it receives.
+  claim every node in @nodes {
+    if node.upstream is some(up) and node.part.output_taken() is some(output) {
+      @nodes.get(up) is some(source) and source.outputs_mw.get(output - 1) == node.received_mw
+    }
+  }
+  claim every i, a in @nodes, j, b in @nodes {
+    if i != j and a.upstream == b.upstream and a.part.output_taken() is some(output) {
+      b.part.output_taken() != output
+    }
+  }
+  claim every node in @nodes { makes_no_light(node.part, node.received_mw, node.outputs_mw) }
+
+spec fn source_khz(nodes: [Node], node: Node) -> Int {
+  if node.upstream is some(up) and up < nodes.size { nodes[up].khz } else { 0 }
+}
+
+// What the spec says that a part adds to a frequency. Keep this apart from `Part.added_khz`, which
+// it checks.
+pub spec fn shift_of(part: Part) -> Int {
+  if part is :laser(laser) { return laser.reference_khz }
+  if part is :tied_laser(laser) { return laser.offset_khz }
+  if part is :shifter(shifter) { return shifter.passes * shifter.shift_khz }
+  0
+}
+
+spec fn shift_at(nodes: [Node], at: Size) -> Int {
+  if at < nodes.size { shift_of(nodes[at].part) } else { 0 }
+}
 
 // Connects parts that come in any order.
 pub fn Lab.of(parts: [Part]) -> Lab {
@@ -30,8 +72,22 @@ pub fn Lab.part_named(self, name: Str) -> Part? { @nodes[try @find(name)].part }
 
 // The positions of the parts from the reference laser to this one.
 pub fn Lab.path_to(self, position: Size) -> List<Size> {
+  require position < @nodes.size
+  claim every step in result { step < @nodes.size }
+  claim result.last() == position and @nodes[result[0]].part is :laser(_)
+  claim every i in 1..result.size { @nodes[result[i]].upstream == result[i - 1] }
+
+  // A frequency is exactly its reference plus every shift along the way.
+  claim @nodes[position].khz == result.sum(step => shift_at(@nodes, step))
+
   var path: List<Size> = [position], at = position
   while @nodes[at].upstream is some(source) {
+    invariant at < @nodes.size and path.first() == position and path.last() == at
+    invariant every step in path { step < @nodes.size }
+    invariant every i in 1..path.size { @nodes[path[i - 1]].upstream == path[i] }
+    invariant @nodes[position].khz
+      == source_khz(@nodes, @nodes[at]) + path.sum(step => shift_at(@nodes, step))
+
     path.push(source)
     at = source
   }
@@ -51,6 +107,13 @@ pub fn Lab.behind(self, position: Size) -> List<Bool> {
 
 // Adds a part whose source is already in the lab.
 pub fn Lab.add(edit self, take part: Part) {
+  // Recording a part changes no light that's already there.
+  claim if succeeds {
+    @nodes.size == old @nodes.size + 1 and @nodes[..old @nodes.size] == old @nodes
+  }
+
+  claim if succeeds { @nodes[old @nodes.size].part == old part } else { @nodes == old @nodes }
+
   if @find(part.name()) is not none { fail Refusal { part: part.name(), reason: :name_taken } }
   if @nodes.size >= max_parts { fail Refusal { part: part.name(), reason: :lab_full } }
 

@@ -126,6 +126,8 @@ pub fn Part.added_khz(self) -> Int {
 
 // The power at each of this part's outputs, when it receives this much.
 pub fn Part.outputs_mw(self, received: Milliwatts) -> List<Milliwatts> {
+  claim makes_no_light(self, received, result)
+
   match self {
     :laser(laser) => [laser.power_mw]
     :tied_laser(laser) => [laser.power_mw]
@@ -136,18 +138,36 @@ pub fn Part.outputs_mw(self, received: Milliwatts) -> List<Milliwatts> {
   }
 }
 
+// Only a laser puts out more power than it receives.
+pub spec fn makes_no_light(part: Part, received: Milliwatts, outputs: [Milliwatts]) -> Bool {
+  part is :laser(_) | :tied_laser(_) or outputs.sum(output => output.units) <= received.units
+}
+
 // Rounds down to the nanowatt, since rounding up would make light.
 fn attenuate(power: Milliwatts, fraction: Fraction) -> Milliwatts {
+  claim 0 <= power.units * fraction.units - result.units * 1_000_000 < 1_000_000
+  claim result <= power
+
   Millionths.units(power.units * fraction.units / 1_000_000)
 }
 
 fn split(power: Milliwatts, shares: Shares) -> List<Milliwatts> {
+  claim result.sum(output => output.units) <= power.units
+
   var outputs = List<Milliwatts>()
-  for share in shares { outputs.push(attenuate(power, share)) }
+  for at, share in shares {
+    invariant outputs.sum(output => output.units) * 1_000_000
+      <= power.units * shares[..at].sum(taken => taken.units)
+
+    outputs.push(attenuate(power, share))
+  }
+
   outputs
 }
 
 fn Shifter.transmit(self, received: Milliwatts) -> Milliwatts {
+  claim result <= received
+
   var power = received
   for _ in 0..@passes { power = attenuate(power, @efficiency) }
   power
