@@ -59,6 +59,14 @@ spec fn shift_at(nodes: [Node], at: Size) -> Int {
   if at < nodes.size { shift_of(nodes[at].part) } else { 0 }
 }
 
+// Whether the path to the part at `at` goes through the one at `ancestor`, or ends there.
+pub spec fn goes_through(nodes: [Node], at: Int, ancestor: Int) -> Bool {
+  decreases max(at, 0)
+
+  node = nodes.get(at) else return false
+  at == ancestor or (node.upstream is some(up) and up < at and goes_through(nodes, up, ancestor))
+}
+
 // Connects parts that come in any order.
 pub fn Lab.of(parts: [Part]) -> Lab {
   var lab = Lab { nodes: [] }
@@ -73,7 +81,11 @@ pub fn Lab.part_named(self, name: Str) -> Part? { @nodes[try @find(name)].part }
 // The positions of the parts from the reference laser to this one.
 pub fn Lab.path_to(self, position: Size) -> List<Size> {
   require position < @nodes.size
-  claim every step in result { step < @nodes.size }
+  claim every step in result { step < @nodes.size and goes_through(@nodes, position, step) }
+  claim every step: Size {
+    if goes_through(@nodes, position, step) { result.has(step) }
+  }
+
   claim result.last() == position and @nodes[result[0]].part is :laser(_)
   claim every i in 1..result.size { @nodes[result[i]].upstream == result[i - 1] }
 
@@ -83,7 +95,15 @@ pub fn Lab.path_to(self, position: Size) -> List<Size> {
   var path: List<Size> = [position], at = position
   while @nodes[at].upstream is some(source) {
     invariant at < @nodes.size and path.first() == position and path.last() == at
-    invariant every step in path { step < @nodes.size }
+    invariant every step in path { step < @nodes.size and goes_through(@nodes, position, step) }
+    invariant every ancestor: Int {
+      if goes_through(@nodes, at, ancestor) { goes_through(@nodes, position, ancestor) }
+    }
+
+    invariant every step: Size {
+      if goes_through(@nodes, position, step) { path.has(step) or goes_through(@nodes, at, step) }
+    }
+
     invariant every i in 1..path.size { @nodes[path[i - 1]].upstream == path[i] }
     invariant @nodes[position].khz
       == source_khz(@nodes, @nodes[at]) + path.sum(step => shift_at(@nodes, step))
@@ -97,8 +117,14 @@ pub fn Lab.path_to(self, position: Size) -> List<Size> {
 
 // Says of each part whether the path to it goes through the one at this position.
 pub fn Lab.behind(self, position: Size) -> List<Bool> {
+  claim result.size == @nodes.size
+  claim every at, flag in result { flag == goes_through(@nodes, at, position) }
+
   var is_behind = List<Bool>()
   for at, node in @nodes {
+    invariant is_behind.size == at
+    invariant every i, flag in is_behind { flag == goes_through(@nodes, i, position) }
+
     is_behind.push(at == position or (node.upstream is some(source) and is_behind[source]))
   }
 

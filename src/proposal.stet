@@ -1,9 +1,9 @@
 // Tries each shifter on a beam's path, and words the answers for a student.
 import json { Json }
 import ./edits { Edit, NewShift, NewTarget }
-import ./lab { Lab }
+import ./lab { Lab, goes_through }
 import ./part { Name, ShiftKhz }
-import ./retune { Aim }
+import ./retune { Aim, is_allowed, keeps_others_in_tolerance, khz_if }
 
 pub data Advice { proposals: List<Proposal>, ruled_out: List<RuledOut> }
 
@@ -22,10 +22,51 @@ pub type Why = between_steps | out_of_range | harms_protected
 pub data RuledOut { shifter: Name, why: Why, beam: Name? = none }
 pub RuledOut is Json
 
+// The proposal names the shifter at this position, and tells the truth about its setting.
+spec fn describes(proposal: Proposal, lab: Lab, at: Int, aim: Aim) -> Bool {
+  lab.nodes.get(at)?.part is some(:shifter(shifter))
+    and proposal.shifter == shifter.name
+    and proposal.frequency_khz == khz_if(lab.nodes, aim.beam, at, proposal.shift_khz)
+    and proposal.edits.first() is some(:set_shift(first))
+    and first.shifter == shifter.name
+    and first.shift_khz == proposal.shift_khz
+}
+
+spec fn is_sound(proposal: Proposal, lab: Lab, aim: Aim) -> Bool {
+  any at in 0..lab.nodes.size {
+    describes(proposal, lab, at, aim)
+      and is_allowed(lab, at, aim, proposal.shift_khz)
+      and keeps_others_in_tolerance(lab, at, aim, proposal.shift_khz)
+  }
+}
+
+spec fn has_a_setting(lab: Lab, at: Int, aim: Aim) -> Bool {
+  any setting: Int { is_allowed(lab, at, aim, setting) }
+}
+
+spec fn names(proposals: [Proposal], shifter: Str) -> Bool {
+  any proposal in proposals { proposal.shifter == shifter }
+}
+
 // The first proposal moves the fewest other beams, and of those comes closest to the target.
 pub fn advise(lab: Lab, aim: Aim) -> Advice {
+  claim every proposal in result.proposals { is_sound(proposal, lab, aim) }
+
+  // Every shifter on the beam's path that could do it is proposed.
+  claim every at, node in lab.nodes {
+    if goes_through(lab.nodes, aim.beam, at) and has_a_setting(lab, at, aim) {
+      names(result.proposals, node.part.name())
+    }
+  }
+
   var proposals = List<Proposal>(), ruled_out = List<RuledOut>()
-  for at in lab.path_to(aim.beam).reversed() {
+  path = lab.path_to(aim.beam).reversed()
+  for done, at in path {
+    invariant every proposal in proposals { is_sound(proposal, lab, aim) }
+    invariant every tried in path[..done] {
+      if has_a_setting(lab, tried, aim) { names(proposals, lab.nodes[tried].part.name()) }
+    }
+
     :shifter(shifter) = lab.nodes[at].part else continue
     match retune.judge(lab, at, aim) {
       :set_to(shift_khz) => proposals.push(describe(lab, at, aim, shift_khz))
@@ -38,13 +79,33 @@ pub fn advise(lab: Lab, aim: Aim) -> Advice {
     }
   }
 
+  prove every at in 0..lab.nodes.size {
+    if goes_through(lab.nodes, aim.beam, at) { path.has(at) }
+  }
+
+  prove every at, node in lab.nodes {
+    if goes_through(lab.nodes, aim.beam, at) and has_a_setting(lab, at, aim) {
+      names(proposals, node.part.name())
+    }
+  }
+
+  spec unsorted = proposals
   proposals.sort_by(proposal => (proposal.also_moves.size, proposal.miss_khz.abs()))
+  prove every proposal in unsorted { proposals.has(proposal) }
+  prove every name: Text {
+    if names(unsorted, name) { names(proposals, name) }
+  }
+
   Advice { proposals, ruled_out }
 }
 
 fn describe(lab: Lab, shifter_at: Size, aim: Aim, shift_khz: ShiftKhz) -> Proposal {
+  proved require goes_through(lab.nodes, aim.beam, shifter_at)
+  claim result.shift_khz == shift_khz and describes(result, lab, shifter_at, aim)
+
   :shifter(shifter) = lab.nodes[shifter_at].part else panic("only a shifter is proposed")
   :endpoint(endpoint) = lab.nodes[aim.beam].part else panic("only a beam is retuned")
+  proof retune.moves_together(lab, shifter_at, shifter, aim.beam)
   move_khz = (shift_khz - shifter.shift_khz) * shifter.passes
   frequency_khz = lab.nodes[aim.beam].khz + move_khz
 
