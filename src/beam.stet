@@ -18,6 +18,13 @@ pub Beam is Json { is_saved = true }
 
 // Returns none unless the node is an endpoint.
 pub fn at(node: Node) -> Beam? {
+  claim (result is not none) == (node.part is :endpoint(_))
+  claim if result is some(beam) and node.part is :endpoint(endpoint) {
+    beam.frequency_khz == node.khz
+      and beam.power_mw == node.received_mw
+      and beam.in_tolerance == ((node.khz - endpoint.target_khz).abs() <= endpoint.tolerance_khz)
+  }
+
   :endpoint(endpoint) = node.part else return none
   Beam {
     name: endpoint.name,

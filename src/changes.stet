@@ -134,6 +134,8 @@ data Approved is Json { revision: Int }
 
 // A change's edits are fixed, so at the same revision it has the same effect.
 fn approve(head: Head, edit tx: Tx, id: Int, approval: Approval) -> Approved {
+  claim before lab_store.replace(_, _, current, _) { current.revision == approval.revision }
+
   locked = lab_store.lock(edit tx)
   changes = access.changes_to_decide(head)
   change = lock_pending(edit tx, changes, id)

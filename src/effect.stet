@@ -1,7 +1,7 @@
 // What a change does to every beam. This is what the lab head sees before approving it.
 import json { Json }
 import ./beam { Beam }
-import ./lab { Lab }
+import ./lab { Lab, Node }
 import ./part { Millionths, Name, Part }
 import ./refusal { Refusal }
 
@@ -28,6 +28,18 @@ pub data BeamChange {
 pub data PartChange { name: Name, before: Part?, after: Part? }
 
 pub fn between(before: Lab, after: Lab) -> Effect {
+  // No beam changes, comes or goes without being listed, with what it was and what it will be.
+  claim every name: Name {
+    if beam.named(before, name) != beam.named(after, name) {
+      any change in result.changed_beams { change.name == name }
+    }
+  }
+
+  claim every change in result.changed_beams {
+    change.before == beam.named(before, change.name)
+      and change.after == beam.named(after, change.name)
+  }
+
   changed_beams = beam_changes(before, after)
   Effect {
     experiments: experiments_in(changed_beams),
@@ -40,7 +52,26 @@ pub fn between(before: Lab, after: Lab) -> Effect {
   }
 }
 
+// A protected beam that was in tolerance, and is still there, is still in tolerance.
+pub spec fn keeps_protected_beams(before: Lab, after: Lab) -> Bool {
+  every was in before.nodes, now in after.nodes { stays_in_tolerance(was, now) }
+}
+
+spec fn stays_in_tolerance(was: Node, now: Node) -> Bool {
+  if was.part is :endpoint(first)
+      and now.part is :endpoint(second)
+      and first.name == second.name
+      and first.protected
+      and (was.khz - first.target_khz).abs() <= first.tolerance_khz {
+    (now.khz - second.target_khz).abs() <= second.tolerance_khz
+  } else {
+    true
+  }
+}
+
 pub fn require_harmless(before: Lab, after: Lab) {
+  claim if succeeds { keeps_protected_beams(before, after) }
+
   if harmed_beams(before, after).first() is some(name) {
     fail Refusal { part: name, reason: :harms_protected }
   }
@@ -48,8 +79,16 @@ pub fn require_harmless(before: Lab, after: Lab) {
 
 // Names the protected beams that the change would put out of tolerance.
 fn harmed_beams(before: Lab, after: Lab) -> List<Name> {
+  claim if result.is_empty() { keeps_protected_beams(before, after) }
+
   var harmed = List<Name>()
-  for node in before.nodes {
+  for at, node in before.nodes {
+    invariant if harmed.is_empty() {
+      every earlier in before.nodes[..at], later in after.nodes {
+        stays_in_tolerance(earlier, later)
+      }
+    }
+
     was = beam.at(node) else continue
     now = beam.named(after, was.name) else continue
     if is_harmed(was, now) { harmed.push(was.name) }
@@ -67,7 +106,19 @@ fn is_harmed(was: Beam, now: Beam) -> Bool {
 
 fn beam_changes(before: Lab, after: Lab) -> List<BeamChange> {
   var changes = List<BeamChange>()
-  for name in names_in_either(before, after) {
+  names = names_in_either(before, after)
+  for at, name in names {
+    invariant every change in changes {
+      change.before == beam.named(before, change.name)
+        and change.after == beam.named(after, change.name)
+    }
+
+    invariant every done in names[..at] {
+      if beam.named(before, done) != beam.named(after, done) {
+        any change in changes { change.name == done }
+      }
+    }
+
     (was, now) = (beam.named(before, name), beam.named(after, name))
     if was != now { changes.push(BeamChange.of(name, was, now)) }
   }
@@ -96,6 +147,9 @@ pub fn part_changes(before: Lab, after: Lab) -> List<PartChange> {
 }
 
 fn names_in_either(before: Lab, after: Lab) -> List<Name> {
+  claim every node in before.nodes { result.has(node.part.name()) }
+  claim every node in after.nodes { result.has(node.part.name()) }
+
   var names = List<Name>()
   for node in before.nodes { names.push(node.part.name()) }
   for node in after.nodes {

@@ -74,7 +74,11 @@ pub fn Lab.of(parts: [Part]) -> Lab {
   lab
 }
 
-pub fn Lab.find(self, name: Str) -> Size? { @nodes.find_where(node => node.part.name() == name) }
+pub fn Lab.find(self, name: Str) -> Size? {
+  claim every at, node in @nodes { (result == at) == (node.part.name() == name) }
+
+  @nodes.find_where(node => node.part.name() == name)
+}
 
 pub fn Lab.part_named(self, name: Str) -> Part? { @nodes[try @find(name)].part }
 

@@ -51,6 +51,8 @@ pub fn record(edit tx: Tx, take locked: Locked, part: Part) -> Int {
 // Stores the lab as a change leaves it, and returns the new revision. This is the only way to alter
 // or remove a recorded part.
 pub fn replace(edit tx: Tx, _: Head, take locked: Locked, after: Lab) -> Int {
+  claim if succeeds { effect.keeps_protected_beams(old locked.lab, after) }
+
   effect.require_harmless(locked.lab, after)
 
   changes = effect.part_changes(locked.lab, after)

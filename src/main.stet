@@ -12,9 +12,13 @@ import ./access { Role }
 import ./accounts
 import ./changes
 import ./database
+import ./lab_store
 import ./recording
 import ./refusal
 import ./viewing
+
+// A recorded part is only altered or removed by a lab head's approval.
+claim never uses lab_store.replace except [changes.approve]
 
 fn add_routes(edit router: http.Router<Text>) {
   accounts.add_routes(edit router)
