@@ -1,21 +1,30 @@
-// A lab head adds accounts, and hands out their tokens.
+// A lab head adds accounts, and hands out and ends their tokens.
 import json { Json }
 import sql { Row }
 import server/auth
-import server/db { Tx }
+import server/db { Page, Tx }
 import server/http { Created }
+import server/owned
 import server/row
 import server/verbs { Verbs }
 import ./access { Head, Role }
 
 pub fn add_routes(edit router: http.Router<Text>) {
+  router.read("GET /accounts", list_accounts)
   router.change("POST /accounts", add_account)
+  router.change("DELETE /accounts/:id/token", end_token)
 
   // A token is never stored, so a retry can't be sent the same one. It gets a new one.
   router.change("POST /accounts/:id/token", replace_token, key: :ignored)
 }
 
 type Name = Text where 1 <= it.char_count() <= 100
+
+data Account is Json, Row { id: Int, name: Text, role: Role }
+
+fn list_accounts(head: Head, paging: owned.Wanted<100>) -> Page<Account> {
+  db.page<Account>(access.accounts(head), "id", paging.page())
+}
 
 data NewAccount is Json { name: Name, role: Role }
 data Added is Json, Row { id: Int }
@@ -32,4 +41,9 @@ fn replace_token(head: Head, edit tx: Tx, id: Int) -> http.Response {
   token = auth.new_token()
   tx.must_change("update {access.accounts(head)} set token_hash = {token.hash} where id = {id}")
   http.json_with_token(201, "token", token)
+}
+
+// For someone who has left. Their account stays, since their changes name it.
+fn end_token(head: Head, edit tx: Tx, id: Int) {
+  tx.must_change("update {access.accounts(head)} set token_hash = null where id = {id}")
 }

@@ -1,7 +1,9 @@
 // These tests run the real server beside an empty database, on a simulated network and clock.
+import error
 import json
 import keys { FakeKeys }
 import tasks
+import server/access_test { Customer }
 import server/db { Schema }
 import server/scenarios {
   Reply, TestClient, anonymous, as_user, becomes_true, day, kill, start, wait,
@@ -9,7 +11,7 @@ import server/scenarios {
 import server/test_db
 import ./edits { Edit, Removal, WholePart }
 import ./part { Part }
-import ./samples { cooling_khz, endpoint, laser, loss, rubidium_parts, set_shift, tied }
+import ./samples { cooling_khz, endpoint, laser, loss, rubidium_parts, set_shift, shifter, tied }
 
 with scenarios
 
@@ -40,6 +42,15 @@ test "only a head hands out tokens, and a new token ends the last one" {
     expect ann.post("/accounts", `{"name":"ann","role":"head"}`).status() == 403
     expect ann.post("/accounts/2/token", "").status() == 403
     expect head().post("/accounts/2/token", "").status() == 201
+    expect ann.get("/parts").status() == 401
+  })
+}
+
+test "a head lists the accounts, and shuts out a student who has left" {
+  with_server(() => {
+    ann = add_student("ann")
+    expect head().get("/accounts").json_at("items.1") == `{"id":2,"name":"ann","role":"student"}`
+    expect head().delete("/accounts/2/token").status() == 204
     expect ann.get("/parts").status() == 401
   })
 }
@@ -345,4 +356,53 @@ test "when no shifter will do, each says why" {
     expect head().get("/beams/cube/proposals").status() == 404
     expect head().get("/beams/cooling/proposals?target_khz=1.5").status() == 400
   })
+}
+
+test "the database itself refuses to reopen a decided change, or to approve with no effect" {
+  with_server(() => {
+    record_rubidium_lab(head())
+    for _ in 0..2 { _ = ask(head(), [set_shift("common", 80_100)]) }
+    _ = head().post("/changes/1/reject", "")
+
+    with db.Pool = db.new_pool(), db.Db = test_db.of_scene() {
+      expect db.transaction(tx => tx.execute("""
+        update lab_change set status = 'pending', decided_by = null, decided_at = null where id = 1
+        """)) fails error.Error { status: 500, .. }
+      expect db.transaction(tx => tx.execute("""
+        update lab_change set status = 'approved', decided_by = 1, decided_at = now() where id = 2
+        """)) fails error.Error { cause: :constraint("approval_keeps_its_effect"), .. }
+    }
+  })
+}
+
+fn set_up_student(name: Str) -> Customer {
+  student = add_student(name)
+  _ = record(student, laser("{name}-laser", 0))
+  _ = record(student, shifter("{name}-aom", "{name}-laser", 0))
+  _ = record(student, endpoint("{name}-beam", "{name}-aom", 0))
+  _ = student.get("/beams/{name}-beam")
+  _ = student.get("/beams/{name}-beam/proposals")
+  steps: List<Edit> = [set_shift("{name}-aom", 1)]
+  _ = preview(student, steps)
+  for _ in 0..3 { _ = ask(student, steps) }
+  _ = review_and_approve(ask(student, steps).int_at("id"))
+
+  // A student may record new parts, so only these are watched.
+  recorded: List<Text> = ["{name}-laser", "{name}-aom", "{name}-beam"]
+  Customer {
+    people: [student],
+    staff: [head()],
+    staff_only: ["/accounts/*", "/changes/:id/approve", "/changes/:id/reject"],
+    never_changes: [
+      ([student], "select * from part where name = any({recorded}) order by name"),
+      ([student], "select * from lab_change where status in ('approved', 'rejected') order by id"),
+      ([student], "select id, name, role, token_hash::text from account order by id"),
+    ],
+  }
+}
+
+// This finds each route by itself, including any that's added later.
+test "no route lets a stranger in, or a student do a head's work" {
+  set_time_limit(5m)
+  access_test.run(with_server, set_up_student, [:shared("/*")], read_rows: test_db.rows)
 }
