@@ -20,7 +20,12 @@ pub Beam is Json { is_saved = true }
 pub fn at(node: Node) -> Beam? {
   claim (result is not none) == (node.part is :endpoint(_))
   claim if result is some(beam) and node.part is :endpoint(endpoint) {
-    beam.frequency_khz == node.khz
+    beam.name == endpoint.name
+      and beam.experiment == endpoint.experiment
+      and beam.target_khz == endpoint.target_khz
+      and beam.tolerance_khz == endpoint.tolerance_khz
+      and beam.protected == endpoint.protected
+      and beam.frequency_khz == node.khz
       and beam.power_mw == node.received_mw
       and beam.in_tolerance == ((node.khz - endpoint.target_khz).abs() <= endpoint.tolerance_khz)
   }
@@ -38,7 +43,15 @@ pub fn at(node: Node) -> Beam? {
   }
 }
 
-pub fn named(lab: Lab, name: Str) -> Beam? { at(lab.nodes[try lab.find(name)]) }
+pub fn named(lab: Lab, name: Str) -> Beam? {
+  claim every node in lab.nodes {
+    if node.part.name() == name { result == at(node) }
+  }
+
+  claim result is none or any node in lab.nodes { node.part.name() == name }
+
+  at(lab.nodes[try lab.find(name)])
+}
 
 pub fn all(lab: Lab) -> List<Beam> { lab.nodes.filter_map(node => at(node)) }
 
