@@ -1,5 +1,14 @@
 // A service that follows a lab's laser light from its lasers to the atoms. Any number of copies can
 // share the database.
+//
+// What must never happen, and what stops it. NOTES.md has these rules in full.
+// - A frequency is wrong, light is made or counted twice, or ties form a loop. The claims on Lab,
+//   in lab.stet, rule those out.
+// - A proposal leaves a shifter's range or spoils a protected beam. See the claims on
+//   `proposal.advise`.
+// - An approval spoils a protected beam. `lab_store.replace` refuses that.
+// - A beam changes in a way that no head saw. Only `changes.approve` replaces parts, and only at
+//   the revision that the head gives.
 
 import cores
 import keys
