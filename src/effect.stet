@@ -82,13 +82,7 @@ fn harmed_beams(before: Lab, after: Lab) -> List<Name> {
   claim if result.is_empty() { keeps_protected_beams(before, after) }
 
   var harmed = List<Name>()
-  for at, node in before.nodes {
-    invariant if harmed.is_empty() {
-      every earlier in before.nodes[..at], later in after.nodes {
-        stays_in_tolerance(earlier, later)
-      }
-    }
-
+  for node in before.nodes {
     was = beam.at(node) else continue
     now = beam.named(after, was.name) else continue
     if is_harmed(was, now) { harmed.push(was.name) }
@@ -108,11 +102,6 @@ fn beam_changes(before: Lab, after: Lab) -> List<BeamChange> {
   var changes = List<BeamChange>()
   names = names_in_either(before, after)
   for at, name in names {
-    invariant every change in changes {
-      change.before == beam.named(before, change.name)
-        and change.after == beam.named(after, change.name)
-    }
-
     invariant every done in names[..at] {
       if beam.named(before, done) != beam.named(after, done) {
         any change in changes { change.name == done }

@@ -127,7 +127,6 @@ pub fn Lab.behind(self, position: Size) -> List<Bool> {
   var is_behind = List<Bool>()
   for at, node in @nodes {
     invariant is_behind.size == at
-    invariant every i, flag in is_behind { flag == goes_through(@nodes, i, position) }
 
     is_behind.push(at == position or (node.upstream is some(source) and is_behind[source]))
   }

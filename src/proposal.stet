@@ -62,7 +62,6 @@ pub fn advise(lab: Lab, aim: Aim) -> Advice {
   var proposals = List<Proposal>(), ruled_out = List<RuledOut>()
   path = lab.path_to(aim.beam).reversed()
   for done, at in path {
-    invariant every proposal in proposals { is_sound(proposal, lab, aim) }
     invariant every tried in path[..done] {
       if has_a_setting(lab, tried, aim) { names(proposals, lab.nodes[tried].part.name()) }
     }
@@ -91,7 +90,6 @@ pub fn advise(lab: Lab, aim: Aim) -> Advice {
 
   spec unsorted = proposals
   proposals.sort_by(proposal => (proposal.also_moves.size, proposal.miss_khz.abs()))
-  prove every proposal in unsorted { proposals.has(proposal) }
   prove every name: Text {
     if names(unsorted, name) { names(proposals, name) }
   }

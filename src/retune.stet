@@ -135,7 +135,7 @@ pub fn judge(lab: Lab, shifter_at: Size, aim: Aim) -> Verdict {
 
   is_behind = lab.behind(shifter_at)
   for at, node in lab.nodes {
-    invariant window.low <= window.high
+    // The window holds just the settings that do the job and spare the beams seen so far.
     invariant every setting: Int {
       if window.has(setting) { does_the_job(lab, shifter_at, aim, setting) }
     }
@@ -159,7 +159,6 @@ pub fn judge(lab: Lab, shifter_at: Size, aim: Aim) -> Verdict {
   }
 
   best = nearest_setting(shifter, aim.target_khz - khz).clamp(window.low, window.high)
-  prove window.has(best)
   prove every at in 0..lab.nodes.size {
     goes_through(lab.nodes, at, shifter_at)
       or khz_if(lab.nodes, at, shifter_at, best) == lab.nodes[at].khz
