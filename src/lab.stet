@@ -1,6 +1,8 @@
 // The family tree of a lab's light: which part comes from which, and the frequency and the power
 // at each.
-import ./part { Milliwatts, Part, makes_no_light }
+part proofs/power
+
+import ./part { Milliwatts, Part, are_outputs_of, makes_no_light }
 import ./refusal { Refusal }
 
 pub const max_parts = 1_000
@@ -41,6 +43,11 @@ pub type Lab { pub readonly nodes: List<Node> }
     }
   }
   claim every node in @nodes { makes_no_light(node.part, node.received_mw, node.outputs_mw) }
+  // Each output has just the power that the part's own figures give, and a laser receives none.
+  claim every node in @nodes { are_outputs_of(node.part, node.received_mw, node.outputs_mw) }
+  claim every node in @nodes {
+    if node.part is :laser(_) | :tied_laser(_) { node.received_mw == 0 }
+  }
 
 spec fn source_khz(nodes: [Node], node: Node) -> Int {
   if node.upstream is some(up) and up < nodes.size { nodes[up].khz } else { 0 }

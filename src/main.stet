@@ -3,7 +3,7 @@
 //
 // What must never happen, and what stops it. NOTES.md has these rules in full.
 // - A frequency is wrong, light is made or counted twice, or ties form a loop. The claims on Lab,
-//   in lab.stet, rule those out.
+//   in lab.stet, rule those out, and proofs/power.stet adds up the whole lab's light.
 // - A proposal leaves a shifter's range or spoils a protected beam. See the claims on
 //   `proposal.advise`.
 // - An approval spoils a protected beam. `lab_store.replace` refuses that.

@@ -93,6 +93,10 @@ pub fn Part.name(self) -> read Name {
 
 // The part that this one's frequency comes from. Only a reference laser has none.
 pub fn Part.source(self) -> read Name? {
+  claim (result is none) == (self is :laser(_))
+  claim if self is :tied_laser(laser) { result == laser.tied_to }
+  claim if feed_of(self) is some((from, _)) { result == from }
+
   match self {
     :laser(_) => none
     :tied_laser(laser) => laser.tied_to
@@ -105,12 +109,25 @@ pub fn Part.source(self) -> read Name? {
 
 // The output of its source whose light this part takes. A laser makes its own light.
 pub fn Part.output_taken(self) -> Output? {
+  claim if feed_of(self) is some((_, output)) { result == output } else { result is none }
+
   match self {
     :laser(_) | :tied_laser(_) => none
     :splitter(splitter) => splitter.output
     :loss(loss) => loss.output
     :shifter(shifter) => shifter.output
     :endpoint(endpoint) => endpoint.output
+  }
+}
+
+// The part and the output that a student gave. Keep this apart from the two functions that it
+// checks.
+spec fn feed_of(part: Part) -> (Name, Output)? {
+  match part {
+    :laser(_) | :tied_laser(_) => none
+    :splitter(Splitter { from, output, .. }) | :loss(Loss { from, output, .. }) => (from, output)
+    :shifter(Shifter { from, output, .. }) | :endpoint(Endpoint { from, output, .. }) =>
+      (from, output)
   }
 }
 
@@ -126,6 +143,7 @@ pub fn Part.added_khz(self) -> Int {
 
 // The power at each of this part's outputs, when it receives this much.
 pub fn Part.outputs_mw(self, received: Milliwatts) -> List<Milliwatts> {
+  claim are_outputs_of(self, received, result)
   claim makes_no_light(self, received, result)
 
   match self {
@@ -138,6 +156,35 @@ pub fn Part.outputs_mw(self, received: Milliwatts) -> List<Milliwatts> {
   }
 }
 
+// What the spec says that a part puts out. Keep this apart from `Part.outputs_mw`, which it checks.
+pub spec fn are_outputs_of(part: Part, received: Milliwatts, outputs: [Milliwatts]) -> Bool {
+  outputs.size == output_count(part)
+    and every n, output in outputs { output.units == nanowatts_out(part, received.units, n) }
+}
+
+pub spec fn output_count(part: Part) -> Int {
+  if part is :splitter(splitter) { return splitter.shares.size }
+  if part is :endpoint(_) { 0 } else { 1 }
+}
+
+// Here outputs are counted from 0.
+pub spec fn nanowatts_out(part: Part, received: Int, n: Int) -> Int {
+  match part {
+    :laser(laser) => laser.power_mw.units
+    :tied_laser(laser) => laser.power_mw.units
+    :splitter(splitter) => passed(received, splitter.shares.get(n) else 0, times: 1)
+    :loss(loss) => passed(received, loss.transmission, times: 1)
+    :shifter(shifter) => passed(received, shifter.efficiency, times: shifter.passes)
+    :endpoint(_) => 0
+  }
+}
+
+// Each pass is rounded down to the nanowatt.
+spec fn passed(nanowatts: Int, fraction: Fraction, times: Int) -> Int {
+  if times <= 0 { return nanowatts }
+  (passed(nanowatts, fraction, times - 1) * fraction.units).floor_div(1_000_000)
+}
+
 // Only a laser puts out more power than it receives.
 pub spec fn makes_no_light(part: Part, received: Milliwatts, outputs: [Milliwatts]) -> Bool {
   part is :laser(_) | :tied_laser(_) or outputs.sum(output => output.units) <= received.units
@@ -147,12 +194,15 @@ pub spec fn makes_no_light(part: Part, received: Milliwatts, outputs: [Milliwatt
 fn attenuate(power: Milliwatts, fraction: Fraction) -> Milliwatts {
   claim 0 <= power.units * fraction.units - result.units * 1_000_000 < 1_000_000
   claim result <= power
+  claim result.units == passed(power.units, fraction, times: 1)
 
   Millionths.units(power.units * fraction.units / 1_000_000)
 }
 
 fn split(power: Milliwatts, shares: Shares) -> List<Milliwatts> {
   claim result.sum(output => output.units) <= power.units
+  claim result.size == shares.size
+  claim every n, output in result { output.units == passed(power.units, shares[n], times: 1) }
 
   var outputs = List<Milliwatts>()
   for at, share in shares {
@@ -167,9 +217,15 @@ fn split(power: Milliwatts, shares: Shares) -> List<Milliwatts> {
 
 fn Shifter.transmit(self, received: Milliwatts) -> Milliwatts {
   claim result <= received
+  claim result.units == passed(received.units, @efficiency, times: @passes)
 
   var power = received
-  for _ in 0..@passes { power = attenuate(power, @efficiency) }
+  for pass in 0..@passes {
+    invariant power.units == passed(received.units, @efficiency, times: pass)
+
+    power = attenuate(power, @efficiency)
+  }
+
   power
 }
 
