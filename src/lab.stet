@@ -1,8 +1,8 @@
 // The family tree of a lab's light: which part comes from which, and the frequency and the power
 // at each.
-part proofs/power
+part proofs/connecting, proofs/power
 
-import ./part { Milliwatts, Part, are_outputs_of, makes_no_light }
+import ./part { Milliwatts, Part, are_outputs_of, makes_no_light, output_count }
 import ./refusal { Refusal }
 
 pub const max_parts = 1_000
@@ -18,6 +18,7 @@ pub data Node {
 
 // Each part comes after its source, so there can be no loop.
 pub type Lab { pub readonly nodes: List<Node> }
+  claim @nodes.size <= max_parts
   // Every part but a reference laser follows the part that it names, and no two have one name.
   claim every at, node in @nodes {
     match node.upstream {
@@ -30,6 +31,8 @@ pub type Lab { pub readonly nodes: List<Node> }
   }
   // Each frequency is its source's, plus the part's own shift.
   claim every node in @nodes { node.khz == source_khz(@nodes, node) + shift_of(node.part) }
+  // So a frequency never overflows.
+  claim every at, node in @nodes { node.khz.abs() <= (at + 1) * 5_000_000_000_000 }
   // A part receives what's at the output that it takes, no other part takes that output, and only
   // a laser puts out more than it receives.
   claim every node in @nodes {
@@ -74,10 +77,92 @@ pub spec fn goes_through(nodes: [Node], at: Int, ancestor: Int) -> Bool {
   at == ancestor or (node.upstream is some(up) and up < at and goes_through(nodes, up, ancestor))
 }
 
+// The parts are the lab's, each once, in any order.
+pub spec fn has_just(lab: Lab, parts: [Part]) -> Bool {
+  have_own_names(parts)
+    and (every node in lab.nodes { parts.has(node.part) })
+    and every part in parts {
+      any node in lab.nodes { node.part == part }
+    }
+}
+
+// These are the lab's parts in some order, though their frequencies and powers may differ.
+pub spec fn are_wired_like(parts: [Part], lab: Lab) -> Bool {
+  have_own_names(parts)
+    and (every part in parts {
+      any node in lab.nodes { is_wired_like(part, node.part) }
+    })
+    and every node in lab.nodes {
+      any part in parts { is_wired_like(part, node.part) }
+    }
+}
+
+pub spec fn is_wired_like(part: Part, other: Part) -> Bool {
+  part.name() == other.name()
+    and part.source() == other.source()
+    and part.output_taken() == other.output_taken()
+    and output_count(part) == output_count(other)
+}
+
+pub spec fn have_own_names(parts: [Part]) -> Bool {
+  every i, a in parts, j, b in parts { i == j or a.name() != b.name() }
+}
+
+// The lab has the node's part, with the same frequency and powers.
+pub spec fn has_node_like(lab: Lab, node: Node) -> Bool {
+  any own in lab.nodes {
+    own.part == node.part
+      and own.khz == node.khz
+      and own.received_mw == node.received_mw
+      and own.outputs_mw == node.outputs_mw
+  }
+}
+
 // Connects parts that come in any order.
 pub fn Lab.of(parts: [Part]) -> Lab {
+  claim if succeeds { has_just(result, parts) }
+
+  // Parts that could make a lab are never refused.
+  claim every like: Lab {
+    if are_wired_like(parts, like) { succeeds }
+  }
+
+  // A lab whose parts were stored is read back with the light that it had, whatever their order.
+  claim every saved: Lab {
+    if has_just(saved, parts) {
+      succeeds and every node in saved.nodes { has_node_like(result, node) }
+    }
+  }
+
+  claim never panics
+
+  prove every saved: Lab {
+    if has_just(saved, parts) { are_wired_like(parts, saved) }
+  }
+
   var lab = Lab { nodes: [] }
-  for at in sources_first(parts) { lab.add(parts[at]) }
+  order = sources_first(parts)
+  for done, at in order {
+    invariant is_start_of(lab, parts, order) and lab.nodes.size == done
+
+    prove every like: Lab {
+      if are_wired_like(parts, like) { fits(lab, parts[at]) }
+    } by {
+      next_part_fits(lab, parts, order, like)
+    }
+
+    lab.add(parts[at])
+  }
+
+  prove has_just(lab, parts)
+  prove every saved: Lab {
+    if has_just(saved, parts) {
+      every node in saved.nodes { has_node_like(lab, node) }
+    }
+  } by {
+    same_parts_give_same_light(saved, lab, parts)
+  }
+
   lab
 }
 
@@ -87,7 +172,15 @@ pub fn Lab.find(self, name: Str) -> Size? {
   @nodes.find_where(node => node.part.name() == name)
 }
 
-pub fn Lab.part_named(self, name: Str) -> Part? { @nodes[try @find(name)].part }
+pub fn Lab.part_named(self, name: Str) -> Part? {
+  claim every node in @nodes {
+    if node.part.name() == name { result == node.part }
+  }
+
+  claim result is none or any node in @nodes { node.part.name() == name }
+
+  @nodes[try @find(name)].part
+}
 
 // The positions of the parts from the reference laser to this one.
 pub fn Lab.path_to(self, position: Size) -> List<Size> {
@@ -141,8 +234,27 @@ pub fn Lab.behind(self, position: Size) -> List<Bool> {
   is_behind
 }
 
+// The lab has room for the part, its name is new, and it has a source with a free output.
+pub spec fn fits(lab: Lab, part: Part) -> Bool {
+  lab.nodes.size < max_parts
+    and (every node in lab.nodes {
+      node.part.name() != part.name() and not compete(node.part, part)
+    })
+    and (part is :laser(_) or any node in lab.nodes { can_feed(node.part, part) })
+}
+
+spec fn compete(a: Part, b: Part) -> Bool {
+  a.output_taken() is not none and a.output_taken() == b.output_taken() and a.source() == b.source()
+}
+
+spec fn can_feed(source: Part, part: Part) -> Bool {
+  part.source() == source.name() and (part.output_taken() else 0) <= output_count(source)
+}
+
 // Adds a part whose source is already in the lab.
 pub fn Lab.add(edit self, take part: Part) {
+  claim succeeds == fits(old self, old part)
+
   // Recording a part changes no light that's already there.
   claim if succeeds {
     @nodes.size == old @nodes.size + 1 and @nodes[..old @nodes.size] == old @nodes
@@ -178,27 +290,57 @@ fn Lab.light_for(self, part: Part, source: Size) -> Milliwatts {
 
 // Returns the parts' positions, with each part after its source.
 fn sources_first(parts: [Part]) -> List<Size> {
+  claim if succeeds { have_own_names(parts) and is_whole_order(parts, result) }
+  claim every like: Lab {
+    if are_wired_like(parts, like) { succeeds }
+  }
+
   var positions = Map<Text, Size>()
   for at, part in parts {
+    invariant every name, i in positions { i < at and parts[i].name() == name }
+    invariant every i in 0..at { positions.get(parts[i].name()) == i }
+
     if positions.has(part.name()) { fail Refusal { part: part.name(), reason: :name_taken } }
     positions[part.name()] = at
   }
 
   var order = List<Size>(), is_placed = List.filled(parts.size, false)
   for start in 0..parts.size {
+    invariant is_placed.size == parts.size and is_order(parts, order)
+    invariant every i in 0..parts.size { is_placed[i] == order.has(i) }
+    invariant every i in 0..start { is_placed[i] }
+
     // Climb to a part that's placed or has no source here, and place the parts on the way back.
     var climbed = Set<Size>(), next: Size? = start
     while next is some(at) and not is_placed[at] {
+      invariant is_climb(parts, climbed.keys(), next)
+      invariant (climbed.keys().first() else next) == start
+      invariant every step in climbed.keys() { not is_placed[step] }
+
+      prove every like: Lab {
+        if are_wired_like(parts, like) { not climbed.has(at) }
+      } by {
+        climb_never_returns(parts, climbed.keys(), at, like)
+      }
+
       if climbed.has(at) { fail Refusal { part: parts[at].name(), reason: :in_a_loop } }
       climbed.add(at)
       next = if parts[at].source() is some(source) { positions.get(source) } else { none }
     }
 
-    for at in climbed.keys().reversed() {
+    descent = climbed.keys().reversed()
+    for done, at in descent {
+      invariant is_placed.size == parts.size and is_order(parts, order)
+      invariant every i in 0..parts.size { is_placed[i] == order.has(i) }
+      invariant every i in 0..start { is_placed[i] }
+      invariant every i, step in descent { is_placed[step] == (i < done) }
+      invariant if next is some(top) { is_placed[top] }
+
       is_placed[at] = true
       order.push(at)
     }
   }
 
+  proof lists_each_once(parts, order)
   order
 }
