@@ -26,11 +26,8 @@ data Filter is http.Query { experiment: Text? = none }
 data BeamList is Json { revision: Int, beams: List<Beam> }
 
 fn list_beams(_: Member, edit tx: Tx, filter: Filter) -> BeamList {
-  stored = lab_store.load(edit tx)
-  var beams = beam.all(stored.lab)
-  if filter.experiment is some(experiment) { beams.retain(one => one.experiment == experiment) }
-  beams.sort_by(one => (one.experiment[..], one.name[..]))
-  BeamList { revision: stored.revision, beams }
+  lab_store.Stored { revision, lab } = lab_store.load(edit tx)
+  BeamList { revision, beams: beam.listing(lab, filter.experiment) }
 }
 
 data Lineage is Json { revision: Int, beam: Beam, ancestry: List<Ancestor> }
