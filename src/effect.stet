@@ -40,6 +40,10 @@ pub fn between(before: Lab, after: Lab) -> Effect {
       and change.after == beam.named(after, change.name)
   }
 
+  // The head is warned of just the beams that would block an approval.
+  claim every name: Name { result.harmed_beams.has(name) == harms(before, after, name) }
+  claim result.harmed_beams.is_empty() == keeps_protected_beams(before, after)
+
   changed_beams = beam_changes(before, after)
   Effect {
     experiments: experiments_in(changed_beams),
@@ -52,8 +56,32 @@ pub fn between(before: Lab, after: Lab) -> Effect {
   }
 }
 
-// A protected beam that was in tolerance, and is still there, is still in tolerance.
+// Rule 4 as NOTES.md gives it. A beam that's protected before or after a change may only end out of
+// tolerance if it began so, and hasn't moved. Keep this apart from `is_harmed`, which it checks.
+pub spec fn is_spared(was: Node, now: Node) -> Bool {
+  if was.part is :endpoint(first)
+      and now.part is :endpoint(second)
+      and first.name == second.name
+      and (first.protected or second.protected)
+      and (now.khz - second.target_khz).abs() > second.tolerance_khz {
+    (was.khz - first.target_khz).abs() > first.tolerance_khz and now.khz == was.khz
+  } else {
+    true
+  }
+}
+
 pub spec fn keeps_protected_beams(before: Lab, after: Lab) -> Bool {
+  every was in before.nodes, now in after.nodes { is_spared(was, now) }
+}
+
+spec fn harms(before: Lab, after: Lab, name: Str) -> Bool {
+  any was in before.nodes, now in after.nodes {
+    was.part.name() == name and not is_spared(was, now)
+  }
+}
+
+// The harm itself: a protected beam that was in tolerance, and is still there, no longer is.
+pub spec fn spoils_no_beam(before: Lab, after: Lab) -> Bool {
   every was in before.nodes, now in after.nodes { stays_in_tolerance(was, now) }
 }
 
@@ -70,7 +98,11 @@ spec fn stays_in_tolerance(was: Node, now: Node) -> Bool {
 }
 
 pub fn require_harmless(before: Lab, after: Lab) {
-  claim if succeeds { keeps_protected_beams(before, after) }
+  claim succeeds == keeps_protected_beams(before, after)
+  claim if succeeds { spoils_no_beam(before, after) }
+  claim if fails Refusal(why) {
+    why.reason == :harms_protected and harms(before, after, why.part)
+  }
 
   if harmed_beams(before, after).first() is some(name) {
     fail Refusal { part: name, reason: :harms_protected }
@@ -79,10 +111,16 @@ pub fn require_harmless(before: Lab, after: Lab) {
 
 // Names the protected beams that the change would put out of tolerance.
 fn harmed_beams(before: Lab, after: Lab) -> List<Name> {
-  claim if result.is_empty() { keeps_protected_beams(before, after) }
+  claim every name: Name { result.has(name) == harms(before, after, name) }
+  claim result.is_empty() == keeps_protected_beams(before, after)
 
   var harmed = List<Name>()
-  for node in before.nodes {
+  for at, node in before.nodes {
+    invariant every name in harmed { harms(before, after, name) }
+    invariant every done in before.nodes[..at], now in after.nodes {
+      is_spared(done, now) or harmed.has(done.part.name())
+    }
+
     was = beam.at(node) else continue
     now = beam.named(after, was.name) else continue
     if is_harmed(was, now) { harmed.push(was.name) }

@@ -1,5 +1,7 @@
 import ./edits { Edit, Removal, WholePart }
-import ./samples { endpoint, loss, repump_khz, rubidium_parts, set_shift, set_target }
+import ./samples {
+  cooling_khz, endpoint, imaging_khz, loss, repump_khz, rubidium_parts, set_shift, set_target,
+}
 
 fn effect_of(steps: [Edit], already: [Edit] = []) -> Effect {
   lab = edits.apply(Lab.of(rubidium_parts()), already)
@@ -52,4 +54,18 @@ test "a beam that's already out of tolerance may stay where it is, or come in" {
   expect effect_of([set_shift("imaging-aom", -109_000)], already).harmed_beams.is_empty()
   expect effect_of([set_shift("cooling-aom", 80_250)], already).harmed_beams.is_empty()
   expect effect_of([set_shift("cooling-aom", 80_251)], already).harmed_beams == ["cooling"]
+}
+
+test "a beam can't gain protection and be spoiled in one change" {
+  guarded = replacing(endpoint("imaging", "fiber", imaging_khz))
+  expect effect_of([guarded, set_shift("imaging-aom", -109_500)]).harmed_beams.is_empty()
+  expect effect_of([guarded, set_shift("imaging-aom", -109_499)]).harmed_beams == ["imaging"]
+}
+
+test "a beam can't be spoiled by removing it and adding it again, or by narrowing its tolerance" {
+  again = Edit.add(WholePart { part: endpoint("cooling", "cooling-aom", 0, protected: false) })
+  expect effect_of([:remove(Removal { name: "cooling" }), again]).harmed_beams == ["cooling"]
+
+  narrowed = replacing(endpoint("cooling", "cooling-aom", cooling_khz, tolerance_khz: 99))
+  expect effect_of([narrowed], [set_shift("common", 80_100)]).harmed_beams == ["cooling"]
 }

@@ -52,6 +52,7 @@ pub fn record(edit tx: Tx, take locked: Locked, part: Part) -> Int {
 // or remove a recorded part.
 pub fn replace(edit tx: Tx, _: Head, take locked: Locked, after: Lab) -> Int {
   claim if succeeds { effect.keeps_protected_beams(old locked.lab, after) }
+  claim if succeeds { effect.spoils_no_beam(old locked.lab, after) }
 
   effect.require_harmless(locked.lab, after)
 
