@@ -25,7 +25,38 @@ pub data BeamChange {
   after: Beam?,
 }
 
+spec fn BeamChange.shows_a_difference(self) -> Bool {
+  @before != @after
+    and if @before is some(was) and @after is some(now) {
+      @moved_khz is some(moved)
+        and was.frequency_khz + moved == now.frequency_khz
+        and @gained_mw is some(gained)
+        and was.power_mw.units + gained.units == now.power_mw.units
+    } else {
+      @moved_khz is none and @gained_mw is none
+    }
+}
+
+spec fn BeamChange.concerns(self, experiment: Name) -> Bool {
+  @before?.experiment == experiment or @after?.experiment == experiment
+}
+
 pub data PartChange { name: Name, before: Part?, after: Part? }
+
+// Each part that differs is listed once, with what it was and what it will be, and no other is.
+pub spec fn are_part_changes(changes: [PartChange], before: Lab, after: Lab) -> Bool {
+  changes.all_distinct(change => change.name)
+    and (every change in changes {
+      change.before == before.part_named(change.name)
+        and change.after == after.part_named(change.name)
+        and change.before != change.after
+    })
+    and every name: Name {
+      if before.part_named(name) != after.part_named(name) {
+        any change in changes { change.name == name }
+      }
+    }
+}
 
 pub fn between(before: Lab, after: Lab) -> Effect {
   // No beam changes, comes or goes without being listed, with what it was and what it will be.
@@ -40,16 +71,35 @@ pub fn between(before: Lab, after: Lab) -> Effect {
       and change.after == beam.named(after, change.name)
   }
 
+  // The rest of what the head sees is true too.
+  claim every change in result.changed_beams { change.shows_a_difference() }
+  claim result.changed_beams.all_distinct(change => change.name)
+  claim every name: Name {
+    result.unchanged_beams.has(name)
+      == (beam.named(before, name) is some(was) and beam.named(after, name) == was)
+  }
+
+  claim every experiment: Name {
+    result.experiments.has(experiment)
+      == any change in result.changed_beams { change.concerns(experiment) }
+  }
+
+  claim are_part_changes(result.changed_parts, before, after)
+
   // The head is warned of just the beams that would block an approval.
   claim every name: Name { result.harmed_beams.has(name) == harms(before, after, name) }
   claim result.harmed_beams.is_empty() == keeps_protected_beams(before, after)
 
   changed_beams = beam_changes(before, after)
+  prove every name: Name {
+    changed_beams.any(change => change.name == name)
+      == (beam.named(before, name) != beam.named(after, name))
+  }
+
   Effect {
     experiments: experiments_in(changed_beams),
     harmed_beams: harmed_beams(before, after),
-    unchanged_beams: beam.all(before)
-      .map(one => one.name)
+    unchanged_beams: beam_names(before)
       .filter(name => not changed_beams.any(change => change.name == name)),
     changed_beams,
     changed_parts: part_changes(before, after),
@@ -136,10 +186,32 @@ fn is_harmed(was: Beam, now: Beam) -> Bool {
   was.in_tolerance or now.frequency_khz != was.frequency_khz
 }
 
+fn beam_names(lab: Lab) -> List<Name> {
+  claim every name: Name { result.has(name) == (beam.named(lab, name) is not none) }
+
+  beam.all(lab).map(one => one.name)
+}
+
 fn beam_changes(before: Lab, after: Lab) -> List<BeamChange> {
+  claim every name: Name {
+    if beam.named(before, name) != beam.named(after, name) {
+      any change in result { change.name == name }
+    }
+  }
+
+  claim every change in result {
+    change.before == beam.named(before, change.name)
+      and change.after == beam.named(after, change.name)
+      and change.shows_a_difference()
+  }
+
+  claim result.all_distinct(change => change.name)
+
   var changes = List<BeamChange>()
   names = names_in_either(before, after)
   for at, name in names {
+    invariant changes.all_distinct(change => change.name)
+    invariant every change in changes { names[..at].has(change.name) }
     invariant every done in names[..at] {
       if beam.named(before, done) != beam.named(after, done) {
         any change in changes { change.name == done }
@@ -164,8 +236,19 @@ fn BeamChange.of(name: Name, before: Beam?, after: Beam?) -> BeamChange {
 }
 
 pub fn part_changes(before: Lab, after: Lab) -> List<PartChange> {
+  claim are_part_changes(result, before, after)
+
   var changes = List<PartChange>()
-  for name in names_in_either(before, after) {
+  names = names_in_either(before, after)
+  for at, name in names {
+    invariant changes.all_distinct(change => change.name)
+    invariant every change in changes { names[..at].has(change.name) }
+    invariant every done in names[..at] {
+      if before.part_named(done) != after.part_named(done) {
+        any change in changes { change.name == done }
+      }
+    }
+
     (was, now) = (before.part_named(name), after.part_named(name))
     if was != now { changes.push(PartChange { name, before: was, after: now }) }
   }
@@ -176,10 +259,16 @@ pub fn part_changes(before: Lab, after: Lab) -> List<PartChange> {
 fn names_in_either(before: Lab, after: Lab) -> List<Name> {
   claim every node in before.nodes { result.has(node.part.name()) }
   claim every node in after.nodes { result.has(node.part.name()) }
+  claim result.all_distinct(name => name)
 
   var names = List<Name>()
   for node in before.nodes { names.push(node.part.name()) }
-  for node in after.nodes {
+  for at, node in after.nodes {
+    invariant names.all_distinct(name => name)
+    invariant every name in names {
+      before.find(name) is not none or any i in 0..at { after.nodes[i].part.name() == name }
+    }
+
     if before.find(node.part.name()) is none { names.push(node.part.name()) }
   }
 
@@ -188,8 +277,16 @@ fn names_in_either(before: Lab, after: Lab) -> List<Name> {
 
 // A beam that goes from one experiment to another counts for both.
 fn experiments_in(changes: [BeamChange]) -> List<Name> {
+  claim every experiment: Name {
+    result.has(experiment) == any change in changes { change.concerns(experiment) }
+  }
+
   var experiments = Set<Name>()
-  for change in changes {
+  for at, change in changes {
+    invariant every experiment: Name {
+      experiments.has(experiment) == any done in changes[..at] { done.concerns(experiment) }
+    }
+
     if change.before is some(was) { experiments.add(was.experiment) }
     if change.after is some(now) { experiments.add(now.experiment) }
   }
