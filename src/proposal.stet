@@ -2,8 +2,8 @@
 import json { Json }
 import ./edits { Edit, NewShift, NewTarget }
 import ./lab { Lab, goes_through }
-import ./part { Name, ShiftKhz }
-import ./retune { Aim, is_allowed, keeps_others_in_tolerance, khz_if }
+import ./part { Endpoint, Name, ShiftKhz }
+import ./retune { Aim, is_allowed, keeps_others_in_tolerance, khz_if, miss }
 
 pub data Advice { proposals: List<Proposal>, ruled_out: List<RuledOut> }
 
@@ -25,11 +25,36 @@ pub RuledOut is Json
 // The proposal names the shifter at this position, and tells the truth about its setting.
 spec fn describes(proposal: Proposal, lab: Lab, at: Int, aim: Aim) -> Bool {
   lab.nodes.get(at)?.part is some(:shifter(shifter))
+    and lab.nodes.get(aim.beam)?.part is some(:endpoint(endpoint))
     and proposal.shifter == shifter.name
     and proposal.frequency_khz == khz_if(lab.nodes, aim.beam, at, proposal.shift_khz)
-    and proposal.edits.first() is some(:set_shift(first))
-    and first.shifter == shifter.name
-    and first.shift_khz == proposal.shift_khz
+    and proposal.miss_khz == proposal.frequency_khz - aim.target_khz
+    and are_just(
+      proposal.edits,
+      NewShift { shifter: shifter.name, shift_khz: proposal.shift_khz },
+      endpoint,
+      aim,
+    )
+    and (every other, node in lab.nodes {
+      proposal.also_moves.has(node.part.name())
+        == (other != aim.beam
+          and node.part is :endpoint(_)
+          and khz_if(lab.nodes, other, at, proposal.shift_khz) != node.khz)
+    })
+    and every name in proposal.also_moves {
+      any node in lab.nodes { node.part.name() == name }
+    }
+}
+
+// The edits set the one shifter, and the beam's target if that's new.
+spec fn are_just(edits: [Edit], shift: NewShift, beam: Endpoint, aim: Aim) -> Bool {
+  target = NewTarget { beam: beam.name, target_khz: aim.target_khz }
+  edits.first() == Edit.set_shift(shift)
+    and if aim.target_khz == beam.target_khz {
+      edits.size == 1
+    } else {
+      edits.size == 2 and edits[1] == :set_target(target)
+    }
 }
 
 spec fn is_sound(proposal: Proposal, lab: Lab, aim: Aim) -> Bool {
@@ -37,6 +62,13 @@ spec fn is_sound(proposal: Proposal, lab: Lab, aim: Aim) -> Bool {
     describes(proposal, lab, at, aim)
       and is_allowed(lab, at, aim, proposal.shift_khz)
       and keeps_others_in_tolerance(lab, at, aim, proposal.shift_khz)
+      and is_closest(lab, at, aim, proposal.shift_khz)
+  }
+}
+
+spec fn is_closest(lab: Lab, at: Int, aim: Aim, setting: Int) -> Bool {
+  every other: Int {
+    if is_allowed(lab, at, aim, other) { miss(lab, at, aim, setting) <= miss(lab, at, aim, other) }
   }
 }
 
@@ -56,6 +88,18 @@ pub fn advise(lab: Lab, aim: Aim) -> Advice {
   claim every at, node in lab.nodes {
     if goes_through(lab.nodes, aim.beam, at) and has_a_setting(lab, at, aim) {
       names(result.proposals, node.part.name())
+    }
+  }
+
+  claim every i in 1..result.proposals.size {
+    (result.proposals[i - 1].also_moves.size, result.proposals[i - 1].miss_khz.abs())
+      <= (result.proposals[i].also_moves.size, result.proposals[i].miss_khz.abs())
+  }
+
+  // A shifter is only ruled out if it has no setting that would do.
+  claim every one in result.ruled_out {
+    any at, node in lab.nodes {
+      node.part.name() == one.shifter and not has_a_setting(lab, at, aim)
     }
   }
 
@@ -107,6 +151,13 @@ fn describe(lab: Lab, shifter_at: Size, aim: Aim, shift_khz: ShiftKhz) -> Propos
   move_khz = (shift_khz - shifter.shift_khz) * shifter.passes
   frequency_khz = lab.nodes[aim.beam].khz + move_khz
 
+  prove every at, node in lab.nodes {
+    (khz_if(lab.nodes, at, shifter_at, shift_khz) != node.khz)
+      == (move_khz != 0 and goes_through(lab.nodes, at, shifter_at))
+  } by {
+    retune.moves_together(lab, shifter_at, shifter, at)
+  }
+
   var edits: List<Edit> = [:set_shift(NewShift { shifter: shifter.name, shift_khz })]
   if aim.target_khz != endpoint.target_khz {
     edits.push(:set_target(NewTarget { beam: endpoint.name, target_khz: aim.target_khz }))
@@ -123,9 +174,23 @@ fn describe(lab: Lab, shifter_at: Size, aim: Aim, shift_khz: ShiftKhz) -> Propos
 }
 
 fn other_beams_behind(lab: Lab, shifter_at: Size, beam_at: Size) -> List<Name> {
+  claim every at, node in lab.nodes {
+    result.has(node.part.name())
+      == (at != beam_at and node.part is :endpoint(_) and goes_through(lab.nodes, at, shifter_at))
+  }
+
+  claim every name in result {
+    any node in lab.nodes { node.part.name() == name }
+  }
+
   is_behind = lab.behind(shifter_at)
   var names = List<Name>()
   for at, node in lab.nodes {
+    invariant every i, one in lab.nodes {
+      names.has(one.part.name())
+        == (i < at and i != beam_at and one.part is :endpoint(_) and is_behind[i])
+    }
+
     if at != beam_at and is_behind[at] and node.part is :endpoint(other) { names.push(other.name) }
   }
 
