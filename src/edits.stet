@@ -100,6 +100,9 @@ pub fn apply(lab: Lab, edits: [Edit]) -> Lab {
     if each_suits(lab, edits) and leave_wired_like(lab, edits, like) { succeeds }
   }
 
+  claim never panics
+  claim terminates
+
   var parts = Map.of(lab.nodes, node => (Text(node.part.name()), node.part))
   for at, step in edits {
     invariant is_by_name(parts) and each_suits(lab, edits[..at])

@@ -135,6 +135,7 @@ pub fn Lab.of(parts: [Part]) -> Lab {
   }
 
   claim never panics
+  claim terminates
 
   prove every saved: Lab {
     if has_just(saved, parts) { are_wired_like(parts, saved) }
@@ -313,6 +314,8 @@ fn sources_first(parts: [Part]) -> List<Size> {
     // Climb to a part that's placed or has no source here, and place the parts on the way back.
     var climbed = Set<Size>(), next: Size? = start
     while next is some(at) and not is_placed[at] {
+      decreases parts.size - climbed.size
+      invariant climbed.size <= parts.size
       invariant is_climb(parts, climbed.keys(), next)
       invariant (climbed.keys().first() else next) == start
       invariant every step in climbed.keys() { not is_placed[step] }
@@ -325,6 +328,7 @@ fn sources_first(parts: [Part]) -> List<Size> {
 
       if climbed.has(at) { fail Refusal { part: parts[at].name(), reason: :in_a_loop } }
       climbed.add(at)
+      proof pigeonhole_in_range(climbed.keys(), step => step, 0, parts.size)
       next = if parts[at].source() is some(source) { positions.get(source) } else { none }
     }
 

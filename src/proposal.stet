@@ -1,9 +1,12 @@
 // Tries each shifter on a beam's path, and words the answers for a student.
+part proofs/carrying_out
+
 import json { Json }
 import ./edits { Edit, NewShift, NewTarget }
-import ./lab { Lab, goes_through }
-import ./part { Endpoint, Name, ShiftKhz }
-import ./retune { Aim, is_allowed, keeps_others_in_tolerance, khz_if, miss }
+import ./effect
+import ./lab { Lab, Node, goes_through }
+import ./part { Endpoint, Name, Part, ShiftKhz, Shifter }
+import ./retune { Aim, does_the_job, is_allowed, keeps_others_in_tolerance, khz_if, miss }
 
 pub data Advice { proposals: List<Proposal>, ruled_out: List<RuledOut> }
 
@@ -58,12 +61,14 @@ spec fn are_just(edits: [Edit], shift: NewShift, beam: Endpoint, aim: Aim) -> Bo
 }
 
 spec fn is_sound(proposal: Proposal, lab: Lab, aim: Aim) -> Bool {
-  any at in 0..lab.nodes.size {
-    describes(proposal, lab, at, aim)
-      and is_allowed(lab, at, aim, proposal.shift_khz)
-      and keeps_others_in_tolerance(lab, at, aim, proposal.shift_khz)
-      and is_closest(lab, at, aim, proposal.shift_khz)
-  }
+  any at in 0..lab.nodes.size { is_sound_for(proposal, lab, at, aim) }
+}
+
+spec fn is_sound_for(proposal: Proposal, lab: Lab, at: Int, aim: Aim) -> Bool {
+  describes(proposal, lab, at, aim)
+    and is_allowed(lab, at, aim, proposal.shift_khz)
+    and keeps_others_in_tolerance(lab, at, aim, proposal.shift_khz)
+    and is_closest(lab, at, aim, proposal.shift_khz)
 }
 
 spec fn is_closest(lab: Lab, at: Int, aim: Aim, setting: Int) -> Bool {

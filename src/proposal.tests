@@ -1,6 +1,4 @@
-import ./effect
 import ./model { Growths, Small }
-import ./part { Endpoint, Part, Shifter }
 
 // Tries every setting of a shifter, and returns the least miss of those that the spec allows.
 fn least_miss(parts: [Part], shifter: Shifter, beam: Endpoint, target_khz: Int) -> Int? {
