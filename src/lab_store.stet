@@ -6,8 +6,8 @@ import server/db { Tx }
 import server/row
 import ./access { Head }
 import ./effect
-import ./lab { Lab }
-import ./part { Part }
+import ./lab { Lab, fits, has_just, have_own_names }
+import ./part { Name, Part }
 import ./refusal { Refusal }
 
 // The revision goes up by one with each write to the lab.
@@ -42,9 +42,15 @@ fn load_parts(edit tx: Tx) -> Lab {
 
 // Stores a new part, and returns the new revision.
 pub fn record(edit tx: Tx, take locked: Locked, part: Part) -> Int {
+  claim before insert(_, new) { new == part and fits(old locked.lab, part) }
+  claim if fits(old locked.lab, part) { succeeds }
+  claim if succeeds {
+    insert called and advance called and result == old locked.revision + 1
+  }
+
   var lab = copy locked.lab
   lab.add(part)
-  tx.insert(access.parts(), PartRow.of(part))
+  insert(edit tx, part)
   advance(edit tx, locked)
 }
 
@@ -53,15 +59,74 @@ pub fn record(edit tx: Tx, take locked: Locked, part: Part) -> Int {
 pub fn replace(edit tx: Tx, _: Head, take locked: Locked, after: Lab) -> Int {
   claim if succeeds { effect.keeps_protected_beams(old locked.lab, after) }
   claim if succeeds { effect.spoils_no_beam(old locked.lab, after) }
+  claim if fails Refusal(_) { not effect.keeps_protected_beams(old locked.lab, after) }
+
+  // The rows that are written turn the lab's into those of `after`, and the revision moves on.
+  claim before rewrite(_, writes) { writes.turn(old locked.lab, into: after) }
+  claim if succeeds {
+    rewrite returned _ and advance called and result == old locked.revision + 1
+  }
 
   effect.require_harmless(locked.lab, after)
-
-  changes = effect.part_changes(locked.lab, after)
-  names = changes.map(change => change.name)
-  tx.execute("delete from {access.parts()} where name = any({names})")
-  rows = changes.filter_map(change => change.after.map(part => PartRow.of(part)))
-  _ = tx.insert_all(access.parts(), rows)
+  rewrite(edit tx, Writes.between(locked.lab, after))
   advance(edit tx, locked)
+}
+
+// A part that's altered is deleted and inserted again.
+data Writes { deleted: List<Name>, inserted: List<Part> }
+
+// What `rewrite`'s two statements are taken to do.
+spec fn Writes.applied_to(self, stored: [Part]) -> [Part] {
+  stored.filter(part => not @deleted.has(part.name())) + @inserted
+}
+
+// `Lab.of` reads such rows back with the very frequencies and powers that `into` has.
+spec fn Writes.turn(self, lab: Lab, into: Lab) -> Bool {
+  every stored: List<Part> {
+    if has_just(lab, stored) { has_just(into, @applied_to(stored)) }
+  }
+}
+
+fn Writes.between(before: Lab, after: Lab) -> Writes {
+  claim result.turn(before, into: after)
+
+  changes = effect.part_changes(before, after)
+  writes = Writes {
+    deleted: changes.map(change => change.name),
+    inserted: changes.filter_map(change => change.after),
+  }
+
+  prove have_own_names(writes.inserted)
+  prove every part in writes.inserted {
+    writes.deleted.has(part.name()) and after.part_named(part.name()) == part
+  }
+
+  prove every name: Name {
+    writes.deleted.has(name) or before.part_named(name) == after.part_named(name)
+  }
+
+  prove every node in after.nodes {
+    if writes.deleted.has(node.part.name()) { writes.inserted.has(node.part) }
+  }
+
+  prove every stored: List<Part> {
+    if has_just(before, stored) { has_just(after, writes.applied_to(stored)) }
+  } by {
+    kept = stored.filter(part => not writes.deleted.has(part.name()))
+    prove have_own_names(kept)
+    prove have_own_names(kept + writes.inserted)
+    prove every part in kept { after.part_named(part.name()) == part }
+    prove every node in after.nodes { writes.deleted.has(node.part.name()) or kept.has(node.part) }
+  }
+
+  writes
+}
+
+fn insert(edit tx: Tx, part: Part) { tx.insert(access.parts(), PartRow.of(part)) }
+
+fn rewrite(edit tx: Tx, writes: Writes) {
+  tx.execute("delete from {access.parts()} where name = any({writes.deleted})")
+  _ = tx.insert_all(access.parts(), writes.inserted.map(part => PartRow.of(part)))
 }
 
 fn advance(edit tx: Tx, locked: Locked) -> Int {

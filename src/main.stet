@@ -29,6 +29,9 @@ import ./viewing
 // A recorded part is only altered or removed by a lab head's approval.
 claim never uses lab_store.replace except [changes.approve]
 
+// No other code writes a part, so none is written unchecked, or without a new revision.
+claim never uses access.parts except [lab_store.load_parts, lab_store.record, lab_store.replace]
+
 fn add_routes(edit router: http.Router<Text>) {
   accounts.add_routes(edit router)
   recording.add_routes(edit router)

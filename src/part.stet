@@ -46,6 +46,9 @@ pub Part is Json {
   is_saved = true
 }
 
+// A part that's stored as JSON is the same when it's read.
+pub proof fn json_reads_back(part: Part) { claim json.try_decode<Part>(json.encode(part)) == part }
+
 pub data Laser { name: Name, power_mw: Milliwatts, reference_khz: Khz }
 
 // A laser that's locked at an offset from the light that leaves another part. The tie draws no
