@@ -101,6 +101,18 @@ data Review is Json {
 }
 
 fn show_change(member: Member, edit tx: Tx, id: Int) -> Review {
+  // What's shown for a pending change is the effect of its edits on the lab at that revision.
+  claim if succeeds and result.change.status == :pending {
+    any lab_store.load(_) returned stored {
+      result.revision == stored.revision
+        and if edits.apply(stored.lab, result.edits) returns after {
+          result.effect == effect.between(stored.lab, after)
+        } else {
+          result.effect is none and result.obstacle is not none
+        }
+    }
+  }
+
   change = error.found(tx.find<Change>(access.changes(member), id))
   review = Review { change: change.summary, edits: change.edits.value.value }
   if change.summary.status != :pending {
@@ -136,23 +148,43 @@ data Approved is Json { revision: Int }
 fn approve(head: Head, edit tx: Tx, id: Int, approval: Approval) -> Approved {
   claim before lab_store.replace(_, _, current, _) { current.revision == approval.revision }
 
+  // The lab that's stored is the one that this change's edits lead to, from the lab that's locked.
+  claim before lab_store.replace(_, _, current, after) {
+    any lock_pending(_, _, asked) returned change {
+      asked == id and edits.lead_to(current.lab, change.edits.value.value, after)
+    }
+  }
+
+  // The change is marked as approved when it has been stored, and keeps the effect that it had.
+  claim if succeeds { mark_approved called }
+  claim before mark_approved(_, _, marked, revision, seen) {
+    marked == id
+      and revision == approval.revision
+      and any lab_store.replace(_, _, current, after) returned _ {
+        seen == effect.between(current.lab, after)
+      }
+  }
+
   locked = lab_store.lock(edit tx)
-  changes = access.changes_to_decide(head)
-  change = lock_pending(edit tx, changes, id)
+  change = lock_pending(edit tx, access.changes_to_decide(head), id)
   if approval.revision != locked.revision {
     fail error.conflict("The lab has changed. Look at the effect again.", code: "stale_revision")
   }
 
   after = change.apply_to(locked.lab) catch Refusal(why) { fail why.error() }
-  seen = json.AsText(effect.between(locked.lab, after))
+  seen = effect.between(locked.lab, after)
   revision = lab_store.replace(edit tx, head, locked, after) catch Refusal(why) { fail why.error() }
+  mark_approved(edit tx, head, id, approval.revision, seen)
+  Approved { revision }
+}
+
+fn mark_approved(edit tx: Tx, head: Head, id: Int, seen_revision: Int, seen: Effect) {
   tx.must_change("""
-    update {changes}
+    update {access.changes_to_decide(head)}
     set status = 'approved', decided_by = {access.account_id(head.id)}, decided_at = now(),
-      seen_revision = {approval.revision}, effect = {seen}
+      seen_revision = {seen_revision}, effect = {json.AsText(seen)}
     where id = {id}
     """)
-  Approved { revision }
 }
 
 fn close(edit tx: Tx, changes: Changes, id: Int, status: Status, by: Str) {
@@ -164,6 +196,8 @@ fn close(edit tx: Tx, changes: Changes, id: Int, status: Status, by: Str) {
 }
 
 fn lock_pending(edit tx: Tx, changes: Changes, id: Int) -> Change {
+  claim if succeeds { result.summary.status == :pending }
+
   change = error.found(tx.find_for_update<Change>(changes, id))
   if change.summary.status != :pending {
     fail error.conflict("This change has been {change.summary.status}.", code: "already_decided")

@@ -26,6 +26,13 @@ data Filter is http.Query { experiment: Text? = none }
 data BeamList is Json { revision: Int, beams: List<Beam> }
 
 fn list_beams(_: Member, edit tx: Tx, filter: Filter) -> BeamList {
+  claim if succeeds {
+    any lab_store.load(_) returned stored {
+      result.revision == stored.revision
+        and result.beams == beam.listing(stored.lab, filter.experiment)
+    }
+  }
+
   lab_store.Stored { revision, lab } = lab_store.load(edit tx)
   BeamList { revision, beams: beam.listing(lab, filter.experiment) }
 }
@@ -33,6 +40,15 @@ fn list_beams(_: Member, edit tx: Tx, filter: Filter) -> BeamList {
 data Lineage is Json { revision: Int, beam: Beam, ancestry: List<Ancestor> }
 
 fn show_beam(_: Member, edit tx: Tx, name: Str) -> Lineage {
+  claim if succeeds {
+    any lab_store.load(_) returned stored {
+      result.revision == stored.revision
+        and result.beam == beam.named(stored.lab, name)
+        and stored.lab.find(name) is some(at)
+        and result.ancestry == beam.ancestry(stored.lab, at)
+    }
+  }
+
   lab_store.Stored { revision, lab } = lab_store.load(edit tx)
   (position, found) = find_beam(lab, name)
   Lineage { revision, beam: found, ancestry: beam.ancestry(lab, position) }
@@ -54,6 +70,18 @@ data Proposals is Json {
 }
 
 fn propose(_: Member, edit tx: Tx, name: Str, wish: Wish) -> Proposals {
+  claim if succeeds {
+    any lab_store.load(_) returned stored {
+      result.revision == stored.revision
+        and result.beam == beam.named(stored.lab, name)
+        and stored.lab.find(name) is some(at)
+        and proposal.advise(stored.lab, Aim {
+          beam: at,
+          target_khz: wish.target_khz else result.beam.target_khz,
+        }) == proposal.Advice { proposals: result.proposals, ruled_out: result.ruled_out }
+    }
+  }
+
   lab_store.Stored { revision, lab } = lab_store.load(edit tx)
   (position, found) = find_beam(lab, name)
   aim = Aim { beam: position, target_khz: wish.target_khz else found.target_khz }
@@ -65,6 +93,13 @@ data Trial is Json { edits: Edits }
 data Preview is Json { revision: Int, effect: Effect }
 
 fn preview(_: Member, edit tx: Tx, trial: Trial) -> Preview {
+  claim if succeeds {
+    any lab_store.load(_) returned stored {
+      result.revision == stored.revision
+        and result.effect == effect.between(stored.lab, edits.apply(stored.lab, trial.edits))
+    }
+  }
+
   lab_store.Stored { revision, lab } = lab_store.load(edit tx)
   after = edits.apply(lab, trial.edits) catch Refusal(why) { fail why.error() }
   Preview { revision, effect: effect.between(lab, after) }
