@@ -9,9 +9,15 @@ import server/scenarios {
   Reply, TestClient, anonymous, as_user, becomes_true, day, kill, start, wait,
 }
 import server/test_db
+import ./beam { Beam }
 import ./edits { Edit, Removal, WholePart }
-import ./part { Part }
-import ./samples { cooling_khz, endpoint, laser, loss, rubidium_parts, set_shift, shifter, tied }
+import ./effect { Effect }
+import ./model
+import ./part { Name, Part }
+import ./samples {
+  cooling_khz, endpoint, imaging_khz, laser, loss, rubidium_parts, set_shift, set_target, shifter,
+  splitter, tied,
+}
 
 with scenarios
 
@@ -374,6 +380,150 @@ test "the database itself refuses to reopen a decided change, or to approve with
     }
   })
 }
+
+// ## The server against a plain model
+
+// Whether one of these can be recorded depends on what has happened before it.
+fn spare_parts() -> List<Part> {
+  [
+    tied("probe-laser", "imaging-aom", 5),
+    endpoint("probe", "probe-laser", imaging_khz, experiment: "lattice"),
+    endpoint("imaging", "fiber", 0),
+    tied("follower", "repump", 0),
+    loss("isolator", "master", 0.5),
+  ]
+}
+
+fn replacing(part: Part) -> Edit { :replace(WholePart { part }) }
+fn removing(name: Name) -> Edit { :remove(Removal { name }) }
+
+// Several of these are harmless alone, and harmful or impossible after another.
+fn wishes() -> List<List<Edit>> {
+  [
+    [set_shift("common", 80_400)],
+    [set_shift("cooling-aom", 80_200)],
+    [set_shift("imaging-aom", -109_000)],
+    [set_shift("cooling-aom", 83_000), set_target("cooling", cooling_khz + 6_000)],
+    [replacing(endpoint("imaging", "fiber", imaging_khz))],
+    [replacing(splitter("cube", "common", [0.2, 0.75]))],
+    [removing("imaging")],
+    [removing("repump"), removing("repump-laser")],
+    [
+      replacing(shifter("common", "isolator", 80_000)),
+      :add(WholePart { part: loss("isolator", "master", 0.5) }),
+    ],
+    [replacing(tied("master", "probe-laser", 0))],
+  ]
+}
+
+type Action = record(u8) | ask(u8) | look(u8) | approve(u8) | reject(u8) | withdraw(u8) | crash
+type Actions = List<Action> where it.size <= 12
+
+// `seen` is the revision at which the head last looked at it.
+data ModelChange { steps: List<Edit>, seen: Int, is_pending: Bool = true }
+data Model { parts: List<Part>, revision: Int, changes: List<ModelChange> = [] }
+
+fn Model.allows(self, steps: [Edit]) -> List<Part>? {
+  after = try model.edited(@parts, steps)
+  if model.does_harm(@parts, after) { none } else { after }
+}
+
+fn Model.act(edit self, student: TestClient, action: Action) {
+  match action {
+    :record(pick) => {
+      part = spare_parts()[Int(pick) % spare_parts().size]
+      after = model.edited(@parts, [:add(WholePart { part })])
+      expect record(student, part).status() == if after is none { 409 } else { 201 }
+      if after is some(parts) { (@parts, @revision) = (parts, @revision + 1) }
+    }
+    :ask(pick) => {
+      steps = wishes()[Int(pick) % wishes().size]
+      is_allowed = @allows(steps) is not none
+      expect ask(student, steps).status() == if is_allowed { 201 } else { 409 }
+      if is_allowed { @changes.push(ModelChange { steps, seen: @revision }) }
+    }
+    :look(pick) => {
+      at = Int(pick) % @changes.size
+      if @changes[at].is_pending {
+        @changes[at].seen = head().get("/changes/{at + 1}").int_at("revision")
+      }
+    }
+    :approve(pick) => @approve(Int(pick) % @changes.size)
+    :reject(pick) => @close(head(), Int(pick) % @changes.size, "reject")
+    :withdraw(pick) => @close(student, Int(pick) % @changes.size, "withdraw")
+    :crash => {
+      kill()
+      start([])
+    }
+  }
+}
+
+fn Model.close(edit self, client: TestClient, at: Size, verb: Str) {
+  expect client.post("/changes/{at + 1}/{verb}", "").status()
+    == if @changes[at].is_pending { 204 } else { 409 }
+  @changes[at].is_pending = false
+}
+
+fn Model.approve(edit self, at: Size) {
+  ModelChange { steps, seen, is_pending } = @changes[at]
+  (shown, beams) = (head().get("/changes/{at + 1}"), listed_beams())
+  status = approve_at(head(), at + 1, seen).status()
+  after = if is_pending and seen == @revision { @allows(steps) } else { none }
+  expect status == if after is none { 409 } else { 200 }
+  (@parts, @revision) = (after else return, @revision + 1)
+  @changes[at].is_pending = false
+
+  // The beams are now just those that the head was shown.
+  effect = json.decode<Effect>(shown.json_at("effect"))
+  promised = beams.filter(one => effect.unchanged_beams.has(one.name))
+    + effect.changed_beams.filter_map(change => change.after)
+  expect listed_beams().sorted_by(one => one.name[..]) == promised.sorted_by(one => one.name[..])
+  expect head().get("/changes/{at + 1}").json_at("effect") == shown.json_at("effect")
+}
+
+fn listed_beams() -> List<Beam> {
+  json.decode<List<Beam>>(head().get("/beams").json_at("beams"))
+}
+
+fn Model.expect_same_lab(self) {
+  listed = head().get("/parts")
+  parts = json.decode<List<Part>>(listed.json_at("parts"))
+  expect listed.int_at("revision") == @revision
+  expect parts.sorted_by(part => model.name_of(part))
+    == @parts.sorted_by(part => model.name_of(part))
+  expect listed_beams().map(one => (Text(one.name), one.frequency_khz, one.in_tolerance)).sorted()
+    == model.endpoints(@parts)
+      .map(end => (Text(end.name), model.khz(@parts, end.name), model.is_in_tolerance(@parts, end)))
+      .sorted()
+}
+
+test "the stored lab agrees with a plain list of parts, whatever is asked and decided" (
+  first: u8,
+  actions: Actions,
+) {
+  set_time_limit(5m)
+  with_server(() => {
+    ann = add_student("ann")
+    record_rubidium_lab(ann)
+    var lab = Model { parts: rubidium_parts(), revision: 10 }
+
+    // All but the last wish can be asked for in a new lab, so there's always a change to pick.
+    lab.act(ann, :ask(first % u8(wishes().size - 1)))
+    for action in actions {
+      lab.act(ann, action)
+      lab.expect_same_lab()
+    }
+
+    // Whatever is left is looked at again and approved, if it still can be.
+    for at in 0..lab.changes.size {
+      lab.act(ann, :look(u8(at)))
+      lab.approve(at)
+      lab.expect_same_lab()
+    }
+  })
+}
+
+// ## Access
 
 fn set_up_student(name: Str) -> Customer {
   student = add_student(name)

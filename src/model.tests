@@ -1,5 +1,6 @@
 // A slow, plain version of the spec, which works on a list of parts by their names and calls none
 // of the program's functions. With it comes a way to grow small labs in which things overlap.
+import ./edits { Edit }
 import ./part { Endpoint, Fraction, Laser, Loss, Part, Shifter, Splitter, TiedLaser }
 
 pub fn name_of(part: Part) -> Text {
@@ -45,6 +46,81 @@ pub fn with_shift(parts: [Part], shifter: Shifter, shift_khz: Int) -> List<Part>
   parts.map(part => {
     if name_of(part) == shifter.name { :shifter(Shifter { ..shifter, shift_khz }) } else { part }
   })
+}
+
+// ## Changing a lab
+
+// Returns none if an edit can't be made, or the parts don't connect after the last.
+pub fn edited(before: [Part], steps: [Edit]) -> List<Part>? {
+  var parts = copy before
+  for step in steps {
+    match step {
+      :add(new) => {
+        if position(parts, name_of(new.part)) is not none { return none }
+        parts.push(new.part)
+      }
+      :replace(new) => parts[try position(parts, name_of(new.part))] = new.part
+      :remove(gone) => parts.remove(try position(parts, gone.name))
+      :set_shift(new) => {
+        :shifter(shifter) = parts[try position(parts, new.shifter)] else return none
+        if new.shift_khz < shifter.min_khz or new.shift_khz > shifter.max_khz { return none }
+        parts = with_shift(parts, shifter, new.shift_khz)
+      }
+      :set_target(new) => {
+        at = try position(parts, new.beam)
+        :endpoint(beam) = parts[at] else return none
+        parts[at] = :endpoint(Endpoint { ..beam, target_khz: new.target_khz })
+      }
+    }
+  }
+
+  feeds = parts.filter_map(part => feed(part))
+  is_shared = Set.of(feeds).size < feeds.size
+  if is_shared or not parts.all(part => has_light(parts, part, parts.size)) { return none }
+  parts
+}
+
+fn position(parts: [Part], name: Str) -> Size? { parts.find_where(part => name_of(part) == name) }
+
+fn feed(part: Part) -> (Text, Int)? {
+  match part {
+    :laser(_) | :tied_laser(_) => none
+    :splitter(it) => (Text(it.from), Int(it.output))
+    :loss(it) => (Text(it.from), Int(it.output))
+    :shifter(it) => (Text(it.from), Int(it.output))
+    :endpoint(it) => (Text(it.from), Int(it.output))
+  }
+}
+
+// Whether the part traces back to a reference laser within this many steps.
+fn has_light(parts: [Part], part: Part, steps: Int) -> Bool {
+  (from, output) = match part {
+    :laser(_) => return true
+    :tied_laser(laser) => (Text(laser.tied_to), 0)
+    else => feed(part) else panic("the rest take light")
+  }
+
+  source = parts[position(parts, from) else return false]
+  outputs = match source {
+    :splitter(splitter) => splitter.shares.size
+    :endpoint(_) => 0
+    else => 1
+  }
+
+  steps > 0 and output <= outputs and has_light(parts, source, steps - 1)
+}
+
+pub fn does_harm(before: [Part], after: [Part]) -> Bool {
+  endpoints(before).any(was => endpoints(after).any(now => {
+    now.name == was.name
+      and (was.protected or now.protected)
+      and not is_in_tolerance(after, now)
+      and (is_in_tolerance(before, was) or khz(before, was.name) != khz(after, now.name))
+  }))
+}
+
+pub fn is_in_tolerance(parts: [Part], beam: Endpoint) -> Bool {
+  (khz(parts, beam.name) - beam.target_khz).abs() <= beam.tolerance_khz
 }
 
 // ## Growing a lab
