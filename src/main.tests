@@ -308,6 +308,49 @@ test "a change is either withdrawn or approved, when both are tried at once" {
   })
 }
 
+test "a protected beam that's recorded during an approval is never moved by it" {
+  set_time_limit(5m)
+  with_server(() => {
+    ann = add_student("ann")
+    _ = record(ann, laser("master", 0))
+    id = ask(ann, [:replace(WholePart { part: laser("master", 1_000) })]).int_at("id")
+    replies = simulate(only: [], () => tasks.map_index(2, i => {
+      if i == 0 { approve_at(head(), id, 1) } else { record(ann, endpoint("probe", "master", 0)) }
+    }))
+
+    // Either the beam came first and the approval is stale, or it came after the laser had moved.
+    expect (replies[0].status(), replies[1].int_at("revision"), khz_of("probe")) is (409, 2, 0)
+      | (200, 3, 1_000)
+  })
+}
+
+test "a reader sees the lab before an approval or after it, with that lab's revision" {
+  set_time_limit(5m)
+  with_server(() => {
+    _ = record(head(), laser("master", 0))
+    _ = record(head(), endpoint("probe", "master", 0))
+    id = ask(head(), [:replace(WholePart { part: laser("master", 100) })]).int_at("id")
+    replies = simulate(only: [], () => tasks.map_index(3, i => {
+      if i == 0 { approve_at(head(), id, 2) } else { head().get("/beams/probe") }
+    }))
+
+    expect replies[0].status() == 200
+    for shown in replies[1..] {
+      expect (shown.int_at("revision"), shown.int_at("beam.frequency_khz")) is (2, 0) | (3, 100)
+    }
+  })
+}
+
+test "an approval that's repeated with its key is applied once" {
+  with_server(() => {
+    record_rubidium_lab(head())
+    id = ask(head(), [set_shift("common", 80_100)]).int_at("id")
+    retrying = head().with_header("idempotency-key", "one-approval")
+    for _ in 0..2 { expect approve_at(retrying, id, 10).int_at("revision") == 11 }
+    expect head().get("/parts").int_at("revision") == 11
+  })
+}
+
 test "an approval is saved whole or not at all, whatever fails" {
   set_time_limit(5m)
   with_server(() => {
