@@ -8,7 +8,9 @@ import server/db { Schema }
 import server/scenarios {
   Reply, TestClient, anonymous, as_user, becomes_true, day, kill, start, wait,
 }
+import server/request_search
 import server/test_db
+import server/two_worlds
 import ./beam { Beam }
 import ./edits { Edit, Removal, WholePart }
 import ./effect { Effect }
@@ -591,6 +593,7 @@ fn set_up_student(name: Str) -> Customer {
       ([student], "select * from lab_change where status in ('approved', 'rejected') order by id"),
       ([student], "select id, name, role, token_hash::text from account order by id"),
     ],
+    never_sees: [([student], "select encode(token_hash, 'hex') from account")],
   }
 }
 
@@ -598,4 +601,62 @@ fn set_up_student(name: Str) -> Customer {
 test "no route lets a stranger in, or a student do a head's work" {
   set_time_limit(5m)
   access_test.run(with_server, set_up_student, [:shared("/*")], read_rows: test_db.rows)
+}
+
+// The search varies the set-up's requests, so these have every kind of part and of edit.
+fn set_up_every_kind(name: Str) -> Customer {
+  student = add_student(name)
+  spare = [
+    laser("{name}-spare", 0),
+    tied("{name}-tied", "{name}-spare", 0),
+    splitter("{name}-cube", "{name}-tied", [0.5, 0.5]),
+    loss("{name}-fiber", "{name}-cube", 0.5),
+    shifter("{name}-eom", "{name}-fiber", 0),
+    endpoint("{name}-probe", "{name}-eom", 0),
+  ]
+
+  every_kind = spare.map(part => Edit.add(WholePart { part }))
+    + spare.map(part => replacing(part))
+    + [set_shift("{name}-eom", 1), set_target("{name}-probe", 1), removing("{name}-probe")]
+  expect preview(student, every_kind).status() == 200 and ask(student, every_kind).status() == 201
+  expect review_and_approve(
+    ask(student, [:add(WholePart { part: laser("{name}-new", 0) })]).int_at("id")
+  ).status() == 200
+  for part in spare { expect record(student, part).status() == 201 }
+  Customer { people: [student], staff: [head()] }
+}
+
+test "no sequence of requests gets a 500" (seed: request_search.Seed) {
+  set_time_limit(5m)
+  request_search.run(with_server, seed, set_up_every_kind, requests: 60)
+}
+
+test "a student can't tell anything about the accounts, which only a head may list" {
+  set_time_limit(5m)
+  two_worlds.run(with_server, worlds => {
+    ann = add_student("ann")
+    _ = record(ann, laser("master", 0))
+    _ = record(ann, endpoint("probe", "master", 0))
+    _ = ask(ann, [set_target("probe", 1)])
+    _ = worlds.secretly(
+      owner: head(),
+      outsiders: [ann, anonymous()],
+      () => head().post("/accounts", `{"name":"Next year's head","role":"head"}`),
+    )
+  })
+}
+
+test "someone who has left can't tell what's recorded afterward" {
+  set_time_limit(5m)
+  two_worlds.run(with_server, worlds => {
+    bo = add_student("bo")
+    _ = record(bo, laser("master", 0))
+    _ = ask(bo, [replacing(laser("master", 1))])
+    _ = head().delete("/accounts/2/token")
+    _ = worlds.secretly(
+      owner: head(),
+      outsiders: [bo, anonymous()],
+      () => record(head(), endpoint("probe", "master", 0)),
+    )
+  })
 }
