@@ -40,6 +40,13 @@ pub spec fn does_the_job(lab: Lab, shifter_at: Int, aim: Aim, setting: Int) -> B
     and miss(lab, shifter_at, aim, setting) <= endpoint.tolerance_khz
 }
 
+// Some whole setting would do the job, if the shifter's range had no ends.
+spec fn can_come_near(lab: Lab, shifter_at: Int, aim: Aim) -> Bool {
+  lab.nodes.get(aim.beam)?.part is some(:endpoint(endpoint)) and any setting: Int {
+    miss(lab, shifter_at, aim, setting) <= endpoint.tolerance_khz
+  }
+}
+
 // The part at `at` would be in tolerance, or else it's not a protected beam behind the shifter.
 spec fn spares(lab: Lab, shifter_at: Int, setting: Int, at: Int) -> Bool {
   if lab.nodes.get(at)?.part is some(:endpoint(other))
@@ -123,6 +130,19 @@ pub fn judge(lab: Lab, shifter_at: Size, aim: Aim) -> Verdict {
     }
   }
 
+  // The reason that's given is true.
+  claim (result is :between_steps) == not can_come_near(lab, shifter_at, aim)
+  claim (result is :between_steps | :out_of_range)
+    == not any setting: Int { does_the_job(lab, shifter_at, aim, setting) }
+  claim if result is :blocked_by(at) {
+    at != aim.beam
+      and lab.nodes.get(at)?.part is some(:endpoint(other))
+      and other.protected
+      and any setting: Int {
+        does_the_job(lab, shifter_at, aim, setting) and not spares(lab, shifter_at, setting, at)
+      }
+  }
+
   :shifter(shifter) = lab.nodes[shifter_at].part else panic("only a shifter is judged")
   :endpoint(endpoint) = lab.nodes[aim.beam].part else panic("only a beam is retuned")
   khz = lab.nodes[aim.beam].khz
@@ -130,12 +150,15 @@ pub fn judge(lab: Lab, shifter_at: Size, aim: Aim) -> Verdict {
 
   var window = settings_within(shifter, aim.target_khz - khz, endpoint.tolerance_khz)
   if window.is_empty() { return :between_steps }
+  prove miss(lab, shifter_at, aim, window.low) <= endpoint.tolerance_khz
   window = window.overlap(Window { low: shifter.min_khz, high: shifter.max_khz })
   if window.is_empty() { return :out_of_range }
+  prove does_the_job(lab, shifter_at, aim, window.low)
 
   is_behind = lab.behind(shifter_at)
   for at, node in lab.nodes {
     // The window holds just the settings that do the job and spare the beams seen so far.
+    invariant window.low <= window.high
     invariant every setting: Int {
       if window.has(setting) { does_the_job(lab, shifter_at, aim, setting) }
     }
@@ -153,6 +176,8 @@ pub fn judge(lab: Lab, shifter_at: Size, aim: Aim) -> Verdict {
     proof moves_together(lab, shifter_at, shifter, at)
     if at != aim.beam and is_behind[at] and node.part is :endpoint(other) and other.protected {
       allowed = settings_within(shifter, other.target_khz - node.khz, other.tolerance_khz)
+      prove does_the_job(lab, shifter_at, aim, window.low)
+      prove allowed.has(window.low) or not spares(lab, shifter_at, window.low, at)
       window = window.overlap(allowed)
       if window.is_empty() { return :blocked_by(at) }
     }

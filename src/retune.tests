@@ -1,5 +1,7 @@
 import ./part { Part }
-import ./samples { cooling_khz, endpoint, imaging_khz, laser, repump_khz, rubidium_parts, shifter }
+import ./samples {
+  cooling_khz, endpoint, imaging_khz, laser, repump_khz, rubidium_parts, shifter, splitter,
+}
 
 fn position(lab: Lab, name: Str) -> Size { lab.find(name) else panic("no such part") }
 
@@ -44,4 +46,17 @@ test "a double pass can't make an odd move exactly" {
 
   expect judged("aom", "clock", 7, parts) == :between_steps
   expect judged("aom", "clock", 8, parts) == :set_to(4)
+}
+
+test "a shared shifter has to bring in a protected beam that's already out of tolerance" {
+  parts = [
+    laser("master", 0),
+    shifter("aom", "master", 0),
+    splitter("cube", "aom", [0.5, 0.5]),
+    endpoint("mine", "cube", 0),
+    endpoint("astray", "cube", 2_000, output: 2),
+  ]
+
+  expect judged("aom", "mine", 1_000, parts) == :set_to(1_500)
+  expect judged("aom", "mine", each(0, 999), parts) == :blocked_by(4)
 }
