@@ -91,10 +91,6 @@ pub fn between(before: Lab, after: Lab) -> Effect {
   claim result.harmed_beams.is_empty() == keeps_protected_beams(before, after)
 
   changed_beams = beam_changes(before, after)
-  prove every name: Name {
-    changed_beams.any(change => change.name == name)
-      == (beam.named(before, name) != beam.named(after, name))
-  }
 
   Effect {
     experiments: experiments_in(changed_beams),
@@ -210,7 +206,6 @@ fn beam_changes(before: Lab, after: Lab) -> List<BeamChange> {
   var changes = List<BeamChange>()
   names = names_in_either(before, after)
   for at, name in names {
-    invariant changes.all_distinct(change => change.name)
     invariant every change in changes { names[..at].has(change.name) }
     invariant every done in names[..at] {
       if beam.named(before, done) != beam.named(after, done) {
@@ -241,7 +236,6 @@ pub fn part_changes(before: Lab, after: Lab) -> List<PartChange> {
   var changes = List<PartChange>()
   names = names_in_either(before, after)
   for at, name in names {
-    invariant changes.all_distinct(change => change.name)
     invariant every change in changes { names[..at].has(change.name) }
     invariant every done in names[..at] {
       if before.part_named(done) != after.part_named(done) {
@@ -264,7 +258,6 @@ fn names_in_either(before: Lab, after: Lab) -> List<Name> {
   var names = List<Name>()
   for node in before.nodes { names.push(node.part.name()) }
   for at, node in after.nodes {
-    invariant names.all_distinct(name => name)
     invariant every name in names {
       before.find(name) is not none or any i in 0..at { after.nodes[i].part.name() == name }
     }

@@ -137,10 +137,6 @@ pub fn Lab.of(parts: [Part]) -> Lab {
   claim never panics
   claim terminates
 
-  prove every saved: Lab {
-    if has_just(saved, parts) { are_wired_like(parts, saved) }
-  }
-
   var lab = Lab { nodes: [] }
   order = sources_first(parts)
   for done, at in order {

@@ -105,16 +105,10 @@ fn Writes.between(before: Lab, after: Lab) -> Writes {
     writes.deleted.has(name) or before.part_named(name) == after.part_named(name)
   }
 
-  prove every node in after.nodes {
-    if writes.deleted.has(node.part.name()) { writes.inserted.has(node.part) }
-  }
-
   prove every stored: List<Part> {
     if has_just(before, stored) { has_just(after, writes.applied_to(stored)) }
   } by {
     kept = stored.filter(part => not writes.deleted.has(part.name()))
-    prove have_own_names(kept)
-    prove have_own_names(kept + writes.inserted)
     prove every part in kept { after.part_named(part.name()) == part }
     prove every node in after.nodes { writes.deleted.has(node.part.name()) or kept.has(node.part) }
   }

@@ -137,11 +137,7 @@ pub fn advise(lab: Lab, aim: Aim) -> Advice {
     }
   }
 
-  spec unsorted = proposals
   proposals.sort_by(proposal => (proposal.also_moves.size, proposal.miss_khz.abs()))
-  prove every name: Text {
-    if names(unsorted, name) { names(proposals, name) }
-  }
 
   Advice { proposals, ruled_out }
 }

@@ -153,7 +153,6 @@ pub fn judge(lab: Lab, shifter_at: Size, aim: Aim) -> Verdict {
   prove miss(lab, shifter_at, aim, window.low) <= endpoint.tolerance_khz
   window = window.overlap(Window { low: shifter.min_khz, high: shifter.max_khz })
   if window.is_empty() { return :out_of_range }
-  prove does_the_job(lab, shifter_at, aim, window.low)
 
   is_behind = lab.behind(shifter_at)
   for at, node in lab.nodes {
@@ -176,7 +175,6 @@ pub fn judge(lab: Lab, shifter_at: Size, aim: Aim) -> Verdict {
     proof moves_together(lab, shifter_at, shifter, at)
     if at != aim.beam and is_behind[at] and node.part is :endpoint(other) and other.protected {
       allowed = settings_within(shifter, other.target_khz - node.khz, other.tolerance_khz)
-      prove does_the_job(lab, shifter_at, aim, window.low)
       prove allowed.has(window.low) or not spares(lab, shifter_at, window.low, at)
       window = window.overlap(allowed)
       if window.is_empty() { return :blocked_by(at) }

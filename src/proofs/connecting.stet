@@ -5,10 +5,6 @@ proof fn same_parts_give_same_light(lab: Lab, other: Lab, parts: [Part]) {
   require has_just(lab, parts), has_just(other, parts)
   claim every node in lab.nodes { has_node_like(other, node) }
 
-  prove every node in lab.nodes {
-    any again in other.nodes { again.part == node.part }
-  }
-
   prove every at in 0..lab.nodes.size { has_node_like(other, lab.nodes[at]) } by {
     light_follows_from_parts(lab, other, at)
   }
@@ -78,7 +74,6 @@ proof fn climb_never_returns(parts: [Part], steps: [Size], next: Size, like: Lab
   decreases steps.size
 
   if steps.last() is some(last) {
-    prove rank(like, parts, next) < rank(like, parts, last)
     climb_never_returns(parts, steps[..steps.size - 1], last, like)
   }
 }
@@ -93,9 +88,10 @@ proof fn next_part_fits(lab: Lab, parts: [Part], order: [Size], like: Lab) {
   claim fits(lab, parts[order[lab.nodes.size]])
 
   part = parts[order[lab.nodes.size]]
-  pigeonhole(parts, one => Text(one.name()), like.nodes.map(node => Text(node.part.name())))
-  prove every i, a in like.nodes, j, b in like.nodes { i == j or not compete(a.part, b.part) }
+
+  // No two parts take one output, since no two of `like`'s do.
   prove every i, a in parts, j, b in parts { i == j or not compete(a, b) }
+  pigeonhole(parts, one => Text(one.name()), like.nodes.map(node => Text(node.part.name())))
   prove every node in lab.nodes {
     node.part.name() != part.name() and not compete(node.part, part)
   }
@@ -103,6 +99,5 @@ proof fn next_part_fits(lab: Lab, parts: [Part], order: [Size], like: Lab) {
   if part is not :laser(_) {
     prove any node in like.nodes { can_feed(node.part, part) }
     prove any source in parts { can_feed(source, part) }
-    prove any node in lab.nodes { can_feed(node.part, part) }
   }
 }

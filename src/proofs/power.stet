@@ -75,6 +75,7 @@ proof fn takes_spare_light(lab: Lab, taker: Int) {
 
   nodes = lab.nodes
   if nodes[taker].upstream is some(up) and nodes[taker].part.output_taken() is some(output) {
+    // No earlier part took this output, so all of its light was spare, and now none is.
     prove spare(nodes, taker, up, output - 1) == nodes[taker].received_mw.units
     prove spare(nodes, taker + 1, up, output - 1) == 0
     prove every at in 0..nodes.size, n in 0..nodes[at].outputs_mw.size {
@@ -87,11 +88,6 @@ proof fn takes_spare_light(lab: Lab, taker: Int) {
       n => spare(nodes, taker + 1, up, n),
       n => spare(nodes, taker, up, n),
     )
-    prove spare_at(nodes, taker + 1, up)
-      == spare_at(nodes, taker, up) - nodes[taker].received_mw.units
-    prove every at in 0..nodes.size {
-      at == up or spare_at(nodes, taker + 1, at) == spare_at(nodes, taker, at)
-    }
 
     sum_differs_at(
       range_list(0, nodes.size),
@@ -100,7 +96,6 @@ proof fn takes_spare_light(lab: Lab, taker: Int) {
       at => spare_at(nodes, taker, at),
     )
   } else {
-    prove nodes[taker].received_mw == 0
     prove every at in 0..nodes.size { spare_at(nodes, taker + 1, at) == spare_at(nodes, taker, at) }
   }
 }
