@@ -1,7 +1,7 @@
 # Notes
 
 ## Open questions
-- **A protected beam that is already out of tolerance.** The spec says that an adjustment "keeps" the others in tolerance. Here such a beam doesn't block an adjustment that leaves it where it is, or two bad beams could never be mended. An adjustment that moves it has to bring it into tolerance.
+- **A protected beam that is already out of tolerance.** The spec says that an adjustment "keeps" the others in tolerance. Here such a beam doesn't block an adjustment that leaves it where it is, or two bad beams could never be mended. An adjustment that moves it has to bring it into tolerance. A shifter that feeds it is only proposed at a setting that does so, and never at the setting that it has now.
 - **Does tolerance cover power?** It is taken to be about frequency alone, and a shifter's efficiency doesn't depend on its setting. A change of power is shown to the lab head, and never refused.
 - **What needs approval?** Recording a new part doesn't, since it alters no beam that is already there. Every change to a recorded part does, even the mending of a typo.
 

@@ -73,18 +73,36 @@ A lab holds 1,000 parts, a request 64 KiB, and an author 100 pending changes.
 
 ## What's proved, and what isn't
 
-Proved, for any lab:
+Proved of the light, for any lab:
 - A beam's frequency is exactly its reference plus every shift and tie offset along its path. Every path begins at a reference laser, so there are no loops.
-- No splitter, loss or shifter puts out more power than it receives. A part receives just what's at the output that it takes, and no two parts take one output.
-- Adding a part to a lab changes no frequency or power that's already there.
-- A proposed setting is within the shifter's range, gives the frequency that the proposal says, puts the beam within tolerance of its target, and keeps in tolerance every other protected beam that was.
-- A shifter on the beam's path is proposed whenever it has a setting that puts the beam, and every other protected beam behind that shifter, in tolerance.
-- An effect lists every beam that a change would alter, add or remove, with its state before and after.
+- Each output has exactly the power that its part's shares, transmission or efficiency give, rounded down at each pass. A part receives just what's at the output that it takes, and no two parts take one output.
+- No splitter, loss or shifter puts out more power than it receives, and all the beams together have no more than the lasers.
+- A new part is accepted exactly when its name is new, the lab has room, and its source exists and has that output free. It changes no frequency or power that's already there.
+- The list of beams has each endpoint once, or each of one experiment's, in order. A beam's ancestry runs from its reference laser, each part follows from the one before, and its shifts add up to the beam's frequency.
+
+Proved of a proposal:
+- Its setting is within the shifter's range, puts the beam within tolerance of its target, and keeps in tolerance every other protected beam that was. No setting that's allowed comes closer.
+- Its `edits` can be applied to the lab that it was made for, and harm no protected beam. They give the beam the frequency and the miss that it states, and move just the other beams in `also_moves`.
+- A shifter on the beam's path is proposed whenever it has a setting that puts the beam, and every other protected beam behind that shifter, in tolerance. None that has one is ruled out, and the proposals are in order.
+
+Proved of a change:
+- Each edit does what it says, and a part that no edit names is left alone. Edits are never refused if each can be made and the parts then connect.
+- An effect lists just the beams and the parts that would differ, with their states before and after. Its differences, its experiments and its unchanged beams are right.
+- `harmed_beams` names just the protected beams that NOTES.md's rules say are harmed, and a change is refused as harmful exactly when there is one.
+- A preview, or a pending change, shows the effect on the lab that was read with its `revision`. The replies with beams, ancestry and proposals are made from that one reading too.
+- An approval stores the lab that its own change's edits lead to, and keeps that effect. Deleting and inserting the parts that it does turns the old lab's parts into exactly the new one's.
+- A lab's parts, read in any order, connect again with the same frequencies and powers, and a part reads back from its JSON.
+- Only recording and approving write parts, and each goes on to advance the revision.
 
 Checked on every call, with a proof that the check is made and is enough:
-- An approval is refused if the lab isn't at the revision that the head gives, or if a protected beam that was in tolerance would be left out of it.
+- An approval is refused if its change isn't pending, if the lab isn't at the revision that the head gives, or if it would harm a protected beam.
+
+The proofs stop at the database and at HTTP. They know which statements are sent, and not what those do. Most cover only the calls that return, though connecting parts and applying edits are proved to end without a panic.
 
 Only tested:
-- That the powers are the right ones, and that a proposal's edits do what it says. Both are compared with a plain model on generated labs.
-- Reading off which source and output a part names, putting the stored parts in order, applying edits, the rest of an effect, and the order of proposals.
-- Everything about SQL and HTTP: who may call what, that what's saved is what was checked, that each write advances the revision, simultaneous writers, and crashes during an approval. test/full_lab.py fills the largest lab through two servers at once, and tries the routes for parts, beams and approval on it.
+- That the statements store and return what they're given, including the revision. Generated runs of recording, asking, deciding and restarting are compared with a plain list of parts, and after each approval the beams have to be those that were shown.
+- Simultaneous writers, a reader during an approval, a repeated approval, and crashes during one.
+- Who may call what, that a student can't tell when an account is added, and that someone who has left can't tell what's recorded. Generated requests also search for a 500.
+- That a harmful change is refused as soon as it's asked for, and the limit on pending changes.
+- Reading off a part's name, the codes of other refusals, and which of two equally close settings is proposed. A shifter's reason for being ruled out is proved, but copying it into the reply is only tested.
+- test/full_lab.py fills the largest lab through two servers at once, and tries the routes for parts, beams and approval on it.
