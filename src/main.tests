@@ -37,8 +37,10 @@ fn with_token(name: Str, token: Str) -> TestClient {
 
 fn head() -> TestClient { with_token("head", admin_token) }
 
-fn add_student(name: Str) -> TestClient {
-  body = json.object().text("name", name).text("role", "student").finish()
+fn add_student(name: Str) -> TestClient { add_account(name, :student) }
+
+fn add_account(name: Str, role: Role) -> TestClient {
+  body = json.object().text("name", name).text("role", role.name).finish()
   id = head().post("/accounts", body).int_at("id")
   with_token(name, head().post("/accounts/{id}/token", "").text_at("token"))
 }
@@ -60,6 +62,22 @@ test "a head lists the accounts, and shuts out a student who has left" {
     expect head().get("/accounts").json_at("items.1") == `{"id":2,"name":"ann","role":"student"}`
     expect head().delete("/accounts/2/token").status() == 204
     expect ann.get("/parts").status() == 401
+  })
+}
+
+test "a head who is shut out can't get back in by a request that was on its way" {
+  with_server(() => {
+    eve = add_account("eve", :head)
+    statuses = tasks.map_index(2, i => {
+      if i == 0 {
+        return eve.with_slow_body(500ms).post("/accounts/2/token", `{  }`).status()
+      }
+
+      wait(100ms)
+      head().delete("/accounts/2/token").status()
+    })
+
+    expect statuses == [401, 204]
   })
 }
 
