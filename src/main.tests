@@ -621,6 +621,69 @@ test "no route lets a stranger in, or a student do a head's work" {
   access_test.run(with_server, set_up_student, [:shared("/*")], read_rows: test_db.rows)
 }
 
+// Each of these works for account 2, a head who has asked for change 1 in an empty lab.
+const every_write: List<(Text, Text, Text)> = [
+  ("POST", "/parts", `{"kind":"laser","name":"late","power_mw":1,"reference_khz":0}`),
+  ("POST", "/changes", json.object().put("reason", "late").put("edits", new_laser()).finish()),
+  ("POST", "/changes/1/withdraw", `{ }`),
+  ("POST", "/changes/1/reject", `{ }`),
+  ("POST", "/changes/1/approve", `{"revision":0}`),
+  ("POST", "/accounts", `{"name":"a friend","role":"head"}`),
+  ("POST", "/accounts/2/token", `{ }`),
+  ("POST", "/accounts/3/token", `{ }`),
+  ("DELETE", "/accounts/3/token", `{ }`),
+]
+
+fn new_laser() -> List<Edit> { [:add(WholePart { part: laser("new", 0) })] }
+
+fn stored_rows() -> List<List<Text?>> {
+  test_db.rows("""
+    select account::text from account union all select part::text from part
+    union all select lab::text from lab union all select lab_change::text from lab_change
+    order by 1
+    """)
+}
+
+// Where a request can be kept waiting after its token has been looked up.
+type Holdup = slow_body | busy_lab
+
+fn keep_lab_busy(time: Duration) {
+  with db.Pool = db.new_pool(), db.Db = test_db.of_scene() {
+    db.transaction_no_retry(tx => {
+      _ = tx.one<Int>("select revision from lab, lab_change for update")
+      wait(time)
+    })
+  }
+}
+
+test "once a token has been ended or replaced, nothing more is saved by it" {
+  set_time_limit(5m)
+  (method, path, body) = every_write[each(0..every_write.size)]
+  (holdup, ending) = (each(Holdup.all), each("DELETE", "POST"))
+  with_server(() => {
+    (eve, _) = (add_account("eve", :head), add_student("ann"))
+    _ = ask(eve, new_laser())
+    sender = if holdup == :slow_body { eve.with_slow_body(500ms) } else { eve }
+    (_, status, rows_when_ended) = tasks.all(
+      () => if holdup == :busy_lab { keep_lab_busy(500ms) },
+      () => {
+        wait(100ms)
+        sender.call(method, path, body).status()
+      },
+      () => {
+        wait(200ms)
+        expect head().call(ending, "/accounts/2/token", "").status() is 201 | 204
+        stored_rows()
+      },
+    )
+
+    expect stored_rows() == rows_when_ended
+
+    // A write that had begun is saved first, and one that hadn't is refused.
+    expect if holdup == :busy_lab { status is 200..=204 } else { status == 401 }
+  })
+}
+
 // The search varies the set-up's requests, so these have every kind of part and of edit.
 fn set_up_every_kind(name: Str) -> Customer {
   student = add_student(name)
