@@ -12,6 +12,7 @@
 4. Nobody's adjustment takes my protected beam out of tolerance.
 5. A beam that is recorded only changes when the lab head approves a change, and then just as the head was shown.
 6. Every beam traces back to one reference laser: no part hangs from nothing, and ties never form a loop.
+7. Once I've been told that a token is ended or replaced, nothing more is saved by it.
 
 ## Other rules
 - One server is one lab. Everyone with an account sees all of it, and anyone may record a part for any experiment.

@@ -7,9 +7,9 @@ import server/http { Created }
 import server/owned
 import server/row
 import server/verbs { Verbs }
-import ./access { Head, Role }
+import ./access { Caller, Head, Role, WritingHead }
 
-pub fn add_routes(edit router: http.Router<Text>) {
+pub fn add_routes(edit router: http.Router<Caller>) {
   router.read("GET /accounts", list_accounts)
   router.change("POST /accounts", add_account)
   router.change("DELETE /accounts/:id/token", end_token)
@@ -29,21 +29,23 @@ fn list_accounts(head: Head, paging: owned.Wanted<100>) -> Page<Account> {
 data NewAccount is Json { name: Name, role: Role }
 data Added is Json, Row { id: Int }
 
-fn add_account(head: Head, edit tx: Tx, new: NewAccount) -> Created<Added> {
+fn add_account(head: WritingHead, edit tx: Tx, new: NewAccount) -> Created<Added> {
   Created(row.required(tx.execute_one<Added>("""
-    insert into {access.accounts(head)} (name, role) values ({new.name}, {new.role})
+    insert into {access.accounts_to_manage(head)} (name, role) values ({new.name}, {new.role})
     returning *
     """)))
 }
 
 // The account's last token stops working. `must_change` fails with 404 if no row matches.
-fn replace_token(head: Head, edit tx: Tx, id: Int) -> http.Response {
+fn replace_token(head: WritingHead, edit tx: Tx, id: Int) -> http.Response {
   token = auth.new_token()
-  tx.must_change("update {access.accounts(head)} set token_hash = {token.hash} where id = {id}")
+  accounts = access.accounts_to_manage(head)
+  tx.must_change("update {accounts} set token_hash = {token.hash} where id = {id}")
   http.json_with_token(201, "token", token)
 }
 
 // For someone who has left. Their account stays, since their changes name it.
-fn end_token(head: Head, edit tx: Tx, id: Int) {
-  tx.must_change("update {access.accounts(head)} set token_hash = null where id = {id}")
+fn end_token(head: WritingHead, edit tx: Tx, id: Int) {
+  accounts = access.accounts_to_manage(head)
+  tx.must_change("update {accounts} set token_hash = null where id = {id}")
 }

@@ -7,14 +7,14 @@ import server/http { Created }
 import server/owned
 import server/row
 import server/verbs { Verbs }
-import ./access { Head, Member }
+import ./access { Caller, Member, Writer, WritingHead }
 import ./edits { Edit, Edits }
 import ./effect { Effect }
 import ./lab { Lab }
 import ./lab_store
 import ./refusal { Explanation, Refusal }
 
-pub fn add_routes(edit router: http.Router<Text>) {
+pub fn add_routes(edit router: http.Router<Caller>) {
   router.change("POST /changes", ask)
   router.read("GET /changes", list_changes)
   router.query("GET /changes/:id", show_change)
@@ -60,14 +60,14 @@ data NewChange is Json { reason: Reason, edits: Edits }
 data Asked is Json, Row { id: Int }
 
 // A change that couldn't be approved as the lab now stands is refused at once.
-fn ask(member: Member, edit tx: Tx, new: NewChange) -> Created<Asked> {
+fn ask(author: Writer, edit tx: Tx, new: NewChange) -> Created<Asked> {
   // The lock also makes an author's requests take turns at the quota.
   locked = lab_store.lock(edit tx)
   effect.require_harmless(locked.lab, edits.apply(locked.lab, new.edits)) catch Refusal(why) {
     fail why.error()
   }
 
-  own = access.own_changes(member)
+  own = access.own_changes(author)
   pending = row.required(tx.one<Int>("select count(*) from {own} where status = 'pending'"))
   if pending >= max_pending_per_author {
     fail error.conflict("Withdraw one of your pending changes first.", code: "too_many_pending")
@@ -75,7 +75,7 @@ fn ask(member: Member, edit tx: Tx, new: NewChange) -> Created<Asked> {
 
   Created(row.required(tx.execute_one<Asked>("""
     insert into {own} (author_id, reason, edits)
-    values ({access.account_id(member.id)}, {new.reason}, {json.AsText(StoredEdits(new.edits))})
+    values ({author.account_id}, {new.reason}, {json.AsText(StoredEdits(new.edits))})
     returning id
     """)))
 }
@@ -132,12 +132,12 @@ fn show_change(member: Member, edit tx: Tx, id: Int) -> Review {
 type Changes = sql.Writable<access.Changes, sql.Everyone>
 
 // Someone else's change gets 404.
-fn withdraw(member: Member, edit tx: Tx, id: Int) {
-  close(edit tx, access.own_changes(member), id, :withdrawn, by: member.id)
+fn withdraw(author: Writer, edit tx: Tx, id: Int) {
+  close(edit tx, access.own_changes(author), id, :withdrawn, by: author.account_id)
 }
 
-fn reject(head: Head, edit tx: Tx, id: Int) {
-  close(edit tx, access.changes_to_decide(head), id, :rejected, by: head.id)
+fn reject(head: WritingHead, edit tx: Tx, id: Int) {
+  close(edit tx, access.changes_to_decide(head), id, :rejected, by: head.account_id)
 }
 
 // The revision that came with the effect which the head has seen.
@@ -145,7 +145,7 @@ data Approval is Json { revision: Int }
 data Approved is Json { revision: Int }
 
 // A change's edits are fixed, so at the same revision it has the same effect.
-fn approve(head: Head, edit tx: Tx, id: Int, approval: Approval) -> Approved {
+fn approve(head: WritingHead, edit tx: Tx, id: Int, approval: Approval) -> Approved {
   claim before lab_store.replace(_, _, current, _) { current.revision == approval.revision }
 
   // The lab that's stored is the one that this change's edits lead to, from the lab that's locked.
@@ -178,19 +178,19 @@ fn approve(head: Head, edit tx: Tx, id: Int, approval: Approval) -> Approved {
   Approved { revision }
 }
 
-fn mark_approved(edit tx: Tx, head: Head, id: Int, seen_revision: Int, seen: Effect) {
+fn mark_approved(edit tx: Tx, head: WritingHead, id: Int, seen_revision: Int, seen: Effect) {
   tx.must_change("""
     update {access.changes_to_decide(head)}
-    set status = 'approved', decided_by = {access.account_id(head.id)}, decided_at = now(),
+    set status = 'approved', decided_by = {head.account_id}, decided_at = now(),
       seen_revision = {seen_revision}, effect = {json.AsText(seen)}
     where id = {id}
     """)
 }
 
-fn close(edit tx: Tx, changes: Changes, id: Int, status: Status, by: Str) {
+fn close(edit tx: Tx, changes: Changes, id: Int, status: Status, by: Int) {
   _ = lock_pending(edit tx, changes, id)
   tx.must_change("""
-    update {changes} set status = {status}, decided_by = {access.account_id(by)}, decided_at = now()
+    update {changes} set status = {status}, decided_by = {by}, decided_at = now()
     where id = {id}
     """)
 }

@@ -4,7 +4,7 @@ import json
 import sql { Row }
 import server/db { Tx }
 import server/row
-import ./access { Head }
+import ./access { Writer, WritingHead }
 import ./effect
 import ./lab { Lab, fits, has_just, have_own_names }
 import ./part { Name, Part }
@@ -41,7 +41,7 @@ fn load_parts(edit tx: Tx) -> Lab {
 }
 
 // Stores a new part, and returns the new revision.
-pub fn record(edit tx: Tx, take locked: Locked, part: Part) -> Int {
+pub fn record(edit tx: Tx, _: Writer, take locked: Locked, part: Part) -> Int {
   claim before insert(_, new) { new == part and fits(old locked.lab, part) }
   claim if fits(old locked.lab, part) { succeeds }
   claim if succeeds {
@@ -56,7 +56,7 @@ pub fn record(edit tx: Tx, take locked: Locked, part: Part) -> Int {
 
 // Stores the lab as a change leaves it, and returns the new revision. This is the only way to alter
 // or remove a recorded part.
-pub fn replace(edit tx: Tx, _: Head, take locked: Locked, after: Lab) -> Int {
+pub fn replace(edit tx: Tx, _: WritingHead, take locked: Locked, after: Lab) -> Int {
   claim if succeeds { effect.keeps_protected_beams(old locked.lab, after) }
   claim if succeeds { effect.spoils_no_beam(old locked.lab, after) }
   claim if fails Refusal(_) { not effect.keeps_protected_beams(old locked.lab, after) }

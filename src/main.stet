@@ -10,6 +10,8 @@
 // - A beam changes in a way that no head saw. Only `changes.approve` replaces parts, and only at
 //   the revision that the head gives. The claims on `effect.between` say that what's shown is true,
 //   and those on `edits.apply`, `lab_store.replace` and `Lab.of` that it's what is stored and read.
+// - Someone writes after their token was ended. Each write needs an `access.Writer` or an
+//   `access.WritingHead`, which checks the token again, and holds it until the commit.
 
 import cores
 import keys
@@ -18,7 +20,7 @@ import system
 import server/config
 import server/db { Db, Tx }
 import server/http
-import ./access { Role }
+import ./access { Caller, Role }
 import ./accounts
 import ./changes
 import ./database
@@ -33,7 +35,7 @@ claim never uses lab_store.replace except [changes.approve]
 // No other code writes a part, so none is written unchecked, or without a new revision.
 claim never uses access.parts except [lab_store.load_parts, lab_store.record, lab_store.replace]
 
-fn add_routes(edit router: http.Router<Text>) {
+fn add_routes(edit router: http.Router<Caller>) {
   accounts.add_routes(edit router)
   recording.add_routes(edit router)
   viewing.add_routes(edit router)

@@ -81,6 +81,19 @@ test "a head who is shut out can't get back in by a request that was on its way"
   })
 }
 
+test "when two heads shut each other out at once, one of them stays" {
+  set_time_limit(5m)
+  with_server(() => {
+    heads = [add_account("eve", :head), add_account("fay", :head)]
+    statuses = simulate(only: [], () => {
+      tasks.map_index(2, i => heads[i].delete("/accounts/{3 - i}/token").status())
+    })
+
+    afterward = heads.map(one => one.get("/accounts").status())
+    expect (statuses, afterward) is ([204, 401], [200, 401]) | ([401, 204], [401, 200])
+  })
+}
+
 fn record(client: TestClient, part: Part) -> Reply { client.post("/parts", json.encode(part)) }
 
 fn record_rubidium_lab(client: TestClient) {

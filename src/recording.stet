@@ -3,12 +3,12 @@ import json { Json }
 import server/db { Tx }
 import server/http { Created }
 import server/verbs { Verbs }
-import ./access { Member }
+import ./access { Caller, Member, Writer }
 import ./lab_store
 import ./part { Part }
 import ./refusal { Refusal }
 
-pub fn add_routes(edit router: http.Router<Text>) {
+pub fn add_routes(edit router: http.Router<Caller>) {
   router.query("GET /parts", list_parts)
   router.change("POST /parts", record_part)
 }
@@ -24,8 +24,8 @@ fn list_parts(_: Member, edit tx: Tx) -> PartList {
 data Recorded is Json { revision: Int }
 
 // This needs no approval, since a new part changes no beam that's already there.
-fn record_part(_: Member, edit tx: Tx, part: Part) -> Created<Recorded> {
+fn record_part(writer: Writer, edit tx: Tx, part: Part) -> Created<Recorded> {
   locked = lab_store.lock(edit tx)
-  revision = lab_store.record(edit tx, locked, part) catch Refusal(why) { fail why.error() }
+  revision = lab_store.record(edit tx, writer, locked, part) catch Refusal(why) { fail why.error() }
   Created(Recorded { revision })
 }

@@ -4,7 +4,7 @@ import json { Json }
 import server/db { Tx }
 import server/http
 import server/verbs { Verbs }
-import ./access { Member }
+import ./access { Caller, Member }
 import ./beam { Ancestor, Beam }
 import ./edits { Edits }
 import ./effect { Effect }
@@ -15,7 +15,7 @@ import ./proposal { Proposal, RuledOut }
 import ./refusal { Refusal }
 import ./retune { Aim }
 
-pub fn add_routes(edit router: http.Router<Text>) {
+pub fn add_routes(edit router: http.Router<Caller>) {
   router.query("GET /beams", list_beams)
   router.query("GET /beams/:name", show_beam)
   router.query("GET /beams/:name/proposals", propose)
