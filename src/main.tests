@@ -94,6 +94,14 @@ test "when two heads shut each other out at once, one of them stays" {
   })
 }
 
+test "a head can't take a second token for the first head's account" {
+  with_server(() => {
+    eve = add_account("eve", :head)
+    expect eve.post("/accounts/1/token", "").status() == 409
+    expect head().get("/accounts").status() == 200
+  })
+}
+
 fn record(client: TestClient, part: Part) -> Reply { client.post("/parts", json.encode(part)) }
 
 fn record_rubidium_lab(client: TestClient) {
