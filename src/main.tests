@@ -102,6 +102,20 @@ test "a head can't take a second token for the first head's account" {
   })
 }
 
+test "a head is told that a token was ended or replaced just when it no longer works" {
+  with_server(() => {
+    holders = [head(), add_account("eve", :head), add_student("ann")]
+    (by, whose) = (each(0..2), each(0..3))
+    reply = holders[by].call(each("DELETE", "POST"), "/accounts/{whose + 1}/token", "")
+    is_done = reply.status() is 201 | 204
+    for at, holder in holders {
+      expect holder.get("/parts").status() == if is_done and at == whose { 401 } else { 200 }
+    }
+
+    expect is_done == (whose != 0)
+  })
+}
+
 fn record(client: TestClient, part: Part) -> Reply { client.post("/parts", json.encode(part)) }
 
 fn record_rubidium_lab(client: TestClient) {
