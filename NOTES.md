@@ -24,4 +24,4 @@
 - A lab head may approve their own change, since a lab may have only one head.
 - A proposal keeps the beam's tolerance, and may miss the target by up to that much if the range, the passes or another beam leave nothing closer. Of two settings that are equally close, it takes the smaller move.
 - Only shifters are proposed, and never a tie's offset or a laser's reference.
-- Ending someone's token leaves their pending changes for a head to decide. ADMIN_TOKEN can only be ended by changing the setting.
+- Ending someone's token leaves their pending changes for a head to decide.

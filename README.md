@@ -65,7 +65,7 @@ Every route but `GET /healthz` needs a bearer token.
 | `POST /changes/:id/approve` | A head | Applies it, if the lab is still at `{"revision"}` and no protected beam is harmed |
 | `POST /changes/:id/reject` | A head | Turns it down |
 | `GET /accounts`, `POST /accounts` | A head | Lists accounts, or adds a `student` or a `head` |
-| `POST` or `DELETE /accounts/:id/token` | A head | Replaces or ends an account's token |
+| `POST` or `DELETE /accounts/:id/token` | A head | Replaces or ends an account's token. Account 1 gets a 409, since its only token is the setting `ADMIN_TOKEN` |
 
 An edit's `op` is `set_shift` or `set_target` as above, `add` or `replace` with a whole `part`, or `remove` with a `name`. The parts only have to connect after the last edit. What doesn't fit the lab gets a 409 with an `error`, a `code` and the `part` at fault. Lists of changes and accounts come in pages, by `limit` and `after`. A write that's repeated with the same `Idempotency-Key` header is done once, apart from replacing a token.
 

@@ -26,7 +26,7 @@ pub type Member = SignedIn<Caller>
 pub type Head = Staff<Caller>
 
 // The first migration adds this account, which is a lab head's.
-const admin_id = 1
+pub const admin_id = 1
 
 data TokenOwner is Row { id: Int, role: Role }
 

@@ -1,4 +1,5 @@
 // A lab head adds accounts, and hands out and ends their tokens.
+import error
 import json { Json }
 import sql { Row }
 import server/auth
@@ -36,16 +37,22 @@ fn add_account(head: WritingHead, edit tx: Tx, new: NewAccount) -> Created<Added
     """)))
 }
 
-// The account's last token stops working. `must_change` fails with 404 if no row matches.
+// The account's last token stops working.
 fn replace_token(head: WritingHead, edit tx: Tx, id: Int) -> http.Response {
   token = auth.new_token()
-  accounts = access.accounts_to_manage(head)
-  tx.must_change("update {accounts} set token_hash = {token.hash} where id = {id}")
+  set_token(head, edit tx, id, token.hash)
   http.json_with_token(201, "token", token)
 }
 
 // For someone who has left. Their account stays, since their changes name it.
-fn end_token(head: WritingHead, edit tx: Tx, id: Int) {
+fn end_token(head: WritingHead, edit tx: Tx, id: Int) { set_token(head, edit tx, id, none) }
+
+// `must_change` fails with 404 if no row matches.
+fn set_token(head: WritingHead, edit tx: Tx, id: Int, hash: [u8; 32]?) {
+  if id == access.admin_id {
+    fail error.conflict("Change the setting ADMIN_TOKEN instead.", code: "token_is_a_setting")
+  }
+
   accounts = access.accounts_to_manage(head)
-  tx.must_change("update {accounts} set token_hash = null where id = {id}")
+  tx.must_change("update {accounts} set token_hash = {hash} where id = {id}")
 }

@@ -73,5 +73,13 @@ pub Migrations is db.Schema {
             check ((status = 'approved') = (seen_revision is not null and effect is not null))
         """,
     ),
+    db.step(
+      "first_head_has_no_stored_token",
+      """
+        update account set token_hash = null where id = 1;
+        alter table account
+          add constraint first_head_has_no_stored_token check (id <> 1 or token_hash is null)
+        """,
+    ),
   ]
 }

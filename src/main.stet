@@ -12,6 +12,8 @@
 //   and those on `edits.apply`, `lab_store.replace` and `Lab.of` that it's what is stored and read.
 // - Someone writes after their token was ended. Each write needs an `access.Writer` or an
 //   `access.WritingHead`, which checks the token again, and holds it until the commit.
+// - Someone acts as the first head without ADMIN_TOKEN. A constraint keeps that account from having
+//   a stored token.
 
 import cores
 import keys

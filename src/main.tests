@@ -116,6 +116,22 @@ test "a head is told that a token was ended or replaced just when it no longer w
   })
 }
 
+test "a token that an older build stored for the first head is ended at startup" {
+  test_db.run(
+    main,
+    database.Migrations.steps[..8],
+    inserts: [
+      "update account set token_hash = sha256('a second token')",
+      "insert into account (name, role, token_hash) values ('ann', 'student', sha256('her token'))",
+    ],
+    () => {
+      expect with_token("eve", "a second token").get("/parts").status() == 401
+      expect with_token("ann", "her token").get("/parts").status() == 200
+      expect head().get("/accounts").status() == 200
+    },
+  )
+}
+
 fn record(client: TestClient, part: Part) -> Reply { client.post("/parts", json.encode(part)) }
 
 fn record_rubidium_lab(client: TestClient) {
