@@ -83,7 +83,7 @@ Proved of the light, for any lab:
 Proved of a proposal:
 - Its setting is within the shifter's range, puts the beam within tolerance of its target, and keeps in tolerance every other protected beam that was. No setting that's allowed comes closer.
 - Its `edits` can be applied to the lab that it was made for, and harm no protected beam. They give the beam the frequency and the miss that it states, and move just the other beams in `also_moves`.
-- A shifter on the beam's path is proposed whenever it has a setting that puts the beam, and every other protected beam behind that shifter, in tolerance. None that has one is ruled out, and the proposals are in order.
+- A shifter on the beam's path is proposed whenever it has a setting that puts the beam, and every other protected beam behind that shifter, in tolerance. None that has one is ruled out, and the proposals are in order. Every other shifter on the path is in `ruled_out`, with a true reason.
 
 Proved of a change:
 - Each edit does what it says, and a part that no edit names is left alone. Edits are never refused if each can be made and the parts then connect.
@@ -104,5 +104,5 @@ Only tested:
 - Simultaneous writers, a reader during an approval, a repeated approval, and crashes during one.
 - Who may call what, that a student can't tell when an account is added, and that someone who has left can't tell what's recorded. Generated requests also search for a 500.
 - That a harmful change is refused as soon as it's asked for, and the limit on pending changes.
-- Reading off a part's name, the codes of other refusals, and which of two equally close settings is proposed. A shifter's reason for being ruled out is proved, but copying it into the reply is only tested.
+- Reading off a part's name, the codes of other refusals, and which of two equally close settings is proposed.
 - test/full_lab.py fills the largest lab through two servers at once, and tries the routes for parts, beams and approval on it.

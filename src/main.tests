@@ -17,8 +17,8 @@ import ./effect { Effect }
 import ./model
 import ./part { Name, Part }
 import ./samples {
-  cooling_khz, endpoint, imaging_khz, laser, loss, rubidium_parts, set_shift, set_target, shifter,
-  splitter, tied,
+  cooling_khz, endpoint, imaging_khz, laser, loss, master_khz, rubidium_parts, set_shift,
+  set_target, shifter, splitter, tied,
 }
 
 with scenarios
@@ -472,6 +472,12 @@ test "when no shifter will do, each says why" {
       == `[{"shifter":"cooling-aom","why":"out_of_range"},{"shifter":"common","why":"out_of_range"}]`
     expect head().get("/beams/repump/proposals?target_khz=384236919683").json_at("ruled_out")
       == `[{"shifter":"common","why":"harms_protected","beam":"cooling"}]`
+
+    _ = record(head(), tied("clock-laser", "master", 0))
+    _ = record(head(), shifter("clock-aom", "clock-laser", 0, passes: 2))
+    _ = record(head(), endpoint("clock", "clock-aom", master_khz + 7, tolerance_khz: 0))
+    expect head().get("/beams/clock/proposals").json_at("ruled_out")
+      == `[{"shifter":"clock-aom","why":"between_steps"}]`
 
     expect head().get("/beams/cube/proposals").status() == 404
     expect head().get("/beams/cooling/proposals?target_khz=1.5").status() == 400

@@ -85,6 +85,31 @@ spec fn names(proposals: [Proposal], shifter: Str) -> Bool {
   any proposal in proposals { proposal.shifter == shifter }
 }
 
+spec fn rules_out(ruled_out: [RuledOut], shifter: Str) -> Bool {
+  any one in ruled_out { one.shifter == shifter }
+}
+
+// It names the shifter at this position, and gives a true reason why that won't do.
+spec fn explains(one: RuledOut, lab: Lab, at: Int, aim: Aim) -> Bool {
+  comes_near = retune.can_come_near(lab, at, aim)
+  lab.nodes.get(at)?.part is some(:shifter(shifter))
+    and one.shifter == shifter.name
+    and goes_through(lab.nodes, aim.beam, at)
+    and match one.why {
+      :between_steps => one.beam is none and not comes_near
+      :out_of_range => one.beam is none
+        and comes_near
+        and not any setting: Int { does_the_job(lab, at, aim, setting) }
+      :harms_protected => any other, node in lab.nodes {
+        one.beam == node.part.name() and retune.is_in_the_way(lab, at, aim, other)
+      }
+    }
+}
+
+spec fn is_true(one: RuledOut, lab: Lab, aim: Aim) -> Bool {
+  any at in 0..lab.nodes.size { explains(one, lab, at, aim) }
+}
+
 // The first proposal moves the fewest other beams, and of those comes closest to the target.
 pub fn advise(lab: Lab, aim: Aim) -> Advice {
   claim every proposal in result.proposals { is_sound(proposal, lab, aim) }
@@ -108,11 +133,25 @@ pub fn advise(lab: Lab, aim: Aim) -> Advice {
     }
   }
 
+  // Every other shifter on the path is ruled out, for a true reason.
+  claim every one in result.ruled_out { is_true(one, lab, aim) }
+  claim every at, node in lab.nodes {
+    if goes_through(lab.nodes, aim.beam, at) and node.part is :shifter(shifter) {
+      names(result.proposals, shifter.name) or rules_out(result.ruled_out, shifter.name)
+    }
+  }
+
   var proposals = List<Proposal>(), ruled_out = List<RuledOut>()
   path = lab.path_to(aim.beam).reversed()
   for done, at in path {
     invariant every tried in path[..done] {
       if has_a_setting(lab, tried, aim) { names(proposals, lab.nodes[tried].part.name()) }
+    }
+
+    invariant every tried in path[..done] {
+      if lab.nodes[tried].part is :shifter(shifter) {
+        names(proposals, shifter.name) or rules_out(ruled_out, shifter.name)
+      }
     }
 
     :shifter(shifter) = lab.nodes[at].part else continue
@@ -134,6 +173,12 @@ pub fn advise(lab: Lab, aim: Aim) -> Advice {
   prove every at, node in lab.nodes {
     if goes_through(lab.nodes, aim.beam, at) and has_a_setting(lab, at, aim) {
       names(proposals, node.part.name())
+    }
+  }
+
+  prove every at, node in lab.nodes {
+    if goes_through(lab.nodes, aim.beam, at) and node.part is :shifter(shifter) {
+      names(proposals, shifter.name) or rules_out(ruled_out, shifter.name)
     }
   }
 

@@ -41,7 +41,7 @@ pub spec fn does_the_job(lab: Lab, shifter_at: Int, aim: Aim, setting: Int) -> B
 }
 
 // Some whole setting would do the job, if the shifter's range had no ends.
-spec fn can_come_near(lab: Lab, shifter_at: Int, aim: Aim) -> Bool {
+pub spec fn can_come_near(lab: Lab, shifter_at: Int, aim: Aim) -> Bool {
   lab.nodes.get(aim.beam)?.part is some(:endpoint(endpoint)) and any setting: Int {
     miss(lab, shifter_at, aim, setting) <= endpoint.tolerance_khz
   }
@@ -61,6 +61,16 @@ spec fn spares(lab: Lab, shifter_at: Int, setting: Int, at: Int) -> Bool {
 pub spec fn is_allowed(lab: Lab, shifter_at: Int, aim: Aim, setting: Int) -> Bool {
   does_the_job(lab, shifter_at, aim, setting)
     and every at in 0..lab.nodes.size { at == aim.beam or spares(lab, shifter_at, setting, at) }
+}
+
+// The part at `at` is another protected beam, which rules out a setting that would do the job.
+pub spec fn is_in_the_way(lab: Lab, shifter_at: Int, aim: Aim, at: Int) -> Bool {
+  at != aim.beam
+    and lab.nodes.get(at)?.part is some(:endpoint(other))
+    and other.protected
+    and any setting: Int {
+      does_the_job(lab, shifter_at, aim, setting) and not spares(lab, shifter_at, setting, at)
+    }
 }
 
 // The harm that an adjustment must never do, wherever in the lab the other beam is.
@@ -134,14 +144,7 @@ pub fn judge(lab: Lab, shifter_at: Size, aim: Aim) -> Verdict {
   claim (result is :between_steps) == not can_come_near(lab, shifter_at, aim)
   claim (result is :between_steps | :out_of_range)
     == not any setting: Int { does_the_job(lab, shifter_at, aim, setting) }
-  claim if result is :blocked_by(at) {
-    at != aim.beam
-      and lab.nodes.get(at)?.part is some(:endpoint(other))
-      and other.protected
-      and any setting: Int {
-        does_the_job(lab, shifter_at, aim, setting) and not spares(lab, shifter_at, setting, at)
-      }
-  }
+  claim if result is :blocked_by(at) { is_in_the_way(lab, shifter_at, aim, at) }
 
   :shifter(shifter) = lab.nodes[shifter_at].part else panic("only a shifter is judged")
   :endpoint(endpoint) = lab.nodes[aim.beam].part else panic("only a beam is retuned")
