@@ -89,6 +89,7 @@ Proved of a change:
 - Each edit does what it says, and a part that no edit names is left alone. Edits are never refused if each can be made and the parts then connect.
 - An effect lists just the beams and the parts that would differ, with their states before and after. Its differences, its experiments and its unchanged beams are right.
 - `harmed_beams` names just the protected beams that NOTES.md's rules say are harmed, and a change is refused as harmful exactly when there is one.
+- A change is shown with just the edits that were read from its row, and a decided one with the effect that was kept there.
 - A preview, or a pending change, shows the effect on the lab that was read with its `revision`. The replies with beams, ancestry and proposals are made from that one reading too.
 - An approval stores the lab that its own change's edits lead to, and keeps that effect. Deleting and inserting the parts that it does turns the old lab's parts into exactly the new one's.
 - A lab's parts, read in any order, connect again with the same frequencies and powers, and a part reads back from its JSON.

@@ -101,6 +101,18 @@ data Review is Json {
 }
 
 fn show_change(member: Member, edit tx: Tx, id: Int) -> Review {
+  // What's shown is the change that was asked for, with all of its edits.
+  claim if succeeds {
+    any find_change(_, _, asked) returned change {
+      asked == id
+        and result.change == change.summary
+        and result.edits == change.edits.value.value
+        and if change.summary.status != :pending {
+          result.revision == change.seen_revision and result.effect == change.effect?.value
+        }
+    }
+  }
+
   // What's shown for a pending change is the effect of its edits on the lab at that revision.
   claim if succeeds and result.change.status == :pending {
     any lab_store.load(_) returned stored {
@@ -113,7 +125,7 @@ fn show_change(member: Member, edit tx: Tx, id: Int) -> Review {
     }
   }
 
-  change = error.found(tx.find<Change>(access.changes(member), id))
+  change = find_change(edit tx, member, id)
   review = Review { change: change.summary, edits: change.edits.value.value }
   if change.summary.status != :pending {
     return Review { ..review, revision: change.seen_revision, effect: change.effect?.value }
@@ -125,6 +137,10 @@ fn show_change(member: Member, edit tx: Tx, id: Int) -> Review {
   }
 
   Review { ..review, revision, effect: effect.between(lab, after) }
+}
+
+fn find_change(edit tx: Tx, member: Member, id: Int) -> Change {
+  error.found(tx.find<Change>(access.changes(member), id))
 }
 
 // ## Deciding
