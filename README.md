@@ -88,7 +88,7 @@ Proved of a proposal:
 Proved of a change:
 - Each edit does what it says, and a part that no edit names is left alone. Edits are never refused if each can be made and the parts then connect.
 - An effect lists just the beams and the parts that would differ, with their states before and after. Its differences, its experiments and its unchanged beams are right.
-- `harmed_beams` names just the protected beams that NOTES.md's rules say are harmed, and a change is refused as harmful exactly when there is one.
+- `harmed_beams` names just the protected beams that NOTES.md's rules say are harmed, and a change is refused as harmful exactly when there is one. That covers beams which keep their names, and not one that's added, removed or renamed.
 - A change is shown with just the edits that were read from its row, and a decided one with the effect that was kept there.
 - A preview, or a pending change, shows the effect on the lab that was read with its `revision`. The replies with beams, ancestry and proposals are made from that one reading too.
 - An approval stores the lab that its own change's edits lead to, and keeps that effect. Deleting and inserting the parts that it does turns the old lab's parts into exactly the new one's.
@@ -104,6 +104,7 @@ Only tested:
 - That the statements store and return what they're given, including the revision. Generated runs of recording, asking, deciding and restarting are compared with a plain list of parts, and after each approval the beams have to be those that were shown.
 - Simultaneous writers, a reader during an approval, a repeated approval, and crashes during one.
 - Who may call what, that a student can't tell when an account is added, and that someone who has left can't tell what's recorded. Generated requests also search for a 500.
+- That nothing is saved by a token once it has been ended or replaced, even by a request that had begun, and that the first head has no token but `ADMIN_TOKEN`.
 - That a harmful change is refused as soon as it's asked for, and the limit on pending changes.
 - Reading off a part's name, the codes of other refusals, and which of two equally close settings is proposed.
 - test/full_lab.py fills the largest lab through two servers at once, and tries the routes for parts, beams and approval on it.

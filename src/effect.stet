@@ -103,7 +103,8 @@ pub fn between(before: Lab, after: Lab) -> Effect {
 }
 
 // Rule 4 as NOTES.md gives it. A beam that's protected before or after a change may only end out of
-// tolerance if it began so, and hasn't moved. Keep this apart from `is_harmed`, which it checks.
+// tolerance if it began so, and hasn't moved. It says nothing of a beam whose name is in only one
+// of the labs. Keep this apart from `is_harmed`, which it checks.
 pub spec fn is_spared(was: Node, now: Node) -> Bool {
   if was.part is :endpoint(first)
       and now.part is :endpoint(second)

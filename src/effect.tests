@@ -69,3 +69,16 @@ test "a beam can't be spoiled by removing it and adding it again, or by narrowin
   narrowed = replacing(endpoint("cooling", "cooling-aom", cooling_khz, tolerance_khz: 99))
   expect effect_of([narrowed], [set_shift("common", 80_100)]).harmed_beams == ["cooling"]
 }
+
+// NOTES.md asks the owner whether this should be refused.
+test "a beam that's renamed as it's moved is shown out of tolerance, but not as harmed" {
+  effect = effect_of([
+    :remove(Removal { name: "cooling" }),
+    :add(WholePart { part: endpoint("mot", "cooling-aom", cooling_khz) }),
+    set_shift("cooling-aom", 81_000),
+  ])
+
+  expect effect.changed_beams.map(change => (change.name, change.after?.in_tolerance))
+    == [("cooling", none), ("mot", false)]
+  expect effect.harmed_beams.is_empty()
+}
