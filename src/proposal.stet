@@ -171,12 +171,6 @@ pub fn advise(lab: Lab, aim: Aim) -> Advice {
   }
 
   prove every at, node in lab.nodes {
-    if goes_through(lab.nodes, aim.beam, at) and has_a_setting(lab, at, aim) {
-      names(proposals, node.part.name())
-    }
-  }
-
-  prove every at, node in lab.nodes {
     if goes_through(lab.nodes, aim.beam, at) and node.part is :shifter(shifter) {
       names(proposals, shifter.name) or rules_out(ruled_out, shifter.name)
     }

@@ -75,8 +75,10 @@ proof fn takes_spare_light(lab: Lab, taker: Int) {
 
   nodes = lab.nodes
   if nodes[taker].upstream is some(up) and nodes[taker].part.output_taken() is some(output) {
-    // No earlier part took this output, so all of its light was spare, and now none is.
+    // No earlier part took this output, so all of its light was spare.
     prove spare(nodes, taker, up, output - 1) == nodes[taker].received_mw.units
+
+    // Now none of it is.
     prove spare(nodes, taker + 1, up, output - 1) == 0
     prove every at in 0..nodes.size, n in 0..nodes[at].outputs_mw.size {
       (at == up and n == output - 1) or spare(nodes, taker + 1, at, n) == spare(nodes, taker, at, n)
