@@ -798,3 +798,19 @@ test "someone who has left can't tell what's recorded afterward" {
     )
   })
 }
+
+// ## Requests that are at fault
+
+const too_large: Str = `413 {"error":"the request is too large"}`
+
+fn answer_in(reply: Reply) -> Text { "{reply.status()} {reply.body}" }
+
+test "a student's change may fill 64 KiB, and one that's larger is told so" {
+  with_server(() => {
+    ann = add_student("ann")
+    body = json.object().put("reason", "a test").put("edits", new_laser()).finish()
+    expect ann.post("/changes", body.pad_end(65_536)).status() == 201
+    expect answer_in(ann.post("/changes", body.pad_end(65_537))) == too_large
+    expect ann.get("/changes").int_at("items.size") == 1
+  })
+}
