@@ -6,7 +6,8 @@ import tasks
 import server/access_test { Customer }
 import server/db { Schema }
 import server/scenarios {
-  Reply, TestClient, anonymous, as_user, becomes_true, day, kill, start, wait,
+  Reply, TestClient, anonymous, as_user, becomes_true, connect_to, day, fill_in_path, kill,
+  served_routes, start, wait, write_bytes_until,
 }
 import server/request_search
 import server/test_db
@@ -40,9 +41,13 @@ fn head() -> TestClient { with_token("head", admin_token) }
 fn add_student(name: Str) -> TestClient { add_account(name, :student) }
 
 fn add_account(name: Str, role: Role) -> TestClient {
+  with_token(name, token_of_new_account(name, role))
+}
+
+fn token_of_new_account(name: Str, role: Role) -> Text {
   body = json.object().text("name", name).text("role", role.name).finish()
   id = head().post("/accounts", body).int_at("id")
-  with_token(name, head().post("/accounts/{id}/token", "").text_at("token"))
+  head().post("/accounts/{id}/token", "").text_at("token")
 }
 
 test "only a head hands out tokens, and a new token ends the last one" {
@@ -812,5 +817,63 @@ test "a student's change may fill 64 KiB, and one that's larger is told so" {
     expect ann.post("/changes", body.pad_end(65_536)).status() == 201
     expect answer_in(ann.post("/changes", body.pad_end(65_537))) == too_large
     expect ann.get("/changes").int_at("items.size") == 1
+  })
+}
+
+type Framing = with_length | chunked
+
+// A TestClient can't send chunks, so this writes the request itself. It returns the status and the
+// body.
+fn send_framed(token: Str, method: Str, path: Str, body: Str, framing: Framing) -> Text {
+  rest = match framing {
+    :with_length => "content-length: {body.size}\r\n\r\n{body}"
+    :chunked => "transfer-encoding: chunked\r\n\r\n{body.size.hex(1)}\r\n{body}\r\n0\r\n\r\n"
+  }
+
+  request = "{method} {path} HTTP/1.1\r\nhost: 127.0.0.1\r\nconnection: close\r\n"
+    + "authorization: Bearer {token}\r\n{rest}"
+  connect_to("raw", scenarios.port)
+  (headers, content) = write_bytes_until("raw", request, 10s, _ => false).body.cut_text("\r\n\r\n")
+  "{headers.words().get(1) else "no status"} {content else "no body"}"
+}
+
+// This finds each route by itself, including any that's added later.
+test "on every route, a body over 64 KiB gets 413 from whoever may call it, and saves nothing" {
+  framing = each(Framing.all)
+  with_server(() => {
+    (eve, ann) = (token_of_new_account("eve", :head), token_of_new_account("ann", :student))
+    for _ in 0..2 { _ = ask(with_token("ann", ann), new_laser()) }
+    (rows, body) = (stored_rows(), "\{}".pad_end(65_537))
+
+    expect served_routes().has(("POST", "/changes"))
+    for (method, pattern) in served_routes() {
+      path = fill_in_path(pattern, ["2"])[0]
+      expect send_framed(admin_token, method, path, body, framing) == too_large
+      expect send_framed(eve, method, path, body, framing) == too_large
+
+      is_for_heads =
+        path.starts_with("/accounts") or path.ends_with("/approve") or path.ends_with("/reject")
+      expect send_framed(ann, method, path, body, framing)
+        .starts_with(if is_for_heads { "403" } else { too_large })
+      expect send_framed("a token that nobody has", method, path, body, framing)
+        .starts_with(if path == "/healthz" { too_large } else { "401" })
+    }
+
+    expect stored_rows() == rows
+  })
+}
+
+test "every write is refused at one byte over 64 KiB, and done at 64 KiB" {
+  set_time_limit(5m)
+  (method, path, body) = every_write[each(0..every_write.size)]
+  framing = each(Framing.all)
+  with_server(() => {
+    (eve, _) = (token_of_new_account("eve", :head), add_student("ann"))
+    _ = ask(with_token("eve", eve), new_laser())
+    rows = stored_rows()
+    expect send_framed(eve, method, path, body.pad_end(65_537), framing) == too_large
+    expect stored_rows() == rows
+    expect send_framed(eve, method, path, body.pad_end(65_536), framing).starts_with("20")
+    expect stored_rows() != rows
   })
 }
