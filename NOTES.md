@@ -16,6 +16,7 @@
 5. A beam that is recorded only changes when the lab head approves a change, and then just as the head was shown.
 6. Every beam traces back to one reference laser: no part hangs from nothing, and ties never form a loop.
 7. Once I've been told that a token is ended or replaced, nothing more is saved by it.
+8. A request that's at fault is told so, and never gets a 500.
 
 ## Other rules
 - One server is one lab. Everyone with an account sees all of it, and anyone may record a part for any experiment.

@@ -69,7 +69,7 @@ Every route but `GET /healthz` needs a bearer token.
 
 An edit's `op` is `set_shift` or `set_target` as above, `add` or `replace` with a whole `part`, or `remove` with a `name`. The parts only have to connect after the last edit. What doesn't fit the lab gets a 409 with an `error`, a `code` and the `part` at fault. Lists of changes and accounts come in pages, by `limit` and `after`. A write that's repeated with the same `Idempotency-Key` header is done once, apart from replacing a token.
 
-A lab holds 1,000 parts, a request 64 KiB, and an author 100 pending changes.
+A lab holds 1,000 parts, a request 64 KiB, and an author 100 pending changes. A larger request gets 413, and saves nothing.
 
 ## What's proved, and what isn't
 
@@ -104,6 +104,7 @@ Only tested:
 - That the statements store and return what they're given, including the revision. Generated runs of recording, asking, deciding and restarting are compared with a plain list of parts, and after each approval the beams have to be those that were shown.
 - Simultaneous writers, a reader during an approval, a repeated approval, and crashes during one.
 - Who may call what, that a student can't tell when an account is added, and that someone who has left can't tell what's recorded. Generated requests also search for a 500.
+- That every route gives 413 for a body over 64 KiB, chunked or not, to each kind of caller who may use it.
 - That nothing is saved by a token once it has been ended or replaced, even by a request that had begun, and that the first head has no token but `ADMIN_TOKEN`.
 - That a harmful change is refused as soon as it's asked for, and the limit on pending changes.
 - Reading off a part's name, the codes of other refusals, and which of two equally close settings is proposed.

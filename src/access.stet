@@ -78,6 +78,11 @@ pub WritingHead is verbs.Caller<Caller> {
 // those could keep them waiting for good.
 fn hold_token(edit tx: Tx, member: Member) {
   hash = member.id.token_hash else return
+
+  // Ahead of a body over 64 KiB, the library also tries `admit` in a read-only transaction, which
+  // can't take the lock. Nothing is saved there, and a write is admitted again in its own.
+  if tx.one<Text>("select current_setting('transaction_read_only')") == "on" { return }
+
   own = Accounts.writable(member.owner())
   if tx.one<Int>("select id from {own} where token_hash = {hash} for update") is none {
     fail error.new(401, "This token has been ended or replaced.", code: "token_ended")

@@ -14,6 +14,8 @@
 //   `access.WritingHead`, which checks the token again, and holds it until the commit.
 // - Someone acts as the first head without ADMIN_TOKEN. A constraint keeps that account from having
 //   a stored token.
+// - A request that's at fault gets a 500. Tests send every route an oversized body from each kind
+//   of caller, and search for other requests that get one.
 
 import cores
 import keys
