@@ -877,3 +877,72 @@ test "every write is refused at one byte over 64 KiB, and done at 64 KiB" {
     expect stored_rows() != rows
   })
 }
+
+// ## Beams that share a shifter
+
+// master - aom - cube -1- cooling
+fn record_shared_shifter(client: TestClient) {
+  for part in [
+    laser("master", 0),
+    shifter("aom", "master", 80_000),
+    splitter("cube", "aom", [0.4, 0.4, 0.2]),
+    endpoint("cooling", "cube", 80_000),
+  ] {
+    expect record(client, part).status() == 201
+  }
+}
+
+fn adding(part: Part) -> Edit { :add(WholePart { part }) }
+
+// A protected beam that isn't tuned yet.
+fn untuned_push() -> Part {
+  endpoint("push", "cube", 85_000, output: 2, tolerance_khz: 100)
+}
+
+test "a protected beam can't be taken out of tolerance by a change that renames it" {
+  protected = each(true, false)
+  renaming = each(
+    [removing("cooling"), adding(endpoint("mot", "cube", 80_000, protected: protected))],
+    [
+      replacing(loss("cooling", "cube", 1)),
+      adding(endpoint("mot", "cooling", 80_000, protected: protected)),
+    ],
+  )
+
+  with_server(() => {
+    ann = add_student("ann")
+    record_shared_shifter(ann)
+    too_far = renaming[..] + [set_shift("aom", 80_501)]
+    expect preview(ann, too_far).json_at("effect.harmed_beams") == `["mot"]`
+    expect refusal_in(ask(ann, too_far)) == "409 harms_protected mot"
+
+    to_the_edge = renaming[..] + [set_shift("aom", 80_500)]
+    expect preview(ann, to_the_edge).json_at("effect.harmed_beams") == "[]"
+    expect ask(ann, to_the_edge).status() == 201
+  })
+}
+
+test "a change may add an untuned beam or remove a protected one, but not both" {
+  with_server(() => {
+    ann = add_student("ann")
+    record_shared_shifter(ann)
+    expect ask(ann, [adding(untuned_push())]).status() == 201
+    expect ask(ann, [removing("cooling"), set_shift("aom", 85_000)]).status() == 201
+    expect refusal_in(ask(ann, [removing("cooling"), adding(untuned_push())]))
+      == "409 harms_protected push"
+  })
+}
+
+test "a pending rename can't be approved once it would put the beam out of tolerance" {
+  with_server(() => {
+    ann = add_student("ann")
+    record_shared_shifter(ann)
+    id = ask(ann, [removing("cooling"), adding(endpoint("mot", "cube", 80_000))]).int_at("id")
+    retuning = ask(ann, [set_shift("aom", 81_000), set_target("cooling", 81_000)]).int_at("id")
+    expect review_and_approve(retuning).status() == 200
+
+    expect ann.get("/changes/{id}").json_at("effect.harmed_beams") == `["mot"]`
+    expect refusal_in(review_and_approve(id)) == "409 harms_protected mot"
+    expect khz_of("cooling") == 81_000
+  })
+}
