@@ -127,15 +127,21 @@ spec fn harms(before: Lab, after: Lab, name: Str) -> Bool {
   }
 }
 
-// The harm itself: a protected beam that was in tolerance, and is still there, no longer is.
+// The harm itself: a protected beam was in tolerance, and a beam that it may have become isn't.
 pub spec fn spoils_no_beam(before: Lab, after: Lab) -> Bool {
-  every was in before.nodes, now in after.nodes { stays_in_tolerance(was, now) }
+  every was in before.nodes, now in after.nodes {
+    if may_become(before, after, was.part.name(), now.part.name()) { stays_in_tolerance(was, now) }
+  }
+}
+
+// A beam keeps its name, or else its name is gone, and it could be any beam whose name is new.
+spec fn may_become(before: Lab, after: Lab, first: Str, second: Str) -> Bool {
+  first == second or (beam.named(after, first) is none and beam.named(before, second) is none)
 }
 
 spec fn stays_in_tolerance(was: Node, now: Node) -> Bool {
   if was.part is :endpoint(first)
       and now.part is :endpoint(second)
-      and first.name == second.name
       and first.protected
       and (was.khz - first.target_khz).abs() <= first.tolerance_khz {
     (now.khz - second.target_khz).abs() <= second.tolerance_khz

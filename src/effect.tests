@@ -1,6 +1,9 @@
 import ./edits { Edit, Removal, WholePart }
+import ./model { Growths, Small }
+import ./part { Endpoint }
 import ./samples {
-  cooling_khz, endpoint, imaging_khz, loss, repump_khz, rubidium_parts, set_shift, set_target,
+  cooling_khz, endpoint, imaging_khz, laser, loss, repump_khz, rubidium_parts, set_shift,
+  set_target,
 }
 
 fn effect_of(steps: [Edit], already: [Edit] = []) -> Effect {
@@ -81,4 +84,58 @@ test "a beam that's renamed as it's moved is shown out of tolerance, but not as 
   expect effect.changed_beams.map(change => (change.name, change.after?.in_tolerance))
     == [("cooling", none), ("mot", false)]
   expect effect.harmed_beams.is_empty()
+}
+
+// What a change does with one beam. With `take_name_of_part`, it replaces a spare laser.
+type Fate = keep | remove | rename | rename_behind_loss | take_name_of_part | copy_onto_tie
+data Twist { fate: Fate, target_move: Small, protected: Bool }
+
+fn Twist.steps_for(self, beam: Endpoint) -> List<Edit> {
+  moved = Endpoint { ..beam, target_khz: beam.target_khz + @target_move, protected: @protected }
+  renamed = Endpoint { ..moved, name: "new-{beam.name}" }
+  removal = Edit.remove(Removal { name: beam.name })
+  match @fate {
+    :keep => [replacing(:endpoint(moved))]
+    :remove => [removal]
+    :rename => [removal, adding(:endpoint(renamed))]
+    :rename_behind_loss => [
+      replacing(loss(beam.name, beam.from, 1, output: beam.output)),
+      adding(:endpoint(Endpoint { ..renamed, from: beam.name, output: 1 })),
+    ]
+    :take_name_of_part => [
+      removal,
+      replacing(:endpoint(Endpoint { ..moved, name: "spare-{beam.name}" })),
+    ]
+    :copy_onto_tie => [
+      adding(samples.tied("tie-{beam.name}", beam.name, 0)),
+      adding(:endpoint(Endpoint { ..renamed, from: "tie-{beam.name}", output: 1 })),
+    ]
+  }
+}
+
+fn adding(part: Part) -> Edit { :add(WholePart { part }) }
+
+test "the harmed beams are those of a plain model, however beams come, go and are renamed" (
+  growths: Growths,
+  twists: List<Twist>,
+  laser_move: Small,
+) {
+  grown = model.grow(growths)
+  parts = grown + model.endpoints(grown).map(one => laser("spare-{one.name}", 0))
+  var steps: List<Edit> = [replacing(laser("first", 1_000 + laser_move))]
+  for at, one in model.endpoints(parts) {
+    if twists.get(at) is some(twist) { steps.append(twist.steps_for(one)) }
+  }
+
+  // These don't connect if a laser is tied to a beam whose name is gone.
+  edited = model.edited(parts, steps) else return
+  expected = model.harmed(parts, edited).map(one => one.name).sorted()
+  lab = Lab.of(parts)
+  after = edits.apply(lab, steps)
+  expect between(lab, after).harmed_beams.sorted() == expected
+  if expected.is_empty() {
+    require_harmless(lab, after)
+  } else {
+    expect require_harmless(lab, after) fails Refusal { reason: :harms_protected, .. }
+  }
 }

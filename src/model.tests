@@ -110,13 +110,17 @@ fn has_light(parts: [Part], part: Part, steps: Int) -> Bool {
   steps > 0 and output <= outputs and has_light(parts, source, steps - 1)
 }
 
-pub fn does_harm(before: [Part], after: [Part]) -> Bool {
-  endpoints(before).any(was => endpoints(after).any(now => {
-    now.name == was.name
-      and (was.protected or now.protected)
-      and not is_in_tolerance(after, now)
+pub fn does_harm(before: [Part], after: [Part]) -> Bool { not harmed(before, after).is_empty() }
+
+pub fn harmed(before: [Part], after: [Part]) -> List<Endpoint> {
+  dropped = endpoints(before).filter(was => endpoints(after).all(now => now.name != was.name))
+  endpoints(after).filter(now => {
+    if is_in_tolerance(after, now) { return false }
+    was = endpoints(before).first_where(one => one.name == now.name)
+      else return dropped.any(one => one.protected and is_in_tolerance(before, one))
+    (was.protected or now.protected)
       and (is_in_tolerance(before, was) or khz(before, was.name) != khz(after, now.name))
-  }))
+  })
 }
 
 pub fn is_in_tolerance(parts: [Part], beam: Endpoint) -> Bool {
