@@ -4,7 +4,6 @@
 - **A protected beam that is already out of tolerance.** The spec says that an adjustment "keeps" the others in tolerance. Here such a beam doesn't block an adjustment that leaves it where it is, or two bad beams could never be mended. An adjustment that moves it has to bring it into tolerance. A shifter that feeds it is only proposed at a setting that does so, and never at the setting that it has now, though a change that kept that setting could be approved. The alternative is to propose the present setting too.
 - **Does tolerance cover power?** It is taken to be about frequency alone, and a shifter's efficiency doesn't depend on its setting. A change of power is shown to the lab head, and never refused.
 - **What needs approval?** Recording a new part doesn't, since it alters no beam that is already there. Every change to a recorded part does, even the mending of a typo. So a student can record a protected beam with no tolerance, which blocks every shifter above it until a head removes it. The alternative is to have a head approve protection.
-- **Is a renamed beam the same beam?** A beam is known by its name, and is renamed by removing it and adding another. So one change can rename a protected beam and take it out of tolerance. The head sees the new one out of tolerance, but not in `harmed_beams`. The alternative is to refuse a change that adds a protected beam out of tolerance, which would also refuse one that just hasn't been tuned yet.
 - **Is everyone with an account trusted with the server?** Nothing limits how fast they call. Decided changes are kept for good, so asking and withdrawing can fill the disk, by up to 64 KiB each time. In a lab of 1,000 parts a list of proposals can be 10 MB, which stays in memory until it's read. The alternative is a quota for each account.
 - **May one head act as another?** A head can replace the token of any account but the first, and so sign in as its owner, whose own token then stops working. The alternative is to let only the first head manage other heads.
 
@@ -12,7 +11,7 @@
 1. A beam's frequency is exactly its reference plus every shift along the way, in whole kilohertz, through any number of ties.
 2. A splitter never puts out more power than it receives, and no light is counted twice.
 3. A proposed adjustment stays within the shifter's range, and puts my beam within tolerance of its target.
-4. Nobody's adjustment takes my protected beam out of tolerance, as long as it keeps its name.
+4. Nobody's adjustment takes my protected beam out of tolerance, even if the same change renames it. README.md gives the rule for a rename, and its limit.
 5. A beam that is recorded only changes when the lab head approves a change, and then just as the head was shown.
 6. Every beam traces back to one reference laser: no part hangs from nothing, and ties never form a loop.
 7. Once I've been told that a token is ended or replaced, nothing more is saved by it.

@@ -69,6 +69,10 @@ Every route but `GET /healthz` needs a bearer token.
 
 An edit's `op` is `set_shift` or `set_target` as above, `add` or `replace` with a whole `part`, or `remove` with a `name`. The parts only have to connect after the last edit. What doesn't fit the lab gets a 409 with an `error`, a `code` and the `part` at fault. Lists of changes and accounts come in pages, by `limit` and `after`. A write that's repeated with the same `Idempotency-Key` header is done once, apart from replacing a token.
 
+A beam is known by its name, so nothing can tell which new beam is an old one renamed. A change *drops* a beam if no beam has that name afterward, whether it was removed or replaced by another kind of part. If a change drops a beam that was protected and in tolerance, then every beam with a new name, protected or not, must end in tolerance. Each one that doesn't is in `harmed_beams` under its new name, and asking for the change or approving it gets 409 `harms_protected`. So to remove a protected beam and add one that isn't tuned yet, use two changes.
+
+That rule's limit is that it sees only names, and one change at a time. It doesn't follow a beam that takes a name which another beam had, that leaves its old name to another beam, or that's removed by one change and added by the next. The head has to judge those from the effect.
+
 A lab holds 1,000 parts, a request 64 KiB, and an author 100 pending changes. A larger request gets 413, and saves nothing.
 
 ## What's proved, and what isn't
@@ -88,7 +92,7 @@ Proved of a proposal:
 Proved of a change:
 - Each edit does what it says, and a part that no edit names is left alone. Edits are never refused if each can be made and the parts then connect.
 - An effect lists just the beams and the parts that would differ, with their states before and after. Its differences, its experiments and its unchanged beams are right.
-- `harmed_beams` names just the protected beams that NOTES.md's rules say are harmed, and a change is refused as harmful exactly when there is one. That covers beams which keep their names, and not one that's added, removed or renamed.
+- `harmed_beams` names just the beams that NOTES.md's rules and the rule for a rename say are harmed, and a change is refused as harmful exactly when there is one. In a change that isn't refused, a protected beam that was in tolerance ends in it if it keeps its name. If its name is gone, every beam with a new name does.
 - A change is shown with just the edits that were read from its row, and a decided one with the effect that was kept there.
 - A preview, or a pending change, shows the effect on the lab that was read with its `revision`. The replies with beams, ancestry and proposals are made from that one reading too.
 - An approval stores the lab that its own change's edits lead to, and keeps that effect. Deleting and inserting the parts that it does turns the old lab's parts into exactly the new one's.

@@ -102,9 +102,9 @@ pub fn between(before: Lab, after: Lab) -> Effect {
   }
 }
 
-// Rule 4 as NOTES.md gives it. A beam that's protected before or after a change may only end out of
-// tolerance if it began so, and hasn't moved. It says nothing of a beam whose name is in only one
-// of the labs. Keep this apart from `is_harmed`, which it checks.
+// Rule 4 for a beam that keeps its name. If it's protected before or after a change, it may only
+// end out of tolerance if it began so, and hasn't moved. Keep this apart from `is_harmed`, which it
+// checks.
 pub spec fn is_spared(was: Node, now: Node) -> Bool {
   if was.part is :endpoint(first)
       and now.part is :endpoint(second)
@@ -117,14 +117,32 @@ pub spec fn is_spared(was: Node, now: Node) -> Bool {
   }
 }
 
+// Rule 4 for a beam with a new name. It must end in tolerance if the change drops a beam that was
+// protected and in tolerance. Keep this apart from `harmed_newcomers`, which it checks.
+pub spec fn is_spoiled_newcomer(before: Lab, after: Lab, now: Node) -> Bool {
+  now.part is :endpoint(new)
+    and beam.named(before, new.name) is none
+    and (now.khz - new.target_khz).abs() > new.tolerance_khz
+    and any was in before.nodes {
+      was.part is :endpoint(dropped)
+        and beam.named(after, dropped.name) is none
+        and dropped.protected
+        and (was.khz - dropped.target_khz).abs() <= dropped.tolerance_khz
+    }
+}
+
 pub spec fn keeps_protected_beams(before: Lab, after: Lab) -> Bool {
-  every was in before.nodes, now in after.nodes { is_spared(was, now) }
+  (every was in before.nodes, now in after.nodes { is_spared(was, now) })
+    and every now in after.nodes { not is_spoiled_newcomer(before, after, now) }
 }
 
 spec fn harms(before: Lab, after: Lab, name: Str) -> Bool {
-  any was in before.nodes, now in after.nodes {
+  (any was in before.nodes, now in after.nodes {
     was.part.name() == name and not is_spared(was, now)
-  }
+  })
+    or any now in after.nodes {
+      now.part.name() == name and is_spoiled_newcomer(before, after, now)
+    }
 }
 
 // The harm itself: a protected beam was in tolerance, and a beam that it may have become isn't.
@@ -162,7 +180,7 @@ pub fn require_harmless(before: Lab, after: Lab) {
   }
 }
 
-// Names the protected beams that the change would put out of tolerance.
+// Names the protected beams that the change would put out of tolerance, as they're named after it.
 fn harmed_beams(before: Lab, after: Lab) -> List<Name> {
   claim every name: Name { result.has(name) == harms(before, after, name) }
   claim result.is_empty() == keeps_protected_beams(before, after)
@@ -179,7 +197,28 @@ fn harmed_beams(before: Lab, after: Lab) -> List<Name> {
     if is_harmed(was, now) { harmed.push(was.name) }
   }
 
-  harmed
+  harmed + harmed_newcomers(before, after)
+}
+
+// Nothing can tell which new beam is a dropped one under another name, so each is taken to be.
+fn harmed_newcomers(before: Lab, after: Lab) -> List<Name> {
+  claim every now in after.nodes {
+    if is_spoiled_newcomer(before, after, now) { result.has(now.part.name()) }
+  }
+
+  claim every name in result {
+    any now in after.nodes {
+      now.part.name() == name and is_spoiled_newcomer(before, after, now)
+    }
+  }
+
+  drops_a_protected_beam = beam.all(before)
+    .any(was => was.protected and was.in_tolerance and beam.named(after, was.name) is none)
+  if not drops_a_protected_beam { return [] }
+
+  beam.all(after)
+    .filter(now => not now.in_tolerance and beam.named(before, now.name) is none)
+    .map(now => now.name)
 }
 
 // Protection on either side counts, so that one change can't both drop it and spoil the beam. A

@@ -11,6 +11,7 @@ fn effect_of(steps: [Edit], already: [Edit] = []) -> Effect {
   between(lab, edits.apply(lab, steps))
 }
 
+fn adding(part: Part) -> Edit { :add(WholePart { part }) }
 fn replacing(part: Part) -> Edit { :replace(WholePart { part }) }
 
 test "a shifter moves every beam behind it, even across a tie" {
@@ -36,7 +37,7 @@ test "a beam that's removed or added is shown" {
 
   expect effect.changed_beams.map(change => (change.before?.name, change.after?.name))
     == [("repump", none), (none, "probe")]
-  expect effect.experiments == ["clock", "lattice"] and effect.harmed_beams.is_empty()
+  expect effect.experiments == ["clock", "lattice"] and effect.harmed_beams == ["probe"]
 }
 
 test "a protected beam may go to the edge of its tolerance, and no further" {
@@ -73,8 +74,7 @@ test "a beam can't be spoiled by removing it and adding it again, or by narrowin
   expect effect_of([narrowed], [set_shift("common", 80_100)]).harmed_beams == ["cooling"]
 }
 
-// NOTES.md asks the owner whether this should be refused.
-test "a beam that's renamed as it's moved is shown out of tolerance, but not as harmed" {
+test "a beam that's renamed as it's moved out of tolerance is harmed under its new name" {
   effect = effect_of([
     :remove(Removal { name: "cooling" }),
     :add(WholePart { part: endpoint("mot", "cooling-aom", cooling_khz) }),
@@ -83,7 +83,20 @@ test "a beam that's renamed as it's moved is shown out of tolerance, but not as 
 
   expect effect.changed_beams.map(change => (change.name, change.after?.in_tolerance))
     == [("cooling", none), ("mot", false)]
-  expect effect.harmed_beams.is_empty()
+  expect effect.harmed_beams == ["mot"]
+}
+
+test "a beam that was out of tolerance, or wasn't protected, may be renamed and end out of it" {
+  astray = [set_shift("cooling-aom", 81_000)]
+  renaming: List<Edit> = [
+    :remove(Removal { name: "cooling" }),
+    adding(endpoint("mot", "cooling-aom", cooling_khz)),
+  ]
+  expect effect_of(renaming, astray).harmed_beams.is_empty()
+  expect effect_of([
+    :remove(Removal { name: "imaging" }),
+    adding(endpoint("probe", "fiber", 0)),
+  ]).harmed_beams.is_empty()
 }
 
 // What a change does with one beam. With `take_name_of_part`, it replaces a spare laser.
@@ -112,8 +125,6 @@ fn Twist.steps_for(self, beam: Endpoint) -> List<Edit> {
     ]
   }
 }
-
-fn adding(part: Part) -> Edit { :add(WholePart { part }) }
 
 test "the harmed beams are those of a plain model, however beams come, go and are renamed" (
   growths: Growths,

@@ -6,7 +6,7 @@
 //   in lab.stet, rule those out, and proofs/power.stet adds up the whole lab's light.
 // - A proposal leaves a shifter's range or spoils a protected beam. See the claims on
 //   `proposal.advise`, and proofs/carrying_out.stet for the lab that its edits lead to.
-// - An approval spoils a protected beam. `lab_store.replace` refuses that.
+// - An approval spoils a protected beam, even under a new name. `lab_store.replace` refuses that.
 // - A beam changes in a way that no head saw. Only `changes.approve` replaces parts, and only at
 //   the revision that the head gives. The claims on `effect.between` say that what's shown is true,
 //   and those on `edits.apply`, `lab_store.replace` and `Lab.of` that it's what is stored and read.

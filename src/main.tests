@@ -519,6 +519,7 @@ fn spare_parts() -> List<Part> {
   ]
 }
 
+fn adding(part: Part) -> Edit { :add(WholePart { part }) }
 fn replacing(part: Part) -> Edit { :replace(WholePart { part }) }
 fn removing(name: Name) -> Edit { :remove(Removal { name }) }
 
@@ -532,6 +533,7 @@ fn wishes() -> List<List<Edit>> {
     [replacing(endpoint("imaging", "fiber", imaging_khz))],
     [replacing(splitter("cube", "common", [0.2, 0.75]))],
     [removing("imaging")],
+    [removing("cooling"), adding(endpoint("mot", "cooling-aom", cooling_khz - 200))],
     [removing("repump"), removing("repump-laser")],
     [
       replacing(shifter("common", "isolator", 80_000)),
@@ -891,8 +893,6 @@ fn record_shared_shifter(client: TestClient) {
     expect record(client, part).status() == 201
   }
 }
-
-fn adding(part: Part) -> Edit { :add(WholePart { part }) }
 
 // A protected beam that isn't tuned yet.
 fn untuned_push() -> Part {
