@@ -946,3 +946,40 @@ test "a pending rename can't be approved once it would put the beam out of toler
     expect khz_of("cooling") == 81_000
   })
 }
+
+fn proposals_for_cooling(client: TestClient, target_khz: Int) -> Reply {
+  client.get("/beams/cooling/proposals?target_khz={target_khz}")
+}
+
+// The first proposal's setting, its miss and the other beams that it moves.
+fn first_proposal_in(reply: Reply) -> Text {
+  ["shift_khz", "miss_khz", "also_moves"]
+    .map(field => reply.json_at("proposals.0.{field}"))
+    .join(" ")
+}
+
+test "a shifter may stay where it is, though it feeds a protected beam that's out of tolerance" {
+  with_server(() => {
+    ann = add_student("ann")
+    record_shared_shifter(ann)
+    _ = record(ann, untuned_push())
+    expect proposals_for_cooling(ann, 80_501).json_at("ruled_out")
+      == `[{"shifter":"aom","why":"harms_protected","beam":"push"}]`
+    expect first_proposal_in(proposals_for_cooling(ann, 85_000)) == `85000 0 ["push"]`
+
+    advice = proposals_for_cooling(ann, 80_300)
+    expect advice.json_at("ruled_out") == "[]" and first_proposal_in(advice) == "80000 -300 []"
+    id = ask(ann, json.decode<List<Edit>>(advice.json_at("proposals.0.edits"))).int_at("id")
+    expect review_and_approve(id).status() == 200
+  })
+}
+
+test "the present setting is proposed unless another that's allowed comes closer" {
+  with_server(() => {
+    ann = add_student("ann")
+    record_shared_shifter(ann)
+    _ = record(ann, endpoint("push", "cube", 80_400, output: 2, tolerance_khz: 100))
+    expect first_proposal_in(proposals_for_cooling(ann, 80_150)) == "80000 -150 []"
+    expect first_proposal_in(proposals_for_cooling(ann, 80_151)) == `80300 149 ["push"]`
+  })
+}
