@@ -1,4 +1,5 @@
 import ./model { Growths, Small }
+import ./samples
 
 // Tries every setting of a shifter, and returns the least miss of those that the spec allows.
 fn least_miss(parts: [Part], shifter: Shifter, beam: Endpoint, target_khz: Int) -> Int? {
@@ -71,6 +72,40 @@ test "a proposal's edits do what it says, and harm no beam" (growths: Growths, m
       }
 
       expect effect.between(lab, after).harmed_beams.is_empty()
+    }
+  }
+}
+
+// Of the settings that do the job and that a head could approve, the closest, and then the one that
+// moves the least.
+fn best_approvable(parts: [Part], shifter: Shifter, beam: Endpoint, target_khz: Int) -> Int? {
+  var found = List<(Int, Int, Int)>()
+  for setting in shifter.min_khz..=shifter.max_khz {
+    steps = [samples.set_shift(shifter.name, setting), samples.set_target(beam.name, target_khz)]
+    after = model.edited(parts, steps) else panic("the setting is in range")
+    miss = (model.khz(after, beam.name) - target_khz).abs()
+    if miss <= beam.tolerance_khz and not model.does_harm(parts, after) {
+      found.push((miss, (setting - shifter.shift_khz).abs(), setting))
+    }
+  }
+
+  (try found.min()).2
+}
+
+test "each shifter is proposed at the best setting that a head could approve, if there is one" (
+  growths: Growths,
+  move: Small,
+) {
+  parts = model.grow(growths)
+  lab = Lab.of(parts)
+  for beam in model.endpoints(parts) {
+    target_khz = model.khz(parts, beam.name) + move
+    proposals = advice_for(lab, beam, target_khz).proposals
+    for part in parts {
+      if part is :shifter(shifter) and can_move(parts, shifter, beam) {
+        expect proposals.first_where(one => one.shifter == shifter.name)?.shift_khz
+          == best_approvable(parts, shifter, beam, target_khz)
+      }
     }
   }
 }

@@ -48,7 +48,7 @@ pub spec fn can_come_near(lab: Lab, shifter_at: Int, aim: Aim) -> Bool {
 }
 
 // The part at `at` would be in tolerance, or else it's not a protected beam behind the shifter.
-spec fn spares(lab: Lab, shifter_at: Int, setting: Int, at: Int) -> Bool {
+pub spec fn spares(lab: Lab, shifter_at: Int, setting: Int, at: Int) -> Bool {
   if lab.nodes.get(at)?.part is some(:endpoint(other))
       and other.protected
       and goes_through(lab.nodes, at, shifter_at) {

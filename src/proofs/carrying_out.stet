@@ -26,6 +26,31 @@ pub proof fn edits_keep_the_promise(lab: Lab, aim: Aim, proposal: Proposal) {
   }
 }
 
+// The converse: if a setting does the job, and a head could approve the lab that it leads to, then
+// it's allowed. So `advise` doesn't rule its shifter out, and proposes no setting that misses by
+// more.
+pub proof fn approvable_setting_is_allowed(
+  lab: Lab,
+  shifter_at: Int,
+  aim: Aim,
+  setting: ShiftKhz,
+  after: Lab,
+) {
+  require does_the_job(lab, shifter_at, aim, setting)
+  require has_retuned_parts(after, lab, shifter_at, aim, setting)
+  require effect.keeps_protected_beams(lab, after)
+  claim is_allowed(lab, shifter_at, aim, setting)
+
+  if lab.nodes[shifter_at].part is :shifter(shifter) and setting != shifter.shift_khz {
+    prove every at in 0..lab.nodes.size {
+      at == aim.beam or retune.spares(lab, shifter_at, setting, at)
+    } by {
+      has_foretold_khz(after, lab, shifter_at, aim, setting, at)
+      retune.moves_together(lab, shifter_at, shifter, at)
+    }
+  }
+}
+
 // The beam is where the proposal said, and within tolerance of its new target. Just the beams that
 // it named have moved with it, and no protected beam is harmed, so a head may approve it.
 spec fn delivers(proposal: Proposal, lab: Lab, aim: Aim, after: Lab) -> Bool {
