@@ -1,7 +1,6 @@
 # Notes
 
 ## Open questions
-- **A protected beam that is already out of tolerance.** The spec says that an adjustment "keeps" the others in tolerance. Here such a beam doesn't block an adjustment that leaves it where it is, or two bad beams could never be mended. An adjustment that moves it has to bring it into tolerance. A shifter that feeds it is only proposed at a setting that does so, and never at the setting that it has now, though a change that kept that setting could be approved. The alternative is to propose the present setting too.
 - **Does tolerance cover power?** It is taken to be about frequency alone, and a shifter's efficiency doesn't depend on its setting. A change of power is shown to the lab head, and never refused.
 - **What needs approval?** Recording a new part doesn't, since it alters no beam that is already there. Every change to a recorded part does, even the mending of a typo. So a student can record a protected beam with no tolerance, which blocks every shifter above it until a head removes it. The alternative is to have a head approve protection.
 - **Is everyone with an account trusted with the server?** Nothing limits how fast they call. Decided changes are kept for good, so asking and withdrawing can fill the disk, by up to 64 KiB each time. In a lab of 1,000 parts a list of proposals can be 10 MB, which stays in memory until it's read. The alternative is a quota for each account.
@@ -16,6 +15,7 @@
 6. Every beam traces back to one reference laser: no part hangs from nothing, and ties never form a loop.
 7. Once I've been told that a token is ended or replaced, nothing more is saved by it.
 8. A request that's at fault is told so, and never gets a 500.
+9. A shifter is ruled out only if it has no setting that does the job and that a head could approve.
 
 ## Other rules
 - One server is one lab. Everyone with an account sees all of it, and anyone may record a part for any experiment.
@@ -25,6 +25,8 @@
 - A change may remove a protected beam, widen its tolerance or move its target along with it. Each of those is shown in the effect, for the lab head to judge.
 - A change that doesn't fit the lab, or would harm a protected beam, is refused when it's asked for. It can't be edited afterward, only withdrawn.
 - A lab head may approve their own change, since a lab may have only one head.
+- A protected beam that's already out of tolerance doesn't block a change that leaves it where it is. One that moves it has to bring it into tolerance.
+- So a shifter's present setting is allowed whenever it leaves the beam within tolerance of the wanted target. Any other setting must put every other protected beam behind the shifter in tolerance.
 - A proposal keeps the beam's tolerance, and may miss the target by up to that much if the range, the passes or another beam leave nothing closer. Of two settings that are equally close, it takes the smaller move.
 - A shifter that's ruled out for harming a protected beam names one such beam. Others may be in its way too.
 - Only shifters are proposed, and never a tie's offset or a laser's reference.

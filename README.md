@@ -87,7 +87,7 @@ Proved of the light, for any lab:
 Proved of a proposal:
 - Its setting is within the shifter's range, puts the beam within tolerance of its target, and keeps in tolerance every other protected beam that was. No setting that's allowed comes closer.
 - Its `edits` can be applied to the lab that it was made for, and harm no protected beam. They give the beam the frequency and the miss that it states, and move just the other beams in `also_moves`.
-- A shifter on the beam's path is proposed whenever it has a setting that puts the beam, and every other protected beam behind that shifter, in tolerance. None that has one is ruled out, and the proposals are in order. Every other shifter on the path is in `ruled_out`, with a true reason.
+- A shifter on the beam's path is proposed whenever it has a setting that's allowed. That's one which puts the beam in tolerance, and either is the present setting or puts every other protected beam behind that shifter in tolerance too. Any setting that puts the beam in tolerance and that a head could approve is allowed. No shifter that has one is ruled out, and the proposals are in order. Every other shifter on the path is in `ruled_out`, with a true reason.
 
 Proved of a change:
 - Each edit does what it says, and a part that no edit names is left alone. Edits are never refused if each can be made and the parts then connect.

@@ -6,6 +6,8 @@
 //   in lab.stet, rule those out, and proofs/power.stet adds up the whole lab's light.
 // - A proposal leaves a shifter's range or spoils a protected beam. See the claims on
 //   `proposal.advise`, and proofs/carrying_out.stet for the lab that its edits lead to.
+// - A shifter is ruled out though a head could approve a setting that does the job. See the same
+//   claims, and `approvable_setting_is_allowed`.
 // - An approval spoils a protected beam, even under a new name. `lab_store.replace` refuses that.
 // - A beam changes in a way that no head saw. Only `changes.approve` replaces parts, and only at
 //   the revision that the head gives. The claims on `effect.between` say that what's shown is true,

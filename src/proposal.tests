@@ -14,7 +14,8 @@ fn least_miss(parts: [Part], shifter: Shifter, beam: Endpoint, target_khz: Int) 
     })
 
     miss = (model.khz(adjusted, beam.name) - target_khz).abs()
-    if spares_others and miss <= beam.tolerance_khz { misses.push(miss) }
+    moves_nothing = setting == shifter.shift_khz
+    if (spares_others or moves_nothing) and miss <= beam.tolerance_khz { misses.push(miss) }
   }
 
   misses.min()

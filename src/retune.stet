@@ -58,9 +58,15 @@ pub spec fn spares(lab: Lab, shifter_at: Int, setting: Int, at: Int) -> Bool {
   }
 }
 
+spec fn is_present(lab: Lab, shifter_at: Int, setting: Int) -> Bool {
+  lab.nodes.get(shifter_at)?.part is some(:shifter(shifter)) and setting == shifter.shift_khz
+}
+
+// The present setting moves nothing, so it needn't bring in a beam that's already out of tolerance.
 pub spec fn is_allowed(lab: Lab, shifter_at: Int, aim: Aim, setting: Int) -> Bool {
   does_the_job(lab, shifter_at, aim, setting)
-    and every at in 0..lab.nodes.size { at == aim.beam or spares(lab, shifter_at, setting, at) }
+    and (is_present(lab, shifter_at, setting)
+      or every at in 0..lab.nodes.size { at == aim.beam or spares(lab, shifter_at, setting, at) })
 }
 
 // The part at `at` is another protected beam, which rules out a setting that would do the job.
@@ -125,8 +131,8 @@ fn Window.overlap(self, other: Window) -> Window {
   Window { low: max(@low, other.low), high: min(@high, other.high) }
 }
 
-// Of the settings that suit the beam and every other protected beam behind the shifter, returns the
-// one that comes closest to the target.
+// Of the settings that suit the beam, and that either move nothing or suit every other protected
+// beam behind the shifter, returns the one that comes closest to the target.
 pub fn judge(lab: Lab, shifter_at: Size, aim: Aim) -> Verdict {
   proved require goes_through(lab.nodes, aim.beam, shifter_at)
   claim if result is :set_to(setting) { is_allowed(lab, shifter_at, aim, setting) }
@@ -157,6 +163,14 @@ pub fn judge(lab: Lab, shifter_at: Size, aim: Aim) -> Verdict {
   window = window.overlap(Window { low: shifter.min_khz, high: shifter.max_khz })
   if window.is_empty() { return :out_of_range }
 
+  present_miss = (khz - aim.target_khz).abs()
+  can_stay = present_miss <= endpoint.tolerance_khz
+  prove every at, node in lab.nodes {
+    khz_if(lab.nodes, at, shifter_at, shifter.shift_khz) == node.khz
+  } by {
+    moves_together(lab, shifter_at, shifter, at)
+  }
+
   is_behind = lab.behind(shifter_at)
   for at, node in lab.nodes {
     // The window holds just the settings that do the job and spare the beams seen so far.
@@ -172,7 +186,9 @@ pub fn judge(lab: Lab, shifter_at: Size, aim: Aim) -> Verdict {
     }
 
     invariant every setting: Int {
-      if is_allowed(lab, shifter_at, aim, setting) { window.has(setting) }
+      if is_allowed(lab, shifter_at, aim, setting) {
+        window.has(setting) or setting == shifter.shift_khz
+      }
     }
 
     proof moves_together(lab, shifter_at, shifter, at)
@@ -180,11 +196,17 @@ pub fn judge(lab: Lab, shifter_at: Size, aim: Aim) -> Verdict {
       allowed = settings_within(shifter, other.target_khz - node.khz, other.tolerance_khz)
       prove allowed.has(window.low) or not spares(lab, shifter_at, window.low, at)
       window = window.overlap(allowed)
-      if window.is_empty() { return :blocked_by(at) }
+      if window.is_empty() {
+        return if can_stay { :set_to(shifter.shift_khz) } else { :blocked_by(at) }
+      }
     }
   }
 
   best = nearest_setting(shifter, aim.target_khz - khz).clamp(window.low, window.high)
+  best_miss = (khz + (best - shifter.shift_khz) * shifter.passes - aim.target_khz).abs()
+  prove does_the_job(lab, shifter_at, aim, best) and best_miss == miss(lab, shifter_at, aim, best)
+  if present_miss <= best_miss { return :set_to(shifter.shift_khz) }
+
   prove every at in 0..lab.nodes.size {
     goes_through(lab.nodes, at, shifter_at)
       or khz_if(lab.nodes, at, shifter_at, best) == lab.nodes[at].khz

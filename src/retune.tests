@@ -48,7 +48,7 @@ test "a double pass can't make an odd move exactly" {
   expect judged("aom", "clock", 8, parts) == :set_to(4)
 }
 
-test "a shared shifter has to bring in a protected beam that's already out of tolerance" {
+test "a shared shifter that moves has to bring in a protected beam that's already out of tolerance" {
   parts = [
     laser("master", 0),
     shifter("aom", "master", 0),
@@ -58,5 +58,6 @@ test "a shared shifter has to bring in a protected beam that's already out of to
   ]
 
   expect judged("aom", "mine", 1_000, parts) == :set_to(1_500)
-  expect judged("aom", "mine", each(0, 999), parts) == :blocked_by(4)
+  expect judged("aom", "mine", each(-501, 501, 999), parts) == :blocked_by(4)
+  expect judged("aom", "mine", each(-500, 0, 500), parts) == :set_to(0)
 }
