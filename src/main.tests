@@ -880,6 +880,28 @@ test "every write is refused at one byte over 64 KiB, and done at 64 KiB" {
   })
 }
 
+fn unknown_field_in(reply: Reply) -> Text {
+  "{reply.status()} {reply.text_at("code")} {reply.text_at("field")}"
+}
+
+test "a misspelled query field, or an empty target, is refused" {
+  with_server(() => {
+    ann = add_student("ann")
+    record_shared_shifter(ann)
+    misspelled = "/beams/cooling/proposals?target=85000"
+    expect unknown_field_in(ann.get(misspelled)) == "400 unknown_name target"
+    expect anonymous().get(misspelled).status() == 401
+    expect unknown_field_in(ann.get("/beams?experimnt=bec")) == "400 unknown_name experimnt"
+    expect unknown_field_in(ann.get("/changes?state=pending")) == "400 unknown_name state"
+
+    empty = ann.get("/beams/cooling/proposals?{each("target_khz=", "target_khz")}")
+    expect empty.status() == 400 and empty.text_at("field") == "target_khz"
+
+    expect ann.get("/changes?status=pending&limit=1").status() == 200
+    expect ann.get("/healthz?x=1").status() == 200
+  })
+}
+
 // ## Beams that share a shifter
 
 // master - aom - cube -1- cooling
