@@ -902,6 +902,68 @@ test "a misspelled query field, or an empty target, is refused" {
   })
 }
 
+// Each route that reads its query, with a good value for each field that it knows.
+const queries: List<(Text, List<(Text, Text)>)> = [
+  ("/beams", [("experiment", "bec")]),
+  ("/beams/cooling/proposals", [("target_khz", "80100")]),
+  ("/changes", [("status", "pending"), ("limit", "1"), ("after", "")]),
+  ("/accounts", [("limit", "1"), ("after", "")]),
+]
+
+type FieldName = Text where 1 <= it.size <= 40
+
+test "a query is answered just when its route knows every field in it" (drawn: FieldName) {
+  set_time_limit(5m)
+  with_server(() => {
+    ann = add_student("ann")
+    record_shared_shifter(ann)
+    names = queries.flat_map(((_, fields)) => fields.map(field => field.0))
+    near_misses = names.flat_map(name => [name.upper_ascii(), "{name}[]", Text(name[1..])])
+    for (path, fields) in queries {
+      good = fields.map(((name, value)) => "{name}={value}").join("&")
+      expect head().get(path).status() == 200 and head().get("{path}?{good}").status() == 200
+
+      for name in (names + near_misses + [drawn]).filter(name => fields.all(it => it.0 != name)) {
+        sent = name.percent_encode()
+        for query in [sent, "{good}&{sent}=1", "{sent}=&{good}", "{fields[0].0}=?&{sent}=1"] {
+          expect unknown_field_in(head().get("{path}?{query}")) == "400 unknown_name {name}"
+        }
+      }
+
+      expect anonymous().get("{path}?x=1").status() == 401
+      expect ann.get("{path}?x=1").status() == if path == "/accounts" { 403 } else { 400 }
+    }
+  })
+}
+
+// This finds each route by itself, so one that's added has to refuse them or be listed here.
+test "only the routes that read no query ignore its fields" {
+  with_server(() => {
+    record_shared_shifter(head())
+    _ = ask(head(), new_laser())
+    ignoring = served_routes().filter(((method, pattern)) => {
+      path = pattern.replace(":name", "cooling").replace(":id", "1")
+      method == "GET" and head().get("{path}?x=1").status() == 200
+    })
+
+    expect ignoring.map(route => route.1).sorted()
+      == ["/beams/:name", "/changes/:id", "/healthz", "/parts"]
+  })
+}
+
+test "a query's fields may be escaped, and its filters left empty" {
+  with_server(() => {
+    record_shared_shifter(head())
+    _ = ask(head(), new_laser())
+    expect head()
+        .get("/beams/cooling/proposals?target%5Fkhz=85000&")
+        .int_at("proposals.0.shift_khz")
+      == 85_000
+    expect head().get("/beams?experiment=").int_at("beams.size") == 1
+    expect head().get("/changes?status=").int_at("items.size") == 1
+  })
+}
+
 // ## Beams that share a shifter
 
 // master - aom - cube -1- cooling
