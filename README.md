@@ -69,6 +69,8 @@ Every route but `GET /healthz` needs a bearer token.
 
 An edit's `op` is `set_shift` or `set_target` as above, `add` or `replace` with a whole `part`, or `remove` with a `name`. The parts only have to connect after the last edit. What doesn't fit the lab gets a 409 with an `error`, a `code` and the `part` at fault. Lists of changes and accounts come in pages, by `limit` and `after`. A write that's repeated with the same `Idempotency-Key` header is done once, apart from replacing a token.
 
+On `GET /beams`, `GET /beams/:name/proposals`, `GET /changes` and `GET /accounts`, a query field that the route doesn't know gets 400, with the `code` `unknown_name` and its name as `field`, as in a body. An empty `target_khz=` gets 400 too. A 401 or a 403 comes first. Other routes ignore their query.
+
 A beam is known by its name, so nothing can tell which new beam is an old one renamed. A change *drops* a beam if no beam has that name afterward, whether it was removed or replaced by another kind of part. If a change drops a beam that was protected and in tolerance, then every beam with a new name, protected or not, must end in tolerance. Each one that doesn't is in `harmed_beams` under its new name, and asking for the change or approving it gets 409 `harms_protected`. So to remove a protected beam and add one that isn't tuned yet, use two changes.
 
 That rule's limit is that it sees only names, and one change at a time. It doesn't follow a beam that takes a name which another beam had, that leaves its old name to another beam, or that's removed by one change and added by the next. The head has to judge those from the effect.
@@ -109,6 +111,7 @@ Only tested:
 - Simultaneous writers, a reader during an approval, a repeated approval, and crashes during one.
 - Who may call what, that a student can't tell when an account is added, and that someone who has left can't tell what's recorded. Generated requests also search for a 500.
 - That every route gives 413 for a body over 64 KiB, chunked or not, to each kind of caller who may use it.
+- That an unknown query field, or an empty target, is refused.
 - That nothing is saved by a token once it has been ended or replaced, even by a request that had begun, and that the first head has no token but `ADMIN_TOKEN`.
 - That a harmful change is refused as soon as it's asked for, and the limit on pending changes.
 - Reading off a part's name, the codes of other refusals, and which of two equally close settings is proposed.

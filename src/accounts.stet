@@ -9,6 +9,7 @@ import server/owned
 import server/row
 import server/verbs { Verbs }
 import ./access { Caller, Head, Role, WritingHead }
+import ./query
 
 pub fn add_routes(edit router: http.Router<Caller>) {
   router.read("GET /accounts", list_accounts)
@@ -23,7 +24,9 @@ type Name = Text where 1 <= it.char_count() <= 100
 
 data Account is Json, Row { id: Int, name: Text, role: Role }
 
-fn list_accounts(head: Head, paging: owned.Wanted<100>) -> Page<Account> {
+type Paging = owned.Wanted<100>
+
+fn list_accounts(head: Head, _only: query.Only<Paging>, paging: Paging) -> Page<Account> {
   db.page<Account>(access.accounts(head), "id", paging.page())
 }
 

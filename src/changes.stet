@@ -12,6 +12,7 @@ import ./edits { Edit, Edits }
 import ./effect { Effect }
 import ./lab { Lab }
 import ./lab_store
+import ./query
 import ./refusal { Explanation, Refusal }
 
 pub fn add_routes(edit router: http.Router<Caller>) {
@@ -83,8 +84,14 @@ fn ask(author: Writer, edit tx: Tx, new: NewChange) -> Created<Asked> {
 // ## Looking
 
 data Filter is http.Query { status: Status? = none }
+type Paging = owned.Wanted<100>
 
-fn list_changes(member: Member, filter: Filter, paging: owned.Wanted<100>) -> Page<Summary> {
+fn list_changes(
+  member: Member,
+  _only: query.Only<Filter, Paging>,
+  filter: Filter,
+  paging: Paging,
+) -> Page<Summary> {
   var rows = access.changes(member)
   if filter.status is some(status) { rows = rows.where("status = {status}") }
   db.page<Summary>(rows, "id desc", paging.page())

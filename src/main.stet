@@ -18,6 +18,8 @@
 //   a stored token.
 // - A request that's at fault gets a 500. Tests send every route an oversized body from each kind
 //   of caller, and search for other requests that get one.
+// - A misspelled query gets the answer to another question. Each route that reads its query takes a
+//   `query.Only`, and a test finds any that doesn't.
 
 import cores
 import keys

@@ -12,6 +12,7 @@ import ./lab { Lab }
 import ./lab_store
 import ./part { Khz }
 import ./proposal { Proposal, RuledOut }
+import ./query
 import ./refusal { Refusal }
 import ./retune { Aim }
 
@@ -25,7 +26,7 @@ pub fn add_routes(edit router: http.Router<Caller>) {
 data Filter is http.Query { experiment: Text? = none }
 data BeamList is Json { revision: Int, beams: List<Beam> }
 
-fn list_beams(_: Member, edit tx: Tx, filter: Filter) -> BeamList {
+fn list_beams(_: Member, edit tx: Tx, _only: query.Only<Filter>, filter: Filter) -> BeamList {
   claim if succeeds {
     any lab_store.load(_) returned stored {
       result.revision == stored.revision
@@ -59,8 +60,9 @@ fn find_beam(lab: Lab, name: Str) -> (Size, Beam) {
   (position, error.found(beam.at(lab.nodes[position])))
 }
 
-// With no target, the beam is brought to the one that it has.
-data Wish is http.Query { target_khz: Khz? = none }
+// With no target, the beam is brought to the one that it has. An empty one is refused.
+data Wish { target_khz: Khz? = none }
+Wish is http.Query { null_is_none = false }
 
 data Proposals is Json {
   revision: Int,
@@ -69,7 +71,7 @@ data Proposals is Json {
   ruled_out: List<RuledOut>,
 }
 
-fn propose(_: Member, edit tx: Tx, name: Str, wish: Wish) -> Proposals {
+fn propose(_: Member, edit tx: Tx, name: Str, _only: query.Only<Wish>, wish: Wish) -> Proposals {
   claim if succeeds {
     any lab_store.load(_) returned stored {
       result.revision == stored.revision
