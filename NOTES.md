@@ -1,10 +1,7 @@
 # Notes
 
 ## Open questions
-- **Does tolerance cover power?** It is taken to be about frequency alone, and a shifter's efficiency doesn't depend on its setting. A change of power is shown to the lab head, and never refused.
-- **What needs approval?** Recording a new part doesn't, since it alters no beam that is already there. Every change to a recorded part does, even the mending of a typo. So a student can record a protected beam with no tolerance, which blocks every shifter above it until a head removes it. The alternative is to have a head approve protection.
-- **Is everyone with an account trusted with the server?** Nothing limits how fast they call. Decided changes are kept for good, so asking and withdrawing can fill the disk, by up to 64 KiB each time. In a lab of 1,000 parts a list of proposals can be 10 MB, which stays in memory until it's read. The alternative is a quota for each account.
-- **May one head act as another?** A head can replace the token of any account but the first, and so sign in as its owner, whose own token then stops working. The alternative is to let only the first head manage other heads.
+None.
 
 ## Rules that must always hold
 1. A beam's frequency is exactly its reference plus every shift along the way, in whole kilohertz, through any number of ties.
@@ -21,8 +18,11 @@
 - One server is one lab. Everyone with an account sees all of it, and anyone may record a part for any experiment.
 - Names are compared exactly, so `AOM` and `aom` are two parts. An experiment is just the name that its endpoints give.
 - A laser's frequency is worked out from its tie alone. A tie to a part that gets no power still holds.
+- Tolerance is about frequency alone, and a shifter's efficiency doesn't depend on its setting. A change of power is shown to the lab head, and never refused.
+- Recording a new part needs no approval, even if it's a protected beam that then blocks the shifters above it. Every change to a recorded part does, even the mending of a typo.
 - A beam counts as protected in a change if it is protected before or after it. So letting a beam go out of tolerance takes two approvals: one to drop its protection, and one to move it.
 - A change may remove a protected beam, widen its tolerance or move its target along with it. Each of those is shown in the effect, for the lab head to judge.
+- A beam's name is new if no beam had it before the change, even if another kind of part did.
 - A change that doesn't fit the lab, or would harm a protected beam, is refused when it's asked for. It can't be edited afterward, only withdrawn.
 - A lab head may approve their own change, since a lab may have only one head.
 - A protected beam that's already out of tolerance doesn't block a change that leaves it where it is. One that moves it has to bring it into tolerance.
@@ -30,5 +30,7 @@
 - A proposal keeps the beam's tolerance, and may miss the target by up to that much if the range, the passes or another beam leave nothing closer. Of two settings that are equally close, it takes the smaller move.
 - A shifter that's ruled out for harming a protected beam names one such beam. Others may be in its way too.
 - Only shifters are proposed, and never a tie's offset or a laser's reference.
+- Accounts are trusted, and have no quotas but README.md's limit on pending changes. Nothing limits how fast they call, and decided changes are kept for good.
+- A head may replace any token but the first head's, and so sign in as its owner.
 - Ending someone's token leaves their pending changes for a head to decide.
 - `GET /healthz` says that the server is up, even while the database is down and other routes get 503.
