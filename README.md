@@ -115,4 +115,4 @@ Only tested:
 - That nothing is saved by a token once it has been ended or replaced, even by a request that had begun, and that the first head has no token but `ADMIN_TOKEN`.
 - That a harmful change is refused as soon as it's asked for, and the limit on pending changes.
 - Reading off a part's name, the codes of other refusals, and which of two equally close settings is proposed.
-- test/full_lab.py fills the largest lab through two servers at once, and tries the routes for parts, beams and approval on it.
+- test/full_lab.py fills the largest lab through two servers at once, and tries the routes for parts, beams and approval on it, with the largest rename that fits in a request.

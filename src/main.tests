@@ -1031,6 +1031,26 @@ test "a pending rename can't be approved once it would put the beam out of toler
   })
 }
 
+test "a rename that an older build approved keeps the effect that it had" {
+  with_server(() => {
+    record_shared_shifter(head())
+    steps: List<Edit> = [removing("cooling"), adding(endpoint("mot", "cube", 0))]
+    now = json.decode<Effect>(preview(head(), steps).json_at("effect"))
+    seen = Effect { ..now, harmed_beams: [] }
+    expect now.harmed_beams == ["mot"]
+
+    with db.Pool = db.new_pool(), db.Db = test_db.of_scene() {
+      db.transaction(tx => tx.execute("""
+        insert into lab_change
+          (author_id, reason, edits, status, decided_by, decided_at, seen_revision, effect)
+        values (1, 'older', {json.AsText(steps)}, 'approved', 1, now(), 4, {json.AsText(seen)})
+        """))
+    }
+
+    expect head().get("/changes/1").json_at("effect") == json.encode(seen)
+  })
+}
+
 fn proposals_for_cooling(client: TestClient, target_khz: Int) -> Reply {
   client.get("/beams/cooling/proposals?target_khz={target_khz}")
 }

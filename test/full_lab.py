@@ -7,6 +7,7 @@ from concurrent.futures import ThreadPoolExecutor
 TOKEN = "a lab head's token for this script"
 PORTS = [int(os.environ["PORT"]), int(os.environ["PORT"]) + 1]
 SHIFTERS, SPLITTERS, BEAMS = 485, 33, 481  # With the laser, that's 1,000 parts.
+RENAMED = 181  # One more would be over 64 KiB.
 REFERENCE_KHZ = 384_230_484_468
 
 
@@ -58,6 +59,12 @@ def trunk():
         source = name("cube", n)
 
 
+def endpoint(n, kind, target_khz):
+    return {"kind": "endpoint", "name": name(kind, n), "experiment": name("experiment", n),
+            "from": name("cube", n // 15), "output": n % 15 + 2,
+            "target_khz": target_khz, "tolerance_khz": 1_000, "protected": True}
+
+
 def fill_and_try():
     khz = REFERENCE_KHZ + SHIFTERS * 16_000
     adds = [{"op": "add", "part": part} for part in trunk()]
@@ -66,11 +73,7 @@ def fill_and_try():
         timed("POST", f"/changes/{asked['id']}/approve", {"revision": revision})
 
     def record_beam(n):
-        call("POST", "/parts", {
-            "kind": "endpoint", "name": name("beam", n), "experiment": name("experiment", n),
-            "from": name("cube", n // 15), "output": n % 15 + 2,
-            "target_khz": khz, "tolerance_khz": 1_000, "protected": True,
-        }, 201, copy=n % 2)
+        call("POST", "/parts", endpoint(n, "beam", khz), 201, copy=n % 2)
 
     with ThreadPoolExecutor(8) as students:
         list(students.map(record_beam, range(BEAMS)))
@@ -99,6 +102,20 @@ def fill_and_try():
     assert timed("GET", path)["effect"] == effect
     beams = json.loads(call("GET", "/beams", copy=1))["beams"]
     assert [beam["frequency_khz"] for beam in beams] == [khz + 160] * BEAMS
+
+    # As many beams as fit in a request are renamed, first out of tolerance and then in it.
+    def renaming(target_khz):
+        edits = []
+        for n in range(RENAMED):
+            edits.append({"op": "remove", "name": name("beam", n)})
+            edits.append({"op": "add", "part": endpoint(n, "renamed", target_khz)})
+        return {"reason": "Rename", "edits": edits}
+
+    effect = timed("POST", "/previews", {"edits": renaming(0)["edits"]})["effect"]
+    assert sorted(effect["harmed_beams"]) == [name("renamed", n) for n in range(RENAMED)]
+    assert timed("POST", "/changes", renaming(0), 409)["part"] in effect["harmed_beams"]
+    path = f"/changes/{timed('POST', '/changes', renaming(khz), 201)['id']}"
+    timed("POST", f"{path}/approve", {"revision": timed("GET", path)["revision"]})
 
 
 servers = []
