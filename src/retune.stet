@@ -167,8 +167,6 @@ pub fn judge(lab: Lab, shifter_at: Size, aim: Aim) -> Verdict {
   can_stay = present_miss <= endpoint.tolerance_khz
   prove every at, node in lab.nodes {
     khz_if(lab.nodes, at, shifter_at, shifter.shift_khz) == node.khz
-  } by {
-    moves_together(lab, shifter_at, shifter, at)
   }
 
   is_behind = lab.behind(shifter_at)
