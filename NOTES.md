@@ -1,7 +1,7 @@
 # Notes
 
 ## Open questions
-None.
+- Should `POST /changes` and `POST /previews` take more than 64 KiB? A plan that turns over 650 knobs with the longest names may not fit in a request. For now the limit stays, so such a plan is shown whole, and asking for it gets 413.
 
 ## Rules that must always hold
 1. A beam's frequency is exactly its reference plus every shift along the way, in whole kilohertz, through any number of ties.
@@ -12,7 +12,10 @@ None.
 6. Every beam traces back to one reference laser: no part hangs from nothing, and ties never form a loop.
 7. Once I've been told that a token is ended or replaced, nothing more is saved by it.
 8. A request that's at fault is told so, and never gets a 500.
-9. A shifter is ruled out only if it has no setting that does the job and that a head could approve.
+9. A shifter, or a plan's lead, is ruled out only if it has no setting of its own that does the job and that a head could approve.
+10. Approved on the lab that it was made for, a plan puts my beam within tolerance just where it says, harms no protected beam, and moves only the other beams that it names.
+11. No plan or edit leaves a shifter or a tie outside its range.
+12. Making up for a plan's lead never leaves another beam farther from where it was than the lead alone would.
 
 ## Other rules
 - One server is one lab. Everyone with an account sees all of it, and anyone may record a part for any experiment.
@@ -29,7 +32,11 @@ None.
 - So a shifter's present setting is allowed whenever it leaves the beam within tolerance of the wanted target. Any other setting must put every other protected beam behind the shifter in tolerance.
 - A proposal keeps the beam's tolerance, and may miss the target by up to that much if the range, the passes or another beam leave nothing closer. Of two settings that are equally close, it takes the smaller move.
 - A shifter that's ruled out for harming a protected beam names one such beam. Others may be in its way too.
-- Only shifters are proposed, and never a tie's offset or a laser's reference.
+- Only shifters are proposed. A plan may also set the offset of a tie that has a range. Neither moves a laser's reference.
+- A plan holds other beams at the frequencies that they have now, and not at their targets. So a protected beam that's out of tolerance doesn't block a plan that holds it exactly still.
+- A laser may be tied to the very beam that's being retuned. It's then behind the lead and off the beam's path, so it makes up for the move if it has a range.
+- A plan's `also_moves` is in the order of `GET /parts`, and `ruled_out` begins with the knob nearest the beam, as for proposals.
+- A null `min_offset_khz` or `max_offset_khz` counts as left out. A `replace` that gives neither takes the tie's range away.
 - Accounts are trusted, and have no quotas but README.md's limit on pending changes. Nothing limits how fast they call, and decided changes are kept for good.
 - A head may replace any token but the first head's, and so sign in as its owner.
 - Ending someone's token leaves their pending changes for a head to decide.
