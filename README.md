@@ -40,7 +40,7 @@ Each part has a `kind` and a `name`. Every kind but the lasers takes its light `
 | `kind` | Its other fields |
 |-|-|
 | `laser` | `power_mw`, `reference_khz` |
-| `tied_laser` | `power_mw`, `tied_to`, `offset_khz`. It may be tied to the light after any part, and takes no power from it |
+| `tied_laser` | `power_mw`, `tied_to`, `offset_khz`. It may be tied to the light after any part, and takes no power from it. For a range, give both `min_offset_khz` and `max_offset_khz`, with `offset_khz` between them, ends included |
 | `splitter` | `shares`: 2 to 16 fractions that add up to 1 at most, one for each output |
 | `loss` | `transmission`, a fraction |
 | `shifter` | `shift_khz`, `min_khz`, `max_khz` and `efficiency` (default 1), all for one pass, and `passes` (1 to 16, default 1). A shift downward is negative |

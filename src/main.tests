@@ -18,8 +18,8 @@ import ./effect { Effect }
 import ./model
 import ./part { Name, Part }
 import ./samples {
-  cooling_khz, endpoint, imaging_khz, laser, loss, master_khz, rubidium_parts, set_shift,
-  set_target, shifter, splitter, tied,
+  cooling_khz, endpoint, imaging_khz, laser, loss, master_khz, ranged_tie, rubidium_parts,
+  set_shift, set_target, shifter, splitter, tied,
 }
 
 with scenarios
@@ -1085,5 +1085,62 @@ test "the present setting is proposed unless another that's allowed comes closer
     _ = record(ann, endpoint("push", "cube", 80_400, output: 2, tolerance_khz: 100))
     expect first_proposal_in(proposals_for_cooling(ann, 80_150)) == "80000 -150 []"
     expect first_proposal_in(proposals_for_cooling(ann, 80_151)) == `80300 149 ["push"]`
+  })
+}
+
+// ## A tie's range
+
+const older_tie: Str =
+  `{"kind":"tied_laser","name":"cooler","power_mw":100.000000,"tied_to":"master","offset_khz":5}`
+
+test "a tie is refused with half a range, or with its offset outside it" {
+  with_server(() => {
+    _ = record(head(), laser("master", 0))
+    with_range = older_tie.trim_suffix("}") + `,"min_offset_khz":0`
+    expect head().post("/parts", with_range + "}").status() == 400
+    expect head().post("/parts", with_range + `,"max_offset_khz":4}`).status() == 400
+    expect head().post("/parts", with_range + `,"max_offset_khz":5}`).status() == 201
+    expect head().get("/parts").json_at("parts.1") == with_range + `,"max_offset_khz":5}`
+  })
+}
+
+test "ties that an older build stored work as before, and get a range by an approved change" {
+  moved = older_tie.replace(":5}", ":6}")
+  stored_edits = `[{"op":"replace","part":` + older_tie + "}]"
+  stored_effect = `{"experiments":[],"harmed_beams":[],"changed_beams":[],"unchanged_beams":[],`
+    + `"changed_parts":[{"name":"cooler","before":`
+    + older_tie
+    + `,"after":`
+    + moved
+    + "}]}"
+
+  with_server(() => {
+    _ = record(head(), laser("master", 0))
+    with db.Pool = db.new_pool(), db.Db = test_db.of_scene() {
+      db.transaction(tx => {
+        tx.execute("insert into part values ('cooler', {moved}::text::jsonb)")
+        tx.execute("""
+          insert into lab_change
+            (author_id, reason, edits, status, decided_by, decided_at, seen_revision, effect)
+          values
+            (1, 'older', {stored_edits.replace(older_tie, moved)}::text::jsonb, 'approved', 1, now(),
+              0, {stored_effect}::text::jsonb),
+            (1, 'back', {stored_edits}::text::jsonb, 'pending', null, null, null, null)
+          """)
+      })
+    }
+
+    expect head().get("/parts").json_at("parts.1") == moved
+    expect head().get("/changes/1").json_at("effect") == stored_effect
+    expect head().get("/changes/2").json_at("edits") == stored_edits
+    expect review_and_approve(2).status() == 200
+    expect head().get("/parts").json_at("parts.1") == older_tie
+
+    ranged = ranged_tie("cooler", "master", 5, (0, 9))
+    expect refusal_in(record(head(), ranged)) == "409 name_taken cooler"
+    id = ask(head(), [replacing(ranged)]).int_at("id")
+    expect head().get("/parts").json_at("parts.1") == older_tie
+    expect review_and_approve(id).status() == 200
+    expect head().get("/parts").json_at("parts.1") == json.encode(ranged)
   })
 }

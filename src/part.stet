@@ -52,8 +52,25 @@ pub proof fn json_reads_back(part: Part) { claim json.try_decode<Part>(json.enco
 pub data Laser { name: Name, power_mw: Milliwatts, reference_khz: Khz }
 
 // A laser that's locked at an offset from the light that leaves another part. The tie draws no
-// power from that part.
-pub data TiedLaser { name: Name, power_mw: Milliwatts, tied_to: Name, offset_khz: Khz }
+// power from that part. One with no range takes any offset.
+pub data TiedLaser {
+  name: Name,
+  power_mw: Milliwatts,
+  tied_to: Name,
+  offset_khz: Khz,
+  min_offset_khz: Khz? = none,
+  max_offset_khz: Khz? = none,
+}
+  where suits_range(offset_khz, min_offset_khz, max_offset_khz),
+    "must have offset_khz between min_offset_khz and max_offset_khz, or give neither"
+
+fn suits_range(offset_khz: Int, min_khz: Khz?, max_khz: Khz?) -> Bool {
+  match (min_khz, max_khz) {
+    (some(low), some(high)) => low <= offset_khz <= high
+    (none, none) => true
+    else => false
+  }
+}
 
 // Output n gets the nth share of the light, and what the shares leave over is lost.
 pub data Splitter { name: Name, from: Name, output: Output = 1, shares: Shares }

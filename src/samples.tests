@@ -13,6 +13,18 @@ pub fn tied(name: Name, tied_to: Name, offset_khz: Khz, power_mw: Milliwatts = 1
   :tied_laser(TiedLaser { name, power_mw, tied_to, offset_khz })
 }
 
+pub fn ranged_tie(name: Name, tied_to: Name, offset_khz: Khz, range: (Khz, Khz)) -> Part {
+  (min_offset_khz, max_offset_khz) = range
+  :tied_laser(TiedLaser {
+    name,
+    power_mw: 100,
+    tied_to,
+    offset_khz,
+    min_offset_khz,
+    max_offset_khz,
+  })
+}
+
 pub fn splitter(name: Name, from: Name, shares: Shares, output: Output = 1) -> Part {
   :splitter(Splitter { name, from, output, shares })
 }
