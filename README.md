@@ -67,7 +67,7 @@ Every route but `GET /healthz` needs a bearer token.
 | `GET /accounts`, `POST /accounts` | A head | Lists accounts, or adds a `student` or a `head` |
 | `POST` or `DELETE /accounts/:id/token` | A head | Replaces or ends an account's token. Account 1 gets a 409, since its only token is the setting `ADMIN_TOKEN` |
 
-An edit's `op` is `set_shift` or `set_target` as above, `add` or `replace` with a whole `part`, or `remove` with a `name`. The parts only have to connect after the last edit. What doesn't fit the lab gets a 409 with an `error`, a `code` and the `part` at fault. Lists of changes and accounts come in pages, by `limit` and `after`. A write that's repeated with the same `Idempotency-Key` header is done once, apart from replacing a token.
+An edit's `op` is `set_shift` or `set_target` as above, `set_offset` with a `laser` and an `offset_khz`, `add` or `replace` with a whole `part`, or `remove` with a `name`. A shift or an offset outside its part's range gets `out_of_range`, and a tie with no range takes any offset. A recorded tie gets a range by a `replace`. The parts only have to connect after the last edit. What doesn't fit the lab gets a 409 with an `error`, a `code` and the `part` at fault. Lists of changes and accounts come in pages, by `limit` and `after`. A write that's repeated with the same `Idempotency-Key` header is done once, apart from replacing a token.
 
 On `GET /beams`, `GET /beams/:name/proposals`, `GET /changes` and `GET /accounts`, a query field that the route doesn't know gets 400, with the `code` `unknown_name` and its name as `field`, as in a body. An empty `target_khz=` gets 400 too. A 401 or a 403 comes first. Other routes ignore their query.
 

@@ -1,7 +1,7 @@
 // The steps that a change is made of, and the lab that they lead to.
 import json { Json }
 import ./lab { Lab, are_wired_like, have_own_names, is_wired_like }
-import ./part { Endpoint, Khz, Name, Part, ShiftKhz, Shifter }
+import ./part { Endpoint, Khz, Name, Part, ShiftKhz, Shifter, TiedLaser }
 import ./refusal { Refusal }
 
 pub type Edit =
@@ -10,6 +10,7 @@ pub type Edit =
   | remove(Removal)
   | set_shift(NewShift)
   | set_target(NewTarget)
+  | set_offset(NewOffset)
 
 pub Edit is Json {
   tag = :member("op")
@@ -20,6 +21,7 @@ pub data WholePart { part: Part }
 pub data Removal { name: Name }
 pub data NewShift { shifter: Name, shift_khz: ShiftKhz }
 pub data NewTarget { beam: Name, target_khz: Khz }
+pub data NewOffset { laser: Name, offset_khz: Khz }
 
 pub type Edits = List<Edit> where not it.is_empty(), "can't be empty"
 
@@ -30,6 +32,7 @@ pub spec fn Edit.subject(self) -> Name {
     :remove(Removal { name }) => name
     :set_shift(NewShift { shifter, .. }) => shifter
     :set_target(NewTarget { beam, .. }) => beam
+    :set_offset(NewOffset { laser, .. }) => laser
   }
 }
 
@@ -40,6 +43,9 @@ pub spec fn Edit.suits(self, part: Part?) -> Bool {
     :replace(_) | :remove(_) => part is not none
     :set_shift(new) => part is some(:shifter(it)) and it.min_khz <= new.shift_khz <= it.max_khz
     :set_target(_) => part is some(:endpoint(_))
+    :set_offset(new) => part is some(:tied_laser(it))
+      and (if it.min_offset_khz is some(low) { low <= new.offset_khz })
+      and (if it.max_offset_khz is some(high) { new.offset_khz <= high })
   }
 }
 
@@ -52,6 +58,8 @@ pub spec fn Edit.outcome(self, part: Part?) -> Part? {
       :shifter(Shifter { ..it, shift_khz: new.shift_khz })
     (:set_target(new), some(:endpoint(it))) =>
       :endpoint(Endpoint { ..it, target_khz: new.target_khz })
+    (:set_offset(new), some(:tied_laser(it))) if @suits(part) =>
+      :tied_laser(TiedLaser { ..it, offset_khz: new.offset_khz })
     else => part
   }
 }
@@ -173,6 +181,12 @@ fn Edit.apply_to(self, edit parts: Map<Text, Part>) {
       } else {
         fail Refusal { part: name, reason: :no_such_beam }
       }
+    }
+    :set_offset(NewOffset { laser: name, offset_khz }) => {
+      some(:tied_laser(tie)) = parts.get(name)
+        else fail Refusal { part: name, reason: :no_such_tie }
+      if not tie.reaches(offset_khz) { fail Refusal { part: name, reason: :bad_offset } }
+      parts[name] = :tied_laser(TiedLaser { ..tie, offset_khz })
     }
   }
 }

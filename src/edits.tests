@@ -1,5 +1,8 @@
 import ./beam
-import ./samples { cooling_khz, laser, loss, rubidium_parts, set_shift, set_target, shifter, tied }
+import ./samples {
+  cooler_parts, cooling_khz, laser, loss, ranged_tie, rubidium_parts, set_offset, set_shift,
+  set_target, shifter, tied,
+}
 
 fn edited(edits: [Edit]) -> Lab { apply(Lab.of(rubidium_parts()), edits) }
 
@@ -53,6 +56,26 @@ test "an edit that doesn't fit the lab is refused" {
 
   expect edited([:replace(WholePart { part: tied("master", "repump", 0) })]) fails Refusal {
     reason: :in_a_loop,
+    ..,
+  }
+}
+
+test "an offset can be set anywhere in its tie's range, which stays as it is" {
+  (lab, offset_khz) = (Lab.of(cooler_parts()), each(-200_000, -120_000))
+  expect apply(lab, [set_offset("cooler", offset_khz)]).part_named("cooler")
+    == ranged_tie("cooler", "master", offset_khz, (-200_000, -120_000))
+  expect apply(lab, [set_offset("cooler", each(-200_001, -119_999))]) fails Refusal {
+    part: "cooler",
+    reason: :bad_offset,
+  }
+}
+
+test "a tie with no range takes any offset, and no other part takes one" {
+  offset_khz = each(-5_000_000_000_000, 0, 5_000_000_000_000)
+  expect edited([set_offset("repump-laser", offset_khz)]).part_named("repump-laser")
+    == tied("repump-laser", "cube", offset_khz, power_mw: 30)
+  expect edited([set_offset(each("common", "master", "x"), 0)]) fails Refusal {
+    reason: :no_such_tie,
     ..,
   }
 }

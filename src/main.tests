@@ -18,8 +18,8 @@ import ./effect { Effect }
 import ./model
 import ./part { Name, Part }
 import ./samples {
-  cooling_khz, endpoint, imaging_khz, laser, loss, master_khz, ranged_tie, rubidium_parts,
-  set_shift, set_target, shifter, splitter, tied,
+  cooler_parts, set_offset, cooling_khz, endpoint, imaging_khz, laser, loss, master_khz, ranged_tie,
+  rubidium_parts, set_shift, set_target, shifter, splitter, tied,
 }
 
 with scenarios
@@ -529,6 +529,8 @@ fn wishes() -> List<List<Edit>> {
     [set_shift("common", 80_400)],
     [set_shift("cooling-aom", 80_200)],
     [set_shift("imaging-aom", -109_000)],
+    [set_offset("repump-laser", 6_836_500)],
+    [replacing(ranged_tie("repump-laser", "cube", 6_834_683, (6_834_000, 6_835_000)))],
     [set_shift("cooling-aom", 83_000), set_target("cooling", cooling_khz + 6_000)],
     [replacing(endpoint("imaging", "fiber", imaging_khz))],
     [replacing(splitter("cube", "common", [0.2, 0.75]))],
@@ -762,6 +764,10 @@ fn set_up_every_kind(name: Str) -> Customer {
 
   every_kind = spare.map(part => Edit.add(WholePart { part }))
     + spare.map(part => replacing(part))
+    + [
+      replacing(ranged_tie("{name}-tied", "{name}-spare", 0, (-9, 9))),
+      set_offset("{name}-tied", 1),
+    ]
     + [set_shift("{name}-eom", 1), set_target("{name}-probe", 1), removing("{name}-probe")]
   expect preview(student, every_kind).status() == 200 and ask(student, every_kind).status() == 201
   expect review_and_approve(
@@ -1142,5 +1148,41 @@ test "ties that an older build stored work as before, and get a range by an appr
     expect head().get("/parts").json_at("parts.1") == older_tie
     expect review_and_approve(id).status() == 200
     expect head().get("/parts").json_at("parts.1") == json.encode(ranged)
+  })
+}
+
+fn record_cooler_lab(client: TestClient) {
+  for part in cooler_parts() { expect record(client, part).status() == 201 }
+}
+
+test "an offset is set within its tie's range, and as far as the protected beams allow" {
+  with_server(() => {
+    ann = add_student("ann")
+    record_cooler_lab(ann)
+    expect refusal_in(ask(ann, [set_offset("cooler", -159_799)])) == "409 harms_protected image"
+    expect preview(ann, [set_offset("cooler", -120_000)]).status() == 200
+    expect answer_in(preview(ann, [set_offset("cooler", -119_999)]))
+      == `409 {"error":"That offset is outside this tie's range.","code":"out_of_range",`
+        + `"part":"cooler"}`
+    for name in ["mot-aom", "master"] {
+      expect refusal_in(preview(ann, [set_offset(name, 0)])) == "409 no_such_tie {name}"
+    }
+
+    edit_json = `{"op":"set_offset","laser":"cooler","offset_khz":-159800}`
+    asked = ann.post("/changes", `{"reason":"a test","edits":[` + edit_json + "]}")
+    expect asked.status() == 201 and review_and_approve(asked.int_at("id")).status() == 200
+    expect (khz_of("image"), khz_of("mot"), khz_of("repump")) == (200, -17_800, 6_540_200)
+  })
+}
+
+test "a pending offset can't be approved once its tie's range leaves it out" {
+  with_server(() => {
+    record_cooler_lab(head())
+    id = ask(head(), [set_offset("cooler", -159_900)]).int_at("id")
+    narrowing = replacing(ranged_tie("cooler", "master", -160_000, (-160_000, -159_901)))
+    expect review_and_approve(ask(head(), [narrowing]).int_at("id")).status() == 200
+
+    expect head().get("/changes/{id}").text_at("obstacle.code") == "out_of_range"
+    expect refusal_in(review_and_approve(id)) == "409 out_of_range cooler"
   })
 }

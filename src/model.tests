@@ -71,6 +71,13 @@ pub fn edited(before: [Part], steps: [Edit]) -> List<Part>? {
         :endpoint(beam) = parts[at] else return none
         parts[at] = :endpoint(Endpoint { ..beam, target_khz: new.target_khz })
       }
+      :set_offset(new) => {
+        at = try position(parts, new.laser)
+        :tied_laser(tie) = parts[at] else return none
+        if tie.min_offset_khz is some(low) and new.offset_khz < low { return none }
+        if tie.max_offset_khz is some(high) and new.offset_khz > high { return none }
+        parts[at] = :tied_laser(TiedLaser { ..tie, offset_khz: new.offset_khz })
+      }
     }
   }
 

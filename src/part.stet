@@ -251,6 +251,10 @@ fn Shifter.transmit(self, received: Milliwatts) -> Milliwatts {
 
 pub fn Shifter.reaches(self, shift_khz: Int) -> Bool { @min_khz <= shift_khz <= @max_khz }
 
+pub fn TiedLaser.reaches(self, offset_khz: Int) -> Bool {
+  suits_range(offset_khz, @min_offset_khz, @max_offset_khz)
+}
+
 pub fn Endpoint.tolerates(self, khz: Int) -> Bool {
   @target_khz - @tolerance_khz <= khz <= @target_khz + @tolerance_khz
 }

@@ -12,16 +12,23 @@ pub table Reason  | sentence: Literal {
   lab_full        | "The lab has as many parts as it can hold."
   no_such_part    | "No part has this name."
   no_such_shifter | "No shifter has this name."
+  no_such_tie     | "No tied laser has this name."
   no_such_beam    | "No beam has this name."
   out_of_range    | "That shift is outside this shifter's range."
+  bad_offset      | "That offset is outside this tie's range."
   harms_protected | "This protected beam would be out of tolerance."
+}
+
+// A shifter and a tie that are out of range have a sentence each, and one code.
+fn Reason.code(self) -> Reason {
+  if self == :bad_offset { :out_of_range } else { self }
 }
 
 pub data Refusal { part: Text, reason: Reason }
 
 // The part's name travels beside the message, since a message can't hold a caller's text.
 pub fn Refusal.error(self) -> error.Error {
-  conflict = error.conflict("{@reason.sentence}", code: "{@reason}")
+  conflict = error.conflict("{@reason.sentence}", code: "{@reason.code()}")
   error.with_sentence(conflict, `{part}`, [("part", @part)])
 }
 
@@ -30,7 +37,7 @@ pub data Explanation { error: Text, code: Text, part: Text }
 pub Explanation is Json
 
 pub fn Refusal.explain(self) -> Explanation {
-  Explanation { error: @reason.sentence, code: @reason.name, part: @part }
+  Explanation { error: @reason.sentence, code: @reason.code().name, part: @part }
 }
 
 // Makes the response for any failure. It's the library's own, with a `part` added for a Refusal.

@@ -1,5 +1,5 @@
-// Short ways to write parts and edits, and a small rubidium lab, for the other tests.
-import ./edits { Edit, NewShift, NewTarget }
+// Short ways to write parts and edits, and two small labs, for the other tests.
+import ./edits { Edit, NewOffset, NewShift, NewTarget }
 import ./part {
   Endpoint, Fraction, Khz, Laser, Loss, Milliwatts, Name, Output, Part, Passes, Shares, ShiftKhz,
   Shifter, Splitter, TiedLaser, ToleranceKhz,
@@ -33,7 +33,7 @@ pub fn loss(name: Name, from: Name, transmission: Fraction, output: Output = 1) 
   :loss(Loss { name, from, output, transmission })
 }
 
-// Its range is 10 MHz to either side of its shift.
+// Its range is `reach_khz` to either side of its shift.
 pub fn shifter(
   name: Name,
   from: Name,
@@ -41,8 +41,9 @@ pub fn shifter(
   output: Output = 1,
   passes: Passes = 1,
   efficiency: Fraction = 1,
+  reach_khz: ShiftKhz = 10_000,
 ) -> Part {
-  (min_khz, max_khz) = (shift_khz - 10_000, shift_khz + 10_000)
+  (min_khz, max_khz) = (shift_khz - reach_khz, shift_khz + reach_khz)
   :shifter(Shifter { name, from, output, shift_khz, min_khz, max_khz, passes, efficiency })
 }
 
@@ -60,6 +61,10 @@ pub fn endpoint(
 
 pub fn set_shift(name: Name, shift_khz: ShiftKhz) -> Edit {
   :set_shift(NewShift { shifter: name, shift_khz })
+}
+
+pub fn set_offset(name: Name, offset_khz: Khz) -> Edit {
+  :set_offset(NewOffset { laser: name, offset_khz })
 }
 
 pub fn set_target(beam: Name, target_khz: Khz) -> Edit {
@@ -87,5 +92,31 @@ pub fn rubidium_parts() -> List<Part> {
     endpoint("imaging", "fiber", imaging_khz, protected: false),
     tied("repump-laser", "cube", 6_834_683, power_mw: 30),
     endpoint("repump", "repump-laser", repump_khz, experiment: "clock", tolerance_khz: 2_000),
+  ]
+}
+
+// Every beam is protected, and exactly on its target. The cube's third output is free.
+//
+// master ~ cooler - cube -1- mot-aom (twice) - mot
+//             ~          -2- image-aom (twice) - image
+//          repumper - repump
+pub fn cooler_parts() -> List<Part> {
+  [
+    laser("master", 0),
+    ranged_tie("cooler", "master", -160_000, (-200_000, -120_000)),
+    splitter("cube", "cooler", [0.4, 0.3, 0.3]),
+    :shifter(Shifter {
+      name: "mot-aom",
+      from: "cube",
+      shift_khz: 71_000,
+      min_khz: 60_000,
+      max_khz: 80_000,
+      passes: 2,
+    }),
+    endpoint("mot", "mot-aom", -18_000, tolerance_khz: 1_000),
+    shifter("image-aom", "cube", 80_000, output: 2, passes: 2, reach_khz: 5_000),
+    endpoint("image", "image-aom", 0, tolerance_khz: 200),
+    ranged_tie("repumper", "cooler", 6_700_000, (6_650_000, 6_750_000)),
+    endpoint("repump", "repumper", 6_540_000, tolerance_khz: 3_000),
   ]
 }
