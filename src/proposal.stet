@@ -78,7 +78,8 @@ spec fn is_closest(lab: Lab, at: Int, aim: Aim, setting: Int) -> Bool {
 }
 
 spec fn has_a_setting(lab: Lab, at: Int, aim: Aim) -> Bool {
-  any setting: Int { is_allowed(lab, at, aim, setting) }
+  lab.nodes.get(at)?.part is some(:shifter(_))
+    and any setting: Int { is_allowed(lab, at, aim, setting) }
 }
 
 spec fn names(proposals: [Proposal], shifter: Str) -> Bool {
@@ -187,7 +188,7 @@ fn describe(lab: Lab, shifter_at: Size, aim: Aim, shift_khz: ShiftKhz) -> Propos
 
   :shifter(shifter) = lab.nodes[shifter_at].part else panic("only a shifter is proposed")
   :endpoint(endpoint) = lab.nodes[aim.beam].part else panic("only a beam is retuned")
-  proof retune.moves_together(lab, shifter_at, shifter, aim.beam)
+  proof retune.moves_together(lab, shifter_at, aim.beam)
   move_khz = (shift_khz - shifter.shift_khz) * shifter.passes
   frequency_khz = lab.nodes[aim.beam].khz + move_khz
 
@@ -195,7 +196,7 @@ fn describe(lab: Lab, shifter_at: Size, aim: Aim, shift_khz: ShiftKhz) -> Propos
     (khz_if(lab.nodes, at, shifter_at, shift_khz) != node.khz)
       == (move_khz != 0 and goes_through(lab.nodes, at, shifter_at))
   } by {
-    retune.moves_together(lab, shifter_at, shifter, at)
+    retune.moves_together(lab, shifter_at, at)
   }
 
   var edits: List<Edit> = [:set_shift(NewShift { shifter: shifter.name, shift_khz })]

@@ -1,18 +1,14 @@
 import ./part { Part }
 import ./samples {
-  cooling_khz, endpoint, imaging_khz, laser, repump_khz, rubidium_parts, shifter, splitter,
+  cooler_parts, cooling_khz, endpoint, imaging_khz, laser, repump_khz, rubidium_parts, shifter,
+  splitter,
 }
 
 fn position(lab: Lab, name: Str) -> Size { lab.find(name) else panic("no such part") }
 
-fn judged(
-  shifter_name: Str,
-  beam: Str,
-  target_khz: Khz,
-  parts: [Part] = rubidium_parts(),
-) -> Verdict {
+fn judged(knob_name: Str, beam: Str, target_khz: Khz, parts: [Part] = rubidium_parts()) -> Verdict {
   lab = Lab.of(parts)
-  judge(lab, position(lab, shifter_name), Aim { beam: position(lab, beam), target_khz })
+  judge(lab, position(lab, knob_name), Aim { beam: position(lab, beam), target_khz })
 }
 
 fn blocked_by(name: Str) -> Verdict { :blocked_by(position(Lab.of(rubidium_parts()), name)) }
@@ -60,4 +56,14 @@ test "a shared shifter that moves has to bring in a protected beam that's alread
   expect judged("aom", "mine", 1_000, parts) == :set_to(1_500)
   expect judged("aom", "mine", each(-501, 501, 999), parts) == :blocked_by(4)
   expect judged("aom", "mine", each(-500, 0, 500), parts) == :set_to(0)
+}
+
+test "a tie with a range is judged as a shifter with one pass is" {
+  parts = cooler_parts()
+  expect judged("repumper", "repump", 6_540_001, parts) == :set_to(6_700_001)
+  expect judged("repumper", "repump", 6_593_000, parts) == :set_to(6_750_000)
+  expect judged("repumper", "repump", 6_593_001, parts) == :out_of_range
+  expect judged("cooler", "repump", 6_543_200, parts) == :set_to(-159_800)
+  expect judged("cooler", "repump", 6_543_201, parts)
+    == :blocked_by(position(Lab.of(parts), "image"))
 }

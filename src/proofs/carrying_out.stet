@@ -46,7 +46,7 @@ pub proof fn approvable_setting_is_allowed(
       at == aim.beam or retune.spares(lab, shifter_at, setting, at)
     } by {
       has_foretold_khz(after, lab, shifter_at, aim, setting, at)
-      retune.moves_together(lab, shifter_at, shifter, at)
+      retune.moves_together(lab, shifter_at, at)
     }
   }
 }
@@ -161,8 +161,6 @@ proof fn edited_lab_delivers(lab: Lab, shifter_at: Int, aim: Aim, proposal: Prop
     }
   } by {
     has_foretold_khz(after, lab, shifter_at, aim, setting, at)
-    if lab.nodes[shifter_at].part is :shifter(shifter) {
-      retune.moves_together(lab, shifter_at, shifter, at)
-    }
+    retune.moves_together(lab, shifter_at, at)
   }
 }

@@ -1,0 +1,48 @@
+// What can be turned to retune a beam: a shifter, or a tie that has a range.
+import ./part { Khz, Part, Passes }
+
+// The setting is a shifter's shift on one pass, or a tie's offset.
+pub data Knob { setting: Khz, min_khz: Khz, max_khz: Khz, passes: Passes }
+  where min_khz <= setting <= max_khz
+
+pub fn Knob.of(part: Part) -> Knob? {
+  match part {
+    :shifter(it) => Knob {
+      setting: it.shift_khz,
+      min_khz: it.min_khz,
+      max_khz: it.max_khz,
+      passes: it.passes,
+    }
+    :tied_laser(it) => Knob {
+      setting: it.offset_khz,
+      min_khz: try it.min_offset_khz,
+      max_khz: try it.max_offset_khz,
+      passes: 1,
+    }
+    :laser(_) | :splitter(_) | :loss(_) | :endpoint(_) => none
+  }
+}
+
+// How far the light behind the knob moves when it's turned to this setting.
+pub fn Knob.move_at(self, setting: Khz) -> Int { @passes * (setting - @setting) }
+
+// The setting in the range that comes closest to moving the light by `move_khz`. If two are equally
+// close, this is the one that moves it less.
+pub fn Knob.closest(self, move_khz: Int) -> Khz {
+  claim @min_khz <= result <= @max_khz
+  claim every other in @min_khz..=@max_khz { @error(result, move_khz) <= @error(other, move_khz) }
+
+  claim every other in @min_khz..=@max_khz {
+    if @error(other, move_khz) == @error(result, move_khz) {
+      (result - @setting).abs() <= (other - @setting).abs()
+    }
+  }
+
+  steps = (move_khz.abs() + (@passes - 1) / 2) / @passes
+  (@setting + if move_khz < 0 { -steps } else { steps }).clamp(@min_khz, @max_khz)
+}
+
+// How far a setting is from making the move.
+pub spec fn Knob.error(self, setting: Int, move_khz: Int) -> Int {
+  (@passes * (setting - @setting) - move_khz).abs()
+}
