@@ -1,0 +1,138 @@
+import ./samples { cooler_parts, endpoint, laser, ranged_tie, shifter, splitter, tied }
+
+fn advice_for(lab: Lab, beam: Str, target_khz: Int) -> Advice {
+  advise(lab, Aim { beam: lab.find(beam) else panic("it's in the lab"), target_khz })
+}
+
+fn in_words(step: Edit) -> Text {
+  match step {
+    :set_shift(new) => "{new.shifter} {new.shift_khz}"
+    :set_offset(new) => "{new.laser} {new.offset_khz}"
+    :set_target(new) => "target {new.target_khz}"
+    else => panic("a plan has no other edit")
+  }
+}
+
+// A line for each plan, and then one for each lead that's ruled out.
+fn answers(beam: Str, target_khz: Int, parts: [Part] = cooler_parts()) -> List<Text> {
+  advice = advice_for(Lab.of(parts), beam, target_khz)
+  plans = advice.plans.map(plan => {
+    steps = plan.edits.map(step => in_words(step)).join(", ")
+    "{steps}; miss {plan.miss_khz}; moves [{plan.also_moves.sorted().join(" ")}]"
+  })
+
+  plans + advice.ruled_out.map(one => Text("{one.lead} {one.why} {one.beam else ""}".trim()))
+}
+
+test "a lock is moved when the beam's own shifter runs out of range" {
+  expect answers("image", 20_000) == [
+    "cooler -140000, mot-aom 61000, repumper 6680000, target 20000; miss 0; moves []",
+    "image-aom out_of_range",
+  ]
+}
+
+test "plans are in order of other beams moved, then miss, then edits, then nearness" {
+  expect answers("image", 6_000) == [
+    "image-aom 83000, target 6000; miss 0; moves []",
+    "cooler -154000, mot-aom 68000, repumper 6694000, target 6000; miss 0; moves []",
+  ]
+
+  expect answers("image", 6_001) == [
+    "image-aom 83000, target 6001; miss -1; moves []",
+    "cooler -153999, mot-aom 68000, repumper 6693999, target 6001; miss 0; moves [mot]",
+  ]
+
+  expect answers("image", 0)
+    == ["image-aom 80000; miss 0; moves []", "cooler -160000; miss 0; moves []"]
+
+  // A smaller miss beats fewer edits, and a nearer lead.
+  no_mot = cooler_parts().filter(part => part.name() != "mot")
+  expect answers("image", 1, no_mot) == [
+    "cooler -159999, repumper 6699999, target 1; miss 0; moves []",
+    "image-aom 80000, target 1; miss -1; moves []",
+  ]
+}
+
+test "a plan goes as far as the beam that its helpers can't hold still allows" {
+  expect answers("image", 23_000) == [
+    "cooler -137000, mot-aom 60000, repumper 6677000, target 23000; miss 0; moves [mot]",
+    "image-aom out_of_range",
+  ]
+
+  expect answers("image", 23_001) == ["image-aom out_of_range", "cooler harms_protected mot"]
+  expect answers("image", -40_201) == ["image-aom out_of_range", "cooler out_of_range"]
+}
+
+test "helpers in a row share the work, if there's a beam behind them" {
+  var parts = cooler_parts()
+  parts.push(shifter("push-1", "cube", 80_000, output: 3, reach_khz: 5_000))
+  parts.push(shifter("push-2", "push-1", 80_000))
+  expect answers("image", 20_000, parts) == answers("image", 20_000)
+
+  parts.push(endpoint("push", "push-2", 0, tolerance_khz: 100, protected: false))
+  expect answers("image", 12_000, parts)[0]
+    == "cooler -148000, mot-aom 65000, push-1 75000, push-2 73000, repumper 6688000, "
+      + "target 12000; miss 0; moves []"
+  expect answers("image", 20_000, parts)[0]
+    == "cooler -140000, mot-aom 61000, push-1 75000, push-2 70000, repumper 6680000, "
+      + "target 20000; miss 0; moves [push]"
+}
+
+test "if making up would do harm, the lead goes alone or is ruled out" {
+  parts = cooler_parts()[..] + [endpoint("probe", "cube", -160_000, output: 3)]
+  expect answers("image", 20_000, parts)
+    == ["image-aom out_of_range", "cooler harms_protected probe"]
+  expect answers("repump", 6_542_000, parts) == [
+    "repumper 6702000, target 6542000; miss 0; moves []",
+    "cooler -159800, target 6542000; miss -1800; moves [image mot probe]",
+  ]
+}
+
+test "a tie with no range neither leads nor helps" {
+  parts = cooler_parts().map(part => {
+    if part.name() == "repumper" { tied("repumper", "cooler", 6_700_000) } else { part }
+  })
+
+  expect answers("image", 3_000, parts)[1]
+    == "cooler -157000, mot-aom 69500, target 3000; miss 0; moves [repump]"
+  expect answers("repump", 6_545_000, parts)
+    == ["cooler -155000, image-aom 77500, mot-aom 68500, target 6545000; miss 0; moves []"]
+}
+
+test "a lead that steps over the tolerance is ruled out, even past the end of its range" {
+  parts = [
+    laser("master", 0),
+    shifter("aom", "master", 0, passes: 2),
+    endpoint("clock", "aom", 0, tolerance_khz: 0),
+  ]
+
+  expect answers("clock", each(7, 1_000_001), parts) == ["aom between_steps"]
+}
+
+test "the helpers' edits are in order of character code, whatever the lead is called" {
+  var parts: List<Part> = [laser("master", 0), ranged_tie("lead", "master", 0, (-9, 9))]
+  for name in ["a", "_", "Z", "a-2", "a-10", "9"] {
+    parts.push(ranged_tie(name, "lead", 0, (-9, 9)))
+    parts.push(endpoint("{name}-beam", name, 0))
+  }
+
+  parts.push(endpoint("mine", "lead", 0))
+  expect answers("mine", 1, parts)
+    == ["lead 1, 9 -1, Z -1, _ -1, a -1, a-10 -1, a-2 -1, target 1; miss 0; moves []"]
+}
+
+test "ties can be turned from one end of the widest range to the other" {
+  far = 5_000_000_000_000
+  parts = [
+    laser("master", 0),
+    ranged_tie("lead", "master", -far, (-far, far)),
+    splitter("cube", "lead", [0.5, 0.5]),
+    endpoint("mine", "cube", -far),
+    shifter("aom", "cube", 0, output: 2, passes: 16, reach_khz: 1_000_000_000),
+    ranged_tie("follower", "aom", far, (-far, far)),
+    endpoint("other", "follower", 0),
+  ]
+
+  expect answers("mine", far, parts)
+    == ["lead {far}, aom -1000000000, follower -4984000000000, target {far}; miss 0; moves []"]
+}
