@@ -1,6 +1,6 @@
 // A slow, plain version of the spec, which works on a list of parts by their names and calls none
 // of the program's functions. With it comes a way to grow small labs in which things overlap.
-import ./edits { Edit }
+import ./edits { Edit, NewOffset, NewShift }
 import ./part { Endpoint, Fraction, Laser, Loss, Part, Shifter, Splitter, TiedLaser }
 
 pub fn name_of(part: Part) -> Text {
@@ -11,7 +11,7 @@ pub fn name_of(part: Part) -> Text {
   }
 }
 
-fn named(parts: [Part], name: Str) -> Part {
+pub fn named(parts: [Part], name: Str) -> Part {
   parts.first_where(part => name_of(part) == name) else panic("a grown lab has every source")
 }
 
@@ -134,6 +134,51 @@ pub fn is_in_tolerance(parts: [Part], beam: Endpoint) -> Bool {
   (khz(parts, beam.name) - beam.target_khz).abs() <= beam.tolerance_khz
 }
 
+// ## Knobs
+
+// The names of the parts from this one back to its reference laser.
+pub fn path(parts: [Part], name: Str) -> List<Text> {
+  source = match named(parts, name) {
+    :laser(_) => return [name]
+    :tied_laser(laser) => Text(laser.tied_to)
+    part => (feed(part) else panic("the rest take light")).0
+  }
+
+  [Text(name)] + path(parts, source)
+}
+
+// Every setting of a knob, the smallest moves first. Any other part has none.
+pub fn settings(part: Part) -> List<Int> {
+  (present, low, high) = match part {
+    :shifter(it) => (Int(it.shift_khz), Int(it.min_khz), Int(it.max_khz))
+    :tied_laser(TiedLaser {
+      offset_khz,
+      min_offset_khz: some(min_khz),
+      max_offset_khz: some(max_khz),
+      ..,
+    }) => (Int(offset_khz), Int(min_khz), Int(max_khz))
+    else => return []
+  }
+
+  List.filled_by(high - low + 1, i => low + i).sorted_by(setting => (setting - present).abs())
+}
+
+pub fn setting_edit(knob: Part, setting: Int) -> Edit {
+  if knob is :shifter(it) {
+    return :set_shift(NewShift { shifter: it.name, shift_khz: setting })
+  }
+
+  :set_offset(NewOffset { laser: name_of(knob), offset_khz: setting })
+}
+
+pub fn with_setting(parts: [Part], knob: Part, setting: Int) -> List<Part> {
+  if knob is :shifter(shifter) { return with_shift(parts, shifter, setting) }
+  :tied_laser(tie) = knob else panic("it isn't a knob")
+  parts.map(part => {
+    if part == knob { :tied_laser(TiedLaser { ..tie, offset_khz: setting }) } else { part }
+  })
+}
+
 // ## Growing a lab
 
 pub type Small = Int where -6 <= it <= 6
@@ -141,7 +186,18 @@ pub type Few = Int where 0 <= it <= 3
 
 // Each uses `pick` to choose the part or the free output that it hangs from.
 pub data Growth { pick: u8, kind: Kind, shift: Small, size: Few, fraction: Fraction }
-pub type Kind = laser | tie | splitter | loss | shifter | other_shifter | beam | protected_beam
+
+pub type Kind =
+  | laser
+  | tie
+  | ranged_tie
+  | splitter
+  | loss
+  | shifter
+  | other_shifter
+  | beam
+  | protected_beam
+
 pub type Growths = List<Growth> where it.size <= 24
 
 // Every output that's still free at the end gets a protected beam, which is in tolerance.
@@ -153,9 +209,19 @@ pub fn grow(growths: Growths) -> List<Part> {
     name = "p{n}"
     if kind == :laser {
       parts.push(:laser(Laser { name, power_mw: 7, reference_khz: shift }))
-    } else if kind == :tie or free.is_empty() {
+    } else if kind is :tie | :ranged_tie or free.is_empty() {
       tied_to = name_of(parts[Int(pick) % parts.size])
-      parts.push(:tied_laser(TiedLaser { name, power_mw: 30, tied_to, offset_khz: shift }))
+      tie = TiedLaser { name, power_mw: 30, tied_to, offset_khz: shift }
+      (min_offset_khz, max_offset_khz) = (shift - Int(pick) % 7, shift + Int(pick) % 5)
+      parts.push(
+        :tied_laser(
+          if kind == :ranged_tie {
+            TiedLaser { ..tie, min_offset_khz, max_offset_khz }
+          } else {
+            tie
+          }
+        )
+      )
     } else {
       (from, output) = free.remove(Int(pick) % free.size)
       parts.push(match kind {

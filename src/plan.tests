@@ -1,4 +1,8 @@
-import ./samples { cooler_parts, endpoint, laser, ranged_tie, shifter, splitter, tied }
+import random
+import ./effect
+import ./model { Growth, Growths, Kind, Small }
+import ./part { Endpoint }
+import ./samples { cooler_parts, endpoint, laser, ranged_tie, set_target, shifter, splitter, tied }
 
 fn advice_for(lab: Lab, beam: Str, target_khz: Int) -> Advice {
   advise(lab, Aim { beam: lab.find(beam) else panic("it's in the lab"), target_khz })
@@ -135,4 +139,155 @@ test "ties can be turned from one end of the widest range to the other" {
 
   expect answers("mine", far, parts)
     == ["lead {far}, aom -1000000000, follower -4984000000000, target {far}; miss 0; moves []"]
+}
+
+// ## Against a search of every setting
+
+type Searched = made_up(Plan) | alone(Plan) | between_steps | out_of_range | harms(List<Text>)
+
+// The knob's setting that brings the named part closest to a frequency.
+fn closest_setting(parts: [Part], knob: Part, settings: [Int], name: Str, khz: Int) -> Int? {
+  settings.min_by(setting => {
+    (model.khz(model.with_setting(parts, knob, setting), name) - khz).abs()
+  })
+}
+
+// The ticket's three steps. A grown lab has each part after its source.
+fn search(parts: [Part], lead: Part, beam: Endpoint, target_khz: Int) -> Searched {
+  aimed = model.edited(parts, [set_target(beam.name, target_khz)]) else panic("it's a beam")
+  settings = model.settings(lead)
+  best = closest_setting(parts, lead, settings, beam.name, target_khz) else panic("it's a knob")
+  var tuned = model.with_setting(aimed, lead, best)
+  miss = (model.khz(tuned, beam.name) - target_khz).abs()
+  if miss > beam.tolerance_khz {
+    passes = if lead is :shifter(shifter) { Int(shifter.passes) } else { 1 }
+    least = min(miss % passes, passes - miss % passes)
+    return if least > beam.tolerance_khz { :between_steps } else { :out_of_range }
+  }
+
+  var helped = List<(Text, Edit)>()
+  for part in parts {
+    name = model.name_of(part)
+    if model.path(parts, name).has(model.name_of(lead))
+        and not model.path(parts, beam.name).has(name)
+        and model.endpoints(parts).any(end => model.path(parts, end.name).has(name))
+        and closest_setting(tuned, part, model.settings(part), name, model.khz(parts, name))
+          is some(setting) {
+      tuned = model.with_setting(tuned, part, setting)
+      if not tuned.has(part) { helped.push((name, model.setting_edit(part, setting))) }
+    }
+  }
+
+  harmed = model.harmed(parts, tuned)
+  if harmed.is_empty() {
+    others = helped.sorted_by(one => one.0).map(one => one.1)
+    return :made_up(plan_of(parts, lead, best, others, beam, target_khz))
+  }
+
+  allowed = settings.filter(setting => {
+    after = model.with_setting(aimed, lead, setting)
+    (model.khz(after, beam.name) - target_khz).abs() <= beam.tolerance_khz
+      and not model.does_harm(parts, after)
+  })
+
+  setting = closest_setting(parts, lead, allowed, beam.name, target_khz)
+    else return :harms(harmed.map(one => Text(one.name)))
+  :alone(plan_of(parts, lead, setting, [], beam, target_khz))
+}
+
+fn plan_of(
+  parts: [Part],
+  lead: Part,
+  setting: Int,
+  others: [Edit],
+  beam: Endpoint,
+  target_khz: Int,
+) -> Plan {
+  var steps: List<Edit> = [model.setting_edit(lead, setting)]
+  steps.extend(others)
+  if target_khz != beam.target_khz { steps.push(set_target(beam.name, target_khz)) }
+  after = model.edited(parts, steps) else panic("each setting is in range")
+  frequency_khz = model.khz(after, beam.name)
+  Plan {
+    lead: model.name_of(lead),
+    frequency_khz,
+    miss_khz: frequency_khz - target_khz,
+    also_moves: model.endpoints(parts)
+      .map(other => other.name)
+      .filter(name => name != beam.name and model.khz(after, name) != model.khz(parts, name)),
+    edits: steps,
+  }
+}
+
+// Checks the advice for every beam, and returns what the search found for each lead.
+fn check_advice(parts: [Part], move: Int) -> List<Searched> {
+  lab = Lab.of(parts)
+  model.endpoints(parts).flat_map(beam => {
+    target_khz = model.khz(parts, beam.name) + move
+    advice = advice_for(lab, beam.name, target_khz)
+    leads = model.path(parts, beam.name)
+      .map(name => model.named(parts, name))
+      .filter(part => not model.settings(part).is_empty())
+    expect advice.plans.size + advice.ruled_out.size == leads.size
+
+    found = leads.map(lead => search(parts, lead, beam, target_khz))
+    var plans = List<(Size, Plan)>()
+    for nearness, one in found {
+      refused = advice.ruled_out.first_where(it => it.lead == model.name_of(leads[nearness]))
+      match one {
+        :made_up(plan) | :alone(plan) => plans.push((nearness, plan))
+        :between_steps => expect refused is some(RuledOut { why: :between_steps, beam: none, .. })
+        :out_of_range => expect refused is some(RuledOut { why: :out_of_range, beam: none, .. })
+        :harms(names) => expect refused
+            is some(RuledOut { why: :harms_protected, beam: some(it), .. })
+          and names.has(it)
+      }
+    }
+
+    plans.sort_by(
+      ((nearness, it)) => (it.also_moves.size, it.miss_khz.abs(), it.edits.size, nearness)
+    )
+    expect advice.plans == plans.map(one => one.1)
+    for plan in advice.plans { check_promise(lab, parts, beam, plan) }
+    found
+  })
+}
+
+// A head can approve the plan, and making up leaves no beam farther off than the lead alone would.
+fn check_promise(lab: Lab, parts: [Part], beam: Endpoint, plan: Plan) {
+  expect effect.between(lab, edits.apply(lab, plan.edits)).harmed_beams.is_empty()
+  expect plan.miss_khz.abs() <= beam.tolerance_khz
+
+  after = model.edited(parts, plan.edits) else panic("an edit is out of range")
+  alone = model.edited(parts, plan.edits[..1]) else panic("the lead is out of range")
+  for other in model.endpoints(parts) {
+    was = model.khz(parts, other.name)
+    expect (model.khz(after, other.name) - was).abs() <= (model.khz(alone, other.name) - was).abs()
+  }
+}
+
+test "the plans are those that a search of every setting finds" (growths: Growths, move: Small) {
+  _ = check_advice(model.grow(growths), move)
+}
+
+// Generated labs are mostly small, and seldom have helpers in a row or a lead that goes alone.
+test "so they are in crowded labs, where every kind of answer comes up" {
+  set_time_limit(2m)
+  var rng = random.new(1), found = List<Searched>()
+  for _ in 0..150 {
+    growths = List.filled_by(24, _ => Growth {
+      pick: u8(rng.below(256)),
+      kind: Kind.all[1 + rng.below(Kind.all.size - 1)],
+      shift: rng.below(13) - 6,
+      size: rng.below(4),
+      fraction: 0.5,
+    })
+
+    found.append(check_advice(model.grow(growths), rng.below(13) - 6))
+  }
+
+  expect found.count(one => one is :made_up(plan) and plan.edits.size >= 5) >= 10
+  expect found.count(one => one is :made_up(plan) and not plan.also_moves.is_empty()) >= 10
+  expect found.count(one => one is :alone(_)) >= 10 and found.count(one => one is :harms(_)) >= 10
+  expect found.has(:between_steps) and found.has(:out_of_range)
 }
