@@ -1,6 +1,6 @@
 # Laser Beam Family Tree
 
-An HTTP service that follows a lab's laser light through ties, splitters, losses and frequency shifters. It gives the power and the frequency at every endpoint, shows what an adjustment would do to each beam, and proposes which single shifter could retune one. Students record parts and ask for changes, and a lab head approves a change after seeing its effect. The data is in Postgres 14 or later.
+An HTTP service that follows a lab's laser light through ties, splitters, losses and frequency shifters. It gives the power and the frequency at every endpoint, shows what an adjustment would do to each beam, proposes which single shifter could retune one, and plans a retune that holds the other beams still. Students record parts and ask for changes, and a lab head approves a change after seeing its effect. The data is in Postgres 14 or later.
 
 ## Running it
 
@@ -58,6 +58,7 @@ Every route but `GET /healthz` needs a bearer token.
 | `GET /beams?experiment=` | Any account | Each endpoint's frequency and power, and whether it's in tolerance |
 | `GET /beams/:name` | Any account | One beam, with each part from its reference laser on |
 | `GET /beams/:name/proposals?target_khz=` | Any account | The shifters that could retune it, those that move the fewest other beams first, and why the rest can't. With no target, it uses the beam's own |
+| `GET /beams/:name/plans?target_khz=` | Any account | The plans that would retune it while other knobs hold the other beams still, as below. With no target, it uses the beam's own |
 | `POST /previews` | Any account | The effect that `{"edits"}` would have. It saves nothing |
 | `POST /changes` | Any account | Asks for `{"reason", "edits"}` |
 | `GET /changes?status=`, `GET /changes/:id` | Any account | Lists changes, or shows one. A pending one has the effect that it would have now, and an approved one the effect that it had |
@@ -69,13 +70,29 @@ Every route but `GET /healthz` needs a bearer token.
 
 An edit's `op` is `set_shift` or `set_target` as above, `set_offset` with a `laser` and an `offset_khz`, `add` or `replace` with a whole `part`, or `remove` with a `name`. A shift or an offset outside its part's range gets `out_of_range`, and a tie with no range takes any offset. A recorded tie gets a range by a `replace`. The parts only have to connect after the last edit. What doesn't fit the lab gets a 409 with an `error`, a `code` and the `part` at fault. Lists of changes and accounts come in pages, by `limit` and `after`. A write that's repeated with the same `Idempotency-Key` header is done once, apart from replacing a token.
 
-On `GET /beams`, `GET /beams/:name/proposals`, `GET /changes` and `GET /accounts`, a query field that the route doesn't know gets 400, with the `code` `unknown_name` and its name as `field`, as in a body. An empty `target_khz=` gets 400 too. A 401 or a 403 comes first. Other routes ignore their query.
+On `GET /beams`, `GET /beams/:name/proposals`, `GET /beams/:name/plans`, `GET /changes` and `GET /accounts`, a query field that the route doesn't know gets 400, with the `code` `unknown_name` and its name as `field`, as in a body. An empty `target_khz=` gets 400 too. A 401 or a 403 comes first. Other routes ignore their query.
 
 A beam is known by its name, so nothing can tell which new beam is an old one renamed. A change *drops* a beam if no beam has that name afterward, whether it was removed or replaced by another kind of part. If a change drops a beam that was protected and in tolerance, then every beam with a new name, protected or not, must end in tolerance. Each one that doesn't is in `harmed_beams` under its new name, and asking for the change or approving it gets 409 `harms_protected`. So to remove a protected beam and add one that isn't tuned yet, use two changes.
 
 That rule's limit is that it sees only names, and one change at a time. It doesn't follow a beam that takes a name which another beam had, that leaves its old name to another beam, or that's removed by one change and added by the next. The head has to judge those from the effect.
 
 A lab holds 1,000 parts, a request 64 KiB, and an author 100 pending changes. A larger request gets 413, and saves nothing.
+
+## Plans
+
+A *knob* is a shifter, or a tie with a range, which counts as one pass. Each knob on the beam's path is tried as the *lead*:
+
+1. The lead takes the setting in its range that brings the beam closest to the target. If that isn't within the beam's tolerance, it's ruled out as `between_steps` or `out_of_range`. The other knobs on the path stay as they are.
+2. Each knob that's behind the lead, even across a tie, and that's off the path and has some beam behind it, makes up for the move. Working outward, each takes the setting in its range that brings its output closest to the frequency that it has now, and leaves the rest to the next.
+3. If that would harm a protected beam, the plan is the lead alone, at the setting that a proposal would have. If it has none, it's ruled out as `harms_protected`, with a `beam` that step 2 left harmed.
+
+Of two settings that are equally close, a knob takes the smaller move.
+
+**No other combination is tried.** A plan never shares the move between two knobs on the path, and never has the lead stop short so that the others can keep up. So a lead may be ruled out though some settings, worked out by hand, would do.
+
+The reply has `revision`, `beam`, `plans` and `ruled_out`, whose entries have `lead` and `why`. A plan has `lead`, `frequency_khz`, `miss_khz`, `also_moves`, which names each other beam that ends up even 1 kHz away, and `edits`, ready to ask for. Those set the lead, even if it's unchanged, then the other knobs that change, by name, and last the target if it's new. Plans are ordered by fewest `also_moves`, then smallest miss, then fewest edits, then the lead nearest the beam.
+
+A plan that turns over 650 knobs with the longest names may be too large to ask for in one request.
 
 ## What's proved, and what isn't
 

@@ -661,6 +661,7 @@ fn set_up_student(name: Str) -> Customer {
   _ = record(student, endpoint("{name}-beam", "{name}-aom", 0))
   _ = student.get("/beams/{name}-beam")
   _ = student.get("/beams/{name}-beam/proposals")
+  _ = student.get("/beams/{name}-beam/plans")
   steps: List<Edit> = [set_shift("{name}-aom", 1)]
   _ = preview(student, steps)
   for _ in 0..3 { _ = ask(student, steps) }
@@ -912,6 +913,7 @@ test "a misspelled query field, or an empty target, is refused" {
 const queries: List<(Text, List<(Text, Text)>)> = [
   ("/beams", [("experiment", "bec")]),
   ("/beams/cooling/proposals", [("target_khz", "80100")]),
+  ("/beams/cooling/plans", [("target_khz", "80100")]),
   ("/changes", [("status", "pending"), ("limit", "1"), ("after", "")]),
   ("/accounts", [("limit", "1"), ("after", "")]),
 ]
@@ -1155,6 +1157,15 @@ fn record_cooler_lab(client: TestClient) {
   for part in cooler_parts() { expect record(client, part).status() == 201 }
 }
 
+test "a preview may set any offset for a tie with no range" {
+  with_server(() => {
+    record_rubidium_lab(head())
+    expect preview(head(), [set_offset("repump-laser", 0)])
+        .int_at("effect.changed_beams.0.moved_khz")
+      == -6_834_683
+  })
+}
+
 test "an offset is set within its tie's range, and as far as the protected beams allow" {
   with_server(() => {
     ann = add_student("ann")
@@ -1184,5 +1195,73 @@ test "a pending offset can't be approved once its tie's range leaves it out" {
 
     expect head().get("/changes/{id}").text_at("obstacle.code") == "out_of_range"
     expect refusal_in(review_and_approve(id)) == "409 out_of_range cooler"
+  })
+}
+
+// ## Plans
+
+test "a student retunes a beam by a plan when there's no proposal, and the others stay still" {
+  with_server(() => {
+    ann = add_student("ann")
+    record_cooler_lab(ann)
+    rows = stored_rows()
+    proposed = ann.get("/beams/image/proposals?target_khz=20000")
+    expect proposed.json_at("proposals") == "[]"
+    expect proposed.json_at("ruled_out") == `[{"shifter":"image-aom","why":"out_of_range"}]`
+
+    advice = ann.get("/beams/image/plans?target_khz=20000")
+    expect advice.int_at("revision") == 9 and advice.json_at("beam") == proposed.json_at("beam")
+    expect advice.json_at("ruled_out") == `[{"lead":"image-aom","why":"out_of_range"}]`
+    expect advice.json_at("plans")
+      == `[{"lead":"cooler","frequency_khz":20000,"miss_khz":0,"also_moves":[],"edits":[`
+        + `{"op":"set_offset","laser":"cooler","offset_khz":-140000},`
+        + `{"op":"set_shift","shifter":"mot-aom","shift_khz":61000},`
+        + `{"op":"set_offset","laser":"repumper","offset_khz":6680000},`
+        + `{"op":"set_target","beam":"image","target_khz":20000}]}]`
+    expect stored_rows() == rows
+
+    id = ask(ann, json.decode<List<Edit>>(advice.json_at("plans.0.edits"))).int_at("id")
+    expect review_and_approve(id).status() == 200
+    expect (khz_of("image"), khz_of("mot"), khz_of("repump")) == (20_000, -18_000, 6_540_000)
+
+    // With no target, a plan keeps the one that the beam now has.
+    expect ann.get("/beams/image/plans").json_at("plans.1.edits")
+      == `[{"op":"set_offset","laser":"cooler","offset_khz":-140000}]`
+  })
+}
+
+test "the reply names the beam that rules a lead out, and those that a lead moves by itself" {
+  with_server(() => {
+    record_cooler_lab(head())
+    _ = record(head(), endpoint("probe", "cube", -160_000, output: 3))
+    expect head().get("/beams/image/plans?target_khz=20000").json_at("ruled_out.1")
+      == `{"lead":"cooler","why":"harms_protected","beam":"probe"}`
+    expect head().get("/beams/repump/plans?target_khz=6542000").json_at("plans.1.also_moves")
+      == `["image","mot","probe"]`
+  })
+}
+
+test "plans are refused as proposals are, and a beam with no knob has none" {
+  with_server(() => {
+    ann = add_student("ann")
+    record_cooler_lab(ann)
+    expect unknown_field_in(ann.get("/beams/image/plans?target=1")) == "400 unknown_name target"
+    expect anonymous().get("/beams/image/plans").status() == 401
+    for (name, query, status) in [
+      ("image", "?target_khz=", 400),
+      ("image", "?target_khz=1.5", 400),
+      ("image", "?target_khz=5000000000001", 400),
+      ("cube", "?target=1", 400),
+      ("cube", "", 404),
+      ("x", "", 404),
+    ] {
+      refused = ann.get("/beams/{name}/plans{query}")
+      expect refused.status() == status
+      expect refused.body == ann.get("/beams/{name}/proposals{query}").body
+    }
+
+    _ = record(ann, endpoint("direct", "master", 0))
+    advice = ann.get("/beams/direct/plans?target_khz=1")
+    expect advice.json_at("plans") == "[]" and advice.json_at("ruled_out") == "[]"
   })
 }

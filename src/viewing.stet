@@ -11,6 +11,7 @@ import ./effect { Effect }
 import ./lab { Lab }
 import ./lab_store
 import ./part { Khz }
+import ./plan { Plan }
 import ./proposal { Proposal, RuledOut }
 import ./query
 import ./refusal { Refusal }
@@ -20,6 +21,7 @@ pub fn add_routes(edit router: http.Router<Caller>) {
   router.query("GET /beams", list_beams)
   router.query("GET /beams/:name", show_beam)
   router.query("GET /beams/:name/proposals", propose)
+  router.query("GET /beams/:name/plans", list_plans)
   router.query("POST /previews", preview)
 }
 
@@ -89,6 +91,28 @@ fn propose(_: Member, edit tx: Tx, name: Str, _only: query.Only<Wish>, wish: Wis
   aim = Aim { beam: position, target_khz: wish.target_khz else found.target_khz }
   proposal.Advice { proposals, ruled_out } = proposal.advise(lab, aim)
   Proposals { revision, beam: found, proposals, ruled_out }
+}
+
+data Plans is Json { revision: Int, beam: Beam, plans: List<Plan>, ruled_out: List<plan.RuledOut> }
+
+fn list_plans(_: Member, edit tx: Tx, name: Str, _only: query.Only<Wish>, wish: Wish) -> Plans {
+  claim if succeeds {
+    any lab_store.load(_) returned stored {
+      result.revision == stored.revision
+        and result.beam == beam.named(stored.lab, name)
+        and stored.lab.find(name) is some(at)
+        and plan.advise(stored.lab, Aim {
+          beam: at,
+          target_khz: wish.target_khz else result.beam.target_khz,
+        }) == plan.Advice { plans: result.plans, ruled_out: result.ruled_out }
+    }
+  }
+
+  lab_store.Stored { revision, lab } = lab_store.load(edit tx)
+  (position, found) = find_beam(lab, name)
+  aim = Aim { beam: position, target_khz: wish.target_khz else found.target_khz }
+  plan.Advice { plans, ruled_out } = plan.advise(lab, aim)
+  Plans { revision, beam: found, plans, ruled_out }
 }
 
 data Trial is Json { edits: Edits }
