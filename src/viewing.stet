@@ -21,8 +21,10 @@ pub fn add_routes(edit router: http.Router<Caller>) {
   router.query("GET /beams", list_beams)
   router.query("GET /beams/:name", show_beam)
   router.query("GET /beams/:name/proposals", propose)
-  router.query("GET /beams/:name/plans", list_plans)
   router.query("POST /previews", preview)
+
+  // The largest plans come to 25 MB, and take most of the 250 ms after which a request is stopped.
+  router.with(http.Options { cpu: 2s }, group => group.query("GET /beams/:name/plans", list_plans))
 }
 
 data Filter is http.Query { experiment: Text? = none }

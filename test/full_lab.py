@@ -1,6 +1,7 @@
 #!/usr/bin/env python3
 # Runs two copies of the built server on one database. Several students fill a lab through both at
-# once, in the shape that makes the largest replies, and then each route is tried on it.
+# once, in the shape that makes the largest replies, and then each route is tried on it. Then the lab
+# is rebuilt in the shape that makes the largest plans.
 import json, os, subprocess, time, urllib.error, urllib.request
 from concurrent.futures import ThreadPoolExecutor
 
@@ -9,6 +10,8 @@ PORTS = [int(os.environ["PORT"]), int(os.environ["PORT"]) + 1]
 SHIFTERS, SPLITTERS, BEAMS = 485, 33, 481  # With the laser, that's 1,000 parts.
 RENAMED = 181  # One more would be over 64 KiB.
 REFERENCE_KHZ = 384_230_484_468
+LEADS, HELPERS = 499, 498  # With the laser and two beams, that's 1,000 parts too.
+MAX_KHZ = 5_000_000_000_000
 
 
 def call(method, path, body=None, status=200, copy=0):
@@ -27,10 +30,12 @@ def call(method, path, body=None, status=200, copy=0):
     return text
 
 
-def timed(method, path, body=None, status=200):
+def timed(method, path, body=None, status=200, limit_s=60):
     start = time.monotonic()
     text = call(method, path, body, status)
-    print(f"{method} {path[:60]}: {time.monotonic() - start:.3f} s, {len(text)} bytes")
+    seconds = time.monotonic() - start
+    print(f"{method} {path[:60]}: {seconds:.3f} s, {len(text)} bytes")
+    assert seconds < limit_s, (path, seconds)
     return json.loads(text)
 
 
@@ -93,6 +98,8 @@ def fill_and_try():
     assert blocked["proposals"] == [] and len(blocked["ruled_out"]) == SHIFTERS
     proposals = timed("GET", f"/beams/{last}/proposals?target_khz={khz + 160}")["proposals"]
     assert len(proposals) == SHIFTERS and len(proposals[0]["also_moves"]) == BEAMS - 1
+    plans = timed("GET", f"/beams/{last}/plans?target_khz={khz + 160}", limit_s=2)["plans"]
+    assert [plan["edits"] for plan in plans] == [proposal["edits"] for proposal in proposals]
 
     edits = proposals[0]["edits"]
     effect = timed("POST", "/previews", {"edits": edits})["effect"]
@@ -118,6 +125,52 @@ def fill_and_try():
     timed("POST", f"{path}/approve", {"revision": timed("GET", path)["revision"]})
 
 
+def change(edits):
+    path = f"/changes/{timed('POST', '/changes', {'reason': 'Plans', 'edits': edits}, 201)['id']}"
+    timed("POST", f"{path}/approve", {"revision": timed("GET", path)["revision"]})
+
+
+# The leads are in a row, with the widest range. Behind them all is a row of helpers that can each
+# take back just 1 kHz, so every plan turns every one. Their names are in no order.
+def rows_of_ties():
+    source = name("laser", 0)
+    yield {"kind": "laser", "name": source, "power_mw": 1, "reference_khz": 0}
+    for kind, count, offset_khz, reach_khz in [
+        ("lead", LEADS, 0, MAX_KHZ),
+        ("helper", HELPERS, 1 - MAX_KHZ, 1),
+    ]:
+        for n in range(count):
+            tie = name(kind, n * 101 % count)
+            yield {"kind": "tied_laser", "name": tie, "power_mw": 1, "tied_to": source,
+                   "offset_khz": offset_khz, "min_offset_khz": offset_khz - reach_khz,
+                   "max_offset_khz": offset_khz + reach_khz}
+            source = tie
+        yield {"kind": "endpoint", "name": f"after-{kind}s", "from": source, "experiment": "e",
+               "target_khz": 0, "tolerance_khz": 0, "protected": kind == "lead"}
+
+
+def rebuild_and_plan():
+    old = [{"op": "remove", "name": part["name"]} for part in timed("GET", "/parts")["parts"]]
+    change(old[500:])
+    change(old[:500])
+    adds = [{"op": "add", "part": part} for part in rows_of_ties()]
+    assert len(adds) == 1_000
+    for at in range(0, len(adds), 200):
+        change(adds[at:at + 200])
+
+    path = f"/beams/after-leads/plans?target_khz={MAX_KHZ}"
+    plans = timed("GET", path, limit_s=2)["plans"]
+    assert [len(plan["edits"]) for plan in plans] == [1 + HELPERS + 1] * LEADS
+
+    # Several students may ask at once.
+    with ThreadPoolExecutor(8) as students:
+        assert len(set(students.map(lambda _: call("GET", path), range(8)))) == 1
+
+    change(plans[0]["edits"])
+    beams = [beam["frequency_khz"] for beam in timed("GET", "/beams")["beams"]]
+    assert beams == [MAX_KHZ - HELPERS * MAX_KHZ, MAX_KHZ]
+
+
 servers = []
 try:
     for copy, port in enumerate(PORTS):
@@ -126,6 +179,7 @@ try:
             servers.append(subprocess.Popen([os.environ["PROGRAM"]], env=settings, stderr=log))
         wait_until_up(copy)
     fill_and_try()
+    rebuild_and_plan()
 finally:
     for server in servers:
         server.terminate()
