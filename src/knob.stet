@@ -1,5 +1,5 @@
 // What can be turned to retune a beam: a shifter, or a tie that has a range.
-import ./part { Khz, Part, Passes }
+import ./part { Khz, Part, Passes, Shifter, TiedLaser }
 
 // The setting is a shifter's shift on one pass, or a tie's offset.
 pub data Knob { setting: Khz, min_khz: Khz, max_khz: Khz, passes: Passes }
@@ -21,6 +21,22 @@ pub fn Knob.of(part: Part) -> Knob? {
     }
     :laser(_) | :splitter(_) | :loss(_) | :endpoint(_) => none
   }
+}
+
+// The part with its shift or its offset at this setting, if its range has that.
+pub spec fn turned(part: Part, setting: Khz) -> Part {
+  if part is :shifter(it) and it.min_khz <= setting <= it.max_khz {
+    return :shifter(Shifter { ..it, shift_khz: setting })
+  }
+
+  if part is :tied_laser(it)
+      and it.min_offset_khz is some(low)
+      and it.max_offset_khz is some(high)
+      and low <= setting <= high {
+    return :tied_laser(TiedLaser { ..it, offset_khz: setting })
+  }
+
+  part
 }
 
 // How far the light behind the knob moves when it's turned to this setting.

@@ -2,7 +2,7 @@
 import json { Json }
 import ./edits { Edit, NewOffset, NewShift, NewTarget }
 import ./knob { Knob }
-import ./lab { Lab }
+import ./lab { Lab, goes_through }
 import ./part { Khz, Name, Part }
 import ./proposal { Why }
 import ./retune { Aim }
@@ -45,6 +45,8 @@ pub fn advise(lab: Lab, aim: Aim) -> Advice {
 }
 
 fn try_lead(lab: Lab, lead_at: Size, aim: Aim, may_help: [Bool]) -> Outcome {
+  proved require goes_through(lab.nodes, aim.beam, lead_at)
+
   knob = Knob.of(lab.nodes[lead_at].part) else panic("only a knob leads")
   lead = lab.nodes[lead_at].part.name()
   alone = retune.judge(lab, lead_at, aim)

@@ -4,8 +4,9 @@ part proofs/carrying_out
 import json { Json }
 import ./edits { Edit, NewShift, NewTarget }
 import ./effect
+import ./knob { turned }
 import ./lab { Lab, Node, goes_through }
-import ./part { Endpoint, Name, Part, ShiftKhz, Shifter }
+import ./part { Endpoint, Khz, Name, Part, ShiftKhz, Shifter }
 import ./retune { Aim, does_the_job, is_allowed, keeps_others_in_tolerance, khz_if, miss }
 
 pub data Advice { proposals: List<Proposal>, ruled_out: List<RuledOut> }

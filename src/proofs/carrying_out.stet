@@ -27,26 +27,26 @@ pub proof fn edits_keep_the_promise(lab: Lab, aim: Aim, proposal: Proposal) {
 }
 
 // The converse: if a setting does the job, and a head could approve the lab that it leads to, then
-// it's allowed. So `advise` doesn't rule its shifter out, and proposes no setting that misses by
+// it's allowed. So its knob is never ruled out, and `advise` proposes no setting that misses by
 // more.
 pub proof fn approvable_setting_is_allowed(
   lab: Lab,
-  shifter_at: Int,
+  knob_at: Int,
   aim: Aim,
-  setting: ShiftKhz,
+  setting: Khz,
   after: Lab,
 ) {
-  require does_the_job(lab, shifter_at, aim, setting)
-  require has_retuned_parts(after, lab, shifter_at, aim, setting)
+  require does_the_job(lab, knob_at, aim, setting)
+  require has_retuned_parts(after, lab, knob_at, aim, setting)
   require effect.keeps_protected_beams(lab, after)
-  claim is_allowed(lab, shifter_at, aim, setting)
+  claim is_allowed(lab, knob_at, aim, setting)
 
-  if lab.nodes[shifter_at].part is :shifter(shifter) and setting != shifter.shift_khz {
+  if retune.knob_in(lab, knob_at) is some(knob) and setting != knob.setting {
     prove every at in 0..lab.nodes.size {
-      at == aim.beam or retune.spares(lab, shifter_at, setting, at)
+      at == aim.beam or retune.spares(lab, knob_at, setting, at)
     } by {
-      has_foretold_khz(after, lab, shifter_at, aim, setting, at)
-      retune.moves_together(lab, shifter_at, at)
+      has_foretold_khz(after, lab, knob_at, aim, setting, at)
+      retune.moves_together(lab, knob_at, at)
     }
   }
 }
@@ -74,10 +74,8 @@ spec fn is_as_promised(proposal: Proposal, aim: Aim, at: Int, was: Node, now: No
 }
 
 // What the proposal's edits make of the part at `at`.
-spec fn retuned(part: Part, at: Int, shifter_at: Int, aim: Aim, setting: ShiftKhz) -> Part {
-  if at == shifter_at and part is :shifter(it) and it.min_khz <= setting <= it.max_khz {
-    return :shifter(Shifter { ..it, shift_khz: setting })
-  }
+spec fn retuned(part: Part, at: Int, knob_at: Int, aim: Aim, setting: Khz) -> Part {
+  if at == knob_at and part is not :endpoint(_) { return turned(part, setting) }
 
   if at == aim.beam and part is :endpoint(it) {
     :endpoint(Endpoint { ..it, target_khz: aim.target_khz })
@@ -86,13 +84,13 @@ spec fn retuned(part: Part, at: Int, shifter_at: Int, aim: Aim, setting: ShiftKh
   }
 }
 
-proof fn edits_fit(lab: Lab, shifter_at: Int, aim: Aim, proposal: Proposal) {
-  require is_sound_for(proposal, lab, shifter_at, aim)
+proof fn edits_fit(lab: Lab, knob_at: Int, aim: Aim, proposal: Proposal) {
+  require is_sound_for(proposal, lab, knob_at, aim)
   claim edits.each_suits(lab, proposal.edits)
   claim edits.leave_wired_like(lab, proposal.edits, lab)
   claim every at, node in lab.nodes {
     edits.part_after(lab, proposal.edits, node.part.name())
-      == retuned(node.part, at, shifter_at, aim, proposal.shift_khz)
+      == retuned(node.part, at, knob_at, aim, proposal.shift_khz)
   }
 
   steps = proposal.edits
@@ -110,49 +108,34 @@ proof fn edits_fit(lab: Lab, shifter_at: Int, aim: Aim, proposal: Proposal) {
   }
 }
 
-spec fn has_retuned_parts(
-  after: Lab,
-  lab: Lab,
-  shifter_at: Int,
-  aim: Aim,
-  setting: ShiftKhz,
-) -> Bool {
+spec fn has_retuned_parts(after: Lab, lab: Lab, knob_at: Int, aim: Aim, setting: Khz) -> Bool {
   every at, was in lab.nodes {
-    any now in after.nodes { now.part == retuned(was.part, at, shifter_at, aim, setting) }
+    any now in after.nodes { now.part == retuned(was.part, at, knob_at, aim, setting) }
   }
 }
 
 // `khz_if`, which proposals are judged by, is the frequency that the edited lab really has.
-proof fn has_foretold_khz(
-  after: Lab,
-  lab: Lab,
-  shifter_at: Int,
-  aim: Aim,
-  setting: ShiftKhz,
-  at: Int,
-) {
-  require 0 <= at < lab.nodes.size, does_the_job(lab, shifter_at, aim, setting)
-  require has_retuned_parts(after, lab, shifter_at, aim, setting)
+proof fn has_foretold_khz(after: Lab, lab: Lab, knob_at: Int, aim: Aim, setting: Khz, at: Int) {
+  require 0 <= at < lab.nodes.size, does_the_job(lab, knob_at, aim, setting)
+  require has_retuned_parts(after, lab, knob_at, aim, setting)
   claim every now in after.nodes {
     if now.part.name() == lab.nodes[at].part.name() {
-      now.part == retuned(lab.nodes[at].part, at, shifter_at, aim, setting)
-        and now.khz == khz_if(lab.nodes, at, shifter_at, setting)
+      now.part == retuned(lab.nodes[at].part, at, knob_at, aim, setting)
+        and now.khz == khz_if(lab.nodes, at, knob_at, setting)
     }
   }
 
   decreases at
 
-  if lab.nodes[at].upstream is some(up) {
-    has_foretold_khz(after, lab, shifter_at, aim, setting, up)
-  }
+  if lab.nodes[at].upstream is some(up) { has_foretold_khz(after, lab, knob_at, aim, setting, up) }
 }
 
-proof fn edited_lab_delivers(lab: Lab, shifter_at: Int, aim: Aim, proposal: Proposal, after: Lab) {
-  require is_sound_for(proposal, lab, shifter_at, aim), edits.lead_to(lab, proposal.edits, after)
+proof fn edited_lab_delivers(lab: Lab, knob_at: Int, aim: Aim, proposal: Proposal, after: Lab) {
+  require is_sound_for(proposal, lab, knob_at, aim), edits.lead_to(lab, proposal.edits, after)
   claim delivers(proposal, lab, aim, after)
 
   setting = proposal.shift_khz
-  edits_fit(lab, shifter_at, aim, proposal)
+  edits_fit(lab, knob_at, aim, proposal)
   prove every at, was in lab.nodes {
     every now in after.nodes {
       if now.part.name() == was.part.name() {
@@ -160,7 +143,7 @@ proof fn edited_lab_delivers(lab: Lab, shifter_at: Int, aim: Aim, proposal: Prop
       }
     }
   } by {
-    has_foretold_khz(after, lab, shifter_at, aim, setting, at)
-    retune.moves_together(lab, shifter_at, at)
+    has_foretold_khz(after, lab, knob_at, aim, setting, at)
+    retune.moves_together(lab, knob_at, at)
   }
 }
