@@ -6,6 +6,9 @@ pub data Knob { setting: Khz, min_khz: Khz, max_khz: Khz, passes: Passes }
   where min_khz <= setting <= max_khz
 
 pub fn Knob.of(part: Part) -> Knob? {
+  claim (result is not none)
+    == (part is :shifter(_) or (part is :tied_laser(tie) and tie.min_offset_khz is not none))
+
   match part {
     :shifter(it) => Knob {
       setting: it.shift_khz,
@@ -42,23 +45,23 @@ pub spec fn turned(part: Part, setting: Khz) -> Part {
 // How far the light behind the knob moves when it's turned to this setting.
 pub fn Knob.move_at(self, setting: Khz) -> Int { @passes * (setting - @setting) }
 
-// The setting in the range that comes closest to moving the light by `move_khz`. If two are equally
-// close, this is the one that moves it less.
 pub fn Knob.closest(self, move_khz: Int) -> Khz {
-  claim @min_khz <= result <= @max_khz
-  claim every other in @min_khz..=@max_khz { @error(result, move_khz) <= @error(other, move_khz) }
-
-  claim every other in @min_khz..=@max_khz {
-    if @error(other, move_khz) == @error(result, move_khz) {
-      (result - @setting).abs() <= (other - @setting).abs()
-    }
-  }
+  claim @is_closest(result, move_khz)
+  claim @error(result, move_khz) <= move_khz.abs()
 
   steps = (move_khz.abs() + (@passes - 1) / 2) / @passes
   (@setting + if move_khz < 0 { -steps } else { steps }).clamp(@min_khz, @max_khz)
 }
 
-// How far a setting is from making the move.
-pub spec fn Knob.error(self, setting: Int, move_khz: Int) -> Int {
+// No setting in the range comes closer to moving the light by `move_khz`, and none that comes as
+// close is a smaller move.
+pub spec fn Knob.is_closest(self, setting: Int, move_khz: Int) -> Bool {
+  @min_khz <= setting <= @max_khz and every other in @min_khz..=@max_khz {
+    (@error(setting, move_khz), (setting - @setting).abs())
+      <= (@error(other, move_khz), (other - @setting).abs())
+  }
+}
+
+spec fn Knob.error(self, setting: Int, move_khz: Int) -> Int {
   (@passes * (setting - @setting) - move_khz).abs()
 }

@@ -46,6 +46,7 @@ pub fn advise(lab: Lab, aim: Aim) -> Advice {
 
 fn try_lead(lab: Lab, lead_at: Size, aim: Aim, may_help: [Bool]) -> Outcome {
   proved require goes_through(lab.nodes, aim.beam, lead_at)
+  proved require may_help.size == lab.nodes.size
 
   knob = Knob.of(lab.nodes[lead_at].part) else panic("only a knob leads")
   lead = lab.nodes[lead_at].part.name()

@@ -113,7 +113,7 @@ pub proof fn moves_together(lab: Lab, knob_at: Int, at: Int) {
   }
 }
 
-proof fn only_looks_upstream(nodes: [Node], at: Int, ancestor: Int) {
+pub proof fn only_looks_upstream(nodes: [Node], at: Int, ancestor: Int) {
   claim if goes_through(nodes, at, ancestor) { ancestor <= at }
   decreases max(at, 0)
 
