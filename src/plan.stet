@@ -1,11 +1,14 @@
 // Tries each knob on a beam's path as the lead of a retune, and words the answers for a student.
+part proofs/following_a_plan
+
 import json { Json }
 import ./edits { Edit, NewOffset, NewShift, NewTarget }
-import ./knob { Knob }
-import ./lab { Lab, goes_through }
-import ./part { Khz, Name, Part }
+import ./effect
+import ./knob { Knob, turned }
+import ./lab { Lab, Node, goes_through }
+import ./part { Endpoint, Khz, Name, Part }
 import ./proposal { Why }
-import ./retune { Aim }
+import ./retune { Aim, khz_if }
 import ./tuning { Turn }
 
 pub data Advice { plans: List<Plan>, ruled_out: List<RuledOut> }
@@ -25,9 +28,29 @@ pub RuledOut is Json
 
 type Outcome = planned(Plan) | ruled_out(RuledOut)
 
+spec fn is_sound(plan: Plan, lab: Lab, aim: Aim) -> Bool {
+  any lead_at in 0..lab.nodes.size { is_sound_for(plan, lab, lead_at, aim) }
+}
+
+spec fn is_sound_for(plan: Plan, lab: Lab, lead_at: Int, aim: Aim) -> Bool {
+  is_lead(lab, lead_at, aim, plan.lead)
+    and plan.edits.first() is some(first)
+    and first.subject() == plan.lead
+    and keeps_its_promise(plan, lab, lead_at, aim)
+}
+
+spec fn is_lead(lab: Lab, at: Int, aim: Aim, name: Str) -> Bool {
+  lab.nodes.get(at) is some(node)
+    and node.part.name() == name
+    and Knob.of(node.part) is not none
+    and goes_through(lab.nodes, aim.beam, at)
+}
+
 // The first plan moves the fewest other beams. After that come the smallest miss, the fewest edits
 // and the lead that's nearest the beam.
 pub fn advise(lab: Lab, aim: Aim) -> Advice {
+  claim every plan in result.plans { is_sound(plan, lab, aim) }
+
   may_help = tuning.helpers(lab, aim.beam)
   var plans = List<Plan>(), ruled_out = List<RuledOut>()
   for at in lab.path_to(aim.beam).reversed() {
@@ -46,7 +69,8 @@ pub fn advise(lab: Lab, aim: Aim) -> Advice {
 
 fn try_lead(lab: Lab, lead_at: Size, aim: Aim, may_help: [Bool]) -> Outcome {
   proved require goes_through(lab.nodes, aim.beam, lead_at)
-  proved require may_help.size == lab.nodes.size
+  proved require may_help.size == lab.nodes.size and tuning.has_no_helper(lab, may_help, aim.beam)
+  claim if result is :planned(plan) { is_sound_for(plan, lab, lead_at, aim) }
 
   knob = Knob.of(lab.nodes[lead_at].part) else panic("only a knob leads")
   lead = lab.nodes[lead_at].part.name()
@@ -55,31 +79,96 @@ fn try_lead(lab: Lab, lead_at: Size, aim: Aim, may_help: [Bool]) -> Outcome {
   if alone is :out_of_range { return :ruled_out(RuledOut { lead, why: :out_of_range }) }
 
   closest = knob.closest(aim.target_khz - lab.nodes[aim.beam].khz)
+  proof retune.moves_together(lab, lead_at, aim.beam)
+  prove retune.does_the_job(lab, lead_at, aim, closest)
   turns = tuning.turn(lab, lead_at, closest, may_help)
   harmed = tuning.first_harmed(lab, turns, aim.beam)
     else return :planned(describe(lab, lead_at, aim, turns))
 
   if alone is :set_to(setting) {
-    return :planned(describe(lab, lead_at, aim, tuning.lead_alone(lab, lead_at, setting)))
+    lone_turns = tuning.lead_alone(lab, lead_at, setting)
+    prove every at, node in lab.nodes {
+      at == aim.beam or not tuning.is_harmed(node, lone_turns[at])
+    } by {
+      retune.moves_together(lab, lead_at, at)
+      prove lone_turns[at].moved_khz == khz_if(lab.nodes, at, lead_at, setting) - node.khz
+      prove at == aim.beam
+        or lone_turns[at].moved_khz == 0
+        or retune.spares(lab, lead_at, setting, at)
+    }
+
+    return :planned(describe(lab, lead_at, aim, lone_turns))
   }
 
   :ruled_out(RuledOut { lead, why: :harms_protected, beam: lab.nodes[harmed].part.name() })
 }
 
+// The tuning does the job, harms no beam, and moves nothing farther than its lead would alone.
+spec fn is_fit_to_offer(lab: Lab, lead_at: Int, aim: Aim, turns: [Turn]) -> Bool {
+  tuning.is_tuning(lab, turns)
+    and turns.get(lead_at)?.setting is some(setting)
+    and lab.nodes.get(aim.beam) is some(mine)
+    and mine.part is :endpoint(beam)
+    and (mine.khz + turns[aim.beam].moved_khz - aim.target_khz).abs() <= beam.tolerance_khz
+    and (every at, node in lab.nodes { at == aim.beam or not tuning.is_harmed(node, turns[at]) })
+    and every at, turn in turns {
+      turn.moved_khz.abs() <= tuning.lone_move(lab, lead_at, setting, at).abs()
+    }
+}
+
+spec fn describes(plan: Plan, lab: Lab, lead_at: Int, aim: Aim, turns: [Turn]) -> Bool {
+  carry_out(plan.edits, lab, aim, turns)
+    and aim.beam < turns.size
+    and turns.get(lead_at)?.setting is some(setting)
+    and setting == lead_setting(plan)
+    and plan.frequency_khz == lab.nodes[aim.beam].khz + turns[aim.beam].moved_khz
+    and plan.miss_khz == plan.frequency_khz - aim.target_khz
+    and are_moved(plan.also_moves, lab, turns, aim.beam)
+}
+
 fn describe(lab: Lab, lead_at: Size, aim: Aim, turns: [Turn]) -> Plan {
+  proved require is_fit_to_offer(lab, lead_at, aim, turns)
+  proved require goes_through(lab.nodes, aim.beam, lead_at)
+  claim is_sound_for(result, lab, lead_at, aim)
+
   frequency_khz = lab.nodes[aim.beam].khz + turns[aim.beam].moved_khz
-  Plan {
+  plan = Plan {
     lead: lab.nodes[lead_at].part.name(),
     frequency_khz,
     miss_khz: frequency_khz - aim.target_khz,
     also_moves: other_beams_moved(lab, turns, aim.beam),
     edits: edits_for(lab, lead_at, aim, turns),
   }
+
+  prove describes(plan, lab, lead_at, aim, turns)
+  proof edits_give_tuned_parts(lab, aim, turns, plan.edits)
+  prove every after: Lab {
+    if edits.lead_to(lab, plan.edits, after) { delivers(plan, lab, lead_at, aim, after) }
+  } by {
+    edited_lab_delivers(lab, lead_at, aim, turns, plan, after)
+  }
+
+  plan
+}
+
+spec fn are_moved(names: [Name], lab: Lab, turns: [Turn], beam_at: Int) -> Bool {
+  turns.size == lab.nodes.size and every at, node in lab.nodes {
+    names.has(node.part.name())
+      == (at != beam_at and node.part is :endpoint(_) and turns[at].moved_khz != 0)
+  }
 }
 
 fn other_beams_moved(lab: Lab, turns: [Turn], beam_at: Size) -> List<Name> {
+  proved require turns.size == lab.nodes.size
+  claim are_moved(result, lab, turns, beam_at)
+
   var names = List<Name>()
   for at, node in lab.nodes {
+    invariant every i, one in lab.nodes {
+      names.has(one.part.name())
+        == (i < at and i != beam_at and one.part is :endpoint(_) and turns[i].moved_khz != 0)
+    }
+
     if at != beam_at and turns[at].moved_khz != 0 and node.part is :endpoint(other) {
       names.push(other.name)
     }
@@ -88,17 +177,52 @@ fn other_beams_moved(lab: Lab, turns: [Turn], beam_at: Size) -> List<Name> {
   names
 }
 
+// The edit gives the part at `at` its setting, or its new target.
+spec fn is_called_for(step: Edit, part: Part, at: Int, aim: Aim, turn: Turn) -> Bool {
+  step.subject() == part.name() and match step {
+    :set_shift(new) => part is :shifter(_) and turn.setting is some(it) and it == new.shift_khz
+    :set_offset(new) => part is :tied_laser(_) and turn.setting == new.offset_khz
+    :set_target(new) => part is :endpoint(_) and at == aim.beam and new.target_khz == aim.target_khz
+    :add(_) | :replace(_) | :remove(_) => false
+  }
+}
+
+spec fn are_called_for(steps: [Edit], lab: Lab, aim: Aim, turns: [Turn]) -> Bool {
+  turns.size == lab.nodes.size and every step in steps {
+    any at, node in lab.nodes { is_called_for(step, node.part, at, aim, turns[at]) }
+  }
+}
+
+// Each edit is called for, and no part that has to change lacks one.
+spec fn carry_out(steps: [Edit], lab: Lab, aim: Aim, turns: [Turn]) -> Bool {
+  are_called_for(steps, lab, aim, turns) and every at, node in lab.nodes {
+    mentions(steps, node.part.name()) or tuned(node.part, at, aim, turns[at]) == node.part
+  }
+}
+
 // The lead's setting comes first, then the other knobs' by name, and last the target if it's new.
 fn edits_for(lab: Lab, lead_at: Size, aim: Aim, turns: [Turn]) -> List<Edit> {
-  var turned = List<Size>()
+  proved require tuning.is_tuning(lab, turns) and turns.get(lead_at)?.setting is not none
+  claim carry_out(result, lab, aim, turns)
+  claim result.first() is some(first)
+    and is_called_for(first, lab.nodes[lead_at].part, lead_at, aim, turns[lead_at])
+
+  var knobs = List<Size>()
   for at, turn in turns {
-    if turn.setting is not none { turned.push(at) }
+    invariant every i: Size { knobs.has(i) == (i < at and turns[i].setting is not none) }
+
+    if turn.setting is not none { knobs.push(at) }
   }
 
-  turned.sort_by(at => (at != lead_at, lab.nodes[at].part.name()[..]))
-  var steps = turned.map(at => {
+  knobs.sort_by(at => (at != lead_at, lab.nodes[at].part.name()[..]))
+  var steps = knobs.map(at => {
     setting_edit(lab.nodes[at].part, turns[at].setting else panic("it's turned"))
   })
+
+  prove every i, at in knobs { steps[i].subject() == lab.nodes[at].part.name() }
+  prove every at, node in lab.nodes {
+    if turns[at].setting is not none { knobs.has(at) and mentions(steps, node.part.name()) }
+  }
 
   :endpoint(beam) = lab.nodes[aim.beam].part else panic("only a beam is retuned")
   if aim.target_khz != beam.target_khz {
