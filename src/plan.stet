@@ -46,19 +46,73 @@ spec fn is_lead(lab: Lab, at: Int, aim: Aim, name: Str) -> Bool {
     and goes_through(lab.nodes, aim.beam, at)
 }
 
+spec fn is_true(one: RuledOut, lab: Lab, aim: Aim) -> Bool {
+  any lead_at in 0..lab.nodes.size { explains(one, lab, lead_at, aim) }
+}
+
+// The lead has no setting that a proposal could take, and the reason that's given is true.
+spec fn explains(one: RuledOut, lab: Lab, lead_at: Int, aim: Aim) -> Bool {
+  comes_near = retune.can_come_near(lab, lead_at, aim)
+  reaches = any setting: Int { retune.does_the_job(lab, lead_at, aim, setting) }
+  is_lead(lab, lead_at, aim, one.lead)
+    and (every setting: Int { not retune.is_allowed(lab, lead_at, aim, setting) })
+    and match one.why {
+      :between_steps => one.beam is none and not comes_near
+      :out_of_range => one.beam is none and comes_near and not reaches
+      :harms_protected => reaches and any at, node in lab.nodes {
+        at != aim.beam
+          and node.part is :endpoint(other)
+          and other.protected
+          and one.beam == other.name
+      }
+    }
+}
+
+spec fn answer_for(plans: [Plan], ruled_out: [RuledOut], lead: Str) -> Bool {
+  (any plan in plans { plan.lead == lead }) or any one in ruled_out { one.lead == lead }
+}
+
+spec fn rank(plan: Plan) -> (Int, Int, Int) {
+  (plan.also_moves.size, plan.miss_khz.abs(), plan.edits.size)
+}
+
 // The first plan moves the fewest other beams. After that come the smallest miss, the fewest edits
 // and the lead that's nearest the beam.
 pub fn advise(lab: Lab, aim: Aim) -> Advice {
   claim every plan in result.plans { is_sound(plan, lab, aim) }
+  claim every one in result.ruled_out { is_true(one, lab, aim) }
+  claim every i in 1..result.plans.size { rank(result.plans[i - 1]) <= rank(result.plans[i]) }
+
+  // No knob on the beam's path is left out.
+  claim every at, node in lab.nodes {
+    if is_lead(lab, at, aim, node.part.name()) {
+      answer_for(result.plans, result.ruled_out, node.part.name())
+    }
+  }
 
   may_help = tuning.helpers(lab, aim.beam)
   var plans = List<Plan>(), ruled_out = List<RuledOut>()
-  for at in lab.path_to(aim.beam).reversed() {
+  path = lab.path_to(aim.beam).reversed()
+  for done, at in path {
+    invariant every tried in path[..done] {
+      if Knob.of(lab.nodes[tried].part) is not none {
+        answer_for(plans, ruled_out, lab.nodes[tried].part.name())
+      }
+    }
+
     if Knob.of(lab.nodes[at].part) is none { continue }
     match take try_lead(lab, at, aim, may_help) {
       :planned(plan) => plans.push(plan)
       :ruled_out(one) => ruled_out.push(one)
     }
+  }
+
+  prove every at in 0..lab.nodes.size {
+    if goes_through(lab.nodes, aim.beam, at) { path.has(at) }
+  }
+
+  prove every at, node in lab.nodes {
+    if is_lead(lab, at, aim, node.part.name()) { answer_for(plans, ruled_out, node.part.name()) }
   }
 
   // The sort is stable, so plans that are otherwise equal stay in order of nearness.
@@ -71,6 +125,7 @@ fn try_lead(lab: Lab, lead_at: Size, aim: Aim, may_help: [Bool]) -> Outcome {
   proved require goes_through(lab.nodes, aim.beam, lead_at)
   proved require may_help.size == lab.nodes.size and tuning.has_no_helper(lab, may_help, aim.beam)
   claim if result is :planned(plan) { is_sound_for(plan, lab, lead_at, aim) }
+  claim if result is :ruled_out(one) { explains(one, lab, lead_at, aim) }
 
   knob = Knob.of(lab.nodes[lead_at].part) else panic("only a knob leads")
   lead = lab.nodes[lead_at].part.name()
