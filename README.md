@@ -108,17 +108,24 @@ Proved of a proposal:
 - Its `edits` can be applied to the lab that it was made for, and harm no protected beam. They give the beam the frequency and the miss that it states, and move just the other beams in `also_moves`.
 - A shifter on the beam's path is proposed whenever it has a setting that's allowed. That's one which puts the beam in tolerance, and either is the present setting or puts every other protected beam behind that shifter in tolerance too. Any setting that puts the beam in tolerance and that a head could approve is allowed. No shifter that has one is ruled out, and the proposals are in order. Every other shifter on the path is in `ruled_out`, with a true reason.
 
+Proved of a plan:
+- Its `edits` begin with its lead, can be applied to the lab that it was made for, keep each shifter and tie in its range, and harm no protected beam. They put the beam within tolerance, at the frequency and the miss that it states, and another beam moves just if it's in `also_moves`.
+- They leave no beam farther from where it was than the first edit alone would.
+- Each knob on the beam's path has a plan or is ruled out, with a true `why`. None is ruled out that could do the job by itself, at a setting that a head could approve. Plans are in order of `also_moves`, miss and edits.
+- In step 2, just the knobs that the step names are turned, each to the closest setting in its range, or of two to the smaller move. That a plan is made from that step, or else from the lead alone as step 3 says, is only tested.
+
 Proved of a change:
 - Each edit does what it says, and a part that no edit names is left alone. Edits are never refused if each can be made and the parts then connect.
 - An effect lists just the beams and the parts that would differ, with their states before and after. Its differences, its experiments and its unchanged beams are right.
 - `harmed_beams` names just the beams that NOTES.md's rules and the rule for a rename say are harmed, and a change is refused as harmful exactly when there is one. In a change that isn't refused, a protected beam that was in tolerance ends in it if it keeps its name. If its name is gone, every beam with a new name does.
 - A change is shown with just the edits that were read from its row, and a decided one with the effect that was kept there.
-- A preview, or a pending change, shows the effect on the lab that was read with its `revision`. The replies with beams, ancestry and proposals are made from that one reading too.
+- A preview, or a pending change, shows the effect on the lab that was read with its `revision`. The replies with beams, ancestry, proposals and plans are made from that one reading too.
 - An approval stores the lab that its own change's edits lead to, and keeps that effect. Deleting and inserting the parts that it does turns the old lab's parts into exactly the new one's.
 - A lab's parts, read in any order, connect again with the same frequencies and powers, and a part reads back from its JSON.
 - Only recording and approving write parts, and each goes on to advance the revision.
 
 Checked on every call, with a proof that the check is made and is enough:
+- The settings of a plan's step 2 are offered only if they harm no protected beam.
 - An approval is refused if its change isn't pending, if the lab isn't at the revision that the head gives, or if it would harm a protected beam.
 
 The proofs stop at the database and at HTTP. They know which statements are sent, and not what those do. Most cover only the calls that return, though connecting parts and applying edits are proved to end without a panic.
@@ -132,4 +139,6 @@ Only tested:
 - That nothing is saved by a token once it has been ended or replaced, even by a request that had begun, and that the first head has no token but `ADMIN_TOKEN`.
 - That a harmful change is refused as soon as it's asked for, and the limit on pending changes.
 - Reading off a part's name, the codes of other refusals, and which of two equally close settings is proposed.
-- test/full_lab.py fills the largest lab through two servers at once, and tries the routes for parts, beams and approval on it, with the largest rename that fits in a request.
+- That a plan's lead has the closest setting, the order of its other edits, which harmed beam is named, that no knob is listed twice, and that of plans which are otherwise equal the nearest lead comes first. Generated labs are compared with a search of every setting.
+- That a tie with half a range, or with its offset outside it, gets 400, and that labs and changes from before ties had ranges still work.
+- test/full_lab.py fills the largest lab through two servers at once, and tries the routes for parts, beams and approval on it, with the largest rename that fits in a request. It also requires the largest plans, 499 of 500 edits each, within two seconds. They take about 0.2 s.

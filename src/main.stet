@@ -8,6 +8,9 @@
 //   `proposal.advise`, and proofs/carrying_out.stet for the lab that its edits lead to.
 // - A shifter is ruled out though a head could approve a setting that does the job. See the same
 //   claims, and `approvable_setting_is_allowed`.
+// - A plan misses what it promised, spoils a protected beam, or moves one farther than its lead
+//   would alone. See the claims on `plan.advise`, and proofs/following_a_plan.stet.
+// - A shifter or a tie is left outside its range. Their types, in part.stet, rule that out.
 // - An approval spoils a protected beam, even under a new name. `lab_store.replace` refuses that.
 // - A beam changes in a way that no head saw. Only `changes.approve` replaces parts, and only at
 //   the revision that the head gives. The claims on `effect.between` say that what's shown is true,
