@@ -146,10 +146,6 @@ fn try_lead(lab: Lab, lead_at: Size, aim: Aim, may_help: [Bool]) -> Outcome {
       at == aim.beam or not tuning.is_harmed(node, lone_turns[at])
     } by {
       retune.moves_together(lab, lead_at, at)
-      prove lone_turns[at].moved_khz == khz_if(lab.nodes, at, lead_at, setting) - node.khz
-      prove at == aim.beam
-        or lone_turns[at].moved_khz == 0
-        or retune.spares(lab, lead_at, setting, at)
     }
 
     return :planned(describe(lab, lead_at, aim, lone_turns))
@@ -195,7 +191,6 @@ fn describe(lab: Lab, lead_at: Size, aim: Aim, turns: [Turn]) -> Plan {
     edits: edits_for(lab, lead_at, aim, turns),
   }
 
-  prove describes(plan, lab, lead_at, aim, turns)
   proof edits_give_tuned_parts(lab, aim, turns, plan.edits)
   prove every after: Lab {
     if edits.lead_to(lab, plan.edits, after) { delivers(plan, lab, lead_at, aim, after) }

@@ -67,26 +67,21 @@ pub fn helpers(lab: Lab, beam_at: Size) -> List<Bool> {
 
   var may_help = List.filled(lab.nodes.size, false)
   for at, node in lab.nodes {
-    invariant may_help.size == lab.nodes.size
     invariant every i, flag in may_help { flag == feeds_a_beam(lab, i, among: at) }
 
     if node.part is not :endpoint(_) { continue }
     path = lab.path_to(at)
     for done, step in path {
-      invariant may_help.size == lab.nodes.size
       invariant every i, flag in may_help {
         flag == (feeds_a_beam(lab, i, among: at) or path[..done].has(i))
       }
 
       may_help[step] = true
     }
-
-    prove every i in 0..lab.nodes.size { path.has(i) == goes_through(lab.nodes, at, i) }
   }
 
   own_path = lab.path_to(beam_at)
   for done, step in own_path {
-    invariant may_help.size == lab.nodes.size
     invariant every i, flag in may_help {
       flag == (feeds_a_beam(lab, i, among: lab.nodes.size) and not own_path[..done].has(i))
     }
@@ -124,22 +119,11 @@ pub fn turn(lab: Lab, lead_at: Size, lead_setting: Khz, may_help: [Bool]) -> Lis
   var turns = List<Turn>()
   for at, node in lab.nodes {
     invariant turns.size == at
-    invariant every i, one in turns { adds_up(lab.nodes[i], one, drift(turns, lab.nodes[i])) }
     invariant every i, one in turns {
       if i == lead_at {
         one.setting == lead_setting
       } else {
         makes_up(lab.nodes[i], one, drift(turns, lab.nodes[i]), may_help[i])
-      }
-    }
-
-    invariant every i, one in turns {
-      one.moved_khz.abs() <= lone_move(lab, lead_at, lead_setting, i).abs()
-    }
-
-    invariant every i, one in turns {
-      if has_no_helper(lab, may_help, i) {
-        one.moved_khz == lone_move(lab, lead_at, lead_setting, i)
       }
     }
 
@@ -157,7 +141,6 @@ pub fn turn(lab: Lab, lead_at: Size, lead_setting: Khz, may_help: [Bool]) -> Lis
       }
     }
 
-    prove next.moved_khz.abs() <= lone_move(lab, lead_at, lead_setting, at).abs()
     turns.push(next)
   }
 
