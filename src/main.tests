@@ -1157,12 +1157,16 @@ fn record_cooler_lab(client: TestClient) {
   for part in cooler_parts() { expect record(client, part).status() == 201 }
 }
 
-test "a preview may set any offset for a tie with no range" {
+test "a preview may set any offset for a tie whose range was taken away" {
   with_server(() => {
-    record_rubidium_lab(head())
-    expect preview(head(), [set_offset("repump-laser", 0)])
-        .int_at("effect.changed_beams.0.moved_khz")
-      == -6_834_683
+    record_cooler_lab(head())
+    steps: List<Edit> = [set_offset("repumper", 0)]
+    expect refusal_in(preview(head(), steps)) == "409 out_of_range repumper"
+
+    id = ask(head(), [replacing(tied("repumper", "cooler", 6_700_000))]).int_at("id")
+    expect review_and_approve(id).status() == 200
+    shown = preview(head(), steps)
+    expect shown.status() == 200 and shown.int_at("effect.changed_beams.0.moved_khz") == -6_700_000
   })
 }
 
