@@ -9,6 +9,18 @@ pub fn Knob.of(part: Part) -> Knob? {
   claim (result is not none)
     == (part is :shifter(_) or (part is :tied_laser(tie) and tie.min_offset_khz is not none))
 
+  // The claims about proposals and plans read a part's range through this function.
+  claim if result is some(knob) and part is :shifter(it) {
+    (knob.setting, knob.min_khz, knob.max_khz) == (it.shift_khz, it.min_khz, it.max_khz)
+      and knob.passes == it.passes
+  }
+
+  claim if result is some(knob) and part is :tied_laser(it) {
+    (it.offset_khz, it.min_offset_khz, it.max_offset_khz)
+        == (knob.setting, knob.min_khz, knob.max_khz)
+      and knob.passes == 1
+  }
+
   match part {
     :shifter(it) => Knob {
       setting: it.shift_khz,
