@@ -1,7 +1,7 @@
 # Notes
 
 ## Open questions
-- Should `POST /changes` and `POST /previews` take more than 64 KiB? A plan that turns over 650 knobs with the longest names may not fit in a request. For now the limit stays, so such a plan is shown whole, and asking for it gets 413.
+- May an approval at an older revision change a beam that was recorded since? The ticket on approvals doesn't list that as a reason to refuse one, but the head wasn't shown that beam, so it would break rule 5. For now rule 5 wins: such an approval gets 409 `stale_revision`, even if the beam isn't protected, stays in tolerance or only changes in power. So does one whose edits had no effect to show at that revision, because they didn't fit the lab yet.
 
 ## Rules that must always hold
 1. A beam's frequency is exactly its reference plus every shift along the way, in whole kilohertz, through any number of ties.
@@ -16,6 +16,9 @@
 10. Approved on the lab that it was made for, a plan puts my beam within tolerance just where it says, harms no protected beam, and moves only the other beams that it names.
 11. No plan or edit leaves a shifter or a tie outside its range.
 12. Making up for a plan's lead never leaves another beam farther from where it was than the lead alone would.
+13. Recording a part that has nothing to do with a change never makes the head look at that change again.
+14. An approval loses no part that was recorded in the meantime.
+15. An approval that's refused changes nothing, and a pending change stays pending.
 
 ## Other rules
 - One server is one lab. Everyone with an account sees all of it, and anyone may record a part for any experiment.
@@ -27,6 +30,11 @@
 - A change may remove a protected beam, widen its tolerance or move its target along with it. Each of those is shown in the effect, for the lab head to judge.
 - A beam's name is new if no beam had it before the change, even if another kind of part did.
 - A change that doesn't fit the lab, or would harm a protected beam, is refused when it's asked for. It can't be edited afterward, only withdrawn.
+- An approval may give any revision since the last approval, even one from before its change was asked for. The change then keeps the effect that a preview had at that revision.
+- A part has to do with a change only if it stops the edits from fitting, is what makes them fit, or is a beam whose frequency or power they'd change. So a new shifter or tie behind the change doesn't hold it up until there's a beam behind that.
+- An approval that would harm a protected beam which was recorded since gets `harms_protected`, as asking would, and not `stale_revision`.
+- A revision from before a part that an older build recorded is stale.
+- A request holds 64 KiB on every route. A plan that's too large to ask for is still shown whole.
 - A lab head may approve their own change, since a lab may have only one head.
 - A protected beam that's already out of tolerance doesn't block a change that leaves it where it is. One that moves it has to bring it into tolerance.
 - So a shifter's present setting is allowed whenever it leaves the beam within tolerance of the wanted target. Any other setting must put every other protected beam behind the shifter in tolerance.
