@@ -81,5 +81,9 @@ pub Migrations is db.Schema {
           add constraint first_head_has_no_stored_token check (id <> 1 or token_hash is null)
         """,
     ),
+    // This is the revision that recording the part led to. It's null for a part that an approval
+    // wrote, or an older build, and then no revision from before that write can be approved.
+    db.step("number_recorded_parts", "alter table part add column recorded_revision bigint unique")
+      .ignorable(),
   ]
 }

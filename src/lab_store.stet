@@ -16,33 +16,56 @@ pub data Stored { revision: Int, lab: Lab }
 // The lab as a writer sees it. Writers take turns, so it stays so until the transaction ends.
 pub check Locked { pub readonly revision: Int, pub readonly lab: Lab }
 
-data PartRow is Row { name: Text, definition: json.AsText<Part> }
+// A part that an approval wrote has no `recorded_revision`.
+data PartRow is Row { name: Text, definition: json.AsText<Part>, recorded_revision: Int? }
 
-fn PartRow.of(part: Part) -> PartRow {
-  PartRow { name: part.name(), definition: json.AsText(part) }
+fn PartRow.of(part: Part, recorded_revision: Int? = none) -> PartRow {
+  PartRow { name: part.name(), definition: json.AsText(part), recorded_revision }
 }
 
 pub fn load(edit tx: Tx) -> Stored {
   revision = row.required(tx.one<Int>("select revision from {access.lab()}"))
-  Stored { revision, lab: load_parts(edit tx) }
+  Stored { revision, lab: connect(load_parts(edit tx, revision)) }
 }
 
 // The parts are read after the lock is taken, so they include the last writer's.
 pub fn lock(edit tx: Tx) -> Locked {
   revision = row.required(tx.one<Int>("select revision from {access.lab()} for update"))
-  Locked { revision, lab: load_parts(edit tx) }
+  Locked { revision, lab: connect(load_parts(edit tx, revision)) }
 }
 
-fn load_parts(edit tx: Tx) -> Lab {
-  rows = tx.all<json.AsText<Part>>("select definition from {access.parts()} order by name")
-  Lab.of(rows.map(stored => stored.value)) catch Refusal(_) {
-    panic("parts are only stored once they've been connected")
-  }
+// The lab just as `load` gave it at this revision. Returns none unless the lab has had that
+// revision, and has only had parts recorded since.
+pub fn look_back(edit tx: Tx, locked: Locked, revision: Int) -> Lab? {
+  if revision == locked.revision { return locked.lab }
+
+  // Each revision since has to have a recorded part to show for it, which an approval's doesn't.
+  parts = load_parts(edit tx, revision)
+  recorded_since = locked.lab.nodes.size - parts.size
+  if revision != locked.revision - recorded_since { return none }
+  connect(parts)
+}
+
+// Leaves out the parts that were recorded after this revision.
+fn load_parts(edit tx: Tx, revision: Int) -> List<Part> {
+  rows = tx.all<json.AsText<Part>>("""
+    select definition from {access.parts()}
+    where recorded_revision is null or recorded_revision <= {revision}
+    order by name
+    """)
+  rows.map(stored => stored.value)
+}
+
+fn connect(parts: [Part]) -> Lab {
+  Lab.of(parts) catch Refusal(_) { panic("parts are only stored once they've been connected") }
 }
 
 // Stores a new part, and returns the new revision.
 pub fn record(edit tx: Tx, _: Writer, take locked: Locked, part: Part) -> Int {
-  claim before insert(_, new) { new == part and fits(old locked.lab, part) }
+  claim before insert(_, new, revision) {
+    new == part and fits(old locked.lab, part) and revision == old locked.revision + 1
+  }
+
   claim if fits(old locked.lab, part) { succeeds }
   claim if succeeds {
     insert called and advance called and result == old locked.revision + 1
@@ -50,7 +73,7 @@ pub fn record(edit tx: Tx, _: Writer, take locked: Locked, part: Part) -> Int {
 
   var lab = copy locked.lab
   lab.add(part)
-  insert(edit tx, part)
+  insert(edit tx, part, locked.revision + 1)
   advance(edit tx, locked)
 }
 
@@ -116,7 +139,9 @@ fn Writes.between(before: Lab, after: Lab) -> Writes {
   writes
 }
 
-fn insert(edit tx: Tx, part: Part) { tx.insert(access.parts(), PartRow.of(part)) }
+fn insert(edit tx: Tx, part: Part, revision: Int) {
+  tx.insert(access.parts(), PartRow.of(part, revision))
+}
 
 fn rewrite(edit tx: Tx, writes: Writes) {
   tx.execute("delete from {access.parts()} where name = any({writes.deleted})")

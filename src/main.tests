@@ -1269,3 +1269,55 @@ test "plans are refused as proposals are, and a beam with no knob has none" {
     expect advice.json_at("plans") == "[]" and advice.json_at("ruled_out") == "[]"
   })
 }
+
+// ## Approving while students record parts
+
+// This is at revision 4, and change 1 would move mot by 500.
+//
+// master - cube -1- mot-aom (twice) - mot
+fn set_up_mot_lab(student: TestClient) {
+  for part in [
+    laser("master", 0),
+    splitter("cube", "master", [0.4, 0.3, 0.3]),
+    shifter("mot-aom", "cube", 80_000, passes: 2),
+    endpoint("mot", "mot-aom", 160_000, tolerance_khz: 1_000),
+  ] {
+    expect record(student, part).status() == 201
+  }
+
+  expect ask(student, [set_shift("mot-aom", 80_250)]).int_at("id") == 1
+}
+
+// The parts that the lab had at each of these revisions, in order, if it can look back that far.
+fn parts_at(revisions: [Int]) -> List<List<Part>?> {
+  with db.Pool = db.new_pool(), db.Db = test_db.of_scene() {
+    db.transaction(tx => {
+      locked = lab_store.lock(edit tx)
+      revisions.map(revision => {
+        lab_store.look_back(edit tx, locked, revision).map(lab => lab.nodes.map(node => node.part))
+      })
+    })
+  }
+}
+
+fn listed_parts() -> List<Part> {
+  json.decode<List<Part>>(head().get("/parts").json_at("parts"))
+}
+
+test "the lab can be read as it was at each revision since the last approval, and at no other" {
+  with_server(() => {
+    set_up_mot_lab(head())
+    expect parts_at([-1, 0, 1]) == [none, some([]), some([laser("master", 0)])]
+    expect review_and_approve(1).status() == 200
+
+    // The last of these moves the one before it to the front of the list.
+    var listed: List<List<Part>?> = [listed_parts()]
+    for part in [laser("spare", 0), tied("a-tie", "spare", 0)] {
+      expect record(head(), part).status() == 201
+      listed.push(listed_parts())
+    }
+
+    expect parts_at([5, 6, 7]) == listed
+    expect parts_at([Int.min_value(), -1, 0, 1, 2, 3, 4, 8, Int.max_value()]).all(it => it is none)
+  })
+}
