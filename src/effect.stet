@@ -102,6 +102,14 @@ pub fn between(before: Lab, after: Lab) -> Effect {
   }
 }
 
+// Whether this effect lists just the beams that differ between two labs, as they are in each. Their
+// order doesn't count, since recording a part can change it.
+pub fn Effect.has_beam_changes_of(self, before: Lab, after: Lab) -> Bool {
+  changes = beam_changes(before, after)
+  changes.all(change => @changed_beams.has(change))
+    and @changed_beams.all(change => changes.has(change))
+}
+
 // Rule 4 for a beam that keeps its name. If it's protected before or after a change, it may only
 // end out of tolerance if it began so, and hasn't moved. Keep this apart from `is_harmed`, which it
 // checks.

@@ -552,11 +552,6 @@ type Actions = List<Action> where it.size <= 12
 data ModelChange { steps: List<Edit>, seen: Int, is_pending: Bool = true }
 data Model { parts: List<Part>, revision: Int, changes: List<ModelChange> = [] }
 
-fn Model.allows(self, steps: [Edit]) -> List<Part>? {
-  after = try model.edited(@parts, steps)
-  if model.does_harm(@parts, after) { none } else { after }
-}
-
 fn Model.act(edit self, student: TestClient, action: Action) {
   match action {
     :record(pick) => {
@@ -567,7 +562,7 @@ fn Model.act(edit self, student: TestClient, action: Action) {
     }
     :ask(pick) => {
       steps = wishes()[Int(pick) % wishes().size]
-      is_allowed = @allows(steps) is not none
+      is_allowed = model.allowed(@parts, steps) is not none
       expect ask(student, steps).status() == if is_allowed { 201 } else { 409 }
       if is_allowed { @changes.push(ModelChange { steps, seen: @revision }) }
     }
@@ -597,7 +592,7 @@ fn Model.approve(edit self, at: Size) {
   ModelChange { steps, seen, is_pending } = @changes[at]
   (shown, beams) = (head().get("/changes/{at + 1}"), listed_beams())
   status = approve_at(head(), at + 1, seen).status()
-  after = if is_pending and seen == @revision { @allows(steps) } else { none }
+  after = if is_pending and seen == @revision { model.allowed(@parts, steps) } else { none }
   expect status == if after is none { 409 } else { 200 }
   (@parts, @revision) = (after else return, @revision + 1)
   @changes[at].is_pending = false

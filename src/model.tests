@@ -117,6 +117,12 @@ fn has_light(parts: [Part], part: Part, steps: Int) -> Bool {
   steps > 0 and output <= outputs and has_light(parts, source, steps - 1)
 }
 
+// Returns none if asking for the edits would be refused.
+pub fn allowed(before: [Part], steps: [Edit]) -> List<Part>? {
+  after = try edited(before, steps)
+  if does_harm(before, after) { none } else { after }
+}
+
 pub fn does_harm(before: [Part], after: [Part]) -> Bool { not harmed(before, after).is_empty() }
 
 pub fn harmed(before: [Part], after: [Part]) -> List<Endpoint> {
