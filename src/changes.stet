@@ -8,6 +8,7 @@ import server/owned
 import server/row
 import server/verbs { Verbs }
 import ./access { Caller, Member, Writer, WritingHead }
+import ./approval { Outcome, Stale }
 import ./edits { Edit, Edits }
 import ./effect { Effect }
 import ./lab { Lab }
@@ -167,9 +168,13 @@ fn reject(head: WritingHead, edit tx: Tx, id: Int) {
 data Approval is Json { revision: Int }
 data Approved is Json { revision: Int }
 
-// A change's edits are fixed, so at the same revision it has the same effect.
-fn approve(head: WritingHead, edit tx: Tx, id: Int, approval: Approval) -> Approved {
-  claim before lab_store.replace(_, _, current, _) { current.revision == approval.revision }
+// A change's edits are fixed, so the lab at that revision gives the effect that the head read.
+fn approve(head: WritingHead, edit tx: Tx, id: Int, given: Approval) -> Approved {
+  claim before lab_store.replace(_, _, current, _) {
+    any lab_store.look_back(_, from, revision) returned some(_) {
+      from == current and revision == given.revision
+    }
+  }
 
   // The lab that's stored is the one that this change's edits lead to, from the lab that's locked.
   claim before lab_store.replace(_, _, current, after) {
@@ -178,27 +183,40 @@ fn approve(head: WritingHead, edit tx: Tx, id: Int, approval: Approval) -> Appro
     }
   }
 
-  // The change is marked as approved when it has been stored, and keeps the effect that it had.
+  // The change is marked as approved when it has been stored. It keeps the effect that its edits
+  // had on the lab at the head's revision, and that lists just the beams which have now changed.
   claim if succeeds { mark_approved called }
-  claim before mark_approved(_, _, marked, revision, seen) {
+  claim before mark_approved(_, _, marked, revision, kept) {
     marked == id
-      and revision == approval.revision
-      and any lab_store.replace(_, _, current, after) returned _ {
-        seen == effect.between(current.lab, after)
+      and revision == given.revision
+      and (any lab_store.replace(_, _, current, after) returned _ {
+        kept.has_beam_changes_of(current.lab, after)
+      })
+      and any lab_store.look_back(_, _, _) returned some(earlier) {
+        any lock_pending(_, _, _) returned change {
+          edits.apply(earlier, change.edits.value.value) returns promised
+            and kept == effect.between(earlier, promised)
+        }
       }
   }
 
   locked = lab_store.lock(edit tx)
   change = lock_pending(edit tx, access.changes_to_decide(head), id)
-  if approval.revision != locked.revision {
-    fail error.conflict("The lab has changed. Look at the effect again.", code: "stale_revision")
+  seen = lab_store.look_back(edit tx, locked, given.revision) else fail stale_revision()
+  Outcome { after, shown } = approval.judge(seen, locked.lab, change.edits.value.value) catch e {
+    match e {
+      Refusal(why) => fail why.error()
+      Stale(_) => fail stale_revision()
+    }
   }
 
-  after = change.apply_to(locked.lab) catch Refusal(why) { fail why.error() }
-  seen = effect.between(locked.lab, after)
   revision = lab_store.replace(edit tx, head, locked, after) catch Refusal(why) { fail why.error() }
-  mark_approved(edit tx, head, id, approval.revision, seen)
+  mark_approved(edit tx, head, id, given.revision, shown)
   Approved { revision }
+}
+
+fn stale_revision() -> error.Error {
+  error.conflict("The lab has changed. Look at the effect again.", code: "stale_revision")
 }
 
 fn mark_approved(edit tx: Tx, head: WritingHead, id: Int, seen_revision: Int, seen: Effect) {

@@ -324,7 +324,7 @@ test "a head's approval does just what was shown, which is kept" {
   })
 }
 
-test "an approval is refused if the lab has changed since the head looked" {
+test "an approval is refused if it would move a beam that was recorded since the head looked" {
   with_server(() => {
     ann = add_student("ann")
     record_rubidium_lab(ann)
@@ -516,6 +516,8 @@ fn spare_parts() -> List<Part> {
     endpoint("imaging", "fiber", 0),
     tied("follower", "repump", 0),
     loss("isolator", "master", 0.5),
+    endpoint("monitor", "follower", 0, protected: false),
+    laser("spare", 0),
   ]
 }
 
@@ -548,9 +550,22 @@ fn wishes() -> List<List<Edit>> {
 type Action = record(u8) | ask(u8) | look(u8) | approve(u8) | reject(u8) | withdraw(u8) | crash
 type Actions = List<Action> where it.size <= 12
 
-// `seen` is the revision at which the head last looked at it.
-data ModelChange { steps: List<Edit>, seen: Int, is_pending: Bool = true }
-data Model { parts: List<Part>, revision: Int, changes: List<ModelChange> = [] }
+// What the head read of a change, and the parts that the lab then had.
+data Reading { revision: Int, effect: Text?, parts: List<Part> }
+data ModelChange { steps: List<Edit>, seen: Reading, is_pending: Bool = true }
+
+data Model {
+  parts: List<Part>,
+  revision: Int,
+  last_approval: Int = 0,  // The revision that it led to.
+  changes: List<ModelChange> = [],
+}
+
+fn Model.read(self, at: Size) -> Reading {
+  review = head().get("/changes/{at + 1}")
+  effect = if review.contains(`"obstacle"`) { none } else { some(review.json_at("effect")) }
+  Reading { revision: review.int_at("revision"), effect, parts: @parts }
+}
 
 fn Model.act(edit self, student: TestClient, action: Action) {
   match action {
@@ -564,13 +579,13 @@ fn Model.act(edit self, student: TestClient, action: Action) {
       steps = wishes()[Int(pick) % wishes().size]
       is_allowed = model.allowed(@parts, steps) is not none
       expect ask(student, steps).status() == if is_allowed { 201 } else { 409 }
-      if is_allowed { @changes.push(ModelChange { steps, seen: @revision }) }
+      if is_allowed {
+        @changes.push(ModelChange { steps, seen: @read(@changes.size) })
+      }
     }
     :look(pick) => {
       at = Int(pick) % @changes.size
-      if @changes[at].is_pending {
-        @changes[at].seen = head().get("/changes/{at + 1}").int_at("revision")
-      }
+      if @changes[at].is_pending { @changes[at].seen = @read(at) }
     }
     :approve(pick) => @approve(Int(pick) % @changes.size)
     :reject(pick) => @close(head(), Int(pick) % @changes.size, "reject")
@@ -588,21 +603,39 @@ fn Model.close(edit self, client: TestClient, at: Size, verb: Str) {
   @changes[at].is_pending = false
 }
 
+// The lab that approving the change leads to, or none if that's refused.
+fn Model.outcome(self, change: ModelChange) -> List<Part>? {
+  ModelChange { steps, seen, is_pending } = change
+  if not is_pending or seen.revision < @last_approval or seen.effect is none { return none }
+
+  after = try model.allowed(@parts, steps)
+  changes_unseen_beam = model.endpoints(@parts).any(one => {
+    not seen.parts.has(:endpoint(one))
+      and (model.khz(@parts, one.name) != model.khz(after, one.name)
+        or model.nanowatts(@parts, one.from, one.output)
+          != model.nanowatts(after, one.from, one.output))
+  })
+
+  if changes_unseen_beam { none } else { after }
+}
+
 fn Model.approve(edit self, at: Size) {
-  ModelChange { steps, seen, is_pending } = @changes[at]
-  (shown, beams) = (head().get("/changes/{at + 1}"), listed_beams())
-  status = approve_at(head(), at + 1, seen).status()
-  after = if is_pending and seen == @revision { model.allowed(@parts, steps) } else { none }
-  expect status == if after is none { 409 } else { 200 }
+  (seen, after, beams) = (copy @changes[at].seen, @outcome(@changes[at]), listed_beams())
+  expect approve_at(head(), at + 1, seen.revision).status() == if after is none { 409 } else { 200 }
   (@parts, @revision) = (after else return, @revision + 1)
+  @last_approval = @revision
   @changes[at].is_pending = false
 
-  // The beams are now just those that the head was shown.
-  effect = json.decode<Effect>(shown.json_at("effect"))
-  promised = beams.filter(one => effect.unchanged_beams.has(one.name))
-    + effect.changed_beams.filter_map(change => change.after)
+  kept = head().get("/changes/{at + 1}")
+  expect kept.int_at("revision") == seen.revision and kept.json_at("effect") == seen.effect
+
+  // The beams are now just those that the head was shown, and those recorded since, as they were.
+  effect = json.decode<Effect>(kept.json_at("effect"))
+  seen_beams = Set.of(model.endpoints(seen.parts).map(one => one.name))
+  promised = beams.filter(
+    one => effect.unchanged_beams.has(one.name) or not seen_beams.has(one.name)
+  ) + effect.changed_beams.filter_map(change => change.after)
   expect listed_beams().sorted_by(one => one.name[..]) == promised.sorted_by(one => one.name[..])
-  expect head().get("/changes/{at + 1}").json_at("effect") == shown.json_at("effect")
 }
 
 fn listed_beams() -> List<Beam> {
@@ -638,8 +671,9 @@ test "the stored lab agrees with a plain list of parts, whatever is asked and de
       lab.expect_same_lab()
     }
 
-    // Whatever is left is looked at again and approved, if it still can be.
+    // Whatever is left is approved if it still can be, as it was last read or else as it is now.
     for at in 0..lab.changes.size {
+      lab.approve(at)
       lab.act(ann, :look(u8(at)))
       lab.approve(at)
       lab.expect_same_lab()
@@ -1315,4 +1349,194 @@ test "the lab can be read as it was at each revision since the last approval, an
     expect parts_at([5, 6, 7]) == listed
     expect parts_at([Int.min_value(), -1, 0, 1, 2, 3, 4, 8, Int.max_value()]).all(it => it is none)
   })
+}
+
+fn code_in(reply: Reply) -> Text { "{reply.status()} {reply.text_at("code")}" }
+
+fn expect_refusal(id: Int, revision: Int, code: Str) {
+  rows = stored_rows()
+  expect code_in(approve_at(head(), id, revision)) == "409 {code}"
+  expect stored_rows() == rows
+}
+
+test "an approval stands though a laser has been recorded since, and keeps that laser" {
+  with_server(() => {
+    ann = add_student("ann")
+    set_up_mot_lab(ann)
+    _ = record(ann, laser("spare", 0))
+    expect answer_in(approve_at(head(), 1, 4)) == `200 {"revision":6}`
+    expect khz_of("mot") == 160_500 and listed_parts().has(laser("spare", 0))
+
+    kept = head().get("/changes/1")
+    expect kept.text_at("change.status") == "approved" and kept.int_at("revision") == 4
+  })
+}
+
+test "an approval keeps the effect that the head read, without a beam that was recorded since" {
+  with_server(() => {
+    ann = add_student("ann")
+    set_up_mot_lab(ann)
+    shown = head().get("/changes/1")
+    _ = record(ann, shifter("image-aom", "cube", 80_000, output: 2))
+    _ = record(ann, endpoint("image", "image-aom", 80_000, tolerance_khz: 200))
+    expect answer_in(approve_at(head(), 1, 4)) == `200 {"revision":7}`
+    expect (khz_of("mot"), khz_of("image")) == (160_500, 80_000)
+
+    kept = head().get("/changes/1")
+    expect kept.int_at("revision") == 4 and kept.json_at("effect") == shown.json_at("effect")
+    expect kept.json_at("effect.unchanged_beams") == "[]"
+  })
+}
+
+test "an approval stands over many students' parts, and a restart" {
+  with_server(() => {
+    students = [add_student("ann"), add_student("bo")]
+    set_up_mot_lab(students[0])
+    _ = tasks.map_index(2, i => {
+      for n in 0..25 {
+        expect record(students[i], laser("spare-{i}-{n}", 0)).status() == 201
+      }
+    })
+
+    kill()
+    start([])
+    expect answer_in(approve_at(head(), 1, 4)) == `200 {"revision":55}`
+    expect listed_parts().size == 54
+  })
+}
+
+test "a revision from before another approval is stale, and one from after it isn't" {
+  with_server(() => {
+    ann = add_student("ann")
+    set_up_mot_lab(ann)
+    _ = ask(ann, [set_target("mot", 160_100)])
+    expect approve_at(head(), 2, 4).status() == 200
+    expect head().get("/changes/1").int_at("revision") == 5
+    _ = record(ann, laser("spare", 0))
+
+    expect_refusal(1, 4, "stale_revision")
+    expect answer_in(approve_at(head(), 1, 5)) == `200 {"revision":7}`
+  })
+}
+
+test "an approval that changed nothing, or only added a part, still makes a revision stale" {
+  step = each(set_target("mot", 160_000), adding(laser("new", 0)), removing("spare"))
+  with_server(() => {
+    set_up_mot_lab(head())
+    _ = record(head(), laser("spare", 0))
+    expect review_and_approve(ask(head(), [step]).int_at("id")).status() == 200
+    _ = record(head(), laser("other", 0))
+    for revision in [4, 5] { expect_refusal(1, revision, "stale_revision") }
+  })
+}
+
+test "a revision that the lab never had is stale, and a change that's dropped doesn't count" {
+  verb = each("reject", "withdraw")
+  with_server(() => {
+    set_up_mot_lab(add_student("ann"))
+    _ = record(head(), laser("spare", 0))
+    _ = ask(head(), [set_target("mot", 160_100)])
+    expect head().post("/changes/2/{verb}", "").status() == 204
+
+    for revision in [6, -1, Int.min_value(), Int.max_value()] {
+      expect_refusal(1, revision, "stale_revision")
+    }
+
+    expect answer_in(approve_at(head(), 1, 4)) == `200 {"revision":6}`
+    expect_refusal(1, 4, "already_decided")
+  })
+}
+
+test "an approval never takes the place of a part that was recorded since" {
+  with_server(() => {
+    ann = add_student("ann")
+    set_up_mot_lab(ann)
+    _ = ask(ann, [adding(laser("spare", 1))])
+    _ = record(ann, laser("spare", 2))
+    expect refusal_in(approve_at(head(), 2, 4)) == "409 name_taken spare"
+    expect head().get("/changes/2").text_at("change.status") == "pending"
+    expect head().get("/parts").int_at("revision") == 5
+
+    // At revision 4 this had nothing to remove, so the head can't have read its effect.
+    _ = ask(ann, [removing("spare")])
+    expect_refusal(3, 4, "stale_revision")
+  })
+}
+
+test "a new beam that the change would move has to be read, and one that it would harm stops it" {
+  (tolerance_khz, protected, code) = each(
+    (500, true, "stale_revision"),
+    (499, false, "stale_revision"),
+    (499, true, "harms_protected"),
+  )
+
+  with_server(() => {
+    set_up_mot_lab(head())
+    _ = record(head(), tied("follower", "mot-aom", 0))
+    _ = record(head(), endpoint("probe", "follower", 160_000, 1, "bec", tolerance_khz, protected))
+    for revision in [4, 5] { expect_refusal(1, revision, code) }
+    expect approve_at(head(), 1, 6).status() == if code == "harms_protected" { 409 } else { 200 }
+  })
+}
+
+test "the effect that's kept has its beams in the order that the head read" {
+  with_server(() => {
+    record_rubidium_lab(head())
+    _ = ask(head(), [set_shift("common", 80_100)])
+    shown = head().get("/changes/1").json_at("effect")
+    _ = record(head(), tied("a-tie", "repump", 0))
+    expect head().get("/changes/1").json_at("effect") != shown
+    expect approve_at(head(), 1, 10).status() == 200
+    expect head().get("/changes/1").json_at("effect") == shown
+  })
+}
+
+test "when parts are recorded as two changes are approved, one is approved and no part is lost" {
+  set_time_limit(5m)
+  with_server(() => {
+    students = [add_student("ann"), add_student("bo")]
+    set_up_mot_lab(students[0])
+    _ = ask(students[1], [set_target("mot", 160_100)])
+    statuses = simulate(only: [], () => tasks.map_index(4, i => {
+      if i < 2 { return record(students[i], laser("spare{i}", 0)).status() }
+      approve_at(head(), i - 1, 4).status()
+    }))
+
+    expect (statuses, khz_of("mot")) is ([201, 201, 200, 409], 160_500)
+      | ([201, 201, 409, 200], 160_000)
+    expect listed_parts().size == 6 and head().get("/parts").int_at("revision") == 7
+  })
+}
+
+test "a stored lab's last revision stands, and a write by an older build makes it stale" {
+  older_build_writes = each(false, true)
+  test_db.run(
+    main,
+    database.Migrations.steps[..9],
+    inserts: [
+      """
+        insert into part values
+          ('master', '\{"kind":"laser","name":"master","power_mw":100,"reference_khz":0}');
+        insert into lab_change (author_id, reason, edits)
+          values (1, 'older', '[\{"op":"remove","name":"master"}]');
+        update lab set revision = 7
+        """,
+    ],
+    () => {
+      expect record(head(), laser("spare", 0)).int_at("revision") == 8
+      expect_refusal(1, 6, "stale_revision")
+      if not older_build_writes {
+        expect answer_in(approve_at(head(), 1, 7)) == `200 {"revision":9}`
+        expect listed_parts() == [laser("spare", 0)]
+        return
+      }
+
+      with db.Pool = db.new_pool(), db.Db = test_db.of_scene() {
+        db.transaction(tx => tx.execute("update lab set revision = 9"))
+      }
+
+      for revision in [7, 8] { expect_refusal(1, revision, "stale_revision") }
+      expect approve_at(head(), 1, 9).status() == 200
+    },
+  )
 }
