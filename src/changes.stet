@@ -22,7 +22,9 @@ pub fn add_routes(edit router: http.Router<Caller>) {
   router.query("GET /changes/:id", show_change)
   router.change("POST /changes/:id/withdraw", withdraw)
   router.change("POST /changes/:id/reject", reject)
-  router.change("POST /changes/:id/approve", approve)
+
+  // On the largest lab, an older revision takes about the 250 ms after which a request is stopped.
+  router.with(http.Options { cpu: 2s }, group => group.change("POST /changes/:id/approve", approve))
 }
 
 const max_pending_per_author = 100

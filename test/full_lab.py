@@ -1,7 +1,7 @@
 #!/usr/bin/env python3
 # Runs two copies of the built server on one database. Several students fill a lab through both at
 # once, in the shape that makes the largest replies, and then each route is tried on it. Then the lab
-# is rebuilt in the shape that makes the largest plans.
+# is rebuilt in the shape that makes the largest plans, and again with the most beams to approve.
 import json, os, subprocess, time, urllib.error, urllib.request
 from concurrent.futures import ThreadPoolExecutor
 
@@ -11,6 +11,7 @@ SHIFTERS, SPLITTERS, BEAMS = 485, 33, 481  # With the laser, that's 1,000 parts.
 RENAMED = 181  # One more would be over 64 KiB.
 REFERENCE_KHZ = 384_230_484_468
 LEADS, HELPERS = 499, 498  # With the laser and two beams, that's 1,000 parts too.
+MOST_SPLITTERS, MOST_BEAMS = 63, 935  # With the laser, that leaves room for one part.
 MAX_KHZ = 5_000_000_000_000
 
 
@@ -77,6 +78,12 @@ def fill_and_try():
         asked = timed("POST", "/changes", {"reason": "Set up", "edits": adds[at:at + 200]}, 201)
         timed("POST", f"/changes/{asked['id']}/approve", {"revision": revision})
 
+    # The head reads these two before any beam is recorded. Only the second would move the beams.
+    still, moving = [
+        ask([{"op": "set_shift", "shifter": name("aom", 0), "shift_khz": shift_khz}])
+        for shift_khz in [1_000, 1_001]
+    ]
+
     def record_beam(n):
         call("POST", "/parts", endpoint(n, "beam", khz), 201, copy=n % 2)
 
@@ -87,6 +94,8 @@ def fill_and_try():
     assert len(listed["parts"]) == 1_000 and listed["revision"] == 3 + BEAMS
     one_more = {"kind": "laser", "name": "more", "power_mw": 1, "reference_khz": 0}
     assert timed("POST", "/parts", one_more, 409)["code"] == "lab_full"
+    assert timed("POST", f"{moving}/approve", {"revision": 3}, 409)["code"] == "stale_revision"
+    assert timed("POST", f"{still}/approve", {"revision": 3})["revision"] == 3 + BEAMS + 1
 
     beams = timed("GET", "/beams")["beams"]
     assert [beam["frequency_khz"] for beam in beams] == [khz] * BEAMS
@@ -125,9 +134,19 @@ def fill_and_try():
     timed("POST", f"{path}/approve", {"revision": timed("GET", path)["revision"]})
 
 
+def ask(edits):
+    return f"/changes/{timed('POST', '/changes', {'reason': 'Tests', 'edits': edits}, 201)['id']}"
+
+
 def change(edits):
-    path = f"/changes/{timed('POST', '/changes', {'reason': 'Plans', 'edits': edits}, 201)['id']}"
+    path = ask(edits)
     timed("POST", f"{path}/approve", {"revision": timed("GET", path)["revision"]})
+
+
+def empty_the_lab():
+    old = [{"op": "remove", "name": part["name"]} for part in timed("GET", "/parts")["parts"]]
+    change(old[500:])
+    change(old[:500])
 
 
 # The leads are in a row, with the widest range. Behind them all is a row of helpers that can each
@@ -150,9 +169,7 @@ def rows_of_ties():
 
 
 def rebuild_and_plan():
-    old = [{"op": "remove", "name": part["name"]} for part in timed("GET", "/parts")["parts"]]
-    change(old[500:])
-    change(old[:500])
+    empty_the_lab()
     adds = [{"op": "add", "part": part} for part in rows_of_ties()]
     assert len(adds) == 1_000
     for at in range(0, len(adds), 200):
@@ -171,6 +188,30 @@ def rebuild_and_plan():
     assert beams == [MAX_KHZ - HELPERS * MAX_KHZ, MAX_KHZ]
 
 
+# An approval at an older revision works out two effects. Here each has every beam in it.
+def rebuild_and_approve_late():
+    empty_the_lab()
+    laser = {"kind": "laser", "name": name("laser", 0), "power_mw": 1_000_000, "reference_khz": 0}
+    parts = [laser]
+    for n in range(MOST_SPLITTERS):
+        parts.append({"kind": "splitter", "name": name("cube", n), "from": parts[-1]["name"],
+                      "shares": [0.0625] * 16})
+    parts += [endpoint(n, "beam", 0) for n in range(MOST_BEAMS)]
+    for at in range(0, len(parts), 200):
+        change([{"op": "add", "part": part} for part in parts[at:at + 200]])
+
+    path = ask([{"op": "replace", "part": {**laser, "reference_khz": 1}}])
+    shown = timed("GET", path)
+    assert len(shown["effect"]["changed_beams"]) == MOST_BEAMS
+    call("POST", "/parts", {**laser, "name": "spare"}, 201, copy=1)
+    timed("POST", f"{path}/approve", {"revision": shown["revision"]}, limit_s=2)
+
+    kept = timed("GET", path)
+    assert (kept["revision"], kept["effect"]) == (shown["revision"], shown["effect"])
+    assert len(timed("GET", "/parts")["parts"]) == 1_000
+    assert [beam["frequency_khz"] for beam in timed("GET", "/beams")["beams"]] == [1] * MOST_BEAMS
+
+
 servers = []
 try:
     for copy, port in enumerate(PORTS):
@@ -180,6 +221,7 @@ try:
         wait_until_up(copy)
     fill_and_try()
     rebuild_and_plan()
+    rebuild_and_approve_late()
 finally:
     for server in servers:
         server.terminate()
