@@ -185,6 +185,13 @@ fn approve(head: WritingHead, edit tx: Tx, id: Int, given: Approval) -> Approved
     }
   }
 
+  // It has every part that was recorded since the head's revision, as it was recorded.
+  claim before lab_store.replace(_, _, current, after) {
+    any lab_store.look_back(_, _, _) returned some(earlier) {
+      approval.keeps_new_parts(earlier, current.lab, after)
+    }
+  }
+
   // The change is marked as approved when it has been stored. It keeps the effect that its edits
   // had on the lab at the head's revision, and that lists just the beams which have now changed.
   claim if succeeds { mark_approved called }
@@ -192,7 +199,7 @@ fn approve(head: WritingHead, edit tx: Tx, id: Int, given: Approval) -> Approved
     marked == id
       and revision == given.revision
       and (any lab_store.replace(_, _, current, after) returned _ {
-        kept.has_beam_changes_of(current.lab, after)
+        kept.tells_of_each_beam(current.lab, after)
       })
       and any lab_store.look_back(_, _, _) returned some(earlier) {
         any lock_pending(_, _, _) returned change {

@@ -102,9 +102,24 @@ pub fn between(before: Lab, after: Lab) -> Effect {
   }
 }
 
-// Whether this effect lists just the beams that differ between two labs, as they are in each. Their
-// order doesn't count, since recording a part can change it.
+// The effect lists just the beams that differ between two labs, as they are in each.
+pub spec fn Effect.tells_of_each_beam(self, before: Lab, after: Lab) -> Bool {
+  (every name: Name {
+    if beam.named(before, name) != beam.named(after, name) {
+      any change in @changed_beams { change.name == name }
+    }
+  })
+    and every change in @changed_beams {
+      change.before == beam.named(before, change.name)
+        and change.after == beam.named(after, change.name)
+        and change.shows_a_difference()
+    }
+}
+
+// The beams' order doesn't count, since recording a part can change it.
 pub fn Effect.has_beam_changes_of(self, before: Lab, after: Lab) -> Bool {
+  claim result == @tells_of_each_beam(before, after)
+
   changes = beam_changes(before, after)
   changes.all(change => @changed_beams.has(change))
     and @changed_beams.all(change => changes.has(change))

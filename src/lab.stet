@@ -118,6 +118,13 @@ pub spec fn has_node_like(lab: Lab, node: Node) -> Bool {
   }
 }
 
+// The lab has all of the other's parts, and perhaps more.
+pub spec fn includes(lab: Lab, other: Lab) -> Bool {
+  every node in other.nodes {
+    any own in lab.nodes { own.part == node.part }
+  }
+}
+
 // Connects parts that come in any order.
 pub fn Lab.of(parts: [Part]) -> Lab {
   claim if succeeds { has_just(result, parts) }

@@ -10,6 +10,16 @@ proof fn same_parts_give_same_light(lab: Lab, other: Lab, parts: [Part]) {
   }
 }
 
+// More parts, in any order, change no light that's already there.
+pub proof fn more_parts_give_same_light(lab: Lab, more: Lab) {
+  require includes(more, lab)
+  claim every node in lab.nodes { has_node_like(more, node) }
+
+  prove every at in 0..lab.nodes.size { has_node_like(more, lab.nodes[at]) } by {
+    light_follows_from_parts(lab, more, at)
+  }
+}
+
 proof fn light_follows_from_parts(lab: Lab, other: Lab, at: Int) {
   require 0 <= at < lab.nodes.size
   require every node in lab.nodes {

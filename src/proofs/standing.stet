@@ -1,0 +1,74 @@
+// Why edits that fit a lab both before and after some parts are recorded do the same in each.
+part of approval
+
+// The first edit to name a new part would fit only one of the two labs.
+proof fn no_edit_names_a_new_part(seen: Lab, now: Lab, steps: [Edit], name: Name) {
+  require each_suits(seen, steps), each_suits(now, steps)
+  require seen.part_named(name) is none, now.part_named(name) is not none
+  claim part_after(seen, steps, name) is none
+  claim part_after(now, steps, name) == now.part_named(name)
+  decreases steps.size
+
+  if steps.size > 0 {
+    no_edit_names_a_new_part(seen, now, steps[..steps.size - 1], name)
+  }
+}
+
+proof fn same_part_has_same_fate(seen: Lab, now: Lab, steps: [Edit], name: Name) {
+  require seen.part_named(name) == now.part_named(name)
+  claim part_after(seen, steps, name) == part_after(now, steps, name)
+}
+
+proof fn new_parts_are_left_alone(seen: Lab, now: Lab, steps: [Edit], promised: Lab, after: Lab) {
+  require lead_to(seen, steps, promised), lead_to(now, steps, after)
+  claim every name: Name {
+    if seen.part_named(name) is none and now.part_named(name) is not none {
+      promised.part_named(name) is none and after.part_named(name) == now.part_named(name)
+    }
+  } by {
+    no_edit_names_a_new_part(seen, now, steps, name)
+  }
+}
+
+proof fn same_beam_in_larger_lab(lab: Lab, more: Lab, name: Name) {
+  require includes(more, lab), lab.part_named(name) == more.part_named(name)
+  claim beam.named(lab, name) == beam.named(more, name)
+
+  more_parts_give_same_light(lab, more)
+}
+
+proof fn same_beams_change(seen: Lab, now: Lab, steps: [Edit], promised: Lab, after: Lab) {
+  require lead_to(seen, steps, promised), lead_to(now, steps, after)
+  require includes(now, seen), leaves_new_beams_alone(seen, now, after)
+  claim every name: Name {
+    (beam.named(seen, name) == beam.named(now, name)
+        and beam.named(promised, name) == beam.named(after, name))
+      or (beam.named(seen, name) == beam.named(promised, name)
+        and beam.named(now, name) == beam.named(after, name))
+  }
+
+  new_parts_are_left_alone(seen, now, steps, promised, after)
+  prove every name: Name {
+    if seen.part_named(name) == now.part_named(name) {
+      promised.part_named(name) == after.part_named(name)
+    }
+  } by {
+    same_part_has_same_fate(seen, now, steps, name)
+  }
+
+  prove every name: Name {
+    seen.part_named(name) is none or seen.part_named(name) == now.part_named(name)
+  }
+
+  prove every node in promised.nodes { after.part_named(node.part.name()) == node.part }
+  prove includes(after, promised)
+  prove every name: Name {
+    if seen.part_named(name) == now.part_named(name) {
+      beam.named(seen, name) == beam.named(now, name)
+        and beam.named(promised, name) == beam.named(after, name)
+    }
+  } by {
+    same_beam_in_larger_lab(seen, now, name)
+    same_beam_in_larger_lab(promised, after, name)
+  }
+}
