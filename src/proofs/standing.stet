@@ -14,11 +14,6 @@ proof fn no_edit_names_a_new_part(seen: Lab, now: Lab, steps: [Edit], name: Name
   }
 }
 
-proof fn same_part_has_same_fate(seen: Lab, now: Lab, steps: [Edit], name: Name) {
-  require seen.part_named(name) == now.part_named(name)
-  claim part_after(seen, steps, name) == part_after(now, steps, name)
-}
-
 proof fn new_parts_are_left_alone(seen: Lab, now: Lab, steps: [Edit], promised: Lab, after: Lab) {
   require lead_to(seen, steps, promised), lead_to(now, steps, after)
   claim every name: Name {
@@ -52,8 +47,6 @@ proof fn same_beams_change(seen: Lab, now: Lab, steps: [Edit], promised: Lab, af
     if seen.part_named(name) == now.part_named(name) {
       promised.part_named(name) == after.part_named(name)
     }
-  } by {
-    same_part_has_same_fate(seen, now, steps, name)
   }
 
   prove every name: Name {
@@ -69,6 +62,6 @@ proof fn same_beams_change(seen: Lab, now: Lab, steps: [Edit], promised: Lab, af
     }
   } by {
     same_beam_in_larger_lab(seen, now, name)
-    same_beam_in_larger_lab(promised, after, name)
+    same_beam_in_larger_lab(promised, after, name)  // The same goes for the two edited labs.
   }
 }
