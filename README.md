@@ -63,7 +63,7 @@ Every route but `GET /healthz` needs a bearer token.
 | `POST /changes` | Any account | Asks for `{"reason", "edits"}` |
 | `GET /changes?status=`, `GET /changes/:id` | Any account | Lists changes, or shows one. A pending one has the effect that it would have now, and an approved one the effect that it had |
 | `POST /changes/:id/withdraw` | Its author | Drops a pending change |
-| `POST /changes/:id/approve` | A head | Applies it, if the lab is still at `{"revision"}` and no protected beam is harmed |
+| `POST /changes/:id/approve` | A head | Applies it, if the effect that came with `{"revision"}` still holds, as below, and no protected beam is harmed |
 | `POST /changes/:id/reject` | A head | Turns it down |
 | `GET /accounts`, `POST /accounts` | A head | Lists accounts, or adds a `student` or a `head` |
 | `POST` or `DELETE /accounts/:id/token` | A head | Replaces or ends an account's token. Account 1 gets a 409, since its only token is the setting `ADMIN_TOKEN` |
@@ -77,6 +77,16 @@ A beam is known by its name, so nothing can tell which new beam is an old one re
 That rule's limit is that it sees only names, and one change at a time. It doesn't follow a beam that takes a name which another beam had, that leaves its old name to another beam, or that's removed by one change and added by the next. The head has to judge those from the effect.
 
 A lab holds 1,000 parts, a request 64 KiB, and an author 100 pending changes. A larger request gets 413, and saves nothing.
+
+## Approving
+
+An approval gives the `revision` that came with the effect which the head read. Parts may have been recorded since. The change is applied to the lab as it now stands, and the reply has the new revision. From then on, `GET /changes/:id` shows the head's revision and the effect that came with it.
+
+An approval of a pending change is refused with the first of these 409s that applies, and then changes nothing:
+
+1. `stale_revision`, if another change has been approved since that revision, or the lab never had it. A revision from before a part that an older build recorded is stale too.
+2. What asking for the edits would get now, such as `name_taken` or `harms_protected`.
+3. `stale_revision`, if it would change the frequency or the power of a beam that was recorded since, which the head hasn't seen. A revision at which the edits didn't fit, and had no effect to show, is stale too.
 
 ## Plans
 
@@ -92,7 +102,7 @@ Of two settings that are equally close, a knob takes the smaller move.
 
 The reply has `revision`, `beam`, `plans` and `ruled_out`, whose entries have `lead` and `why`. A plan has `lead`, `frequency_khz`, `miss_khz`, `also_moves`, which names each other beam that ends up even 1 kHz away, and `edits`, ready to ask for. Those set the lead, even if it's unchanged, then the other knobs that change, by name, and last the target if it's new. Plans are ordered by fewest `also_moves`, then smallest miss, then fewest edits, then the lead nearest the beam.
 
-A plan that turns over 650 knobs with the longest names may be too large to ask for in one request.
+A plan that turns over 650 knobs with the longest names may be too large to ask for in one request. It's still shown whole.
 
 ## What's proved, and what isn't
 
@@ -120,19 +130,21 @@ Proved of a change:
 - `harmed_beams` names just the beams that NOTES.md's rules and the rule for a rename say are harmed, and a change is refused as harmful exactly when there is one. In a change that isn't refused, a protected beam that was in tolerance ends in it if it keeps its name. If its name is gone, every beam with a new name does.
 - A change is shown with just the edits that were read from its row, and a decided one with the effect that was kept there.
 - A preview, or a pending change, shows the effect on the lab that was read with its `revision`. The replies with beams, ancestry, proposals and plans are made from that one reading too.
-- An approval stores the lab that its own change's edits lead to, and keeps that effect. Deleting and inserting the parts that it does turns the old lab's parts into exactly the new one's.
+- An approval stores the lab that its own change's edits lead to, and keeps the effect that they have on the lab that was read back for the head's revision. Every part that's been recorded since is in the lab that it stores, unaltered. Deleting and inserting the parts that it does turns the old lab's parts into exactly the new one's.
+- Parts that were recorded since never make an approval stale, if its edits fit both then and now, and leave each new beam as it is. Reading back the lab as it was then, and telling that nothing has been approved since, are only tested.
 - A lab's parts, read in any order, connect again with the same frequencies and powers, and a part reads back from its JSON.
 - Only recording and approving write parts, and each goes on to advance the revision.
 
 Checked on every call, with a proof that the check is made and is enough:
 - The settings of a plan's step 2 are offered only if they harm no protected beam.
-- An approval is refused if its change isn't pending, if the lab isn't at the revision that the head gives, or if it would harm a protected beam.
+- An approval is refused if its change isn't pending, if the lab can't be read back for the revision that the head gives, if the beams that it would change aren't just those in that revision's effect, with the same states before and after, or if it would harm a protected beam.
 
 The proofs stop at the database and at HTTP. They know which statements are sent, and not what those do. Most cover only the calls that return, though connecting parts and applying edits are proved to end without a panic.
 
 Only tested:
-- That the statements store and return what they're given, including the revision. Generated runs of recording, asking, deciding and restarting are compared with a plain list of parts, and after each approval the beams have to be those that were shown.
+- That the statements store and return what they're given, including the revision. Generated runs of recording, asking, deciding and restarting are compared with a plain list of parts, and after each approval the beams have to be those that were shown, and those recorded since.
 - Simultaneous writers, a reader during an approval, a repeated approval, and crashes during one.
+- That a refused approval changes nothing, which 409 it gets, and that a lab which an older build stored can be approved at its last revision.
 - Who may call what, that a student can't tell when an account is added, and that someone who has left can't tell what's recorded. Generated requests also search for a 500.
 - That every route gives 413 for a body over 64 KiB, chunked or not, to each kind of caller who may use it.
 - That an unknown query field, or an empty target, is refused.
@@ -141,4 +153,4 @@ Only tested:
 - Reading off a part's name, the codes of other refusals, and which of two equally close settings is proposed.
 - That a plan's lead has the closest setting, the order of its other edits, which harmed beam is named, that no knob is listed twice, and that of plans which are otherwise equal the nearest lead comes first. Generated labs are compared with a search of every setting.
 - That a tie with half a range, or with its offset outside it, gets 400, and that labs and changes from before ties had ranges still work.
-- test/full_lab.py fills the largest lab through two servers at once, and tries the routes for parts, beams and approval on it, with the largest rename that fits in a request. It also requires the largest plans, 499 of 500 edits each, within two seconds. They take about 0.2 s.
+- test/full_lab.py fills the largest lab through two servers at once, and tries the routes for parts, beams and approval on it, with the largest rename that fits in a request. It also requires the largest plans, 499 of 500 edits each, within two seconds. They take about 0.2 s. An approval at an older revision that moves 935 beams has the same limit, and takes about 0.3 s.

@@ -12,9 +12,14 @@
 //   would alone. See the claims on `plan.advise`, and proofs/following_a_plan.stet.
 // - A shifter or a tie is left outside its range. Their types, in part.stet, rule that out.
 // - An approval spoils a protected beam, even under a new name. `lab_store.replace` refuses that.
-// - A beam changes in a way that no head saw. Only `changes.approve` replaces parts, and only at
-//   the revision that the head gives. The claims on `effect.between` say that what's shown is true,
-//   and those on `edits.apply`, `lab_store.replace` and `Lab.of` that it's what is stored and read.
+// - A beam changes in a way that no head saw. Only `changes.approve` replaces parts, and only if
+//   `approval.judge` finds that the effect at the head's revision has every beam that would change.
+//   The claims on `effect.between` say that what's shown is true, and those on `edits.apply`,
+//   `lab_store.replace` and `Lab.of` that it's what is stored and read.
+// - An approval loses a part that was recorded since the head looked, or is stale for one that has
+//   nothing to do with it. See the claims on `approval.judge`, and proofs/standing.stet.
+// - An approval that's refused leaves something changed. It's one transaction, and a failure rolls
+//   that back.
 // - Someone writes after their token was ended. Each write needs an `access.Writer` or an
 //   `access.WritingHead`, which checks the token again, and holds it until the commit.
 // - Someone acts as the first head without ADMIN_TOKEN. A constraint keeps that account from having
