@@ -114,32 +114,43 @@ Proved of the light, for any lab:
 - The list of beams has each endpoint once, or each of one experiment's, in order. A beam's ancestry runs from its reference laser, each part follows from the one before, and its shifts add up to the beam's frequency.
 
 Proved of a proposal:
-- Its setting is within the shifter's range, puts the beam within tolerance of its target, and keeps in tolerance every other protected beam that was. No setting that's allowed comes closer.
+- Its setting is within the shifter's range, and puts the beam within tolerance of its target. Every other protected beam that was in tolerance stays in it.
 - Its `edits` can be applied to the lab that it was made for, and harm no protected beam. They give the beam the frequency and the miss that it states, and move just the other beams in `also_moves`.
-- A shifter on the beam's path is proposed whenever it has a setting that's allowed. That's one which puts the beam in tolerance, and either is the present setting or puts every other protected beam behind that shifter in tolerance too. Any setting that puts the beam in tolerance and that a head could approve is allowed. No shifter that has one is ruled out, and the proposals are in order. Every other shifter on the path is in `ruled_out`, with a true reason.
+- A shifter on the beam's path is proposed whenever it has a setting that puts the beam in tolerance and that a head could approve. No such setting comes closer than the one that's proposed.
+- Every other shifter on the path is in `ruled_out`, with a true reason. Proposals are in order of fewest `also_moves`, and then smallest miss.
 
 Proved of a plan:
 - Its `edits` begin with its lead, can be applied to the lab that it was made for, keep each shifter and tie in its range, and harm no protected beam. They put the beam within tolerance, at the frequency and the miss that it states, and another beam moves just if it's in `also_moves`.
 - They leave no beam farther from where it was than the first edit alone would.
-- Each knob on the beam's path has a plan or is ruled out, with a true `why`. None is ruled out that could do the job by itself, at a setting that a head could approve. Plans are in order of `also_moves`, miss and edits.
-- In step 2, just the knobs that the step names are turned, each to the closest setting in its range, or of two to the smaller move. That a plan is made from that step, or else from the lead alone as step 3 says, is only tested.
+- Each knob on the beam's path has a plan or is ruled out. None is ruled out that could do the job by itself, at a setting that a head could approve. A `why` of `between_steps` or `out_of_range` is true.
+- Plans are in order of fewest `also_moves`, smallest miss and fewest edits.
+- Step 2 turns just the knobs that it names, each to the closest setting in its range, with the smaller move if two are equally close.
+
+It's only tested that a plan comes from step 2 whenever that does no harm, and otherwise from the lead alone. So `harms_protected` is proved to mean just that the lead would do harm by itself, and not that making up for it would fail.
 
 Proved of a change:
 - Each edit does what it says, and a part that no edit names is left alone. Edits are never refused if each can be made and the parts then connect.
 - An effect lists just the beams and the parts that would differ, with their states before and after. Its differences, its experiments and its unchanged beams are right.
-- `harmed_beams` names just the beams that NOTES.md's rules and the rule for a rename say are harmed, and a change is refused as harmful exactly when there is one. In a change that isn't refused, a protected beam that was in tolerance ends in it if it keeps its name. If its name is gone, every beam with a new name does.
-- A change is shown with just the edits that were read from its row, and a decided one with the effect that was kept there.
-- A preview, or a pending change, shows the effect on the lab that was read with its `revision`. The replies with beams, ancestry, proposals and plans are made from that one reading too.
-- An approval stores the lab that its own change's edits lead to, and keeps the effect that they have on the lab that was read back for the head's revision. Every part that's been recorded since is in the lab that it stores, unaltered. Deleting and inserting the parts that it does turns the old lab's parts into exactly the new one's.
-- Parts that were recorded since never make an approval stale, if its edits fit both then and now, and leave each new beam as it is. Reading back the lab as it was then, and telling that nothing has been approved since, are only tested.
+- `harmed_beams` names just the beams that NOTES.md's rules and the rule for a rename say are harmed, and the check for harm refuses a change exactly when there is one.
+- A protected beam that was in tolerance before an approval is in tolerance after it, if it keeps its name. If its name is gone, every beam with a new name ends in tolerance. The change may still move the beam's target, widen its tolerance or cut its power.
+- A change is shown with just the edits that are stored for it, and an approved one with the effect that's stored for it.
+- A preview, or a pending change, shows the effect on the lab that was read with its `revision`. Each reply with beams, ancestry, proposals or plans also comes from one reading of the lab.
+- An approval applies its own change's edits to the lab as it now stands, and the parts that it stores are exactly those of the result.
+- It keeps the effect that those edits had at the head's revision, and leaves every part that's been recorded since as it is.
+- The check of those new parts never makes the head look again, if the edits fit both then and now, and leave each new beam as it is.
 - A lab's parts, read in any order, connect again with the same frequencies and powers, and a part reads back from its JSON.
 - Only recording and approving write parts, and each goes on to advance the revision.
 
 Checked on every call, with a proof that the check is made and is enough:
 - The settings of a plan's step 2 are offered only if they harm no protected beam.
-- An approval is refused if its change isn't pending, if the lab can't be read back for the revision that the head gives, if the beams that it would change aren't just those in that revision's effect, with the same states before and after, or if it would harm a protected beam.
+- An approval is refused if its change isn't pending, or would harm a protected beam.
+- It's refused unless the beams that it would change are just those in the effect at the head's revision, with the same states before and after.
 
-The proofs stop at the database and at HTTP. They know which statements are sent, and not what those do. Most cover only the calls that return, though connecting parts and applying edits are proved to end without a panic.
+Where the proofs stop:
+- They stop at the database and at HTTP. They know which statements are sent, and not what those do.
+- Whatever is said above of the head's revision relies on reading the lab back as it was then, and on telling that nothing has been approved since. Both are only tested.
+- They say what the checks accept, but not that a route then goes through with it. So it's only tested that a request to record, ask or approve succeeds when it should, even at an older revision.
+- Most cover only the calls that return, though connecting parts and applying edits are proved to end without a panic.
 
 Only tested:
 - That the statements store and return what they're given, including the revision. Generated runs of recording, asking, deciding and restarting are compared with a plain list of parts, and after each approval the beams have to be those that were shown, and those recorded since.
