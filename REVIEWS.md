@@ -24,3 +24,26 @@ README.md or NOTES.md names each of these gaps, so I don't count them as bugs. I
 7. **A lead may be ruled out as `harms_protected` though a safe retune exists.** My beam is at 0 with tolerance 10, and I ask for 50. The lead also feeds a protected beam with tolerance 0, through a shifter that can take back 45. There's no plan, but the lead at 45 and that shifter at -45 is approved, and does the job. Should the reply say that it didn't try stopping short?
 
 A plan of 802 edits with the longest names is shown, and gets 413 when it's asked for. The owner has settled that one.
+
+## 2027-01-07, at 1924488
+
+**No bug found.** The code is the same as in the review above, so I looked where that one didn't.
+
+### What I tried
+All of it went over HTTP, to the built program on Postgres 15.
+- A failing database. Three servers and five writers, with about 1,300 connections cut (83 in the reply to a commit), four outages, and a server frozen for 5 s four times. Of 726 parts and 806 approvals, none was lost or done twice, and each approval kept the effect that was read. Of 106 parts that got 503 and weren't sent again, only those told "it may have been done" were saved.
+- Races on two servers: two heads shutting each other out, a token ended among its own writes, approving against rejecting and withdrawing, the 100th pending change and the 1,000th part. Also four servers starting at once on an empty database.
+- Upgrades from the first build (fdce7dd) and from the last before ties had ranges (f6929d3), with their changes, tokens and idempotency keys. A late approval after a dump and restore, and with names in English collation. Recording `GET /parts` again in a new lab.
+- Pages of 806 changes across servers, and 3,000 damaged `after` values.
+- Previews and changes near 64 KiB on the largest lab, which took 0.12 s at most by themselves. Up to 120 callers at once, on those and on the largest plans, and 80 stalled readers and uploads. A move of more than 2^53 kHz, which was kept exactly.
+- Decimals with huge exponents or 30,000 digits, repeated fields, deep nesting, NUL and half a surrogate pair in text, and odd paths, keys and targets. None got a 500.
+
+### For the owner to decide
+These are in addition to the seven above. I saw each one. 8 to 12 follow from rules in README.md or NOTES.md, so I don't count them as bugs. `master`, `cube`, `aom` and `mot` are as above.
+
+8. **An approval isn't tied to the change that the head read.** The head reads change 1 at revision 4. A student then asks for change 2, which removes `mot`. The head mistypes the id, and approves change 2 with revision 4. It gets 200, `mot` is gone, and change 2 shows that effect as the one that the head saw, though nobody ever read it. Should an approval give something that comes only with its own change's effect?
+9. **Cutting off the light that a laser is tied to shows no effect.** The laser `rep` is tied to the loss `pickoff`, and feeds another experiment's protected beam. A change sets the transmission of `pickoff` to 0. `experiments` and `changed_beams` are empty, and that beam is in `unchanged_beams`, though a real laser would lose its lock. Should the effect name a tie that loses its light?
+10. **A rename can move a protected beam anywhere, if it's already just out of tolerance.** Give `mot` the target 161001, so it's out by 1 kHz. Setting `aom` to 75000 gets `harms_protected`. The same edit, with `mot` renamed to the protected `mot2`, is approved with `harmed_beams` empty, and leaves it 11 MHz off. Should the rule for a rename cover every protected beam?
+11. **A plan can turn another experiment's shifter, and the effect doesn't name that experiment.** A plan moves my beam by 10 MHz, and holds their protected beam still by turning their shifter from 80000 to the end of its range, 70000. `experiments` has only mine, and their beam is in `unchanged_beams`. Only `changed_parts` shows it, and a real shifter's power would change. Should the effect name each experiment that has a changed part on its path?
+12. **A pending `replace` undoes a later retune.** Change 1 replaces `aom` only to correct its efficiency. Change 2 sets `aom` to 80250, and is approved. Approving change 1 at the new revision then puts `aom` back at 80000. Its effect does show `mot` moving by -500, but nothing says that its author never meant that. Should a change say when a part that it replaces has been altered since it was asked for?
+13. **A build from before ties had ranges still starts on today's database, and drops a range without a word.** A change gives a tie a range, and the head reads it on this build. The approval reaches a server that still runs f6929d3, and gets 200. The tie has no range, and the effect that's kept has no `changed_parts`. This build isn't the one at fault, and README.md gives no rule for going back. Should a migration shut such builds out?
