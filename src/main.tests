@@ -1,6 +1,6 @@
 // These tests run the real server beside an empty database, on a simulated network and clock.
 import error
-import json
+import json { Json }
 import keys { FakeKeys }
 import tasks
 import server/access_test { Customer }
@@ -286,13 +286,18 @@ test "an author has at most 100 pending changes" {
   })
 }
 
-fn approve_at(client: TestClient, id: Int, revision: Int) -> Reply {
-  client.post("/changes/{id}/approve", json.object().put("revision", revision).finish())
+// What a head takes from reading a change, to approve it with.
+data Seen is Json { revision: Int }
+
+fn seen_in(review: Reply) -> Seen { Seen { revision: review.int_at("revision") } }
+fn look_at(id: Int) -> Seen { seen_in(head().get("/changes/{id}")) }
+fn Seen.at(self, revision: Int) -> Seen { Seen { ..self, revision } }
+
+fn approve(client: TestClient, id: Int, seen: Seen) -> Reply {
+  client.post("/changes/{id}/approve", json.encode(seen))
 }
 
-fn review_and_approve(id: Int) -> Reply {
-  approve_at(head(), id, head().get("/changes/{id}").int_at("revision"))
-}
+fn review_and_approve(id: Int) -> Reply { approve(head(), id, look_at(id)) }
 
 fn khz_of(beam: Str) -> Int { head().get("/beams/{beam}").int_at("beam.frequency_khz") }
 
@@ -307,9 +312,9 @@ test "a head's approval does just what was shown, which is kept" {
     ]).int_at("id")
     shown = head().get("/changes/{id}")
 
-    expect approve_at(ann, id, 10).status() == 403
-    expect approve_at(head(), id, 10).int_at("revision") == 11
-    expect approve_at(head(), id, 11).text_at("code") == "already_decided"
+    expect approve(ann, id, seen_in(shown)).status() == 403
+    expect approve(head(), id, seen_in(shown)).int_at("revision") == 11
+    expect approve(head(), id, seen_in(shown).at(11)).text_at("code") == "already_decided"
     expect ann.post("/changes/{id}/withdraw", "").text_at("code") == "already_decided"
 
     expect ann.get("/beams/imaging").status() == 404
@@ -329,14 +334,14 @@ test "an approval is refused if it would move a beam that was recorded since the
     ann = add_student("ann")
     record_rubidium_lab(ann)
     id = ask(ann, [set_shift("common", 80_100)]).int_at("id")
-    seen = head().get("/changes/{id}").int_at("revision")
+    seen = look_at(id)
     _ = record(ann, tied("lattice-laser", "common", 0))
     _ = record(
       ann,
       endpoint("lattice", "lattice-laser", 0, experiment: "hubbard", protected: false),
     )
 
-    expect approve_at(head(), id, seen).text_at("code") == "stale_revision"
+    expect approve(head(), id, seen).text_at("code") == "stale_revision"
     expect khz_of("cooling") == cooling_khz
     expect head().get("/changes/{id}").json_at("effect.experiments") == `["bec","clock","hubbard"]`
     expect review_and_approve(id).status() == 200
@@ -351,7 +356,8 @@ test "two changes that are each harmless can't both be approved if together they
       ask(ann, [step]).int_at("id")
     })
 
-    statuses = tasks.map_index(2, i => approve_at(head(), ids[i], 10).status())
+    seen = ids.map(id => look_at(id))
+    statuses = tasks.map_index(2, i => approve(head(), ids[i], seen[i]).status())
     expect statuses.sorted() == [200, 409]
     loser = if statuses[0] == 409 { ids[0] } else { ids[1] }
     expect head().get("/changes/{loser}").json_at("effect.harmed_beams") == `["cooling"]`
@@ -375,8 +381,9 @@ test "a change is either withdrawn or approved, when both are tried at once" {
     ann = add_student("ann")
     record_rubidium_lab(ann)
     id = ask(ann, [set_shift("common", 80_100)]).int_at("id")
+    seen = look_at(id)
     statuses = tasks.map_index(2, i => {
-      if i == 0 { return approve_at(head(), id, 10).status() }
+      if i == 0 { return approve(head(), id, seen).status() }
       ann.post("/changes/{id}/withdraw", "").status()
     })
 
@@ -390,8 +397,9 @@ test "a protected beam that's recorded during an approval is never moved by it" 
     ann = add_student("ann")
     _ = record(ann, laser("master", 0))
     id = ask(ann, [:replace(WholePart { part: laser("master", 1_000) })]).int_at("id")
+    seen = look_at(id)
     replies = simulate(only: [], () => tasks.map_index(2, i => {
-      if i == 0 { approve_at(head(), id, 1) } else { record(ann, endpoint("probe", "master", 0)) }
+      if i == 0 { approve(head(), id, seen) } else { record(ann, endpoint("probe", "master", 0)) }
     }))
 
     // Either the beam came first and the approval is stale, or it came after the laser had moved.
@@ -406,8 +414,9 @@ test "a reader sees the lab before an approval or after it, with that lab's revi
     _ = record(head(), laser("master", 0))
     _ = record(head(), endpoint("probe", "master", 0))
     id = ask(head(), [:replace(WholePart { part: laser("master", 100) })]).int_at("id")
+    seen = look_at(id)
     replies = simulate(only: [], () => tasks.map_index(3, i => {
-      if i == 0 { approve_at(head(), id, 2) } else { head().get("/beams/probe") }
+      if i == 0 { approve(head(), id, seen) } else { head().get("/beams/probe") }
     }))
 
     expect replies[0].status() == 200
@@ -421,8 +430,8 @@ test "an approval that's repeated with its key is applied once" {
   with_server(() => {
     record_rubidium_lab(head())
     id = ask(head(), [set_shift("common", 80_100)]).int_at("id")
-    retrying = head().with_header("idempotency-key", "one-approval")
-    for _ in 0..2 { expect approve_at(retrying, id, 10).int_at("revision") == 11 }
+    (retrying, seen) = (head().with_header("idempotency-key", "one-approval"), look_at(id))
+    for _ in 0..2 { expect approve(retrying, id, seen).int_at("revision") == 11 }
     expect head().get("/parts").int_at("revision") == 11
   })
 }
@@ -433,7 +442,8 @@ test "an approval is saved whole or not at all, whatever fails" {
     _ = record(head(), laser("master", 0))
     _ = record(head(), endpoint("probe", "master", 0))
     id = ask(head(), [:replace(WholePart { part: laser("master", 100) })]).int_at("id")
-    _ = simulate(() => approve_at(head(), id, 2))
+    seen = look_at(id)
+    _ = simulate(() => approve(head(), id, seen))
 
     expect becomes_true(1m, () => head().get("/beams").end is :status(200))
     status = head().get("/changes/{id}").text_at("change.status")
@@ -551,7 +561,7 @@ type Action = record(u8) | ask(u8) | look(u8) | approve(u8) | reject(u8) | withd
 type Actions = List<Action> where it.size <= 12
 
 // What the head read of a change, and the parts that the lab then had.
-data Reading { revision: Int, effect: Text?, parts: List<Part> }
+data Reading { given: Seen, effect: Text?, parts: List<Part> }
 data ModelChange { steps: List<Edit>, seen: Reading, is_pending: Bool = true }
 
 data Model {
@@ -564,7 +574,7 @@ data Model {
 fn Model.read(self, at: Size) -> Reading {
   review = head().get("/changes/{at + 1}")
   effect = if review.contains(`"obstacle"`) { none } else { some(review.json_at("effect")) }
-  Reading { revision: review.int_at("revision"), effect, parts: @parts }
+  Reading { given: seen_in(review), effect, parts: @parts }
 }
 
 fn Model.act(edit self, student: TestClient, action: Action) {
@@ -606,7 +616,7 @@ fn Model.close(edit self, client: TestClient, at: Size, verb: Str) {
 // The lab that approving the change leads to, or none if that's refused.
 fn Model.outcome(self, change: ModelChange) -> List<Part>? {
   ModelChange { steps, seen, is_pending } = change
-  if not is_pending or seen.revision < @last_approval or seen.effect is none { return none }
+  if not is_pending or seen.given.revision < @last_approval or seen.effect is none { return none }
 
   after = try model.allowed(@parts, steps)
   changes_unseen_beam = model.endpoints(@parts).any(one => {
@@ -621,13 +631,13 @@ fn Model.outcome(self, change: ModelChange) -> List<Part>? {
 
 fn Model.approve(edit self, at: Size) {
   (seen, after, beams) = (copy @changes[at].seen, @outcome(@changes[at]), listed_beams())
-  expect approve_at(head(), at + 1, seen.revision).status() == if after is none { 409 } else { 200 }
+  expect approve(head(), at + 1, seen.given).status() == if after is none { 409 } else { 200 }
   (@parts, @revision) = (after else return, @revision + 1)
   @last_approval = @revision
   @changes[at].is_pending = false
 
   kept = head().get("/changes/{at + 1}")
-  expect kept.int_at("revision") == seen.revision and kept.json_at("effect") == seen.effect
+  expect kept.int_at("revision") == seen.given.revision and kept.json_at("effect") == seen.effect
 
   // The beams are now just those that the head was shown, and those recorded since, as they were.
   effect = json.decode<Effect>(kept.json_at("effect"))
@@ -717,18 +727,21 @@ test "no route lets a stranger in, or a student do a head's work" {
   access_test.run(with_server, set_up_student, [:shared("/*")], read_rows: test_db.rows)
 }
 
-// Each of these works for account 2, a head who has asked for change 1 in an empty lab.
+// Each of these works for account 2, a head who has asked for change 1 in an empty lab, once
+// `fill_in` has given it what they read of that change.
 const every_write: List<(Text, Text, Text)> = [
   ("POST", "/parts", `{"kind":"laser","name":"late","power_mw":1,"reference_khz":0}`),
   ("POST", "/changes", json.object().put("reason", "late").put("edits", new_laser()).finish()),
   ("POST", "/changes/1/withdraw", `{ }`),
   ("POST", "/changes/1/reject", `{ }`),
-  ("POST", "/changes/1/approve", `{"revision":0}`),
+  ("POST", "/changes/1/approve", "SEEN"),
   ("POST", "/accounts", `{"name":"a friend","role":"head"}`),
   ("POST", "/accounts/2/token", `{ }`),
   ("POST", "/accounts/3/token", `{ }`),
   ("DELETE", "/accounts/3/token", `{ }`),
 ]
+
+fn fill_in(body: Str) -> Text { body.replace("SEEN", json.encode(look_at(1))) }
 
 fn new_laser() -> List<Edit> { [:add(WholePart { part: laser("new", 0) })] }
 
@@ -754,11 +767,12 @@ fn keep_lab_busy(time: Duration) {
 
 test "once a token has been ended or replaced, nothing more is saved by it" {
   set_time_limit(5m)
-  (method, path, body) = every_write[each(0..every_write.size)]
+  (method, path, blank) = every_write[each(0..every_write.size)]
   (holdup, ending) = (each(Holdup.all), each("DELETE", "POST"))
   with_server(() => {
     (eve, _) = (add_account("eve", :head), add_student("ann"))
     _ = ask(eve, new_laser())
+    body = fill_in(blank)
     sender = if holdup == :slow_body { eve.with_slow_body(500ms) } else { eve }
     (_, status, rows_when_ended) = tasks.all(
       () => if holdup == :busy_lab { keep_lab_busy(500ms) },
@@ -903,12 +917,12 @@ test "on every route, a body over 64 KiB gets 413 from whoever may call it, and 
 
 test "every write is refused at one byte over 64 KiB, and done at 64 KiB" {
   set_time_limit(5m)
-  (method, path, body) = every_write[each(0..every_write.size)]
+  (method, path, blank) = every_write[each(0..every_write.size)]
   framing = each(Framing.all)
   with_server(() => {
     (eve, _) = (token_of_new_account("eve", :head), add_student("ann"))
     _ = ask(with_token("eve", eve), new_laser())
-    rows = stored_rows()
+    (rows, body) = (stored_rows(), fill_in(blank))
     expect send_framed(eve, method, path, body.pad_end(65_537), framing) == too_large
     expect stored_rows() == rows
     expect send_framed(eve, method, path, body.pad_end(65_536), framing).starts_with("20")
@@ -1301,10 +1315,10 @@ test "plans are refused as proposals are, and a beam with no knob has none" {
 
 // ## Approving while students record parts
 
-// This is at revision 4, and change 1 would move mot by 500.
+// This is at revision 4, and the head has read change 1, which would move mot by 500.
 //
 // master - cube -1- mot-aom (twice) - mot
-fn set_up_mot_lab(student: TestClient) {
+fn set_up_mot_lab(student: TestClient) -> Seen {
   for part in [
     laser("master", 0),
     splitter("cube", "master", [0.4, 0.3, 0.3]),
@@ -1315,6 +1329,7 @@ fn set_up_mot_lab(student: TestClient) {
   }
 
   expect ask(student, [set_shift("mot-aom", 80_250)]).int_at("id") == 1
+  look_at(1)
 }
 
 // The parts that the lab had at each of these revisions, in order, if it can look back that far.
@@ -1335,9 +1350,9 @@ fn listed_parts() -> List<Part> {
 
 test "the lab can be read as it was at each revision since the last approval, and at no other" {
   with_server(() => {
-    set_up_mot_lab(head())
+    seen = set_up_mot_lab(head())
     expect parts_at([-1, 0, 1]) == [none, some([]), some([laser("master", 0)])]
-    expect review_and_approve(1).status() == 200
+    expect approve(head(), 1, seen).status() == 200
 
     // The last of these moves the one before it to the front of the list.
     var listed: List<List<Part>?> = [listed_parts()]
@@ -1353,18 +1368,18 @@ test "the lab can be read as it was at each revision since the last approval, an
 
 fn code_in(reply: Reply) -> Text { "{reply.status()} {reply.text_at("code")}" }
 
-fn expect_refusal(id: Int, revision: Int, code: Str) {
+fn expect_refusal(id: Int, seen: Seen, code: Str) {
   rows = stored_rows()
-  expect code_in(approve_at(head(), id, revision)) == "409 {code}"
+  expect code_in(approve(head(), id, seen)) == "409 {code}"
   expect stored_rows() == rows
 }
 
 test "an approval stands though a laser has been recorded since, and keeps that laser" {
   with_server(() => {
     ann = add_student("ann")
-    set_up_mot_lab(ann)
+    seen = set_up_mot_lab(ann)
     _ = record(ann, laser("spare", 0))
-    expect answer_in(approve_at(head(), 1, 4)) == `200 {"revision":6}`
+    expect answer_in(approve(head(), 1, seen)) == `200 {"revision":6}`
     expect khz_of("mot") == 160_500 and listed_parts().has(laser("spare", 0))
 
     kept = head().get("/changes/1")
@@ -1375,11 +1390,11 @@ test "an approval stands though a laser has been recorded since, and keeps that 
 test "an approval keeps the effect that the head read, without a beam that was recorded since" {
   with_server(() => {
     ann = add_student("ann")
-    set_up_mot_lab(ann)
+    seen = set_up_mot_lab(ann)
     shown = head().get("/changes/1")
     _ = record(ann, shifter("image-aom", "cube", 80_000, output: 2))
     _ = record(ann, endpoint("image", "image-aom", 80_000, tolerance_khz: 200))
-    expect answer_in(approve_at(head(), 1, 4)) == `200 {"revision":7}`
+    expect answer_in(approve(head(), 1, seen)) == `200 {"revision":7}`
     expect (khz_of("mot"), khz_of("image")) == (160_500, 80_000)
 
     kept = head().get("/changes/1")
@@ -1391,7 +1406,7 @@ test "an approval keeps the effect that the head read, without a beam that was r
 test "an approval stands over many students' parts, and a restart" {
   with_server(() => {
     students = [add_student("ann"), add_student("bo")]
-    set_up_mot_lab(students[0])
+    seen = set_up_mot_lab(students[0])
     _ = tasks.map_index(2, i => {
       for n in 0..25 {
         expect record(students[i], laser("spare-{i}-{n}", 0)).status() == 201
@@ -1400,7 +1415,7 @@ test "an approval stands over many students' parts, and a restart" {
 
     kill()
     start([])
-    expect answer_in(approve_at(head(), 1, 4)) == `200 {"revision":55}`
+    expect answer_in(approve(head(), 1, seen)) == `200 {"revision":55}`
     expect listed_parts().size == 54
   })
 }
@@ -1408,58 +1423,60 @@ test "an approval stands over many students' parts, and a restart" {
 test "a revision from before another approval is stale, and one from after it isn't" {
   with_server(() => {
     ann = add_student("ann")
-    set_up_mot_lab(ann)
+    before = set_up_mot_lab(ann)
     _ = ask(ann, [set_target("mot", 160_100)])
-    expect approve_at(head(), 2, 4).status() == 200
-    expect head().get("/changes/1").int_at("revision") == 5
+    expect review_and_approve(2).status() == 200
+    after = look_at(1)
+    expect after.revision == 5
     _ = record(ann, laser("spare", 0))
 
-    expect_refusal(1, 4, "stale_revision")
-    expect answer_in(approve_at(head(), 1, 5)) == `200 {"revision":7}`
+    expect_refusal(1, before, "stale_revision")
+    expect answer_in(approve(head(), 1, after)) == `200 {"revision":7}`
   })
 }
 
 test "an approval that changed nothing, or only added a part, still makes a revision stale" {
   step = each(set_target("mot", 160_000), adding(laser("new", 0)), removing("spare"))
   with_server(() => {
-    set_up_mot_lab(head())
+    first = set_up_mot_lab(head())
     _ = record(head(), laser("spare", 0))
+    second = look_at(1)
     expect review_and_approve(ask(head(), [step]).int_at("id")).status() == 200
     _ = record(head(), laser("other", 0))
-    for revision in [4, 5] { expect_refusal(1, revision, "stale_revision") }
+    for seen in [first, second] { expect_refusal(1, seen, "stale_revision") }
   })
 }
 
 test "a revision that the lab never had is stale, and a change that's dropped doesn't count" {
   verb = each("reject", "withdraw")
   with_server(() => {
-    set_up_mot_lab(add_student("ann"))
+    seen = set_up_mot_lab(add_student("ann"))
     _ = record(head(), laser("spare", 0))
     _ = ask(head(), [set_target("mot", 160_100)])
     expect head().post("/changes/2/{verb}", "").status() == 204
 
     for revision in [6, -1, Int.min_value(), Int.max_value()] {
-      expect_refusal(1, revision, "stale_revision")
+      expect_refusal(1, seen.at(revision), "stale_revision")
     }
 
-    expect answer_in(approve_at(head(), 1, 4)) == `200 {"revision":6}`
-    expect_refusal(1, 4, "already_decided")
+    expect answer_in(approve(head(), 1, seen)) == `200 {"revision":6}`
+    expect_refusal(1, seen, "already_decided")
   })
 }
 
 test "an approval never takes the place of a part that was recorded since" {
   with_server(() => {
     ann = add_student("ann")
-    set_up_mot_lab(ann)
-    _ = ask(ann, [adding(laser("spare", 1))])
+    _ = set_up_mot_lab(ann)
+    seen = look_at(ask(ann, [adding(laser("spare", 1))]).int_at("id"))
     _ = record(ann, laser("spare", 2))
-    expect refusal_in(approve_at(head(), 2, 4)) == "409 name_taken spare"
+    expect refusal_in(approve(head(), 2, seen)) == "409 name_taken spare"
     expect head().get("/changes/2").text_at("change.status") == "pending"
     expect head().get("/parts").int_at("revision") == 5
 
     // At revision 4 this had nothing to remove, so the head can't have read its effect.
     _ = ask(ann, [removing("spare")])
-    expect_refusal(3, 4, "stale_revision")
+    expect_refusal(3, look_at(3).at(4), "stale_revision")
   })
 }
 
@@ -1471,11 +1488,12 @@ test "a new beam that the change would move has to be read, and one that it woul
   )
 
   with_server(() => {
-    set_up_mot_lab(head())
+    first = set_up_mot_lab(head())
     _ = record(head(), tied("follower", "mot-aom", 0))
+    second = look_at(1)
     _ = record(head(), endpoint("probe", "follower", 160_000, 1, "bec", tolerance_khz, protected))
-    for revision in [4, 5] { expect_refusal(1, revision, code) }
-    expect approve_at(head(), 1, 6).status() == if code == "harms_protected" { 409 } else { 200 }
+    for seen in [first, second] { expect_refusal(1, seen, code) }
+    expect review_and_approve(1).status() == if code == "harms_protected" { 409 } else { 200 }
   })
 }
 
@@ -1483,10 +1501,10 @@ test "the effect that's kept has its beams in the order that the head read" {
   with_server(() => {
     record_rubidium_lab(head())
     _ = ask(head(), [set_shift("common", 80_100)])
-    shown = head().get("/changes/1").json_at("effect")
+    (seen, shown) = (look_at(1), head().get("/changes/1").json_at("effect"))
     _ = record(head(), tied("a-tie", "repump", 0))
     expect head().get("/changes/1").json_at("effect") != shown
-    expect approve_at(head(), 1, 10).status() == 200
+    expect approve(head(), 1, seen).status() == 200
     expect head().get("/changes/1").json_at("effect") == shown
   })
 }
@@ -1495,11 +1513,12 @@ test "when parts are recorded as two changes are approved, one is approved and n
   set_time_limit(5m)
   with_server(() => {
     students = [add_student("ann"), add_student("bo")]
-    set_up_mot_lab(students[0])
+    _ = set_up_mot_lab(students[0])
     _ = ask(students[1], [set_target("mot", 160_100)])
+    seen = [look_at(1), look_at(2)]
     statuses = simulate(only: [], () => tasks.map_index(4, i => {
       if i < 2 { return record(students[i], laser("spare{i}", 0)).status() }
-      approve_at(head(), i - 1, 4).status()
+      approve(head(), i - 1, seen[i - 2]).status()
     }))
 
     expect (statuses, khz_of("mot")) is ([201, 201, 200, 409], 160_500)
@@ -1523,10 +1542,12 @@ test "a stored lab's last revision stands, and a write by an older build makes i
         """,
     ],
     () => {
+      first = look_at(1)
       expect record(head(), laser("spare", 0)).int_at("revision") == 8
-      expect_refusal(1, 6, "stale_revision")
+      second = look_at(1)
+      expect_refusal(1, first.at(6), "stale_revision")
       if not older_build_writes {
-        expect answer_in(approve_at(head(), 1, 7)) == `200 {"revision":9}`
+        expect answer_in(approve(head(), 1, first)) == `200 {"revision":9}`
         expect listed_parts() == [laser("spare", 0)]
         return
       }
@@ -1535,8 +1556,8 @@ test "a stored lab's last revision stands, and a write by an older build makes i
         db.transaction(tx => tx.execute("update lab set revision = 9"))
       }
 
-      for revision in [7, 8] { expect_refusal(1, revision, "stale_revision") }
-      expect approve_at(head(), 1, 9).status() == 200
+      for seen in [first, second] { expect_refusal(1, seen, "stale_revision") }
+      expect review_and_approve(1).status() == 200
     },
   )
 }
