@@ -18,8 +18,8 @@ import ./effect { Effect }
 import ./model
 import ./part { Name, Part }
 import ./samples {
-  cooler_parts, set_offset, cooling_khz, endpoint, imaging_khz, laser, loss, master_khz, ranged_tie,
-  rubidium_parts, set_shift, set_target, shifter, splitter, tied,
+  cooler_parts, set_offset, cooling_khz, endpoint, imaging_khz, laser, loss, master_khz,
+  pickoff_parts, ranged_tie, rubidium_parts, set_shift, set_target, shifter, splitter, tied,
 }
 
 with scenarios
@@ -287,9 +287,13 @@ test "an author has at most 100 pending changes" {
 }
 
 // What a head takes from reading a change, to approve it with.
-data Seen is Json { revision: Int }
+data Seen is Json { revision: Int, receipt: Text? }
 
-fn seen_in(review: Reply) -> Seen { Seen { revision: review.int_at("revision") } }
+fn seen_in(review: Reply) -> Seen {
+  receipt = if review.contains(`"receipt"`) { some(review.text_at("receipt")) } else { none }
+  Seen { revision: review.int_at("revision"), receipt }
+}
+
 fn look_at(id: Int) -> Seen { seen_in(head().get("/changes/{id}")) }
 fn Seen.at(self, revision: Int) -> Seen { Seen { ..self, revision } }
 
@@ -1366,11 +1370,10 @@ test "the lab can be read as it was at each revision since the last approval, an
   })
 }
 
-fn code_in(reply: Reply) -> Text { "{reply.status()} {reply.text_at("code")}" }
-
 fn expect_refusal(id: Int, seen: Seen, code: Str) {
   rows = stored_rows()
-  expect code_in(approve(head(), id, seen)) == "409 {code}"
+  reply = approve(head(), id, seen)
+  expect reply.status() == 409 and reply.text_at("code") == code
   expect stored_rows() == rows
 }
 
@@ -1560,4 +1563,42 @@ test "a stored lab's last revision stands, and a write by an older build makes i
       expect review_and_approve(1).status() == 200
     },
   )
+}
+
+// ## Receipts
+
+// This is at revision 7.
+fn record_pickoff_lab() {
+  for part in pickoff_parts() { expect record(head(), part).status() == 201 }
+}
+
+test "a head who mistypes the id approves nothing" {
+  with_server(() => {
+    record_pickoff_lab()
+    seen = look_at(ask(head(), [set_shift("aom", 80_250)]).int_at("id"))
+    _ = ask(head(), [removing("mot")])
+
+    expect_refusal(2, seen, "wrong_receipt")
+    unsigned = head().post("/changes/2/approve", `{"revision":7}`)
+    expect unsigned.status() == 400 and unsigned.text_at("field") == "receipt"
+    expect head().get("/changes?status=pending").int_at("items.size") == 2
+    expect head().get("/parts").int_at("revision") == 7
+
+    expect answer_in(approve(head(), 1, seen)) == `200 {"revision":8}`
+    expect_refusal(1, seen, "already_decided")
+  })
+}
+
+test "a receipt is good for its own revision alone, even after a restart" {
+  with_server(() => {
+    record_pickoff_lab()
+    seen = look_at(ask(head(), [set_shift("aom", 80_250)]).int_at("id"))
+    _ = record(add_student("ann"), laser("spare", 0))
+    kill()
+    start([])
+
+    expect_refusal(1, seen.at(9), "stale_revision")
+    expect_refusal(1, seen.at(8), "wrong_receipt")
+    expect answer_in(approve(head(), 1, seen)) == `200 {"revision":9}`
+  })
 }

@@ -120,3 +120,19 @@ pub fn cooler_parts() -> List<Part> {
     endpoint("repump", "repumper", 6_540_000, tolerance_khz: 3_000),
   ]
 }
+
+// Both beams are protected, and exactly on their targets. The cube's third output is free.
+//
+// master - cube -1- aom (twice) - mot
+//               -2- pickoff ~ rep - repump
+pub fn pickoff_parts() -> List<Part> {
+  [
+    laser("master", 0, power_mw: 200),
+    splitter("cube", "master", [0.5, 0.25, 0.25]),
+    shifter("aom", "cube", 80_000, passes: 2, efficiency: 0.8),
+    endpoint("mot", "aom", 160_000, tolerance_khz: 1_000),
+    loss("pickoff", "cube", 0.5, output: 2),
+    tied("rep", "pickoff", 6_568_000, power_mw: 80),
+    endpoint("repump", "rep", 6_568_000, experiment: "tweezers", tolerance_khz: 3_000),
+  ]
+}
