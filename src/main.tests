@@ -1602,3 +1602,32 @@ test "a receipt is good for its own revision alone, even after a restart" {
     expect answer_in(approve(head(), 1, seen)) == `200 {"revision":9}`
   })
 }
+
+// One of three changes, at one of three revisions.
+type Third = Int where 0 <= it <= 2
+data Sighting { change: Third, revision: Third }
+
+test "what was read of one change at one revision approves that, and nothing else" (
+  own: Sighting,
+  are_alike: Bool,
+) {
+  set_time_limit(5m)
+  with_server(() => {
+    for n in 0..3 {
+      _ = ask(head(), [adding(laser("new", if are_alike { 0 } else { n }))])
+    }
+
+    var read = Map<Sighting, Seen>()
+    for revision in 0..3 {
+      for change in 0..3 { read[Sighting { change, revision }] = look_at(change + 1) }
+      _ = record(head(), laser("spare{revision}", 0))
+    }
+
+    seen = read.get(own) else panic("each was read")
+    for other in read.keys().filter(other => other != own) {
+      expect_refusal(other.change + 1, seen.at(other.revision), "wrong_receipt")
+    }
+
+    expect approve(head(), own.change + 1, seen).status() == 200
+  })
+}
