@@ -19,6 +19,7 @@
 13. Recording a part that has nothing to do with a change never makes the head look at that change again.
 14. An approval loses no part that was recorded in the meantime.
 15. An approval that's refused changes nothing, and a pending change stays pending.
+16. An approval applies only the change that the head read.
 
 ## Other rules
 - One server is one lab. Everyone with an account sees all of it, and anyone may record a part for any experiment.
@@ -30,7 +31,7 @@
 - A change may remove a protected beam, widen its tolerance or move its target along with it. Each of those is shown in the effect, for the lab head to judge.
 - A beam's name is new if no beam had it before the change, even if another kind of part did.
 - A change that doesn't fit the lab, or would harm a protected beam, is refused when it's asked for. It can't be edited afterward, only withdrawn.
-- An approval may give any revision since the last approval, even one from before its change was asked for. The change then keeps the effect that a preview had at that revision.
+- A receipt guards against a slip, and not against a head who makes one up. Anyone who reads a pending change gets the same one, even if the change has an obstacle. A decided change has none.
 - A part has to do with a change only if it stops the edits from fitting, is what makes them fit, or is a beam whose frequency or power they'd change. So a new shifter or tie behind the change doesn't hold it up until there's a beam behind that.
 - An approval that would harm a protected beam which was recorded since gets `harms_protected`, as asking would, and not `stale_revision`.
 - A revision from before a part that an older build recorded is stale.

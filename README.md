@@ -24,13 +24,13 @@ She records a laser, a double-pass shifter and a beam, and asks how to move the 
       "target_khz": 384230160000, "tolerance_khz": 500, "protected": true}'
     as $ANN '/beams/cooling/proposals?target_khz=384230166000'
 
-She asks for the proposal's `edits`. The head looks at their effect, and approves with the `revision` that came with it:
+She asks for the proposal's `edits`. The head looks at their effect, and approves with the `revision` and the `receipt` that came with it:
 
     as $ANN /changes --json '{"reason": "Less detuning", "edits": [
       {"op": "set_shift", "shifter": "aom", "shift_khz": 83000},
       {"op": "set_target", "beam": "cooling", "target_khz": 384230166000}]}'
     as $ADMIN_TOKEN /changes/1
-    as $ADMIN_TOKEN /changes/1/approve --json '{"revision": 3}'
+    as $ADMIN_TOKEN /changes/1/approve --json '{"revision": 3, "receipt": "PASTE IT HERE"}'
     as $ANN /beams
 
 ## Parts
@@ -61,9 +61,9 @@ Every route but `GET /healthz` needs a bearer token.
 | `GET /beams/:name/plans?target_khz=` | Any account | The plans that would retune it while other knobs hold the other beams still, as below. With no target, it uses the beam's own |
 | `POST /previews` | Any account | The effect that `{"edits"}` would have. It saves nothing |
 | `POST /changes` | Any account | Asks for `{"reason", "edits"}` |
-| `GET /changes?status=`, `GET /changes/:id` | Any account | Lists changes, or shows one. A pending one has the effect that it would have now, and an approved one the effect that it had |
+| `GET /changes?status=`, `GET /changes/:id` | Any account | Lists changes, or shows one. A pending one has a `receipt` and the effect that it would have now, and an approved one the effect that it had |
 | `POST /changes/:id/withdraw` | Its author | Drops a pending change |
-| `POST /changes/:id/approve` | A head | Applies it, if the effect that came with `{"revision"}` still holds, as below, and no protected beam is harmed |
+| `POST /changes/:id/approve` | A head | Applies it, if the effect that came with `{"revision", "receipt"}` still holds, as below, and no protected beam is harmed |
 | `POST /changes/:id/reject` | A head | Turns it down |
 | `GET /accounts`, `POST /accounts` | A head | Lists accounts, or adds a `student` or a `head` |
 | `POST` or `DELETE /accounts/:id/token` | A head | Replaces or ends an account's token. Account 1 gets a 409, since its only token is the setting `ADMIN_TOKEN` |
@@ -80,13 +80,16 @@ A lab holds 1,000 parts, a request 64 KiB, and an author 100 pending changes. A 
 
 ## Approving
 
-An approval gives the `revision` that came with the effect which the head read. Parts may have been recorded since. The change is applied to the lab as it now stands, and the reply has the new revision. From then on, `GET /changes/:id` shows the head's revision and the effect that came with it.
+An approval gives the `revision` and the `receipt` that came with the effect which the head read. A receipt is a short text that's good only for that change and that revision, on any server and after a restart. It isn't secret. An approval with none gets 400, with the `field` `receipt`.
+
+Parts may have been recorded since the head looked. The change is applied to the lab as it now stands, and the reply has the new revision. From then on, `GET /changes/:id` shows the head's revision and the effect that came with it.
 
 An approval of a pending change is refused with the first of these 409s that applies, and then changes nothing:
 
 1. `stale_revision`, if another change has been approved since that revision, or the lab never had it. A revision from before a part that an older build recorded is stale too.
-2. What asking for the edits would get now, such as `name_taken` or `harms_protected`.
-3. `stale_revision`, if it would change the frequency or the power of a beam that was recorded since, which the head hasn't seen. A revision at which the edits didn't fit, and had no effect to show, is stale too.
+2. `wrong_receipt`, if the receipt isn't the one for this change at that revision.
+3. What asking for the edits would get now, such as `name_taken` or `harms_protected`.
+4. `stale_revision`, if it would change the frequency or the power of a beam that was recorded since, which the head hasn't seen. A revision at which the edits didn't fit, and had no effect to show, is stale too.
 
 ## Plans
 

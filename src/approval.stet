@@ -1,4 +1,5 @@
-// Whether an approval stands, though parts may have been recorded since the head read its effect.
+// Whether an approval is of the change that the head read, and stands though parts may have been
+// recorded since.
 part proofs/standing
 
 import ./beam
@@ -7,6 +8,17 @@ import ./effect { Effect }
 import ./lab { Lab, includes, more_parts_give_same_light }
 import ./part { Name }
 import ./refusal { Refusal }
+
+// It comes with a pending change, and an approval gives it back. The time tells apart two changes
+// that had one id, as they may after a backup is restored.
+pub fn receipt(id: Int, asked_at: Moment, revision: Int) -> Text {
+  "{id}.{revision}.{asked_at.micros()}"
+}
+
+// No two changes, and no two revisions of one, have the same receipt.
+pub proof fn receipts_differ(a: (Int, Moment, Int), b: (Int, Moment, Int)) {
+  claim if receipt(a.0, a.1, a.2) == receipt(b.0, b.1, b.2) { a == b }
+}
 
 // The head has to read the effect again.
 pub data Stale {}

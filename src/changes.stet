@@ -44,6 +44,8 @@ data Summary is Json, Row {
   decided_at: Moment?,
 }
 
+fn Summary.receipt_at(self, revision: Int) -> Text { approval.receipt(@id, @asked_at, revision) }
+
 // A list that's stored as JSON needs a type of its own.
 type StoredEdits = distinct List<Edit>
 StoredEdits is Json { is_saved = true }
@@ -100,12 +102,14 @@ fn list_changes(
   db.page<Summary>(rows, "id desc", paging.page())
 }
 
-// A pending change has the effect that it would have on the lab at `revision`, or the `obstacle`
-// that its edits now meet. An approved one has those that the head saw.
+// A pending change has a `receipt`, and the effect that it would have on the lab at `revision` or
+// the `obstacle` that it now meets. An approved one has the revision and the effect that the head
+// saw.
 data Review is Json {
   change: Summary,
   edits: List<Edit>,
   revision: Int? = none,
+  receipt: Text? = none,
   effect: Effect? = none,
   obstacle: Explanation? = none,
 }
@@ -127,6 +131,7 @@ fn show_change(member: Member, edit tx: Tx, id: Int) -> Review {
   claim if succeeds and result.change.status == :pending {
     any lab_store.load(_) returned stored {
       result.revision == stored.revision
+        and result.receipt == result.change.receipt_at(stored.revision)
         and if edits.apply(stored.lab, result.edits) returns after {
           result.effect == effect.between(stored.lab, after)
         } else {
@@ -142,11 +147,12 @@ fn show_change(member: Member, edit tx: Tx, id: Int) -> Review {
   }
 
   lab_store.Stored { revision, lab } = lab_store.load(edit tx)
+  receipt = change.summary.receipt_at(revision)
   after = change.apply_to(lab) catch Refusal(why) {
-    return Review { ..review, revision, obstacle: why.explain() }
+    return Review { ..review, revision, receipt, obstacle: why.explain() }
   }
 
-  Review { ..review, revision, effect: effect.between(lab, after) }
+  Review { ..review, revision, receipt, effect: effect.between(lab, after) }
 }
 
 fn find_change(edit tx: Tx, member: Member, id: Int) -> Change {
@@ -166,8 +172,8 @@ fn reject(head: WritingHead, edit tx: Tx, id: Int) {
   close(edit tx, access.changes_to_decide(head), id, :rejected, by: head.account_id)
 }
 
-// The revision that came with the effect which the head has seen.
-data Approval is Json { revision: Int }
+// What came with the effect which the head has seen.
+data Approval is Json { revision: Int, receipt: Text }
 data Approved is Json { revision: Int }
 
 // A change's edits are fixed, so the lab at that revision gives the effect that the head read.
@@ -175,6 +181,13 @@ fn approve(head: WritingHead, edit tx: Tx, id: Int, given: Approval) -> Approved
   claim before lab_store.replace(_, _, current, _) {
     any lab_store.look_back(_, from, revision) returned some(_) {
       from == current and revision == given.revision
+    }
+  }
+
+  // The head has read this very change, at that revision.
+  claim before lab_store.replace(_, _, _, _) {
+    any lock_pending(_, _, asked) returned change {
+      asked == id and given.receipt == change.summary.receipt_at(given.revision)
     }
   }
 
@@ -212,6 +225,10 @@ fn approve(head: WritingHead, edit tx: Tx, id: Int, given: Approval) -> Approved
   locked = lab_store.lock(edit tx)
   change = lock_pending(edit tx, access.changes_to_decide(head), id)
   seen = lab_store.look_back(edit tx, locked, given.revision) else fail stale_revision()
+  if given.receipt != change.summary.receipt_at(given.revision) {
+    fail error.conflict("That receipt is for another change or revision.", code: "wrong_receipt")
+  }
+
   Outcome { after, shown } = approval.judge(seen, locked.lab, change.edits.value.value) catch e {
     match e {
       Refusal(why) => fail why.error()

@@ -12,6 +12,8 @@
 //   would alone. See the claims on `plan.advise`, and proofs/following_a_plan.stet.
 // - A shifter or a tie is left outside its range. Their types, in part.stet, rule that out.
 // - An approval spoils a protected beam, even under a new name. `lab_store.replace` refuses that.
+// - A change is approved that no head read. `changes.approve` needs the receipt that came with it,
+//   and `approval.receipt` gives no two changes or revisions the same one.
 // - A beam changes in a way that no head saw. Only `changes.approve` replaces parts, and only if
 //   `approval.judge` finds that the effect at the head's revision has every beam that would change.
 //   The claims on `effect.between` say that what's shown is true, and those on `edits.apply`,

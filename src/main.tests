@@ -287,11 +287,10 @@ test "an author has at most 100 pending changes" {
 }
 
 // What a head takes from reading a change, to approve it with.
-data Seen is Json { revision: Int, receipt: Text? }
+data Seen is Json { revision: Int, receipt: Text }
 
 fn seen_in(review: Reply) -> Seen {
-  receipt = if review.contains(`"receipt"`) { some(review.text_at("receipt")) } else { none }
-  Seen { revision: review.int_at("revision"), receipt }
+  Seen { revision: review.int_at("revision"), receipt: review.text_at("receipt") }
 }
 
 fn look_at(id: Int) -> Seen { seen_in(head().get("/changes/{id}")) }
@@ -1477,9 +1476,15 @@ test "an approval never takes the place of a part that was recorded since" {
     expect head().get("/changes/2").text_at("change.status") == "pending"
     expect head().get("/parts").int_at("revision") == 5
 
-    // At revision 4 this had nothing to remove, so the head can't have read its effect.
+    // At revision 4 this hadn't been asked for, so the head can't have read its effect.
     _ = ask(ann, [removing("spare")])
-    expect_refusal(3, look_at(3).at(4), "stale_revision")
+    expect_refusal(3, look_at(3).at(4), "wrong_receipt")
+
+    // Nor did they at revision 6, when it had nothing to remove.
+    expect review_and_approve(ask(ann, [removing("spare")]).int_at("id")).int_at("revision") == 6
+    blocked = look_at(3)
+    _ = record(ann, laser("spare", 3))
+    expect_refusal(3, blocked, "stale_revision")
   })
 }
 
@@ -1600,6 +1605,22 @@ test "a receipt is good for its own revision alone, even after a restart" {
     expect_refusal(1, seen.at(9), "stale_revision")
     expect_refusal(1, seen.at(8), "wrong_receipt")
     expect answer_in(approve(head(), 1, seen)) == `200 {"revision":9}`
+  })
+}
+
+test "a wrong receipt is refused after a decision or a stale revision, and before the edits" {
+  receipt: Text = each("", "1.7", "\u{0}")
+  with_server(() => {
+    record_pickoff_lab()
+    _ = ask(head(), [adding(laser("spare", 1))])
+    _ = record(head(), laser("spare", 2))
+    expect_refusal(1, look_at(1), "name_taken")
+    expect_refusal(1, Seen { revision: 8, receipt }, "wrong_receipt")
+    expect_refusal(1, Seen { revision: 9, receipt }, "stale_revision")
+
+    _ = head().post("/changes/1/reject", "")
+    expect_refusal(1, Seen { revision: 9, receipt }, "already_decided")
+    expect not head().get("/changes/1").contains(`"receipt"`)
   })
 }
 

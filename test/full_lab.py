@@ -74,15 +74,15 @@ def endpoint(n, kind, target_khz):
 def fill_and_try():
     khz = REFERENCE_KHZ + SHIFTERS * 16_000
     adds = [{"op": "add", "part": part} for part in trunk()]
-    for revision, at in enumerate(range(0, len(adds), 200)):
-        asked = timed("POST", "/changes", {"reason": "Set up", "edits": adds[at:at + 200]}, 201)
-        timed("POST", f"/changes/{asked['id']}/approve", {"revision": revision})
+    for at in range(0, len(adds), 200):
+        change(adds[at:at + 200])
 
     # The head reads these two before any beam is recorded. Only the second would move the beams.
     still, moving = [
         ask([{"op": "set_shift", "shifter": name("aom", 0), "shift_khz": shift_khz}])
         for shift_khz in [1_000, 1_001]
     ]
+    seen = {path: approval(json.loads(call("GET", path, copy=1))) for path in [still, moving]}
 
     def record_beam(n):
         call("POST", "/parts", endpoint(n, "beam", khz), 201, copy=n % 2)
@@ -94,8 +94,8 @@ def fill_and_try():
     assert len(listed["parts"]) == 1_000 and listed["revision"] == 3 + BEAMS
     one_more = {"kind": "laser", "name": "more", "power_mw": 1, "reference_khz": 0}
     assert timed("POST", "/parts", one_more, 409)["code"] == "lab_full"
-    assert timed("POST", f"{moving}/approve", {"revision": 3}, 409)["code"] == "stale_revision"
-    assert timed("POST", f"{still}/approve", {"revision": 3})["revision"] == 3 + BEAMS + 1
+    assert timed("POST", f"{moving}/approve", seen[moving], 409)["code"] == "stale_revision"
+    assert timed("POST", f"{still}/approve", seen[still])["revision"] == 3 + BEAMS + 1
 
     beams = timed("GET", "/beams")["beams"]
     assert [beam["frequency_khz"] for beam in beams] == [khz] * BEAMS
@@ -114,7 +114,7 @@ def fill_and_try():
     effect = timed("POST", "/previews", {"edits": edits})["effect"]
     assert [beam["moved_khz"] for beam in effect["changed_beams"]] == [160] * BEAMS
     path = f"/changes/{timed('POST', '/changes', {'reason': 'Retune', 'edits': edits}, 201)['id']}"
-    timed("POST", f"{path}/approve", {"revision": timed("GET", path)["revision"]})
+    timed("POST", f"{path}/approve", approval(timed("GET", path)))
     assert timed("GET", path)["effect"] == effect
     beams = json.loads(call("GET", "/beams", copy=1))["beams"]
     assert [beam["frequency_khz"] for beam in beams] == [khz + 160] * BEAMS
@@ -131,16 +131,20 @@ def fill_and_try():
     assert sorted(effect["harmed_beams"]) == [name("renamed", n) for n in range(RENAMED)]
     assert timed("POST", "/changes", renaming(0), 409)["part"] in effect["harmed_beams"]
     path = f"/changes/{timed('POST', '/changes', renaming(khz), 201)['id']}"
-    timed("POST", f"{path}/approve", {"revision": timed("GET", path)["revision"]})
+    timed("POST", f"{path}/approve", approval(timed("GET", path)))
 
 
 def ask(edits):
     return f"/changes/{timed('POST', '/changes', {'reason': 'Tests', 'edits': edits}, 201)['id']}"
 
 
+def approval(shown):
+    return {"revision": shown["revision"], "receipt": shown["receipt"]}
+
+
 def change(edits):
     path = ask(edits)
-    timed("POST", f"{path}/approve", {"revision": timed("GET", path)["revision"]})
+    timed("POST", f"{path}/approve", approval(timed("GET", path)))
 
 
 def empty_the_lab():
@@ -204,7 +208,7 @@ def rebuild_and_approve_late():
     shown = timed("GET", path)
     assert len(shown["effect"]["changed_beams"]) == MOST_BEAMS
     call("POST", "/parts", {**laser, "name": "spare"}, 201, copy=1)
-    timed("POST", f"{path}/approve", {"revision": shown["revision"]}, limit_s=2)
+    timed("POST", f"{path}/approve", approval(shown), limit_s=2)
 
     kept = timed("GET", path)
     assert (kept["revision"], kept["effect"]) == (shown["revision"], shown["effect"])
