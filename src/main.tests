@@ -16,7 +16,7 @@ import ./beam { Beam }
 import ./edits { Edit, Removal, WholePart }
 import ./effect { Effect }
 import ./model
-import ./part { Name, Part }
+import ./part { Fraction, Name, Part, Shares }
 import ./samples {
   cooler_parts, set_offset, cooling_khz, endpoint, imaging_khz, laser, loss, master_khz,
   pickoff_parts, ranged_tie, rubidium_parts, set_shift, set_target, shifter, splitter, tied,
@@ -1650,5 +1650,50 @@ test "what was read of one change at one revision approves that, and nothing els
     }
 
     expect approve(head(), own.change + 1, seen).status() == 200
+  })
+}
+
+// ## Ties that lose their light
+
+fn pickoff_passing(transmission: Fraction) -> Edit {
+  replacing(loss("pickoff", "cube", transmission, output: 2))
+}
+
+fn cube_sharing(shares: Shares) -> Edit { replacing(splitter("cube", "master", shares)) }
+
+test "the head is warned of a tie that would lose its light, and may approve all the same" {
+  with_server(() => {
+    record_pickoff_lab()
+    expect preview(head(), [pickoff_passing(0.000001)]).json_at("effect.dark_ties") == "[]"
+    expect preview(head(), [cube_sharing([0.5, 0, 0.25])]).json_at("effect.dark_ties") == `["rep"]`
+
+    _ = ask(head(), [pickoff_passing(0)])
+    shown = head().get("/changes/1")
+    expect shown.json_at("effect.dark_ties") == `["rep"]`
+    expect shown.json_at("effect.changed_beams") == "[]"
+    expect shown.json_at("effect.harmed_beams") == "[]"
+    expect approve(head(), 1, seen_in(shown)).status() == 200
+    expect head().get("/changes/1").json_at("effect") == shown.json_at("effect")
+    expect preview(head(), [set_shift("aom", 80_250)]).json_at("effect.dark_ties") == "[]"
+  })
+}
+
+test "an approval is stale if it would darken a tie that was recorded since" {
+  has_tie = each(true, false)
+  with_server(() => {
+    record_pickoff_lab()
+    _ = ask(head(), [cube_sharing([0.5, 0.25, 0])])
+    shown = head().get("/changes/1")
+    _ = record(head(), loss("tap", "cube", 0.5, output: 3))
+    if has_tie {
+      _ = record(head(), tied("probe", "tap", 0))
+      expect_refusal(1, seen_in(shown), "stale_revision")
+      expect head().get("/changes/1").json_at("effect.dark_ties") == `["probe"]`
+      expect answer_in(review_and_approve(1)) == `200 {"revision":10}`
+    } else {
+      expect answer_in(approve(head(), 1, seen_in(shown))) == `200 {"revision":9}`
+    }
+
+    expect shown.json_at("effect.dark_ties") == "[]"
   })
 }
