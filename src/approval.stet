@@ -55,6 +55,9 @@ pub fn judge(seen: Lab, now: Lab, steps: [Edit]) -> Outcome {
   claim if succeeds { result.shown.tells_of_each_beam(now, result.after) }
   claim if succeeds { keeps_new_parts(seen, now, result.after) }
 
+  // No tie loses its light unless the head was warned.
+  claim if succeeds { result.shown.warns_of_each_dark_tie(now, result.after) }
+
   // It's refused as asking would be just when asking would be.
   claim (fails Refusal(_))
     != (edits.apply(now, steps) returns next and effect.keeps_protected_beams(now, next))

@@ -1,7 +1,7 @@
 import ./beam
 import ./edits { Removal, WholePart }
 import ./model { Growths, Small }
-import ./part { Laser, Name, Part }
+import ./part { Laser, Loss, Name, Part, Splitter, TiedLaser }
 import ./samples {
   cooling_khz, endpoint, laser, loss, rubidium_parts, set_shift, set_target, shifter, tied,
 }
@@ -92,7 +92,7 @@ test "an approval is stale if its edits only fit because of a new part" {
 }
 
 // Something to do to the part that `pick` chooses, which may be one that's recorded later.
-type Verb = retune | dim | remove | follow
+type Verb = retune | dim | block | retie | remove | follow
 data Wish { verb: Verb, pick: u8, amount: Small }
 type Wishes = List<Wish> where it.size <= 3
 
@@ -103,6 +103,14 @@ fn Wish.step(self, parts: [Part]) -> Edit {
     (:remove, _) => removing(name)
     (:follow, _) => adding(tied("follows-{name}", name, @amount))
     (:dim, :laser(it)) => replacing(:laser(Laser { ..it, power_mw: 50 }))
+    (:block, :laser(it)) => replacing(:laser(Laser { ..it, power_mw: 0 }))
+    (:block, :tied_laser(it)) => replacing(:tied_laser(TiedLaser { ..it, power_mw: 0 }))
+    (:block, :splitter(it)) => replacing(:splitter(Splitter { ..it, shares: [0, it.shares[1]] }))
+    (:block, :loss(it)) => replacing(:loss(Loss { ..it, transmission: 0 }))
+    (:retie, :tied_laser(it)) => {
+      tied_to = model.name_of(parts[@amount.abs() % parts.size])
+      replacing(:tied_laser(TiedLaser { ..it, tied_to }))
+    }
     (_, :laser(it)) => replacing(:laser(Laser { ..it, reference_khz: it.reference_khz + @amount }))
     (_, :endpoint(it)) => set_target(name, it.target_khz + @amount)
     else => {
@@ -114,7 +122,20 @@ fn Wish.step(self, parts: [Part]) -> Edit {
 
 fn beam_in(parts: [Part], name: Str) -> beam.Beam? { beam.named(Lab.of(parts), name) }
 
-test "an approval stands just when its edits fit then and now, and leave each new beam alone" (
+test "an effect warns of the ties that a plain model leaves dark" (
+  growths: Growths,
+  wishes: Wishes,
+) {
+  // Every part has a tie, and there's one more laser that a tie can be moved to.
+  grown = [laser("unlit", 0, power_mw: 0)] + model.grow(growths)
+  parts = grown + grown.map(part => tied("on-{model.name_of(part)}", model.name_of(part), 0))
+  steps = wishes.map(wish => wish.step(parts))
+  edited = model.edited(parts, steps) else return
+  shown = effect.between(Lab.of(parts), Lab.of(edited))
+  expect shown.dark_ties.map(ties => ties.map(name => Text(name))) == model.dark_ties(parts, edited)
+}
+
+test "an approval stands just when its edits fit then and now, and leave new beams and ties alone" (
   growths: Growths,
   cut: u8,
   wishes: Wishes,
@@ -131,8 +152,9 @@ test "an approval stands just when its edits fit then and now, and leave each ne
     return
   }
 
-  is_news =
-    model.endpoints(recorded).any(new => beam_in(parts, new.name) != beam_in(allowed, new.name))
+  is_news = model.endpoints(recorded)
+      .any(new => beam_in(parts, new.name) != beam_in(allowed, new.name))
+    or recorded.any(new => model.dark_ties(parts, allowed).has(model.name_of(new)))
   if is_news or model.edited(seen, steps) is none {
     expect judge(then, now, steps) fails Stale {}
     return

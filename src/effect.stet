@@ -11,6 +11,7 @@ pub data Effect {
   changed_beams: List<BeamChange>,
   unchanged_beams: List<Name>,
   changed_parts: List<PartChange>,
+  dark_ties: List<Name>? = none,  // An effect that an older build kept has none.
 }
 
 pub Effect is Json { is_saved = true }
@@ -58,6 +59,26 @@ pub spec fn are_part_changes(changes: [PartChange], before: Lab, after: Lab) -> 
     }
 }
 
+// Whether a laser's tie has light, or none if no tied laser has this name.
+pub spec fn has_tie_light(lab: Lab, name: Name) -> Bool? {
+  some(:tied_laser(laser)) = lab.part_named(name) else return none
+  any source in lab.nodes {
+    source.part.name() == laser.tied_to
+      and ((any output in source.outputs_mw { output > 0 })
+        or (source.part is :endpoint(_) and source.received_mw > 0))
+  }
+}
+
+pub spec fn darkens(before: Lab, after: Lab, name: Name) -> Bool {
+  has_tie_light(before, name) == some(true) and has_tie_light(after, name) == some(false)
+}
+
+pub spec fn Effect.warns_of_each_dark_tie(self, before: Lab, after: Lab) -> Bool {
+  every name: Name {
+    if darkens(before, after, name) { @dark_ties is some(ties) and ties.has(name) }
+  }
+}
+
 pub fn between(before: Lab, after: Lab) -> Effect {
   // No beam changes, comes or goes without being listed, with what it was and what it will be.
   claim every name: Name {
@@ -89,6 +110,11 @@ pub fn between(before: Lab, after: Lab) -> Effect {
   // The head is warned of just the beams that would block an approval.
   claim every name: Name { result.harmed_beams.has(name) == harms(before, after, name) }
   claim result.harmed_beams.is_empty() == keeps_protected_beams(before, after)
+
+  // They're also warned of just the ties that would lose their light, each once and by name.
+  claim result.dark_ties is some(ties)
+    and (every name: Name { ties.has(name) == darkens(before, after, name) })
+    and every i in 1..ties.size { ties[i - 1] < ties[i] }
 
   changed_beams = beam_changes(before, after)
 

@@ -549,6 +549,7 @@ fn wishes() -> List<List<Edit>> {
     [set_shift("cooling-aom", 83_000), set_target("cooling", cooling_khz + 6_000)],
     [replacing(endpoint("imaging", "fiber", imaging_khz))],
     [replacing(splitter("cube", "common", [0.2, 0.75]))],
+    [replacing(splitter("cube", "common", [0.75, 0]))],
     [removing("imaging")],
     [removing("cooling"), adding(endpoint("mot", "cooling-aom", cooling_khz - 200))],
     [removing("repump"), removing("repump-laser")],
@@ -629,7 +630,9 @@ fn Model.outcome(self, change: ModelChange) -> List<Part>? {
           != model.nanowatts(after, one.from, one.output))
   })
 
-  if changes_unseen_beam { none } else { after }
+  darkens_unseen_tie =
+    model.dark_ties(@parts, after).any(name => not seen.parts.has(model.named(@parts, name)))
+  if changes_unseen_beam or darkens_unseen_tie { none } else { after }
 }
 
 fn Model.approve(edit self, at: Size) {

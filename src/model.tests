@@ -140,6 +140,42 @@ pub fn is_in_tolerance(parts: [Part], beam: Endpoint) -> Bool {
   (khz(parts, beam.name) - beam.target_khz).abs() <= beam.tolerance_khz
 }
 
+// The lasers that are tied in both labs, and whose ties have light only in the first.
+pub fn dark_ties(before: [Part], after: [Part]) -> List<Text> {
+  ties(before, lit: true).filter(name => ties(after, lit: false).has(name)).sorted()
+}
+
+fn ties(parts: [Part], lit: Bool) -> List<Text> {
+  parts.filter_map(part => {
+    :tied_laser(laser) = part else return none
+    outputs = match named(parts, laser.tied_to) {
+      :splitter(it) => List.filled_by(it.shares.size, i => (Text(it.name), i + 1))
+      :endpoint(it) => [(Text(it.from), Int(it.output))]
+      else => [(Text(laser.tied_to), 1)]
+    }
+
+    is_lit = outputs.any(((name, output)) => whole_nanowatts(parts, name, output) > 0)
+    if is_lit == lit { Text(laser.name) } else { none }
+  })
+}
+
+// Rounding down at each part and each pass can put out the last of the light.
+fn whole_nanowatts(parts: [Part], name: Str, output: Int) -> Int {
+  part = named(parts, name)
+  fractions: List<Fraction> = match part {
+    :laser(Laser { power_mw, .. }) | :tied_laser(TiedLaser { power_mw, .. }) => return power_mw.units
+    :splitter(it) => [it.shares[output - 1]]
+    :loss(it) => [it.transmission]
+    :shifter(it) => List.filled(it.passes, it.efficiency)
+    :endpoint(_) => panic("nothing leaves an endpoint")
+  }
+
+  (from, taken) = feed(part) else panic("the rest take light")
+  var left = whole_nanowatts(parts, from, taken)
+  for fraction in fractions { left = left * fraction.units / 1_000_000 }
+  left
+}
+
 // ## Knobs
 
 // The names of the parts from this one back to its reference laser.
