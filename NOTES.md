@@ -19,12 +19,12 @@
 13. Recording a part that has nothing to do with a change never makes the head look at that change again.
 14. An approval loses no part that was recorded in the meantime.
 15. An approval that's refused changes nothing, and a pending change stays pending.
-16. An approval applies only the change that the head read.
+16. An approval applies only the change that the head read, and the head was shown each beam that it changes and each tie that it darkens.
 
 ## Other rules
 - One server is one lab. Everyone with an account sees all of it, and anyone may record a part for any experiment.
 - Names are compared exactly, so `AOM` and `aom` are two parts. An experiment is just the name that its endpoints give.
-- A laser's frequency is worked out from its tie alone. A tie to a part that gets no power still holds.
+- A laser's frequency is worked out from its tie alone. A tie that has no light still holds, so a laser that's tied to that laser isn't in `dark_ties`.
 - Tolerance is about frequency alone, and a shifter's efficiency doesn't depend on its setting. A change of power is shown to the lab head, and never refused.
 - Recording a new part needs no approval, even if it's a protected beam that then blocks the shifters above it. Every change to a recorded part does, even the mending of a typo.
 - A beam counts as protected in a change if it is protected before or after it. So letting a beam go out of tolerance takes two approvals: one to drop its protection, and one to move it.
@@ -32,8 +32,9 @@
 - A beam's name is new if no beam had it before the change, even if another kind of part did.
 - A change that doesn't fit the lab, or would harm a protected beam, is refused when it's asked for. It can't be edited afterward, only withdrawn.
 - A receipt guards against a slip, and not against a head who makes one up. Anyone who reads a pending change gets the same one, even if the change has an obstacle. A decided change has none.
-- A part has to do with a change only if it stops the edits from fitting, is what makes them fit, or is a beam whose frequency or power they'd change. So a new shifter or tie behind the change doesn't hold it up until there's a beam behind that.
+- A part has to do with a change only if it stops the edits from fitting, is what makes them fit, is a beam whose frequency or power they'd change, or is a tie that they'd darken. So a new shifter, or a tie that keeps its light, doesn't hold a change up until there's a beam behind that.
 - An approval that would harm a protected beam which was recorded since gets `harms_protected`, as asking would, and not `stale_revision`.
+- A change that an older build approved has no `dark_ties` in its effect, not even an empty one, since nothing looked for them.
 - A revision from before a part that an older build recorded is stale.
 - A request holds 64 KiB on every route. A plan that's too large to ask for is still shown whole.
 - A lab head may approve their own change, since a lab may have only one head.

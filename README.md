@@ -78,6 +78,10 @@ That rule's limit is that it sees only names, and one change at a time. It doesn
 
 A lab holds 1,000 parts, a request 64 KiB, and an author 100 pending changes. A larger request gets 413, and saves nothing.
 
+## Effects
+
+An effect's `dark_ties` names, in order of name, each laser that's tied both before and after, and whose tie has light before and none after. A tie has light if the part that it's tied to puts out any power, or is an endpoint that receives any. It's a warning for the head to judge. Frequencies, powers and `harmed_beams` are worked out as if the laser kept its lock.
+
 ## Approving
 
 An approval gives the `revision` and the `receipt` that came with the effect which the head read. A receipt is a short text that's good only for that change and that revision, on any server and after a restart. It isn't secret. An approval with none gets 400, with the `field` `receipt`.
@@ -89,7 +93,7 @@ An approval of a pending change is refused with the first of these 409s that app
 1. `stale_revision`, if another change has been approved since that revision, or the lab never had it. A revision from before a part that an older build recorded is stale too.
 2. `wrong_receipt`, if the receipt isn't the one for this change at that revision.
 3. What asking for the edits would get now, such as `name_taken` or `harms_protected`.
-4. `stale_revision`, if it would change the frequency or the power of a beam that was recorded since, which the head hasn't seen. A revision at which the edits didn't fit, and had no effect to show, is stale too.
+4. `stale_revision`, if it would change the frequency or the power of a beam that was recorded since, or darken a tie that was, which the head hasn't seen. A revision at which the edits didn't fit, and had no effect to show, is stale too.
 
 ## Plans
 

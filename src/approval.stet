@@ -42,6 +42,12 @@ spec fn leaves_new_beams_alone(seen: Lab, now: Lab, after: Lab) -> Bool {
   }
 }
 
+spec fn leaves_new_ties_lit(seen: Lab, now: Lab, after: Lab) -> Bool {
+  every name: Name {
+    if seen.part_named(name) is none { not effect.darkens(now, after, name) }
+  }
+}
+
 // `seen` is the lab on which the head read the effect. Edits that would be refused if they were
 // asked for now get that refusal, since reading the effect again wouldn't help.
 pub fn judge(seen: Lab, now: Lab, steps: [Edit]) -> Outcome {
@@ -66,7 +72,8 @@ pub fn judge(seen: Lab, now: Lab, steps: [Edit]) -> Outcome {
   claim if includes(now, seen)
       and edits.apply(seen, steps) returns _
       and edits.apply(now, steps) returns next
-      and leaves_new_beams_alone(seen, now, next) {
+      and leaves_new_beams_alone(seen, now, next)
+      and leaves_new_ties_lit(seen, now, next) {
     never fails Stale(_)
   }
 
@@ -84,6 +91,13 @@ pub fn judge(seen: Lab, now: Lab, steps: [Edit]) -> Outcome {
     same_beams_change(seen, now, steps, promised, after)
   }
 
+  prove if includes(now, seen) and leaves_new_ties_lit(seen, now, after) {
+    shown.warns_of_each_dark_tie(now, after)
+  } by {
+    same_ties_go_dark(seen, now, steps, promised, after)
+  }
+
   if not shown.has_beam_changes_of(now, after) { fail Stale {} }
+  if not shown.has_dark_ties_of(now, after) { fail Stale {} }
   Outcome { after, shown }
 }

@@ -206,13 +206,15 @@ fn approve(head: WritingHead, edit tx: Tx, id: Int, given: Approval) -> Approved
   }
 
   // The change is marked as approved when it has been stored. It keeps the effect that its edits
-  // had on the lab at the head's revision, and that lists just the beams which have now changed.
+  // had on the lab at the head's revision, and that lists just the beams which have now changed,
+  // and each tie which has gone dark.
   claim if succeeds { mark_approved called }
   claim before mark_approved(_, _, marked, revision, kept) {
     marked == id
       and revision == given.revision
       and (any lab_store.replace(_, _, current, after) returned _ {
         kept.tells_of_each_beam(current.lab, after)
+          and kept.warns_of_each_dark_tie(current.lab, after)
       })
       and any lab_store.look_back(_, _, _) returned some(earlier) {
         any lock_pending(_, _, _) returned change {

@@ -125,6 +125,7 @@ pub fn between(before: Lab, after: Lab) -> Effect {
       .filter(name => not changed_beams.any(change => change.name == name)),
     changed_beams,
     changed_parts: part_changes(before, after),
+    dark_ties: dark_ties(before, after),
   }
 }
 
@@ -149,6 +150,12 @@ pub fn Effect.has_beam_changes_of(self, before: Lab, after: Lab) -> Bool {
   changes = beam_changes(before, after)
   changes.all(change => @changed_beams.has(change))
     and @changed_beams.all(change => changes.has(change))
+}
+
+pub fn Effect.has_dark_ties_of(self, before: Lab, after: Lab) -> Bool {
+  claim result == @warns_of_each_dark_tie(before, after)
+
+  dark_ties(before, after).all(name => @dark_ties is some(ties) and ties.has(name))
 }
 
 // Rule 4 for a beam that keeps its name. If it's protected before or after a change, it may only
@@ -361,6 +368,38 @@ fn names_in_either(before: Lab, after: Lab) -> List<Name> {
   }
 
   names
+}
+
+fn dark_ties(before: Lab, after: Lab) -> List<Name> {
+  claim every name: Name { result.has(name) == darkens(before, after, name) }
+  claim every i in 1..result.size { result[i - 1] < result[i] }
+
+  was_lit = ties_in(before, lit: true)
+  ties_in(after, lit: false).keys().filter(name => was_lit.has(name)).sorted()
+}
+
+fn ties_in(lab: Lab, lit: Bool) -> Set<Name> {
+  claim every name: Name { result.has(name) == (has_tie_light(lab, name) == some(lit)) }
+
+  var ties = Set<Name>()
+  for at, node in lab.nodes {
+    invariant every name: Name {
+      ties.has(name)
+        == (has_tie_light(lab, name) == some(lit)
+          and any done in lab.nodes[..at] { done.part.name() == name })
+    }
+
+    if node.part is :tied_laser(laser) and node.upstream is some(source) {
+      if is_lit(lab.nodes[source]) == lit { ties.add(laser.name) }
+    }
+  }
+
+  ties
+}
+
+fn is_lit(node: Node) -> Bool {
+  if node.part is :endpoint(_) { return node.received_mw > 0 }
+  node.outputs_mw.any(output => output > 0)
 }
 
 // A beam that goes from one experiment to another counts for both.

@@ -3,7 +3,7 @@ import ./model { Growths, Small }
 import ./part { Endpoint }
 import ./samples {
   cooling_khz, endpoint, imaging_khz, laser, loss, repump_khz, rubidium_parts, set_shift,
-  set_target,
+  set_target, splitter, tied,
 }
 
 fn effect_of(steps: [Edit], already: [Edit] = []) -> Effect {
@@ -97,6 +97,30 @@ test "a beam that was out of tolerance, or wasn't protected, may be renamed and 
     :remove(Removal { name: "imaging" }),
     adding(endpoint("probe", "fiber", 0)),
   ]).harmed_beams.is_empty()
+}
+
+test "a tie has light from any output of a splitter, or from a beam that gets any" {
+  already = [adding(tied("follower", "imaging", 0)), adding(tied("echo", "follower", 0))]
+  expect effect_of([replacing(splitter("cube", "common", [0, 0.2]))], already).dark_ties == some([])
+  expect effect_of([replacing(splitter("cube", "common", [0.75, 0]))], already).dark_ties
+    == some(["follower"])
+  expect effect_of([replacing(splitter("cube", "common", [0, 0]))], already).dark_ties
+    == some(["follower", "repump-laser"])
+}
+
+test "a tie that's moved into the dark is named, and one that's new, gone or dark already isn't" {
+  already = [adding(laser("off", 0, power_mw: 0)), adding(tied("idle", "off", 0))]
+  moving = replacing(tied("repump-laser", "off", 0))
+  expect effect_of([moving], already).dark_ties == some(["repump-laser"])
+
+  step = each(
+    adding(tied("new", "off", 0)),
+    replacing(tied("master", "off", 0)),
+    replacing(laser("repump-laser", 0)),
+    replacing(tied("idle", "off", 1)),
+  )
+
+  expect effect_of([step], already).dark_ties == some([])
 }
 
 // What a change does with one beam. With `take_name_of_part`, it replaces a spare laser.

@@ -18,6 +18,8 @@
 //   `approval.judge` finds that the effect at the head's revision has every beam that would change.
 //   The claims on `effect.between` say that what's shown is true, and those on `edits.apply`,
 //   `lab_store.replace` and `Lab.of` that it's what is stored and read.
+// - A tie loses its light, and no head was warned. See the claims on `effect.between` and
+//   `approval.judge`.
 // - An approval loses a part that was recorded since the head looked, or is stale for one that has
 //   nothing to do with it. See the claims on `approval.judge`, and proofs/standing.stet.
 // - An approval that's refused leaves something changed. It's one transaction, and a failure rolls

@@ -163,7 +163,8 @@ fn ties(parts: [Part], lit: Bool) -> List<Text> {
 fn whole_nanowatts(parts: [Part], name: Str, output: Int) -> Int {
   part = named(parts, name)
   fractions: List<Fraction> = match part {
-    :laser(Laser { power_mw, .. }) | :tied_laser(TiedLaser { power_mw, .. }) => return power_mw.units
+    :laser(Laser { power_mw, .. }) | :tied_laser(TiedLaser { power_mw, .. }) =>
+      return power_mw.units
     :splitter(it) => [it.shares[output - 1]]
     :loss(it) => [it.transmission]
     :shifter(it) => List.filled(it.passes, it.efficiency)

@@ -25,6 +25,34 @@ proof fn new_parts_are_left_alone(seen: Lab, now: Lab, steps: [Edit], promised: 
   }
 }
 
+proof fn old_parts_end_alike(seen: Lab, now: Lab, steps: [Edit], promised: Lab, after: Lab) {
+  require lead_to(seen, steps, promised), lead_to(now, steps, after), includes(now, seen)
+  claim every name: Name {
+    seen.part_named(name) is none or seen.part_named(name) == now.part_named(name)
+  }
+
+  claim every name: Name {
+    if seen.part_named(name) == now.part_named(name) {
+      promised.part_named(name) == after.part_named(name)
+    }
+  }
+
+  claim includes(after, promised)
+
+  new_parts_are_left_alone(seen, now, steps, promised, after)
+  prove every name: Name {
+    if seen.part_named(name) == now.part_named(name) {
+      promised.part_named(name) == after.part_named(name)
+    }
+  }
+
+  prove every name: Name {
+    seen.part_named(name) is none or seen.part_named(name) == now.part_named(name)
+  }
+
+  prove every node in promised.nodes { after.part_named(node.part.name()) == node.part }
+}
+
 proof fn same_beam_in_larger_lab(lab: Lab, more: Lab, name: Name) {
   require includes(more, lab), lab.part_named(name) == more.part_named(name)
   claim beam.named(lab, name) == beam.named(more, name)
@@ -43,18 +71,7 @@ proof fn same_beams_change(seen: Lab, now: Lab, steps: [Edit], promised: Lab, af
   }
 
   new_parts_are_left_alone(seen, now, steps, promised, after)
-  prove every name: Name {
-    if seen.part_named(name) == now.part_named(name) {
-      promised.part_named(name) == after.part_named(name)
-    }
-  }
-
-  prove every name: Name {
-    seen.part_named(name) is none or seen.part_named(name) == now.part_named(name)
-  }
-
-  prove every node in promised.nodes { after.part_named(node.part.name()) == node.part }
-  prove includes(after, promised)
+  old_parts_end_alike(seen, now, steps, promised, after)
   prove every name: Name {
     if seen.part_named(name) == now.part_named(name) {
       beam.named(seen, name) == beam.named(now, name)
@@ -63,5 +80,25 @@ proof fn same_beams_change(seen: Lab, now: Lab, steps: [Edit], promised: Lab, af
   } by {
     same_beam_in_larger_lab(seen, now, name)
     same_beam_in_larger_lab(promised, after, name)  // The same goes for the two edited labs.
+  }
+}
+
+proof fn same_tie_in_larger_lab(lab: Lab, more: Lab, name: Name) {
+  require includes(more, lab), lab.part_named(name) == more.part_named(name)
+  claim effect.has_tie_light(lab, name) == effect.has_tie_light(more, name)
+
+  more_parts_give_same_light(lab, more)
+}
+
+proof fn same_ties_go_dark(seen: Lab, now: Lab, steps: [Edit], promised: Lab, after: Lab) {
+  require lead_to(seen, steps, promised), lead_to(now, steps, after), includes(now, seen)
+  claim every name: Name {
+    if seen.part_named(name) is not none {
+      effect.darkens(seen, promised, name) == effect.darkens(now, after, name)
+    }
+  } by {
+    old_parts_end_alike(seen, now, steps, promised, after)
+    same_tie_in_larger_lab(seen, now, name)
+    same_tie_in_larger_lab(promised, after, name)  // The same goes for the two edited labs.
   }
 }
