@@ -1700,3 +1700,57 @@ test "an approval is stale if it would darken a tie that was recorded since" {
     expect shown.json_at("effect.dark_ties") == "[]"
   })
 }
+
+// ## A replace whose part is altered while it waits
+
+fn aom_with(efficiency: Fraction) -> Edit {
+  replacing(shifter("aom", "cube", 80_000, passes: 2, efficiency: efficiency))
+}
+
+fn ask_and_approve(steps: List<Edit>) {
+  expect review_and_approve(ask(head(), steps).int_at("id")).status() == 200
+}
+
+fn obstacle_to(id: Int) -> Text {
+  review = head().get("/changes/{id}")
+  expect not review.contains(`"effect"`)
+  "{review.text_at("obstacle.code")} {review.text_at("obstacle.part")}"
+}
+
+test "mending a shifter's efficiency doesn't undo a retune that was approved meanwhile" {
+  with_server(() => {
+    record_pickoff_lab()
+    _ = ask(add_student("ann"), [aom_with(0.7)])
+    ask_and_approve([set_shift("aom", 80_250)])
+
+    seen = look_at(1)
+    expect_refusal(1, seen, "part_altered")
+    expect refusal_in(approve(head(), 1, seen)) == "409 part_altered aom"
+    expect seen.revision == 8 and obstacle_to(1) == "part_altered aom"
+    expect khz_of("mot") == 160_500
+
+    ask_and_approve([set_shift("aom", 80_000)])
+    expect head().get("/changes/1").text_at("effect.changed_parts.0.name") == "aom"
+    expect review_and_approve(1).status() == 200
+    expect khz_of("mot") == 160_000
+    expect head().get("/beams/mot").json_at("beam.power_mw") == "49.000000"
+  })
+}
+
+test "a replace of a part that's gone keeps its own refusal, and other changes still stand" {
+  with_server(() => {
+    record_pickoff_lab()
+    for step in [
+      set_shift("aom", 80_100),
+      pickoff_passing(0.4),
+      replacing(endpoint("mot", "aom", 160_000, tolerance_khz: 900)),
+    ] {
+      expect ask(head(), [step]).status() == 201
+    }
+
+    ask_and_approve([set_shift("aom", 80_250), removing("mot")])
+    expect obstacle_to(3) == "no_such_part mot"
+    expect_refusal(3, look_at(3), "no_such_part")
+    for id in [1, 2] { expect review_and_approve(id).status() == 200 }
+  })
+}
