@@ -566,7 +566,7 @@ type Actions = List<Action> where it.size <= 12
 
 // What the head read of a change, and the parts that the lab then had.
 data Reading { given: Seen, effect: Text?, parts: List<Part> }
-data ModelChange { steps: List<Edit>, seen: Reading, is_pending: Bool = true }
+data ModelChange { steps: List<Edit>, asked_on: List<Part>, seen: Reading, is_pending: Bool = true }
 
 data Model {
   parts: List<Part>,
@@ -594,7 +594,7 @@ fn Model.act(edit self, student: TestClient, action: Action) {
       is_allowed = model.allowed(@parts, steps) is not none
       expect ask(student, steps).status() == if is_allowed { 201 } else { 409 }
       if is_allowed {
-        @changes.push(ModelChange { steps, seen: @read(@changes.size) })
+        @changes.push(ModelChange { steps, asked_on: @parts, seen: @read(@changes.size) })
       }
     }
     :look(pick) => {
@@ -619,10 +619,12 @@ fn Model.close(edit self, client: TestClient, at: Size, verb: Str) {
 
 // The lab that approving the change leads to, or none if that's refused.
 fn Model.outcome(self, change: ModelChange) -> List<Part>? {
-  ModelChange { steps, seen, is_pending } = change
+  ModelChange { steps, asked_on, seen, is_pending } = change
   if not is_pending or seen.given.revision < @last_approval or seen.effect is none { return none }
 
   after = try model.allowed(@parts, steps)
+  if not model.altered(asked_on, @parts, steps).is_empty() { return none }
+
   changes_unseen_beam = model.endpoints(@parts).any(one => {
     not seen.parts.has(:endpoint(one))
       and (model.khz(@parts, one.name) != model.khz(after, one.name)
@@ -1752,5 +1754,50 @@ test "a replace of a part that's gone keeps its own refusal, and other changes s
     expect obstacle_to(3) == "no_such_part mot"
     expect_refusal(3, look_at(3), "no_such_part")
     for id in [1, 2] { expect review_and_approve(id).status() == 200 }
+  })
+}
+
+// Every way to alter one part of each kind, none of which does harm, even with the others.
+fn ways_to_alter() -> List<List<List<Edit>>> {
+  [
+    [
+      [replacing(laser("master", 1, power_mw: 200))],
+      [replacing(laser("master", 0, power_mw: 199))],
+    ],
+    [[cube_sharing([0.5, 0.25])], [cube_sharing([0.5, 0.25, 0.25])]],
+    [[pickoff_passing(0.4)], [removing("pickoff"), adding(loss("pickoff", "cube", 1, output: 2))]],
+    [[aom_with(0.7)], [set_shift("aom", 80_001)], [set_shift("aom", 80_002), aom_with(0.8)]],
+    [
+      [replacing(ranged_tie("rep", "pickoff", 6_568_000, (0, 7_000_000)))],
+      [set_offset("rep", 6_568_001)],
+    ],
+    [[replacing(endpoint("mot", "aom", 160_000))], [set_target("mot", 160_001)]],
+  ]
+}
+
+type Picks = List<u8> where 1 <= it.size <= 3
+
+test "a replace is held up just when its part has been altered, whatever the part and the edit" (
+  kind: u8,
+  waiting: Picks,
+  meanwhile: Picks,
+) {
+  set_time_limit(5m)
+
+  // Two kinds of part are in play, so that the changes meet often, but not always.
+  ways = [0, 1].flat_map(n => ways_to_alter()[(Int(kind) + n) % ways_to_alter().size])
+  steps = waiting.flat_map(pick => ways[Int(pick) % ways.size])
+  with_server(() => {
+    record_pickoff_lab()
+    expect ask(head(), steps).status() == 201
+    for pick in meanwhile { ask_and_approve(ways[Int(pick) % ways.size]) }
+
+    altered = model.altered(pickoff_parts(), listed_parts(), steps)
+    if altered.is_empty() {
+      expect review_and_approve(1).status() == 200
+    } else {
+      expect_refusal(1, look_at(1), "part_altered")
+      expect altered.any(name => obstacle_to(1) == "part_altered {name}")
+    }
   })
 }

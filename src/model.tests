@@ -117,6 +117,15 @@ fn has_light(parts: [Part], part: Part, steps: Int) -> Bool {
   steps > 0 and output <= outputs and has_light(parts, source, steps - 1)
 }
 
+// The parts that the edits replace, and that aren't now what they were when those were asked for.
+pub fn altered(asked_on: [Part], now: [Part], steps: [Edit]) -> List<Text> {
+  steps
+    .filter_map(step => if step is :replace(new) { name_of(new.part) } else { none })
+    .filter(name => {
+      asked_on.filter(part => name_of(part) == name) != now.filter(part => name_of(part) == name)
+    })
+}
+
 // Returns none if asking for the edits would be refused.
 pub fn allowed(before: [Part], steps: [Edit]) -> List<Part>? {
   after = try edited(before, steps)
