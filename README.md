@@ -92,8 +92,12 @@ An approval of a pending change is refused with the first of these 409s that app
 
 1. `stale_revision`, if another change has been approved since that revision, or the lab never had it. A revision from before a part that an older build recorded is stale too.
 2. `wrong_receipt`, if the receipt isn't the one for this change at that revision.
-3. What asking for the edits would get now, such as `name_taken` or `harms_protected`.
-4. `stale_revision`, if it would change the frequency or the power of a beam that was recorded since, or darken a tie that was, which the head hasn't seen. A revision at which the edits didn't fit, and had no effect to show, is stale too.
+3. What asking for the edits would get now if they don't fit the lab, such as `name_taken`.
+4. `part_altered`, while a part that the change `replace`s differs from what it was when the change was asked for. It names one such `part`. A change that an older build left pending never gets this.
+5. `harms_protected`, as asking would get now.
+6. `stale_revision`, if it would change the frequency or the power of a beam that was recorded since, or darken a tie that was, which the head hasn't seen. A revision at which the edits didn't fit, and had no effect to show, is stale too.
+
+While 3 or 4 applies, `GET /changes/:id` shows that refusal as the `obstacle`, and no effect.
 
 ## Plans
 

@@ -123,7 +123,7 @@ pub type Changes {}
 
 Changes is tables.Shared {
   name = "lab_change"
-  fixed = ["author_id", "reason", "edits", "asked_at"]
+  fixed = ["author_id", "reason", "edits", "originals", "asked_at"]
 }
 
 pub fn changes(_: Member) -> sql.Rows<Changes> { Changes.rows().read_only() }

@@ -1,12 +1,12 @@
-// Whether an approval is of the change that the head read, and stands though parts may have been
-// recorded since.
+// Whether an approval is of the change that the head read, and stands though the lab may have
+// changed since that was asked for or read.
 part proofs/standing
 
 import ./beam
 import ./edits { Edit, each_suits, lead_to, part_after }
 import ./effect { Effect }
 import ./lab { Lab, includes, more_parts_give_same_light }
-import ./part { Name }
+import ./part { Name, Part }
 import ./refusal { Refusal }
 
 // It comes with a pending change, and an approval gives it back. The time tells apart two changes
@@ -18,6 +18,51 @@ pub fn receipt(id: Int, asked_at: Moment, revision: Int) -> Text {
 // No two changes, and no two revisions of one, have the same receipt.
 pub proof fn receipts_differ(a: (Int, Moment, Int), b: (Int, Moment, Int)) {
   claim if receipt(a.0, a.1, a.2) == receipt(b.0, b.1, b.2) { a == b }
+}
+
+// The parts that the edits replace, as the lab has them. A change keeps these when it's asked for.
+pub fn originals_in(lab: Lab, steps: [Edit]) -> List<Part> {
+  claim every part: Part {
+    result.has(part)
+      == (lab.part_named(part.name()) == part
+        and any step in steps { step is :replace(_) and step.subject() == part.name() })
+  }
+
+  steps.filter_map(step => if step is :replace(new) {
+    lab.part_named(new.part.name())
+  } else {
+    none
+  })
+}
+
+pub spec fn are_unaltered(lab: Lab, originals: [Part]) -> Bool {
+  every part in originals { lab.part_named(part.name()) == part }
+}
+
+pub fn require_unaltered(lab: Lab, originals: [Part]) {
+  claim succeeds == are_unaltered(lab, originals)
+  claim if fails Refusal(why) {
+    why.reason == :part_altered
+      and any part in originals { part.name() == why.part and lab.part_named(why.part) != part }
+  }
+
+  if originals.first_where(part => lab.part_named(part.name()) != part) is some(altered) {
+    fail Refusal { part: altered.name(), reason: :part_altered }
+  }
+}
+
+// The harm itself: a replace only ever takes the place of what was there when it was asked for.
+pub proof fn replace_undoes_nothing(asked_on: Lab, now: Lab, steps: [Edit], at: Size) {
+  require each_suits(asked_on, steps), each_suits(now, steps)
+  require at < steps.size, steps[at] is :replace(_)
+  claim if are_unaltered(now, originals_in(asked_on, steps)) {
+    now.part_named(steps[at].subject()) == asked_on.part_named(steps[at].subject())
+  }
+
+  name = steps[at].subject()
+  if asked_on.part_named(name) is none and now.part_named(name) is not none {
+    no_edit_names_a_new_part(asked_on, now, steps[..at], name)
+  }
 }
 
 // The head has to read the effect again.
@@ -49,8 +94,9 @@ spec fn leaves_new_ties_lit(seen: Lab, now: Lab, after: Lab) -> Bool {
 }
 
 // `seen` is the lab on which the head read the effect. Edits that would be refused if they were
-// asked for now get that refusal, since reading the effect again wouldn't help.
-pub fn judge(seen: Lab, now: Lab, steps: [Edit]) -> Outcome {
+// asked for now get that refusal, and so does an altered part, since reading the effect again
+// wouldn't help.
+pub fn judge(seen: Lab, now: Lab, steps: [Edit], originals: [Part]) -> Outcome {
   claim if succeeds {
     lead_to(now, steps, result.after)
       and edits.apply(seen, steps) returns promised
@@ -64,9 +110,11 @@ pub fn judge(seen: Lab, now: Lab, steps: [Edit]) -> Outcome {
   // No tie loses its light unless the head was warned.
   claim if succeeds { result.shown.warns_of_each_dark_tie(now, result.after) }
 
-  // It's refused as asking would be just when asking would be.
+  // It gets a Refusal just when asking would, or a part that it replaces has been altered.
   claim (fails Refusal(_))
-    != (edits.apply(now, steps) returns next and effect.keeps_protected_beams(now, next))
+    != (edits.apply(now, steps) returns next
+      and are_unaltered(now, originals)
+      and effect.keeps_protected_beams(now, next))
 
   // Parts that have nothing to do with the change never make the head look again.
   claim if includes(now, seen)
@@ -78,6 +126,7 @@ pub fn judge(seen: Lab, now: Lab, steps: [Edit]) -> Outcome {
   }
 
   after = edits.apply(now, steps)
+  require_unaltered(now, originals)
   effect.require_harmless(now, after)
   if seen == now { return Outcome { after, shown: effect.between(now, after) } }
 

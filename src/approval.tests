@@ -2,12 +2,13 @@ import ./beam
 import ./edits { Removal, WholePart }
 import ./model { Growths, Small }
 import ./part { Laser, Loss, Name, Part, Splitter, TiedLaser }
+import ./refusal { Reason }
 import ./samples {
   cooling_khz, endpoint, laser, loss, rubidium_parts, set_shift, set_target, shifter, tied,
 }
 
 fn judge_after(recorded: [Part], steps: [Edit]) -> Outcome {
-  judge(Lab.of(rubidium_parts()), Lab.of(rubidium_parts() + recorded), steps)
+  judge(Lab.of(rubidium_parts()), Lab.of(rubidium_parts() + recorded), steps, [])
 }
 
 fn effect_before_recording(steps: [Edit]) -> Effect {
@@ -59,13 +60,13 @@ test "a new beam doesn't hold up a change that leaves it as it is, even from rig
 test "an approval is stale if it would change a new beam's power" {
   seen = [laser("master", 0)]
   now = Lab.of(seen + [endpoint("probe", "master", 0)])
-  expect judge(Lab.of(seen), now, [replacing(laser("master", 0, power_mw: 99))]) fails Stale {}
+  expect judge(Lab.of(seen), now, [replacing(laser("master", 0, power_mw: 99))], []) fails Stale {}
 }
 
 test "an approval stands though a new part has changed the order of the beams" {
   steps = [set_shift("common", 80_100)]
   now = Lab.of([tied("follower", "repump", 0)] + rubidium_parts())
-  outcome = judge(Lab.of(rubidium_parts()), now, steps)
+  outcome = judge(Lab.of(rubidium_parts()), now, steps, [])
   expect effect.between(now, outcome.after).changed_beams[0].name == "repump"
   expect outcome.shown == effect_before_recording(steps)
 }
@@ -89,6 +90,27 @@ test "edits that would be refused if they were asked for now get that refusal" {
 test "an approval is stale if its edits only fit because of a new part" {
   step = each(removing("spare"), replacing(laser("spare", 1)), adding(loss("fiber2", "spare", 1)))
   expect judge_after([laser("spare", 0)], [step]) fails Stale {}
+}
+
+test "an altered part is refused after edits that don't fit, and before harm or a new beam" {
+  (step, reason) = each(
+    (set_shift("imaging-aom", 0), Reason.out_of_range),
+    (set_shift("cooling-aom", 81_000), Reason.part_altered),
+    (set_shift("cooling-aom", 80_001), Reason.part_altered),
+  )
+
+  steps = [replacing(loss("fiber", "imaging-aom", 0.5)), step]
+  seen = Lab.of(rubidium_parts())
+  now = Lab.of(rubidium_parts() + follower(protected: false))
+  asked_on = edits.apply(seen, [replacing(loss("fiber", "imaging-aom", 0.7))])
+  expect judge(seen, now, steps, originals_in(asked_on, steps)) fails Refusal { reason, .. }
+}
+
+test "a change may replace a part that it adds itself" {
+  lab = Lab.of(rubidium_parts())
+  steps = [adding(laser("spare", 0)), replacing(laser("spare", 1))]
+  expect judge(lab, lab, steps, originals_in(lab, steps)).after.part_named("spare")
+    == laser("spare", 1)
 }
 
 // Something to do to the part that `pick` chooses, which may be one that's recorded later.
@@ -148,7 +170,7 @@ test "an approval stands just when its edits fit then and now, and leave new bea
   (then, now) = (Lab.of(seen), Lab.of(parts.sorted_by(part => model.name_of(part))))
 
   allowed = model.allowed(parts, steps) else {
-    expect judge(then, now, steps) fails Refusal { .. }
+    expect judge(then, now, steps, []) fails Refusal { .. }
     return
   }
 
@@ -156,11 +178,11 @@ test "an approval stands just when its edits fit then and now, and leave new bea
       .any(new => beam_in(parts, new.name) != beam_in(allowed, new.name))
     or recorded.any(new => model.dark_ties(parts, allowed).has(model.name_of(new)))
   if is_news or model.edited(seen, steps) is none {
-    expect judge(then, now, steps) fails Stale {}
+    expect judge(then, now, steps, []) fails Stale {}
     return
   }
 
-  outcome = judge(then, now, steps)
+  outcome = judge(then, now, steps, [])
   kept = outcome.after.nodes.map(node => node.part)
   expect kept.size == allowed.size and allowed.all(part => kept.has(part))
   expect recorded.all(part => kept.has(part))

@@ -13,6 +13,7 @@ import ./edits { Edit, Edits }
 import ./effect { Effect }
 import ./lab { Lab }
 import ./lab_store
+import ./part { Part }
 import ./query
 import ./refusal { Explanation, Refusal }
 
@@ -49,15 +50,27 @@ fn Summary.receipt_at(self, revision: Int) -> Text { approval.receipt(@id, @aske
 // A list that's stored as JSON needs a type of its own.
 type StoredEdits = distinct List<Edit>
 StoredEdits is Json { is_saved = true }
+type StoredParts = distinct List<Part>
+StoredParts is Json { is_saved = true }
 
 data Change is Row {
   summary: Summary,
   edits: json.AsText<StoredEdits>,
+  originals: json.AsText<StoredParts>?,
   seen_revision: Int?,
   effect: json.AsText<Effect>?,
 }
 
-fn Change.apply_to(self, lab: Lab) -> Lab { edits.apply(lab, @edits.value.value) }
+// A change that an older build took has none, so no altered part holds it up.
+fn Change.original_parts(self) -> [Part] {
+  if @originals is some(stored) { stored.value.value } else { [] }
+}
+
+fn Change.apply_to(self, lab: Lab) -> Lab {
+  after = edits.apply(lab, @edits.value.value)
+  approval.require_unaltered(lab, @original_parts())
+  after
+}
 
 // ## Asking
 
@@ -79,9 +92,10 @@ fn ask(author: Writer, edit tx: Tx, new: NewChange) -> Created<Asked> {
     fail error.conflict("Withdraw one of your pending changes first.", code: "too_many_pending")
   }
 
+  originals = json.AsText(StoredParts(approval.originals_in(locked.lab, new.edits)))
   Created(row.required(tx.execute_one<Asked>("""
-    insert into {own} (author_id, reason, edits)
-    values ({author.account_id}, {new.reason}, {json.AsText(StoredEdits(new.edits))})
+    insert into {own} (author_id, reason, edits, originals)
+    values ({author.account_id}, {new.reason}, {json.AsText(StoredEdits(new.edits))}, {originals})
     returning id
     """)))
 }
@@ -132,10 +146,13 @@ fn show_change(member: Member, edit tx: Tx, id: Int) -> Review {
     any lab_store.load(_) returned stored {
       result.revision == stored.revision
         and result.receipt == result.change.receipt_at(stored.revision)
-        and if edits.apply(stored.lab, result.edits) returns after {
-          result.effect == effect.between(stored.lab, after)
-        } else {
-          result.effect is none and result.obstacle is not none
+        and any find_change(_, _, _) returned change {
+          if edits.apply(stored.lab, result.edits) returns after
+              and approval.are_unaltered(stored.lab, change.original_parts()) {
+            result.effect == effect.between(stored.lab, after)
+          } else {
+            result.effect is none and result.obstacle is not none
+          }
         }
     }
   }
@@ -198,6 +215,13 @@ fn approve(head: WritingHead, edit tx: Tx, id: Int, given: Approval) -> Approved
     }
   }
 
+  // Each part that it replaces is as the change has kept it from when it was asked for.
+  claim before lab_store.replace(_, _, current, _) {
+    any lock_pending(_, _, _) returned change {
+      approval.are_unaltered(current.lab, change.original_parts())
+    }
+  }
+
   // It has every part that was recorded since the head's revision, as it was recorded.
   claim before lab_store.replace(_, _, current, after) {
     any lab_store.look_back(_, _, _) returned some(earlier) {
@@ -231,7 +255,8 @@ fn approve(head: WritingHead, edit tx: Tx, id: Int, given: Approval) -> Approved
     fail error.conflict("That receipt is for another change or revision.", code: "wrong_receipt")
   }
 
-  Outcome { after, shown } = approval.judge(seen, locked.lab, change.edits.value.value) catch e {
+  (steps, originals) = (change.edits.value.value, change.original_parts())
+  Outcome { after, shown } = approval.judge(seen, locked.lab, steps, originals) catch e {
     match e {
       Refusal(why) => fail why.error()
       Stale(_) => fail stale_revision()

@@ -85,5 +85,8 @@ pub Migrations is db.Schema {
     // wrote, or an older build, and then no revision from before that write can be approved.
     db.step("number_recorded_parts", "alter table part add column recorded_revision bigint unique")
       .ignorable(),
+    // These are the parts that a change replaces, as they were when it was asked for. It's null for
+    // a change that an older build took.
+    db.step("keep_replaced_parts", "alter table lab_change add column originals jsonb"),
   ]
 }

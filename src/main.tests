@@ -1757,6 +1757,34 @@ test "a replace of a part that's gone keeps its own refusal, and other changes s
   })
 }
 
+test "of two replaces of one part that are asked for at once, only one is ever approved" {
+  with_server(() => {
+    record_pickoff_lab()
+    students = [add_student("ann"), add_student("bo")]
+    _ = tasks.map_index(2, i => ask(students[i], [aom_with(if i == 0 { 0.7 } else { 0.6 })]))
+    statuses = tasks.map_index(2, i => review_and_approve(i + 1).status())
+    expect statuses.sorted() == [200, 409]
+    loser = if statuses[0] == 409 { 1 } else { 2 }
+    expect_refusal(loser, look_at(loser), "part_altered")
+  })
+}
+
+test "a replace that an older build left pending is approved as before" {
+  with_server(() => {
+    record_pickoff_lab()
+    steps: List<Edit> = [aom_with(0.7)]
+    with db.Pool = db.new_pool(), db.Db = test_db.of_scene() {
+      db.transaction(tx => tx.execute("""
+        insert into lab_change (author_id, reason, edits) values (1, 'older', {json.AsText(steps)})
+        """))
+    }
+
+    ask_and_approve([set_shift("aom", 80_250)])
+    expect head().get("/changes/1").int_at("effect.changed_beams.0.moved_khz") == -500
+    expect review_and_approve(1).status() == 200 and khz_of("mot") == 160_000
+  })
+}
+
 // Every way to alter one part of each kind, none of which does harm, even with the others.
 fn ways_to_alter() -> List<List<List<Edit>>> {
   [

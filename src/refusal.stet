@@ -16,6 +16,7 @@ pub table Reason  | sentence: Literal {
   no_such_beam    | "No beam has this name."
   out_of_range    | "That shift is outside this shifter's range."
   bad_offset      | "That offset is outside this tie's range."
+  part_altered    | "This part has been altered since the change was asked for. Ask for it again."
   harms_protected | "This protected beam would be out of tolerance."
 }
 
