@@ -16,7 +16,7 @@ import ./beam { Beam }
 import ./edits { Edit, Removal, WholePart }
 import ./effect { Effect }
 import ./model
-import ./part { Fraction, Name, Part, Shares }
+import ./part { Fraction, Name, Part, Shares, Shifter }
 import ./samples {
   cooler_parts, set_offset, cooling_khz, endpoint, imaging_khz, laser, loss, master_khz,
   pickoff_parts, ranged_tie, rubidium_parts, set_shift, set_target, shifter, splitter, tied,
@@ -1827,5 +1827,58 @@ test "a replace is held up just when its part has been altered, whatever the par
       expect_refusal(1, look_at(1), "part_altered")
       expect altered.any(name => obstacle_to(1) == "part_altered {name}")
     }
+  })
+}
+
+// ## The experiments that an effect names
+
+fn experiments_in(reply: Reply) -> Text { reply.json_at("effect.experiments") }
+
+fn lead_up_to(max_khz: Int) -> Part {
+  :shifter(Shifter {
+    name: "lead",
+    from: "cube",
+    output: 3,
+    shift_khz: 80_000,
+    min_khz: 70_000,
+    max_khz,
+  })
+}
+
+test "an effect names an experiment whose shifter is turned to hold its beam still" {
+  with_server(() => {
+    record_pickoff_lab()
+    for part in [
+      lead_up_to(95_000),
+      splitter("trio", "lead", [0.3, 0.3, 0.3]),
+      endpoint("mine", "trio", 80_000, tolerance_khz: 100),
+      shifter("their-aom", "trio", 80_000, output: 2),
+      endpoint("theirs", "their-aom", 160_000, experiment: "ions", tolerance_khz: 100),
+    ] {
+      expect record(head(), part).status() == 201
+    }
+
+    plans = head().get("/beams/mine/plans?target_khz=90000")
+    planned = preview(head(), json.decode<List<Edit>>(plans.json_at("plans.0.edits")))
+    expect experiments_in(planned) == `["bec","ions"]`
+    expect json.decode<List<Name>>(planned.json_at("effect.unchanged_beams")).has("theirs")
+    expect experiments_in(preview(head(), [set_shift("aom", 80_250)])) == `["bec"]`
+
+    // An experiment that's named for this alone never makes an approval stale.
+    seen = look_at(ask(head(), [replacing(lead_up_to(96_000))]).int_at("id"))
+    expect experiments_in(head().get("/changes/1")) == `["bec","ions"]`
+    _ = record(head(), endpoint("tick", "trio", 80_000, output: 3, experiment: "clock"))
+    expect experiments_in(head().get("/changes/1")) == `["bec","clock","ions"]`
+    expect approve(head(), 1, seen).status() == 200
+    expect experiments_in(head().get("/changes/1")) == `["bec","ions"]`
+  })
+}
+
+test "an effect names an experiment whose laser is tied to a part that's changed" {
+  with_server(() => {
+    record_pickoff_lab()
+    expect experiments_in(preview(head(), [pickoff_passing(0)])) == `["tweezers"]`
+    expect experiments_in(preview(head(), [cube_sharing([0.5, 0, 0.25])])) == `["bec","tweezers"]`
+    expect experiments_in(preview(head(), [pickoff_passing(0.5)])) == "[]"
   })
 }
