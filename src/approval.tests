@@ -157,6 +157,17 @@ test "an effect warns of the ties that a plain model leaves dark" (
   expect shown.dark_ties.map(ties => ties.map(name => Text(name))) == model.dark_ties(parts, edited)
 }
 
+test "an effect names the experiments that a plain model finds behind a changed part" (
+  growths: Growths,
+  wishes: Wishes,
+) {
+  parts = model.grow(growths)
+  steps = wishes.map(wish => wish.step(parts))
+  edited = model.edited(parts, steps) else return
+  shown = effect.between(Lab.of(parts), Lab.of(edited))
+  expect shown.experiments.map(name => Text(name)) == model.experiments(parts, edited)
+}
+
 test "an approval stands just when its edits fit then and now, and leave new beams and ties alone" (
   growths: Growths,
   cut: u8,

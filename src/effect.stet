@@ -1,7 +1,7 @@
 // What a change does to every beam. This is what the lab head sees before approving it.
 import json { Json }
 import ./beam { Beam }
-import ./lab { Lab, Node }
+import ./lab { Lab, Node, goes_through }
 import ./part { Millionths, Name, Part }
 import ./refusal { Refusal }
 
@@ -59,6 +59,21 @@ pub spec fn are_part_changes(changes: [PartChange], before: Lab, after: Lab) -> 
     }
 }
 
+// One of the experiment's beams has a part on its path that the change alters or removes.
+spec fn changes_a_path_of(before: Lab, after: Lab, experiment: Name) -> Bool {
+  any at, node in before.nodes {
+    node.part is :endpoint(end)
+      and end.experiment == experiment
+      and changes_path_to(before, after, at)
+  }
+}
+
+spec fn changes_path_to(before: Lab, after: Lab, at: Int) -> Bool {
+  any up, node in before.nodes {
+    goes_through(before.nodes, at, up) and after.part_named(node.part.name()) != node.part
+  }
+}
+
 // Whether a laser's tie has light, or none if no tied laser has this name.
 pub spec fn has_tie_light(lab: Lab, name: Name) -> Bool? {
   some(:tied_laser(laser)) = lab.part_named(name) else return none
@@ -102,7 +117,8 @@ pub fn between(before: Lab, after: Lab) -> Effect {
 
   claim every experiment: Name {
     result.experiments.has(experiment)
-      == any change in result.changed_beams { change.concerns(experiment) }
+      == (changes_a_path_of(before, after, experiment)
+        or any change in result.changed_beams { change.concerns(experiment) })
   }
 
   claim are_part_changes(result.changed_parts, before, after)

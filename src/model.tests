@@ -149,6 +149,17 @@ pub fn is_in_tolerance(parts: [Part], beam: Endpoint) -> Bool {
   (khz(parts, beam.name) - beam.target_khz).abs() <= beam.tolerance_khz
 }
 
+// The experiments with a beam whose path, in either lab, has a part that the other lacks.
+pub fn experiments(before: [Part], after: [Part]) -> List<Text> {
+  Set.of(behind_own_parts(before, after) + behind_own_parts(after, before)).keys().sorted()
+}
+
+fn behind_own_parts(parts: [Part], other: [Part]) -> List<Text> {
+  endpoints(parts)
+    .filter(beam => path(parts, beam.name).any(name => not other.has(named(parts, name))))
+    .map(beam => Text(beam.experiment))
+}
+
 // The lasers that are tied in both labs, and whose ties have light only in the first.
 pub fn dark_ties(before: [Part], after: [Part]) -> List<Text> {
   ties(before, lit: true).filter(name => ties(after, lit: false).has(name)).sorted()
