@@ -21,6 +21,7 @@
 15. An approval that's refused changes nothing, and a pending change stays pending.
 16. An approval applies only the change that the head read, and the head was shown each beam that it changes and each tie that it darkens.
 17. A `replace` never undoes a change that was made to its part after it was asked for. Those that an older build left pending are the exception.
+18. An effect names every experiment that has, at its revision, a changed part on a beam's path.
 
 ## Other rules
 - One server is one lab. Everyone with an account sees all of it, and anyone may record a part for any experiment.
@@ -34,6 +35,7 @@
 - A change that doesn't fit the lab, or would harm a protected beam, is refused when it's asked for. It can't be edited afterward, only withdrawn.
 - Only a `replace` is held up by an altered part. A `set_shift`, `set_offset` or `set_target` still takes the place of a later setting, and so does a `remove` with an `add`.
 - A `replace` is held up even if its part has been altered to just what it asks for. A part that was removed and recorded again as it was isn't altered.
+- A part is changed if it differs in any field, so a change to a splitter names the experiments behind all of its outputs. An edit that leaves a part as it was names none.
 - A receipt guards against a slip, and not against a head who makes one up. Anyone who reads a pending change gets the same one, even if the change has an obstacle. A decided change has none.
 - A part has to do with a change only if it stops the edits from fitting, is what makes them fit, is a beam whose frequency or power they'd change, or is a tie that they'd darken. So a new shifter, or a tie that keeps its light, doesn't hold a change up until there's a beam behind that.
 - An approval that would harm a protected beam which was recorded since gets `harms_protected`, as asking would, and not `stale_revision`.

@@ -80,7 +80,9 @@ A lab holds 1,000 parts, a request 64 KiB, and an author 100 pending changes. A 
 
 ## Effects
 
-An effect's `dark_ties` names, in order of name, each laser that's tied both before and after, and whose tie has light before and none after. A tie has light if the part that it's tied to puts out any power, or is an endpoint that receives any. It's a warning for the head to judge. Frequencies, powers and `harmed_beams` are worked out as if the laser kept its lock.
+An effect's `experiments` names each experiment with a beam that changes, comes or goes, or that has a changed part on its path, even across a tie. Such a beam may still be in `unchanged_beams`, as when a plan turns its shifter to hold it still.
+
+Its `dark_ties` names, in order of name, each laser that's tied both before and after, and whose tie has light before and none after. A tie has light if the part that it's tied to puts out any power, or is an endpoint that receives any. It's a warning for the head to judge. Frequencies, powers and `harmed_beams` are worked out as if the laser kept its lock.
 
 ## Approving
 
@@ -95,7 +97,7 @@ An approval of a pending change is refused with the first of these 409s that app
 3. What asking for the edits would get now if they don't fit the lab, such as `name_taken`.
 4. `part_altered`, while a part that the change `replace`s differs from what it was when the change was asked for. It names one such `part`. A change that an older build left pending never gets this.
 5. `harms_protected`, as asking would get now.
-6. `stale_revision`, if it would change the frequency or the power of a beam that was recorded since, or darken a tie that was, which the head hasn't seen. A revision at which the edits didn't fit, and had no effect to show, is stale too.
+6. `stale_revision`, if it would change the frequency or the power of a beam that was recorded since, or darken a tie that was, which the head hasn't seen. A revision at which the edits didn't fit, and had no effect to show, is stale too. A new beam that only has a changed part on its path doesn't make it stale, even if its experiment wasn't named.
 
 While 3 or 4 applies, `GET /changes/:id` shows that refusal as the `obstacle`, and no effect.
 

@@ -6,7 +6,7 @@ import ./part { Millionths, Name, Part }
 import ./refusal { Refusal }
 
 pub data Effect {
-  experiments: List<Name>,   // Those that have a beam in `changed_beams`.
+  experiments: List<Name>,   // Those with a beam that changes, or has a changed part on its path.
   harmed_beams: List<Name>,  // A change that has any can't be approved.
   changed_beams: List<BeamChange>,
   unchanged_beams: List<Name>,
@@ -132,15 +132,17 @@ pub fn between(before: Lab, after: Lab) -> Effect {
     and (every name: Name { ties.has(name) == darkens(before, after, name) })
     and every i in 1..ties.size { ties[i - 1] < ties[i] }
 
-  changed_beams = beam_changes(before, after)
+  (changed_beams, changed_parts) = (beam_changes(before, after), part_changes(before, after))
+  experiments =
+    experiments_in(changed_beams).union(experiments_behind(changed_parts, before, after))
 
   Effect {
-    experiments: experiments_in(changed_beams),
+    experiments: experiments.keys().sorted(),
     harmed_beams: harmed_beams(before, after),
     unchanged_beams: beam_names(before)
       .filter(name => not changed_beams.any(change => change.name == name)),
     changed_beams,
-    changed_parts: part_changes(before, after),
+    changed_parts,
     dark_ties: dark_ties(before, after),
   }
 }
@@ -419,7 +421,7 @@ fn is_lit(node: Node) -> Bool {
 }
 
 // A beam that goes from one experiment to another counts for both.
-fn experiments_in(changes: [BeamChange]) -> List<Name> {
+fn experiments_in(changes: [BeamChange]) -> Set<Name> {
   claim every experiment: Name {
     result.has(experiment) == any change in changes { change.concerns(experiment) }
   }
@@ -434,5 +436,35 @@ fn experiments_in(changes: [BeamChange]) -> List<Name> {
     if change.after is some(now) { experiments.add(now.experiment) }
   }
 
-  experiments.keys().sorted()
+  experiments
+}
+
+// The paths in `after` needn't be followed too. A beam's path only differs there if one of the
+// parts on it has changed.
+fn experiments_behind(changes: [PartChange], before: Lab, after: Lab) -> Set<Name> {
+  proved require are_part_changes(changes, before, after)
+  claim every experiment: Name {
+    result.has(experiment) == changes_a_path_of(before, after, experiment)
+  }
+
+  changed = Set.of(changes.map(change => change.name))
+  var is_behind = List<Bool>(), experiments = Set<Name>()
+  for at, node in before.nodes {
+    invariant is_behind.size == at
+    invariant every done, flag in is_behind { flag == changes_path_to(before, after, done) }
+    invariant every experiment: Name {
+      experiments.has(experiment) == any done in 0..at {
+        before.nodes[done].part is :endpoint(end)
+          and end.experiment == experiment
+          and is_behind[done]
+      }
+    }
+
+    is_behind.push(
+      changed.has(node.part.name()) or (node.upstream is some(source) and is_behind[source])
+    )
+    if is_behind[at] and node.part is :endpoint(end) { experiments.add(end.experiment) }
+  }
+
+  experiments
 }

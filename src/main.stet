@@ -20,6 +20,7 @@
 //   `lab_store.replace` and `Lab.of` that it's what is stored and read.
 // - A tie loses its light, and no head was warned. See the claims on `effect.between` and
 //   `approval.judge`.
+// - An experiment isn't named though a part on its beam's path is changed. See `effect.between`.
 // - A replace undoes a later change to its part. A change keeps the parts that it replaces, and
 //   `approval.judge` refuses it while one differs. See `approval.replace_undoes_nothing`.
 // - An approval loses a part that was recorded since the head looked, or is stale for one that has
