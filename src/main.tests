@@ -1882,3 +1882,31 @@ test "an effect names an experiment whose laser is tied to a part that's changed
     expect experiments_in(preview(head(), [pickoff_passing(0.5)])) == "[]"
   })
 }
+
+// ## Older builds
+
+// What the builds f6929d3 and 05124e3 run as they start.
+type BeforeRanges {}
+BeforeRanges is Schema { steps = database.Migrations.steps[..9] }
+type BeforeReceipts {}
+BeforeReceipts is Schema { steps = database.Migrations.steps[..10] }
+
+fn starts<Build: Schema>() -> Bool {
+  var opened = test_db.of_scene()
+  opened.migrate<Build>() catch error.Error { status: 500, .. } { return false }
+  true
+}
+
+test "once this version has started on a database, an older build won't" {
+  test_db.run(main, BeforeReceipts.steps, autostart: false, () => {
+    expect starts<BeforeRanges>() and starts<BeforeReceipts>()
+    start([])
+    expect becomes_true(1m, () => head().get("/parts").end is :status(200))
+    expect record(head(), laser("master", 0)).status() == 201
+    kill()
+
+    expect not starts<BeforeRanges>() and not starts<BeforeReceipts>()
+    start([])
+    expect listed_parts() == [laser("master", 0)]
+  })
+}
