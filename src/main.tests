@@ -1910,3 +1910,15 @@ test "once this version has started on a database, an older build won't" {
     expect listed_parts() == [laser("master", 0)]
   })
 }
+
+// `stet accept` adds a numbered file here whenever a type that's stored has changed.
+const saved_files = embed "../saved/"
+
+test "a migration shuts out each build from before the last change to what's stored" {
+  newest = saved_files.filter_map(((path, _)) => path.cut('-').0.to_int()).max()
+    else panic("the saved types have been accepted")
+  with_server(() => {
+    blocking = test_db.rows("select name from st_step where blocks_rollback")
+    expect blocking.any(row => row == [some("needs_saved_types_{newest}")])
+  })
+}
