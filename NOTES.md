@@ -22,6 +22,7 @@
 16. An approval applies only the change that the head read, and the head was shown each beam that it changes and each tie that it darkens.
 17. A `replace` never undoes a change that was made to its part after it was asked for. Those that an older build left pending are the exception.
 18. An effect names every experiment that has, at its revision, a changed part on a beam's path.
+19. Once this version has started on a database, no earlier build starts on it.
 
 ## Other rules
 - One server is one lab. Everyone with an account sees all of it, and anyone may record a part for any experiment.

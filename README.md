@@ -33,6 +33,12 @@ She asks for the proposal's `edits`. The head looks at their effect, and approve
     as $ADMIN_TOKEN /changes/1/approve --json '{"revision": 3, "receipt": "PASTE IT HERE"}'
     as $ANN /beams
 
+## Upgrading
+
+**Stop the old servers first,** and take a backup. Once this version has started on a database, every earlier build refuses to start on it, since it would drop what it doesn't know. But nothing stops one that's already running, and it would go on approving changes without this version's checks.
+
+**Going back needs a backup** from before the upgrade, and loses whatever was saved since.
+
 ## Parts
 
 Each part has a `kind` and a `name`. Every kind but the lasers takes its light `from` another part's `output`, which is 1 unless you give it. An output feeds one part at most.

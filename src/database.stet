@@ -88,5 +88,8 @@ pub Migrations is db.Schema {
     // These are the parts that a change replaces, as they were when it was asked for. It's null for
     // a change that an older build took.
     db.step("keep_replaced_parts", "alter table lab_change add column originals jsonb"),
+    // A build drops the stored fields that it doesn't know, so none from before saved/0006 may
+    // start. Add a step like this whenever `stet accept` adds a numbered file.
+    db.step("needs_saved_types_6", "select 1 as needs_saved_types").block_rollback(),
   ]
 }

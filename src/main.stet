@@ -27,6 +27,8 @@
 //   nothing to do with it. See the claims on `approval.judge`, and proofs/standing.stet.
 // - An approval that's refused leaves something changed. It's one transaction, and a failure rolls
 //   that back.
+// - An older build starts, and drops what it can't read. A migration shuts it out, and a test asks
+//   for a new one whenever a stored type changes.
 // - Someone writes after their token was ended. Each write needs an `access.Writer` or an
 //   `access.WritingHead`, which checks the token again, and holds it until the commit.
 // - Someone acts as the first head without ADMIN_TOKEN. A constraint keeps that account from having

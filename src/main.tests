@@ -1897,17 +1897,58 @@ fn starts<Build: Schema>() -> Bool {
   true
 }
 
+fn start_this_version() {
+  start([])
+  expect becomes_true(1m, () => head().get("/parts").end is :status(200))
+}
+
 test "once this version has started on a database, an older build won't" {
   test_db.run(main, BeforeReceipts.steps, autostart: false, () => {
     expect starts<BeforeRanges>() and starts<BeforeReceipts>()
-    start([])
-    expect becomes_true(1m, () => head().get("/parts").end is :status(200))
+    start_this_version()
     expect record(head(), laser("master", 0)).status() == 201
     kill()
 
     expect not starts<BeforeRanges>() and not starts<BeforeReceipts>()
-    start([])
+    start_this_version()
     expect listed_parts() == [laser("master", 0)]
+  })
+}
+
+test "after an upgrade, an approved change has the effect that it had, and a pending one stands" {
+  (mending, darkening): (List<Edit>, List<Edit>) = ([aom_with(0.7)], [pickoff_passing(0)])
+  parts =
+    model.edited(pickoff_parts(), [set_shift("aom", 80_250)] + darkening) else panic("they fit")
+  kept =
+    `{"experiments":[],"harmed_beams":[],"changed_beams":[],"unchanged_beams":["mot","repump"],`
+      + `"changed_parts":[{"name":"pickoff","before":`
+      + json.encode(model.named(pickoff_parts(), "pickoff"))
+      + `,"after":`
+      + json.encode(model.named(parts, "pickoff"))
+      + "}]}"
+
+  test_db.run(main, BeforeReceipts.steps, autostart: false, () => {
+    with db.Pool = db.new_pool(), db.Db = test_db.of_scene() {
+      db.transaction(tx => {
+        for part in parts {
+          tx.execute("insert into part values ({part.name()}, {json.AsText(part)})")
+        }
+
+        tx.execute("update lab set revision = 9")
+        tx.execute("""
+          insert into lab_change
+            (author_id, reason, edits, status, decided_by, decided_at, seen_revision, effect)
+          values
+            (1, 'mend', {json.AsText(mending)}, 'pending', null, null, null, null),
+            (1, 'darken', {json.AsText(darkening)}, 'approved', 1, now(), 8, {kept}::text::jsonb)
+          """)
+      })
+    }
+
+    start_this_version()
+    expect head().get("/changes/2").json_at("effect") == kept
+    expect head().get("/changes/1").int_at("effect.changed_beams.0.moved_khz") == -500
+    expect answer_in(review_and_approve(1)) == `200 {"revision":10}` and khz_of("mot") == 160_000
   })
 }
 
