@@ -1,7 +1,8 @@
 #!/usr/bin/env python3
 # Runs two copies of the built server on one database. Several students fill a lab through both at
 # once, in the shape that makes the largest replies, and then each route is tried on it. Then the lab
-# is rebuilt in the shape that makes the largest plans, and again with the most beams to approve.
+# is rebuilt in the shape that makes the largest plans, again with the most beams to approve, and last
+# with the most ties to darken.
 import json, os, subprocess, time, urllib.error, urllib.request
 from concurrent.futures import ThreadPoolExecutor
 
@@ -12,6 +13,7 @@ RENAMED = 181  # One more would be over 64 KiB.
 REFERENCE_KHZ = 384_230_484_468
 LEADS, HELPERS = 499, 498  # With the laser and two beams, that's 1,000 parts too.
 MOST_SPLITTERS, MOST_BEAMS = 63, 935  # With the laser, that leaves room for one part.
+TIES, REPLACED = 998, 344  # Those leave room for one part, and one more replace is over 64 KiB.
 MAX_KHZ = 5_000_000_000_000
 
 
@@ -216,6 +218,35 @@ def rebuild_and_approve_late():
     assert [beam["frequency_khz"] for beam in timed("GET", "/beams")["beams"]] == [1] * MOST_BEAMS
 
 
+# As many ties as fit in a request are replaced, and every tie loses its light.
+def rebuild_and_darken():
+    empty_the_lab()
+    laser = {"kind": "laser", "name": name("laser", 0), "power_mw": 1, "reference_khz": 0}
+    ties = [{"kind": "tied_laser", "name": name("tie", n), "power_mw": 1, "tied_to": laser["name"],
+             "offset_khz": 0} for n in range(TIES)]
+    for at in range(0, 1 + TIES, 200):
+        change([{"op": "add", "part": part} for part in ([laser] + ties)[at:at + 200]])
+
+    replaced = [{**laser, "power_mw": 0}] + [{**tie, "power_mw": 2} for tie in ties[-REPLACED:]]
+    edits = [{"op": "replace", "part": part} for part in replaced]
+    call("POST", "/changes", {"reason": "Tests", "edits": edits + edits[-1:]}, 413)
+    path = ask(edits)
+
+    last = ties[-1]["name"]
+    change([{"op": "set_offset", "laser": last, "offset_khz": 1}])
+    shown = timed("GET", path)
+    assert (shown["obstacle"]["code"], shown["obstacle"]["part"]) == ("part_altered", last)
+    assert timed("POST", f"{path}/approve", approval(shown), 409) == shown["obstacle"]
+
+    change([{"op": "set_offset", "laser": last, "offset_khz": 0}])
+    shown = timed("GET", path)
+    assert shown["effect"]["dark_ties"] == [tie["name"] for tie in ties]
+    assert timed("POST", "/previews", {"edits": edits})["effect"] == shown["effect"]
+    call("POST", "/parts", {**laser, "name": "spare"}, 201, copy=1)
+    timed("POST", f"{path}/approve", approval(shown), limit_s=2)
+    assert timed("GET", path)["effect"] == shown["effect"]
+
+
 servers = []
 try:
     for copy, port in enumerate(PORTS):
@@ -226,6 +257,7 @@ try:
     fill_and_try()
     rebuild_and_plan()
     rebuild_and_approve_late()
+    rebuild_and_darken()
 finally:
     for server in servers:
         server.terminate()
