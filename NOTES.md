@@ -1,7 +1,7 @@
 # Notes
 
 ## Open questions
-- May an approval at an older revision change a beam that was recorded since? The ticket on approvals doesn't list that as a reason to refuse one, but the head wasn't shown that beam, so it would break rule 5. For now rule 5 wins: such an approval gets 409 `stale_revision`, even if the beam isn't protected, stays in tolerance or only changes in power. So does one whose edits had no effect to show at that revision, because they didn't fit the lab yet.
+None.
 
 ## Rules that must always hold
 1. A beam's frequency is exactly its reference plus every shift along the way, in whole kilohertz, through any number of ties.
@@ -39,6 +39,7 @@
 - A part is changed if it differs in any field, so a change to a splitter names the experiments behind all of its outputs. An edit that leaves a part as it was names none.
 - A receipt guards against a slip, and not against a head who makes one up. Anyone who reads a pending change gets the same one, even if the change has an obstacle. A decided change has none.
 - A part has to do with a change only if it stops the edits from fitting, is what makes them fit, is a beam whose frequency or power they'd change, or is a tie that they'd darken. So a new shifter, or a tie that keeps its light, doesn't hold a change up until there's a beam behind that.
+- An approval at an older revision that would change a beam which was recorded since is stale by rule 5, even if the beam isn't protected, stays in tolerance or only changes in power.
 - An approval that would harm a protected beam which was recorded since gets `harms_protected`, as asking would, and not `stale_revision`.
 - A change that an older build approved has no `dark_ties` in its effect, not even an empty one, since nothing looked for them.
 - A revision from before a part that an older build recorded is stale.

@@ -30,7 +30,8 @@ She asks for the proposal's `edits`. The head looks at their effect, and approve
       {"op": "set_shift", "shifter": "aom", "shift_khz": 83000},
       {"op": "set_target", "beam": "cooling", "target_khz": 384230166000}]}'
     as $ADMIN_TOKEN /changes/1
-    as $ADMIN_TOKEN /changes/1/approve --json '{"revision": 3, "receipt": "PASTE IT HERE"}'
+    RECEIPT=$(as $ADMIN_TOKEN /changes/1 | grep -o '"receipt":"[^"]*"')
+    as $ADMIN_TOKEN /changes/1/approve --json '{"revision": 3, '$RECEIPT'}'
     as $ANN /beams
 
 ## Upgrading
@@ -149,21 +150,25 @@ It's only tested that a plan comes from step 2 whenever that does no harm, and o
 
 Proved of a change:
 - Each edit does what it says, and a part that no edit names is left alone. Edits are never refused if each can be made and the parts then connect.
-- An effect lists just the beams and the parts that would differ, with their states before and after. Its differences, its experiments and its unchanged beams are right.
+- An effect lists just the beams and the parts that would differ, with their states before and after. Its differences and its unchanged beams are right.
+- `experiments` names just those with a beam that would differ, or that now has a part on its path which would.
+- `dark_ties` names just the lasers whose ties would lose their light, each once and in order.
 - `harmed_beams` names just the beams that NOTES.md's rules and the rule for a rename say are harmed, and the check for harm refuses a change exactly when there is one.
 - A protected beam that was in tolerance before an approval is in tolerance after it, if it keeps its name. If its name is gone, every beam with a new name ends in tolerance. The change may still move the beam's target, widen its tolerance or cut its power.
 - A change is shown with just the edits that are stored for it, and an approved one with the effect that's stored for it.
-- A preview, or a pending change, shows the effect on the lab that was read with its `revision`. Each reply with beams, ancestry, proposals or plans also comes from one reading of the lab.
+- A preview, or a pending change, shows the effect on the lab that was read with its `revision`. A pending change has an obstacle instead just when its edits don't fit, or one of the parts that it has kept is altered. Each reply with beams, ancestry, proposals or plans also comes from one reading of the lab.
+- A pending change comes with the receipt for its own id and that revision, and no other id or revision has the same one.
+- While the parts that a change keeps when it's asked for are unaltered, and its edits fit, each of its `replace`s meets the part that was there then. That those are the parts which get stored with it is only tested.
 - An approval applies its own change's edits to the lab as it now stands, and the parts that it stores are exactly those of the result.
 - It keeps the effect that those edits had at the head's revision, and leaves every part that's been recorded since as it is.
-- The check of those new parts never makes the head look again, if the edits fit both then and now, and leave each new beam as it is.
+- The check of those new parts never makes the head look again, if the edits fit both then and now, leave each new beam as it is, and darken no new tie.
 - A lab's parts, read in any order, connect again with the same frequencies and powers, and a part reads back from its JSON.
 - Only recording and approving write parts, and each goes on to advance the revision.
 
 Checked on every call, with a proof that the check is made and is enough:
 - The settings of a plan's step 2 are offered only if they harm no protected beam.
-- An approval is refused if its change isn't pending, or would harm a protected beam.
-- It's refused unless the beams that it would change are just those in the effect at the head's revision, with the same states before and after.
+- An approval is refused if its change isn't pending, if it lacks the receipt for that change and revision, if one of the parts that the change has kept is altered, or if it would harm a protected beam.
+- It's refused unless the beams that it would change are just those in the effect at the head's revision, with the same states before and after, and that effect names each tie that it would darken.
 
 Where the proofs stop:
 - They stop at the database and at HTTP. They know which statements are sent, and not what those do.
@@ -175,6 +180,8 @@ Only tested:
 - That the statements store and return what they're given, including the revision. Generated runs of recording, asking, deciding and restarting are compared with a plain list of parts, and after each approval the beams have to be those that were shown, and those recorded since.
 - Simultaneous writers, a reader during an approval, a repeated approval, and crashes during one.
 - That a refused approval changes nothing, which 409 it gets, and that a lab which an older build stored can be approved at its last revision.
+- That a change's receipt stays the same across servers and restarts.
+- That an older build won't start after this one, and that the changes which it left pending or approved are as they were. The test runs the older builds' migrations, and not the builds themselves.
 - Who may call what, that a student can't tell when an account is added, and that someone who has left can't tell what's recorded. Generated requests also search for a 500.
 - That every route gives 413 for a body over 64 KiB, chunked or not, to each kind of caller who may use it.
 - That an unknown query field, or an empty target, is refused.
@@ -183,4 +190,4 @@ Only tested:
 - Reading off a part's name, the codes of other refusals, and which of two equally close settings is proposed.
 - That a plan's lead has the closest setting, the order of its other edits, which harmed beam is named, that no knob is listed twice, and that of plans which are otherwise equal the nearest lead comes first. Generated labs are compared with a search of every setting.
 - That a tie with half a range, or with its offset outside it, gets 400, and that labs and changes from before ties had ranges still work.
-- test/full_lab.py fills the largest lab through two servers at once, and tries the routes for parts, beams and approval on it, with the largest rename that fits in a request. It also requires the largest plans, 499 of 500 edits each, within two seconds. They take about 0.2 s. An approval at an older revision that moves 935 beams has the same limit, and takes about 0.3 s.
+- test/full_lab.py fills the largest lab through two servers at once, and tries the routes for parts, beams and approval on it, with the largest rename that fits in a request. It also requires the largest plans, 499 of 500 edits each, within two seconds. They take about 0.2 s. An approval at an older revision that moves 935 beams has the same limit, and takes about 0.3 s. So has one that replaces 345 parts and darkens 998 ties, which takes about 0.2 s.
