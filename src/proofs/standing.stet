@@ -40,16 +40,6 @@ proof fn old_parts_end_alike(seen: Lab, now: Lab, steps: [Edit], promised: Lab, 
   claim includes(after, promised)
 
   new_parts_are_left_alone(seen, now, steps, promised, after)
-  prove every name: Name {
-    if seen.part_named(name) == now.part_named(name) {
-      promised.part_named(name) == after.part_named(name)
-    }
-  }
-
-  prove every name: Name {
-    seen.part_named(name) is none or seen.part_named(name) == now.part_named(name)
-  }
-
   prove every node in promised.nodes { after.part_named(node.part.name()) == node.part }
 }
 
