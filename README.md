@@ -158,7 +158,7 @@ Proved of a change:
 - A change is shown with just the edits that are stored for it, and an approved one with the effect that's stored for it.
 - A preview, or a pending change, shows the effect on the lab that was read with its `revision`. A pending change has an obstacle instead just when its edits don't fit, or one of the parts that it has kept is altered. Each reply with beams, ancestry, proposals or plans also comes from one reading of the lab.
 - A pending change comes with the receipt for its own id and that revision, and no other id or revision has the same one.
-- While the parts that a change keeps when it's asked for are unaltered, and its edits fit, each of its `replace`s meets the part that was there then. That those are the parts which get stored with it is only tested.
+- While the parts that a change keeps when it's asked for are unaltered, and its edits fit, the lab has each part that it replaces just as it was then. That those are the parts which get stored with it is only tested.
 - An approval applies its own change's edits to the lab as it now stands, and the parts that it stores are exactly those of the result.
 - It keeps the effect that those edits had at the head's revision, and leaves every part that's been recorded since as it is.
 - The check of those new parts never makes the head look again, if the edits fit both then and now, leave each new beam as it is, and darken no new tie.

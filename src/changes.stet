@@ -149,7 +149,7 @@ fn show_change(member: Member, edit tx: Tx, id: Int) -> Review {
         and any find_change(_, _, _) returned change {
           if edits.apply(stored.lab, result.edits) returns after
               and approval.are_unaltered(stored.lab, change.original_parts()) {
-            result.effect == effect.between(stored.lab, after)
+            result.effect == effect.between(stored.lab, after) and result.obstacle is none
           } else {
             result.effect is none and result.obstacle is not none
           }
