@@ -1,10 +1,10 @@
 import ./beam
-import ./edits { Removal, WholePart }
 import ./model { Growths, Small }
 import ./part { Laser, Loss, Name, Part, Splitter, TiedLaser }
 import ./refusal { Reason }
 import ./samples {
-  cooling_khz, endpoint, laser, loss, rubidium_parts, set_shift, set_target, shifter, tied,
+  adding, cooling_khz, endpoint, laser, loss, removing, replacing, rubidium_parts, set_shift,
+  set_target, shifter, tied,
 }
 
 fn judge_after(recorded: [Part], steps: [Edit]) -> Outcome {
@@ -15,10 +15,6 @@ fn effect_before_recording(steps: [Edit]) -> Effect {
   lab = Lab.of(rubidium_parts())
   effect.between(lab, edits.apply(lab, steps))
 }
-
-fn adding(part: Part) -> Edit { :add(WholePart { part }) }
-fn replacing(part: Part) -> Edit { :replace(WholePart { part }) }
-fn removing(name: Name) -> Edit { :remove(Removal { name }) }
 
 // A beam that moves with `cooling`, and has a laser of its own.
 fn follower(protected: Bool, tolerance_khz: Int = 500) -> List<Part> {

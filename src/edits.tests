@@ -1,7 +1,7 @@
 import ./beam
 import ./samples {
-  cooler_parts, cooling_khz, laser, loss, ranged_tie, rubidium_parts, set_offset, set_shift,
-  set_target, shifter, tied,
+  adding, cooler_parts, cooling_khz, laser, loss, ranged_tie, removing, replacing, rubidium_parts,
+  set_offset, set_shift, set_target, shifter, tied,
 }
 
 fn edited(edits: [Edit]) -> Lab { apply(Lab.of(rubidium_parts()), edits) }
@@ -21,16 +21,15 @@ test "a target can be moved" {
 
 test "a part can be put into a beam's path" {
   dimmed = cooling_after([
-    :replace(WholePart { part: shifter("common", "isolator", 80_000, efficiency: 0.8) }),
-    :add(WholePart { part: loss("isolator", "master", 0.5) }),
+    replacing(shifter("common", "isolator", 80_000, efficiency: 0.8)),
+    adding(loss("isolator", "master", 0.5)),
   ])
 
   expect dimmed.power_mw == 38.4 and dimmed.frequency_khz == cooling_khz
 }
 
 test "a part can only be removed along with what depends on it" {
-  (source, end) =
-    (Edit.remove(Removal { name: "repump-laser" }), Edit.remove(Removal { name: "repump" }))
+  (source, end) = (removing("repump-laser"), removing("repump"))
   expect edited([source]) fails Refusal { part: "repump", reason: :unknown_source }
   expect edited([source, end]).nodes.size == 8
 }
@@ -43,21 +42,12 @@ test "an edit that doesn't fit the lab is refused" {
 
   expect edited([set_shift(each("cube", "x"), 0)]) fails Refusal { reason: :no_such_shifter, .. }
   expect edited([set_target(each("cube", "x"), 0)]) fails Refusal { reason: :no_such_beam, .. }
-  expect edited([:remove(Removal { name: "x" })]) fails Refusal { reason: :no_such_part, .. }
-  expect edited([:replace(WholePart { part: laser("x", 0) })]) fails Refusal {
-    reason: :no_such_part,
-    ..,
-  }
+  expect edited([removing("x")]) fails Refusal { reason: :no_such_part, .. }
+  expect edited([replacing(laser("x", 0))]) fails Refusal { reason: :no_such_part, .. }
 
-  expect edited([:add(WholePart { part: laser("cube", 0) })]) fails Refusal {
-    reason: :name_taken,
-    ..,
-  }
+  expect edited([adding(laser("cube", 0))]) fails Refusal { reason: :name_taken, .. }
 
-  expect edited([:replace(WholePart { part: tied("master", "repump", 0) })]) fails Refusal {
-    reason: :in_a_loop,
-    ..,
-  }
+  expect edited([replacing(tied("master", "repump", 0))]) fails Refusal { reason: :in_a_loop, .. }
 }
 
 test "an offset can be set anywhere in its tie's range, which stays as it is" {

@@ -1,18 +1,15 @@
-import ./edits { Edit, Removal, WholePart }
+import ./edits { Edit }
 import ./model { Growths, Small }
 import ./part { Endpoint }
 import ./samples {
-  cooling_khz, endpoint, imaging_khz, laser, loss, repump_khz, rubidium_parts, set_shift,
-  set_target, splitter, tied,
+  adding, cooling_khz, endpoint, imaging_khz, laser, loss, removing, replacing, repump_khz,
+  rubidium_parts, set_shift, set_target, splitter, tied,
 }
 
 fn effect_of(steps: [Edit], already: [Edit] = []) -> Effect {
   lab = edits.apply(Lab.of(rubidium_parts()), already)
   between(lab, edits.apply(lab, steps))
 }
-
-fn adding(part: Part) -> Edit { :add(WholePart { part }) }
-fn replacing(part: Part) -> Edit { :replace(WholePart { part }) }
 
 test "a shifter moves every beam behind it, even across a tie" {
   effect = effect_of([set_shift("common", 80_100)])
@@ -31,8 +28,8 @@ test "a change of power is shown, and the other beams are listed as unchanged" {
 
 test "a beam that's removed or added is shown" {
   effect = effect_of([
-    :remove(Removal { name: "repump" }),
-    :add(WholePart { part: endpoint("probe", "repump-laser", 0, experiment: "lattice") }),
+    removing("repump"),
+    adding(endpoint("probe", "repump-laser", 0, experiment: "lattice")),
   ])
 
   expect effect.changed_beams.map(change => (change.before?.name, change.after?.name))
@@ -67,8 +64,8 @@ test "a beam can't gain protection and be spoiled in one change" {
 }
 
 test "a beam can't be spoiled by removing it and adding it again, or by narrowing its tolerance" {
-  again = Edit.add(WholePart { part: endpoint("cooling", "cooling-aom", 0, protected: false) })
-  expect effect_of([:remove(Removal { name: "cooling" }), again]).harmed_beams == ["cooling"]
+  again = adding(endpoint("cooling", "cooling-aom", 0, protected: false))
+  expect effect_of([removing("cooling"), again]).harmed_beams == ["cooling"]
 
   narrowed = replacing(endpoint("cooling", "cooling-aom", cooling_khz, tolerance_khz: 99))
   expect effect_of([narrowed], [set_shift("common", 80_100)]).harmed_beams == ["cooling"]
@@ -76,8 +73,8 @@ test "a beam can't be spoiled by removing it and adding it again, or by narrowin
 
 test "a beam that's renamed as it's moved out of tolerance is harmed under its new name" {
   effect = effect_of([
-    :remove(Removal { name: "cooling" }),
-    :add(WholePart { part: endpoint("mot", "cooling-aom", cooling_khz) }),
+    removing("cooling"),
+    adding(endpoint("mot", "cooling-aom", cooling_khz)),
     set_shift("cooling-aom", 81_000),
   ])
 
@@ -88,15 +85,10 @@ test "a beam that's renamed as it's moved out of tolerance is harmed under its n
 
 test "a beam that was out of tolerance, or wasn't protected, may be renamed and end out of it" {
   astray = [set_shift("cooling-aom", 81_000)]
-  renaming: List<Edit> = [
-    :remove(Removal { name: "cooling" }),
-    adding(endpoint("mot", "cooling-aom", cooling_khz)),
-  ]
+  renaming: List<Edit> = [removing("cooling"), adding(endpoint("mot", "cooling-aom", cooling_khz))]
   expect effect_of(renaming, astray).harmed_beams.is_empty()
-  expect effect_of([
-    :remove(Removal { name: "imaging" }),
-    adding(endpoint("probe", "fiber", 0)),
-  ]).harmed_beams.is_empty()
+  expect effect_of([removing("imaging"), adding(endpoint("probe", "fiber", 0))]).harmed_beams
+    .is_empty()
 }
 
 test "a tie has light from any output of a splitter, or from a beam that gets any" {
@@ -130,7 +122,7 @@ data Twist { fate: Fate, target_move: Small, protected: Bool }
 fn Twist.steps_for(self, beam: Endpoint) -> List<Edit> {
   moved = Endpoint { ..beam, target_khz: beam.target_khz + @target_move, protected: @protected }
   renamed = Endpoint { ..moved, name: "new-{beam.name}" }
-  removal = Edit.remove(Removal { name: beam.name })
+  removal = removing(beam.name)
   match @fate {
     :keep => [replacing(:endpoint(moved))]
     :remove => [removal]

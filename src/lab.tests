@@ -2,11 +2,12 @@ import random
 import ./beam
 import ./model { Growths }
 import ./samples {
-  cooling_khz, endpoint, imaging_khz, laser, loss, repump_khz, rubidium_parts, splitter, tied,
+  cooling_khz, endpoint, imaging_khz, laser, loss, position, repump_khz, rubidium_parts, splitter,
+  tied,
 }
 
 fn Lab.light_at(self, name: Str) -> (Int, Milliwatts) {
-  node = @nodes[@find(name) else panic("the test named a part that's missing")]
+  node = @nodes[position(self, name)]
   (node.khz, node.received_mw)
 }
 
@@ -69,7 +70,7 @@ test "every beam agrees with the model, and the beams have no more power than th
   for end in model.endpoints(parts) {
     shown = beam.named(lab, end.name) else panic("each endpoint has a beam")
     expect shown.frequency_khz == model.khz(parts, end.name)
-    ancestry = beam.ancestry(lab, lab.find(end.name) else panic("it's in the lab"))
+    ancestry = beam.ancestry(lab, position(lab, end.name))
     expect ancestry.sum(ancestor => ancestor.added_khz) == shown.frequency_khz
 
     // Each of up to four passes through a part rounds off less than a nanowatt.

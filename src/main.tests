@@ -13,13 +13,14 @@ import server/request_search
 import server/test_db
 import server/two_worlds
 import ./beam { Beam }
-import ./edits { Edit, Removal, WholePart }
+import ./edits { Edit }
 import ./effect { Effect }
 import ./model
 import ./part { Fraction, Name, Part, Shares, Shifter }
 import ./samples {
-  cooler_parts, set_offset, cooling_khz, endpoint, imaging_khz, laser, loss, master_khz,
-  pickoff_parts, ranged_tie, rubidium_parts, set_shift, set_target, shifter, splitter, tied,
+  adding, cooler_parts, cooling_khz, endpoint, imaging_khz, laser, loss, master_khz, pickoff_parts,
+  ranged_tie, removing, replacing, rubidium_parts, set_offset, set_shift, set_target, shifter,
+  splitter, tied,
 }
 
 with scenarios
@@ -277,7 +278,7 @@ test "only its author withdraws a change, only a head rejects it, and either is 
 
 test "an author has at most 100 pending changes" {
   with_server(() => {
-    (ann, step) = (add_student("ann"), Edit.add(WholePart { part: laser("new", 0) }))
+    (ann, step) = (add_student("ann"), adding(laser("new", 0)))
     for _ in 0..99 { expect ask(ann, [step]).status() == 201 }
     expect tasks.map_index(2, _ => ask(ann, [step]).status()).sorted() == [201, 409]
     expect ask(head(), [step]).status() == 201
@@ -310,8 +311,8 @@ test "a head's approval does just what was shown, which is kept" {
     record_rubidium_lab(ann)
     id = ask(ann, [
       set_shift("common", 80_100),
-      :remove(Removal { name: "imaging" }),
-      :add(WholePart { part: endpoint("probe", "fiber", 0, protected: false) }),
+      removing("imaging"),
+      adding(endpoint("probe", "fiber", 0, protected: false)),
     ]).int_at("id")
     shown = head().get("/changes/{id}")
 
@@ -372,7 +373,7 @@ test "two changes that are each harmless can't both be approved if together they
 test "a change that no longer fits the lab shows why, and can't be approved" {
   with_server(() => {
     record_rubidium_lab(head())
-    id = ask(head(), [:remove(Removal { name: "repump" })]).int_at("id")
+    id = ask(head(), [removing("repump")]).int_at("id")
     _ = record(head(), tied("follower", "repump", 0))
     expect head().get("/changes/{id}").text_at("obstacle.part") == "follower"
     expect refusal_in(review_and_approve(id)) == "409 unknown_source follower"
@@ -399,7 +400,7 @@ test "a protected beam that's recorded during an approval is never moved by it" 
   with_server(() => {
     ann = add_student("ann")
     _ = record(ann, laser("master", 0))
-    id = ask(ann, [:replace(WholePart { part: laser("master", 1_000) })]).int_at("id")
+    id = ask(ann, [replacing(laser("master", 1_000))]).int_at("id")
     seen = look_at(id)
     replies = simulate(only: [], () => tasks.map_index(2, i => {
       if i == 0 { approve(head(), id, seen) } else { record(ann, endpoint("probe", "master", 0)) }
@@ -416,7 +417,7 @@ test "a reader sees the lab before an approval or after it, with that lab's revi
   with_server(() => {
     _ = record(head(), laser("master", 0))
     _ = record(head(), endpoint("probe", "master", 0))
-    id = ask(head(), [:replace(WholePart { part: laser("master", 100) })]).int_at("id")
+    id = ask(head(), [replacing(laser("master", 100))]).int_at("id")
     seen = look_at(id)
     replies = simulate(only: [], () => tasks.map_index(3, i => {
       if i == 0 { approve(head(), id, seen) } else { head().get("/beams/probe") }
@@ -444,7 +445,7 @@ test "an approval is saved whole or not at all, whatever fails" {
   with_server(() => {
     _ = record(head(), laser("master", 0))
     _ = record(head(), endpoint("probe", "master", 0))
-    id = ask(head(), [:replace(WholePart { part: laser("master", 100) })]).int_at("id")
+    id = ask(head(), [replacing(laser("master", 100))]).int_at("id")
     seen = look_at(id)
     _ = simulate(() => approve(head(), id, seen))
 
@@ -534,10 +535,6 @@ fn spare_parts() -> List<Part> {
   ]
 }
 
-fn adding(part: Part) -> Edit { :add(WholePart { part }) }
-fn replacing(part: Part) -> Edit { :replace(WholePart { part }) }
-fn removing(name: Name) -> Edit { :remove(Removal { name }) }
-
 // Several of these are harmless alone, and harmful or impossible after another.
 fn wishes() -> List<List<Edit>> {
   [
@@ -553,10 +550,7 @@ fn wishes() -> List<List<Edit>> {
     [removing("imaging")],
     [removing("cooling"), adding(endpoint("mot", "cooling-aom", cooling_khz - 200))],
     [removing("repump"), removing("repump-laser")],
-    [
-      replacing(shifter("common", "isolator", 80_000)),
-      :add(WholePart { part: loss("isolator", "master", 0.5) }),
-    ],
+    [replacing(shifter("common", "isolator", 80_000)), adding(loss("isolator", "master", 0.5))],
     [replacing(tied("master", "probe-laser", 0))],
   ]
 }
@@ -585,7 +579,7 @@ fn Model.act(edit self, student: TestClient, action: Action) {
   match action {
     :record(pick) => {
       part = spare_parts()[Int(pick) % spare_parts().size]
-      after = model.edited(@parts, [:add(WholePart { part })])
+      after = model.edited(@parts, [adding(part)])
       expect record(student, part).status() == if after is none { 409 } else { 201 }
       if after is some(parts) { (@parts, @revision) = (parts, @revision + 1) }
     }
@@ -751,7 +745,7 @@ const every_write: List<(Text, Text, Text)> = [
 
 fn fill_in(body: Str) -> Text { body.replace("SEEN", json.encode(look_at(1))) }
 
-fn new_laser() -> List<Edit> { [:add(WholePart { part: laser("new", 0) })] }
+fn new_laser() -> List<Edit> { [adding(laser("new", 0))] }
 
 fn stored_rows() -> List<List<Text?>> {
   test_db.rows("""
@@ -814,7 +808,7 @@ fn set_up_every_kind(name: Str) -> Customer {
     endpoint("{name}-probe", "{name}-eom", 0),
   ]
 
-  every_kind = spare.map(part => Edit.add(WholePart { part }))
+  every_kind = spare.map(part => adding(part))
     + spare.map(part => replacing(part))
     + [
       replacing(ranged_tie("{name}-tied", "{name}-spare", 0, (-9, 9))),
@@ -822,9 +816,8 @@ fn set_up_every_kind(name: Str) -> Customer {
     ]
     + [set_shift("{name}-eom", 1), set_target("{name}-probe", 1), removing("{name}-probe")]
   expect preview(student, every_kind).status() == 200 and ask(student, every_kind).status() == 201
-  expect review_and_approve(
-    ask(student, [:add(WholePart { part: laser("{name}-new", 0) })]).int_at("id")
-  ).status() == 200
+  expect review_and_approve(ask(student, [adding(laser("{name}-new", 0))]).int_at("id")).status()
+    == 200
   for part in spare { expect record(student, part).status() == 201 }
   Customer { people: [student], staff: [head()] }
 }

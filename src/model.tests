@@ -56,23 +56,23 @@ pub fn edited(before: [Part], steps: [Edit]) -> List<Part>? {
   for step in steps {
     match step {
       :add(new) => {
-        if position(parts, name_of(new.part)) is not none { return none }
+        if index_of(parts, name_of(new.part)) is not none { return none }
         parts.push(new.part)
       }
-      :replace(new) => parts[try position(parts, name_of(new.part))] = new.part
-      :remove(gone) => parts.remove(try position(parts, gone.name))
+      :replace(new) => parts[try index_of(parts, name_of(new.part))] = new.part
+      :remove(gone) => parts.remove(try index_of(parts, gone.name))
       :set_shift(new) => {
-        :shifter(shifter) = parts[try position(parts, new.shifter)] else return none
+        :shifter(shifter) = parts[try index_of(parts, new.shifter)] else return none
         if new.shift_khz < shifter.min_khz or new.shift_khz > shifter.max_khz { return none }
         parts = with_shift(parts, shifter, new.shift_khz)
       }
       :set_target(new) => {
-        at = try position(parts, new.beam)
+        at = try index_of(parts, new.beam)
         :endpoint(beam) = parts[at] else return none
         parts[at] = :endpoint(Endpoint { ..beam, target_khz: new.target_khz })
       }
       :set_offset(new) => {
-        at = try position(parts, new.laser)
+        at = try index_of(parts, new.laser)
         :tied_laser(tie) = parts[at] else return none
         if tie.min_offset_khz is some(low) and new.offset_khz < low { return none }
         if tie.max_offset_khz is some(high) and new.offset_khz > high { return none }
@@ -83,11 +83,14 @@ pub fn edited(before: [Part], steps: [Edit]) -> List<Part>? {
 
   feeds = parts.filter_map(part => feed(part))
   is_shared = Set.of(feeds).size < feeds.size
-  if is_shared or not parts.all(part => has_light(parts, part, parts.size)) { return none }
+  if is_shared or not parts.all(part => traces_to_a_reference(parts, part, parts.size)) {
+    return none
+  }
+
   parts
 }
 
-fn position(parts: [Part], name: Str) -> Size? { parts.find_where(part => name_of(part) == name) }
+fn index_of(parts: [Part], name: Str) -> Size? { parts.find_where(part => name_of(part) == name) }
 
 fn feed(part: Part) -> (Text, Int)? {
   match part {
@@ -99,22 +102,22 @@ fn feed(part: Part) -> (Text, Int)? {
   }
 }
 
-// Whether the part traces back to a reference laser within this many steps.
-fn has_light(parts: [Part], part: Part, steps: Int) -> Bool {
+// Whether it gets there within this many steps, by outputs that exist. They may all be dark.
+fn traces_to_a_reference(parts: [Part], part: Part, steps: Int) -> Bool {
   (from, output) = match part {
     :laser(_) => return true
     :tied_laser(laser) => (Text(laser.tied_to), 0)
     else => feed(part) else panic("the rest take light")
   }
 
-  source = parts[position(parts, from) else return false]
+  source = parts[index_of(parts, from) else return false]
   outputs = match source {
     :splitter(splitter) => splitter.shares.size
     :endpoint(_) => 0
     else => 1
   }
 
-  steps > 0 and output <= outputs and has_light(parts, source, steps - 1)
+  steps > 0 and output <= outputs and traces_to_a_reference(parts, source, steps - 1)
 }
 
 // The parts that the edits replace, and that aren't now what they were when those were asked for.

@@ -2,10 +2,12 @@ import random
 import ./effect
 import ./model { Growth, Growths, Kind, Small }
 import ./part { Endpoint }
-import ./samples { cooler_parts, endpoint, laser, ranged_tie, set_target, shifter, splitter, tied }
+import ./samples {
+  cooler_parts, endpoint, laser, position, ranged_tie, set_target, shifter, splitter, tied,
+}
 
 fn advice_for(lab: Lab, beam: Str, target_khz: Int) -> Advice {
-  advise(lab, Aim { beam: lab.find(beam) else panic("it's in the lab"), target_khz })
+  advise(lab, Aim { beam: position(lab, beam), target_khz })
 }
 
 fn in_words(step: Edit) -> Text {
@@ -152,7 +154,7 @@ fn closest_setting(parts: [Part], knob: Part, settings: [Int], name: Str, khz: I
   })
 }
 
-// The ticket's three steps. A grown lab has each part after its source.
+// Follows the three steps under "Plans" in README.md. A grown lab has each part after its source.
 fn search(parts: [Part], lead: Part, beam: Endpoint, target_khz: Int) -> Searched {
   aimed = model.edited(parts, [set_target(beam.name, target_khz)]) else panic("it's a beam")
   settings = model.settings(lead)

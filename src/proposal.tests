@@ -1,5 +1,5 @@
 import ./model { Growths, Small }
-import ./samples
+import ./samples { position, set_shift, set_target }
 
 // Tries every setting of a shifter, and returns the least miss of those that the spec allows.
 fn least_miss(parts: [Part], shifter: Shifter, beam: Endpoint, target_khz: Int) -> Int? {
@@ -28,7 +28,7 @@ fn can_move(parts: [Part], shifter: Shifter, beam: Endpoint) -> Bool {
 }
 
 fn advice_for(lab: Lab, beam: Endpoint, target_khz: Int) -> Advice {
-  advise(lab, Aim { beam: lab.find(beam.name) else panic("it's in the lab"), target_khz })
+  advise(lab, Aim { beam: position(lab, beam.name), target_khz })
 }
 
 test "the proposals are those that a search of every setting finds" (
@@ -82,7 +82,7 @@ test "a proposal's edits do what it says, and harm no beam" (growths: Growths, m
 fn best_approvable(parts: [Part], shifter: Shifter, beam: Endpoint, target_khz: Int) -> Int? {
   var found = List<(Int, Int, Int)>()
   for setting in shifter.min_khz..=shifter.max_khz {
-    steps = [samples.set_shift(shifter.name, setting), samples.set_target(beam.name, target_khz)]
+    steps = [set_shift(shifter.name, setting), set_target(beam.name, target_khz)]
     after = model.edited(parts, steps) else panic("the setting is in range")
     miss = (model.khz(after, beam.name) - target_khz).abs()
     if miss <= beam.tolerance_khz and not model.does_harm(parts, after) {

@@ -1,10 +1,8 @@
 import ./part { Part }
 import ./samples {
-  cooler_parts, cooling_khz, endpoint, imaging_khz, laser, repump_khz, rubidium_parts, shifter,
-  splitter,
+  cooler_parts, cooling_khz, endpoint, imaging_khz, laser, position, repump_khz, rubidium_parts,
+  shifter, splitter,
 }
-
-fn position(lab: Lab, name: Str) -> Size { lab.find(name) else panic("no such part") }
 
 fn judged(knob_name: Str, beam: Str, target_khz: Khz, parts: [Part] = rubidium_parts()) -> Verdict {
   lab = Lab.of(parts)

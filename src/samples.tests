@@ -1,9 +1,12 @@
-// Short ways to write parts and edits, and two small labs, for the other tests.
-import ./edits { Edit, NewOffset, NewShift, NewTarget }
+// Short ways to write parts and edits, and some small labs, for the other tests.
+import ./edits { Edit, NewOffset, NewShift, NewTarget, Removal, WholePart }
+import ./lab { Lab }
 import ./part {
   Endpoint, Fraction, Khz, Laser, Loss, Milliwatts, Name, Output, Part, Passes, Shares, ShiftKhz,
   Shifter, Splitter, TiedLaser, ToleranceKhz,
 }
+
+// ## Parts
 
 pub fn laser(name: Name, reference_khz: Khz, power_mw: Milliwatts = 100) -> Part {
   :laser(Laser { name, power_mw, reference_khz })
@@ -59,6 +62,12 @@ pub fn endpoint(
   :endpoint(Endpoint { name, from, output, experiment, target_khz, tolerance_khz, protected })
 }
 
+// ## Edits
+
+pub fn adding(part: Part) -> Edit { :add(WholePart { part }) }
+pub fn replacing(part: Part) -> Edit { :replace(WholePart { part }) }
+pub fn removing(name: Name) -> Edit { :remove(Removal { name }) }
+
 pub fn set_shift(name: Name, shift_khz: ShiftKhz) -> Edit {
   :set_shift(NewShift { shifter: name, shift_khz })
 }
@@ -69,6 +78,12 @@ pub fn set_offset(name: Name, offset_khz: Khz) -> Edit {
 
 pub fn set_target(beam: Name, target_khz: Khz) -> Edit {
   :set_target(NewTarget { beam, target_khz })
+}
+
+// ## Labs
+
+pub fn position(lab: Lab, name: Str) -> Size {
+  lab.find(name) else panic("the test named a part that's missing")
 }
 
 pub const master_khz = 384_230_000_000

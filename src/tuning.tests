@@ -1,7 +1,5 @@
 import ./part { Part }
-import ./samples { cooler_parts, endpoint, ranged_tie, shifter, tied }
-
-fn position(lab: Lab, name: Str) -> Size { lab.find(name) else panic("no such part") }
+import ./samples { cooler_parts, endpoint, position, ranged_tie, shifter, tied }
 
 // Moves `cooler` for the sake of `image`, in a lab that has these parts too.
 fn tuned(move_khz: Int, more: [Part]) -> (Lab, List<Turn>) {
