@@ -2,6 +2,7 @@
 import error
 import json { Json }
 import keys { FakeKeys }
+import sql
 import tasks
 import server/access_test { Customer }
 import server/db { Schema }
@@ -18,9 +19,9 @@ import ./effect { Effect }
 import ./model
 import ./part { Fraction, Name, Part, Shares, Shifter }
 import ./samples {
-  adding, cooler_parts, cooling_khz, endpoint, imaging_khz, laser, loss, master_khz, pickoff_parts,
-  ranged_tie, removing, replacing, rubidium_parts, set_offset, set_shift, set_target, shifter,
-  splitter, tied,
+  mot_parts, shared_shifter_parts, adding, cooler_parts, cooling_khz, endpoint, imaging_khz, laser,
+  loss, master_khz, pickoff_parts, ranged_tie, removing, replacing, rubidium_parts, set_offset,
+  set_shift, set_target, shifter, splitter, tied,
 }
 
 with scenarios
@@ -32,6 +33,14 @@ with Keys, KeyChecks =
   FakeKeys.with_keys([("DATABASE_URL", "".bytes), ("ADMIN_TOKEN", admin_token.bytes)])
 
 fn with_server(scene: fn()) { test_db.run(main, database.Migrations.steps, scene) }
+
+// Writes to the scene's database behind the server's back. It takes a statement and not a closure,
+// since a closure can't use a database that's opened here.
+fn run_sql(statement: sql.Statement) {
+  with db.Pool = db.new_pool(), db.Db = test_db.of_scene() {
+    db.transaction(tx => tx.execute(statement))
+  }
+}
 
 fn with_token(name: Str, token: Str) -> TestClient {
   as_user(name).with_header("authorization", "Bearer {token}")
@@ -140,8 +149,8 @@ test "a token that an older build stored for the first head is ended at startup"
 
 fn record(client: TestClient, part: Part) -> Reply { client.post("/parts", json.encode(part)) }
 
-fn record_rubidium_lab(client: TestClient) {
-  for part in rubidium_parts() { expect record(client, part).status() == 201 }
+fn record_all(client: TestClient, parts: [Part]) {
+  for part in parts { expect record(client, part).status() == 201 }
 }
 
 fn refusal_in(reply: Reply) -> Text {
@@ -152,7 +161,7 @@ test "recorded parts outlast a restart, and a refused one leaves no trace" {
   with_server(() => {
     ann = add_student("ann")
     expect ann.get("/parts").int_at("parts.size") == 0
-    record_rubidium_lab(ann)
+    record_all(ann, rubidium_parts())
     expect refusal_in(record(ann, loss("x", "cube", 1))) == "409 output_taken x"
     expect refusal_in(record(ann, laser("cube", 0))) == "409 name_taken cube"
     greedy = `{"kind":"splitter","name":"x","from":"master","shares":[0.6,0.6]}`
@@ -162,7 +171,7 @@ test "recorded parts outlast a restart, and a refused one leaves no trace" {
     start([])
     listed = ann.get("/parts")
     expect listed.int_at("revision") == 10 and listed.int_at("parts.size") == 10
-    expect json.decode<List<Part>>(listed.json_at("parts")).all(part => rubidium_parts().has(part))
+    expect listed_parts().all(part => rubidium_parts().has(part))
   })
 }
 
@@ -179,7 +188,7 @@ test "when several students take one output at once, only one gets it" {
 test "each beam has its frequency, its power and whether it's in tolerance" {
   with_server(() => {
     ann = add_student("ann")
-    record_rubidium_lab(ann)
+    record_all(ann, rubidium_parts())
     _ = record(ann, laser("dipole-laser", 501, power_mw: 5_000))
     _ = record(ann, endpoint("dipole", "dipole-laser", 0))
 
@@ -197,7 +206,7 @@ test "each beam has its frequency, its power and whether it's in tolerance" {
 
 test "a beam's ancestry goes back across a tie to the reference laser" {
   with_server(() => {
-    record_rubidium_lab(head())
+    record_all(head(), rubidium_parts())
     shown = head().get("/beams/repump")
     expect shown.int_at("beam.frequency_khz") == 384_236_914_683
     expect shown.int_at("ancestry.size") == 5
@@ -223,7 +232,7 @@ fn preview(client: TestClient, steps: List<Edit>) -> Reply {
 test "a preview shows the harm that an adjustment would do, and does none" {
   with_server(() => {
     ann = add_student("ann")
-    record_rubidium_lab(ann)
+    record_all(ann, rubidium_parts())
     beams = ann.get("/beams").body
 
     shown = preview(ann, [set_shift("common", 81_000)])
@@ -236,14 +245,18 @@ test "a preview shows the harm that an adjustment would do, and does none" {
   })
 }
 
+fn change_json(steps: List<Edit>) -> Text {
+  json.object().put("reason", "a test").put("edits", steps).finish()
+}
+
 fn ask(client: TestClient, steps: List<Edit>) -> Reply {
-  client.post("/changes", json.object().put("reason", "a test").put("edits", steps).finish())
+  client.post("/changes", change_json(steps))
 }
 
 test "asking for a change does nothing yet, and a harmful one is refused" {
   with_server(() => {
     ann = add_student("ann")
-    record_rubidium_lab(ann)
+    record_all(ann, rubidium_parts())
     beams = ann.get("/beams").body
     expect refusal_in(ask(ann, [set_shift("common", 81_000)])) == "409 harms_protected cooling"
     expect refusal_in(ask(ann, [set_shift("common", 90_001)])) == "409 out_of_range common"
@@ -260,7 +273,7 @@ test "asking for a change does nothing yet, and a harmful one is refused" {
 test "only its author withdraws a change, only a head rejects it, and either is final" {
   with_server(() => {
     (ann, bo) = (add_student("ann"), add_student("bo"))
-    record_rubidium_lab(ann)
+    record_all(ann, rubidium_parts())
     first = ask(ann, [set_shift("common", 80_100)]).int_at("id")
     second = ask(ann, [set_shift("common", 80_200)]).int_at("id")
 
@@ -278,12 +291,12 @@ test "only its author withdraws a change, only a head rejects it, and either is 
 
 test "an author has at most 100 pending changes" {
   with_server(() => {
-    (ann, step) = (add_student("ann"), adding(laser("new", 0)))
-    for _ in 0..99 { expect ask(ann, [step]).status() == 201 }
-    expect tasks.map_index(2, _ => ask(ann, [step]).status()).sorted() == [201, 409]
-    expect ask(head(), [step]).status() == 201
+    (ann, steps) = (add_student("ann"), new_laser())
+    for _ in 0..99 { expect ask(ann, steps).status() == 201 }
+    expect tasks.map_index(2, _ => ask(ann, steps).status()).sorted() == [201, 409]
+    expect ask(head(), steps).status() == 201
     _ = ann.post("/changes/1/withdraw", "")
-    expect ask(ann, [step]).status() == 201
+    expect ask(ann, steps).status() == 201
   })
 }
 
@@ -303,12 +316,21 @@ fn approve(client: TestClient, id: Int, seen: Seen) -> Reply {
 
 fn review_and_approve(id: Int) -> Reply { approve(head(), id, look_at(id)) }
 
+fn ask_and_approve(author: TestClient, steps: List<Edit>) {
+  expect review_and_approve(ask(author, steps).int_at("id")).status() == 200
+}
+
+// The edits of one of a reply's proposals or plans, such as "plans.0".
+fn edits_in(reply: Reply, offer: Str) -> List<Edit> {
+  json.decode<List<Edit>>(reply.json_at("{offer}.edits"))
+}
+
 fn khz_of(beam: Str) -> Int { head().get("/beams/{beam}").int_at("beam.frequency_khz") }
 
 test "a head's approval does just what was shown, which is kept" {
   with_server(() => {
     ann = add_student("ann")
-    record_rubidium_lab(ann)
+    record_all(ann, rubidium_parts())
     id = ask(ann, [
       set_shift("common", 80_100),
       removing("imaging"),
@@ -336,7 +358,7 @@ test "a head's approval does just what was shown, which is kept" {
 test "an approval is refused if it would move a beam that was recorded since the head looked" {
   with_server(() => {
     ann = add_student("ann")
-    record_rubidium_lab(ann)
+    record_all(ann, rubidium_parts())
     id = ask(ann, [set_shift("common", 80_100)]).int_at("id")
     seen = look_at(id)
     _ = record(ann, tied("lattice-laser", "common", 0))
@@ -355,7 +377,7 @@ test "an approval is refused if it would move a beam that was recorded since the
 test "two changes that are each harmless can't both be approved if together they'd do harm" {
   with_server(() => {
     ann = add_student("ann")
-    record_rubidium_lab(ann)
+    record_all(ann, rubidium_parts())
     ids = [set_shift("common", 80_400), set_shift("cooling-aom", 80_200)].map(step => {
       ask(ann, [step]).int_at("id")
     })
@@ -372,7 +394,7 @@ test "two changes that are each harmless can't both be approved if together they
 
 test "a change that no longer fits the lab shows why, and can't be approved" {
   with_server(() => {
-    record_rubidium_lab(head())
+    record_all(head(), rubidium_parts())
     id = ask(head(), [removing("repump")]).int_at("id")
     _ = record(head(), tied("follower", "repump", 0))
     expect head().get("/changes/{id}").text_at("obstacle.part") == "follower"
@@ -383,7 +405,7 @@ test "a change that no longer fits the lab shows why, and can't be approved" {
 test "a change is either withdrawn or approved, when both are tried at once" {
   with_server(() => {
     ann = add_student("ann")
-    record_rubidium_lab(ann)
+    record_all(ann, rubidium_parts())
     id = ask(ann, [set_shift("common", 80_100)]).int_at("id")
     seen = look_at(id)
     statuses = tasks.map_index(2, i => {
@@ -432,7 +454,7 @@ test "a reader sees the lab before an approval or after it, with that lab's revi
 
 test "an approval that's repeated with its key is applied once" {
   with_server(() => {
-    record_rubidium_lab(head())
+    record_all(head(), rubidium_parts())
     id = ask(head(), [set_shift("common", 80_100)]).int_at("id")
     (retrying, seen) = (head().with_header("idempotency-key", "one-approval"), look_at(id))
     for _ in 0..2 { expect approve(retrying, id, seen).int_at("revision") == 11 }
@@ -462,7 +484,7 @@ test "an approval is saved whole or not at all, whatever fails" {
 test "a student retunes a beam by a proposal, and the gentlest comes first" {
   with_server(() => {
     ann = add_student("ann")
-    record_rubidium_lab(ann)
+    record_all(ann, rubidium_parts())
     advice = ann.get("/beams/cooling/proposals?target_khz={cooling_khz + 1_001}")
     expect advice.int_at("proposals.size") == 2 and advice.int_at("ruled_out.size") == 0
     expect advice.text_at("proposals.0.shifter") == "cooling-aom"
@@ -470,8 +492,7 @@ test "a student retunes a beam by a proposal, and the gentlest comes first" {
     expect advice.text_at("proposals.1.shifter") == "common"
     expect advice.json_at("proposals.1.also_moves") == `["imaging","repump"]`
 
-    id = ask(ann, json.decode<List<Edit>>(advice.json_at("proposals.1.edits"))).int_at("id")
-    expect review_and_approve(id).status() == 200
+    ask_and_approve(ann, edits_in(advice, "proposals.1"))
     expect khz_of("cooling") == cooling_khz + 1_001
     expect ann.get("/beams/cooling").int_at("beam.target_khz") == cooling_khz + 1_001
 
@@ -484,7 +505,7 @@ test "a student retunes a beam by a proposal, and the gentlest comes first" {
 
 test "when no shifter will do, each says why" {
   with_server(() => {
-    record_rubidium_lab(head())
+    record_all(head(), rubidium_parts())
     advice = head().get("/beams/cooling/proposals?target_khz={cooling_khz + 30_000}")
     expect advice.int_at("proposals.size") == 0
     expect advice.json_at("ruled_out")
@@ -505,18 +526,16 @@ test "when no shifter will do, each says why" {
 
 test "the database itself refuses to reopen a decided change, or to approve with no effect" {
   with_server(() => {
-    record_rubidium_lab(head())
+    record_all(head(), rubidium_parts())
     for _ in 0..2 { _ = ask(head(), [set_shift("common", 80_100)]) }
     _ = head().post("/changes/1/reject", "")
 
-    with db.Pool = db.new_pool(), db.Db = test_db.of_scene() {
-      expect db.transaction(tx => tx.execute("""
-        update lab_change set status = 'pending', decided_by = null, decided_at = null where id = 1
-        """)) fails error.Error { status: 500, .. }
-      expect db.transaction(tx => tx.execute("""
-        update lab_change set status = 'approved', decided_by = 1, decided_at = now() where id = 2
-        """)) fails error.Error { cause: :constraint("approval_keeps_its_effect"), .. }
-    }
+    expect run_sql("""
+      update lab_change set status = 'pending', decided_by = null, decided_at = null where id = 1
+      """) fails error.Error { status: 500, .. }
+    expect run_sql("""
+      update lab_change set status = 'approved', decided_by = 1, decided_at = now() where id = 2
+      """) fails error.Error { cause: :constraint("approval_keeps_its_effect"), .. }
   })
 }
 
@@ -673,7 +692,7 @@ test "the stored lab agrees with a plain list of parts, whatever is asked and de
   set_time_limit(5m)
   with_server(() => {
     ann = add_student("ann")
-    record_rubidium_lab(ann)
+    record_all(ann, rubidium_parts())
     var lab = Model { parts: rubidium_parts(), revision: 10 }
 
     // All but the last wish can be asked for in a new lab, so there's always a change to pick.
@@ -706,7 +725,7 @@ fn set_up_student(name: Str) -> Customer {
   steps: List<Edit> = [set_shift("{name}-aom", 1)]
   _ = preview(student, steps)
   for _ in 0..3 { _ = ask(student, steps) }
-  _ = review_and_approve(ask(student, steps).int_at("id"))
+  ask_and_approve(student, steps)
 
   // A student may record new parts, so only these are watched.
   recorded: List<Text> = ["{name}-laser", "{name}-aom", "{name}-beam"]
@@ -733,7 +752,7 @@ test "no route lets a stranger in, or a student do a head's work" {
 // `fill_in` has given it what they read of that change.
 const every_write: List<(Text, Text, Text)> = [
   ("POST", "/parts", `{"kind":"laser","name":"late","power_mw":1,"reference_khz":0}`),
-  ("POST", "/changes", json.object().put("reason", "late").put("edits", new_laser()).finish()),
+  ("POST", "/changes", change_json(new_laser())),
   ("POST", "/changes/1/withdraw", `{ }`),
   ("POST", "/changes/1/reject", `{ }`),
   ("POST", "/changes/1/approve", "SEEN"),
@@ -816,9 +835,8 @@ fn set_up_every_kind(name: Str) -> Customer {
     ]
     + [set_shift("{name}-eom", 1), set_target("{name}-probe", 1), removing("{name}-probe")]
   expect preview(student, every_kind).status() == 200 and ask(student, every_kind).status() == 201
-  expect review_and_approve(ask(student, [adding(laser("{name}-new", 0))]).int_at("id")).status()
-    == 200
-  for part in spare { expect record(student, part).status() == 201 }
+  ask_and_approve(student, [adding(laser("{name}-new", 0))])
+  record_all(student, spare)
   Customer { people: [student], staff: [head()] }
 }
 
@@ -866,7 +884,7 @@ fn answer_in(reply: Reply) -> Text { "{reply.status()} {reply.body}" }
 test "a student's change may fill 64 KiB, and one that's larger is told so" {
   with_server(() => {
     ann = add_student("ann")
-    body = json.object().put("reason", "a test").put("edits", new_laser()).finish()
+    body = change_json(new_laser())
     expect ann.post("/changes", body.pad_end(65_536)).status() == 201
     expect answer_in(ann.post("/changes", body.pad_end(65_537))) == too_large
     expect ann.get("/changes").int_at("items.size") == 1
@@ -938,7 +956,7 @@ fn unknown_field_in(reply: Reply) -> Text {
 test "a misspelled query field, or an empty target, is refused" {
   with_server(() => {
     ann = add_student("ann")
-    record_shared_shifter(ann)
+    record_all(ann, shared_shifter_parts())
     misspelled = "/beams/cooling/proposals?target=85000"
     expect unknown_field_in(ann.get(misspelled)) == "400 unknown_name target"
     expect anonymous().get(misspelled).status() == 401
@@ -968,7 +986,7 @@ test "a query is answered just when its route knows every field in it" (drawn: F
   set_time_limit(5m)
   with_server(() => {
     ann = add_student("ann")
-    record_shared_shifter(ann)
+    record_all(ann, shared_shifter_parts())
     names = queries.flat_map(((_, fields)) => fields.map(field => field.0))
     near_misses = names.flat_map(name => [name.upper_ascii(), "{name}[]", Text(name[1..])])
     for (path, fields) in queries {
@@ -991,7 +1009,7 @@ test "a query is answered just when its route knows every field in it" (drawn: F
 // This finds each route by itself, so one that's added has to refuse them or be listed here.
 test "only the routes that read no query ignore its fields" {
   with_server(() => {
-    record_shared_shifter(head())
+    record_all(head(), shared_shifter_parts())
     _ = ask(head(), new_laser())
     ignoring = served_routes().filter(((method, pattern)) => {
       path = pattern.replace(":name", "cooling").replace(":id", "1")
@@ -1005,7 +1023,7 @@ test "only the routes that read no query ignore its fields" {
 
 test "a query's fields may be escaped, and its filters left empty" {
   with_server(() => {
-    record_shared_shifter(head())
+    record_all(head(), shared_shifter_parts())
     _ = ask(head(), new_laser())
     expect head()
         .get("/beams/cooling/proposals?target%5Fkhz=85000&")
@@ -1017,18 +1035,6 @@ test "a query's fields may be escaped, and its filters left empty" {
 }
 
 // ## Beams that share a shifter
-
-// master - aom - cube -1- cooling
-fn record_shared_shifter(client: TestClient) {
-  for part in [
-    laser("master", 0),
-    shifter("aom", "master", 80_000),
-    splitter("cube", "aom", [0.4, 0.4, 0.2]),
-    endpoint("cooling", "cube", 80_000),
-  ] {
-    expect record(client, part).status() == 201
-  }
-}
 
 // A protected beam that isn't tuned yet.
 fn untuned_push() -> Part {
@@ -1047,7 +1053,7 @@ test "a protected beam can't be taken out of tolerance by a change that renames 
 
   with_server(() => {
     ann = add_student("ann")
-    record_shared_shifter(ann)
+    record_all(ann, shared_shifter_parts())
     too_far = renaming[..] + [set_shift("aom", 80_501)]
     expect preview(ann, too_far).json_at("effect.harmed_beams") == `["mot"]`
     expect refusal_in(ask(ann, too_far)) == "409 harms_protected mot"
@@ -1061,7 +1067,7 @@ test "a protected beam can't be taken out of tolerance by a change that renames 
 test "a change may add an untuned beam or remove a protected one, but not both" {
   with_server(() => {
     ann = add_student("ann")
-    record_shared_shifter(ann)
+    record_all(ann, shared_shifter_parts())
     expect ask(ann, [adding(untuned_push())]).status() == 201
     expect ask(ann, [removing("cooling"), set_shift("aom", 85_000)]).status() == 201
     expect refusal_in(ask(ann, [removing("cooling"), adding(untuned_push())]))
@@ -1072,10 +1078,9 @@ test "a change may add an untuned beam or remove a protected one, but not both" 
 test "a pending rename can't be approved once it would put the beam out of tolerance" {
   with_server(() => {
     ann = add_student("ann")
-    record_shared_shifter(ann)
+    record_all(ann, shared_shifter_parts())
     id = ask(ann, [removing("cooling"), adding(endpoint("mot", "cube", 80_000))]).int_at("id")
-    retuning = ask(ann, [set_shift("aom", 81_000), set_target("cooling", 81_000)]).int_at("id")
-    expect review_and_approve(retuning).status() == 200
+    ask_and_approve(ann, [set_shift("aom", 81_000), set_target("cooling", 81_000)])
 
     expect ann.get("/changes/{id}").json_at("effect.harmed_beams") == `["mot"]`
     expect refusal_in(review_and_approve(id)) == "409 harms_protected mot"
@@ -1085,19 +1090,17 @@ test "a pending rename can't be approved once it would put the beam out of toler
 
 test "a rename that an older build approved keeps the effect that it had" {
   with_server(() => {
-    record_shared_shifter(head())
+    record_all(head(), shared_shifter_parts())
     steps: List<Edit> = [removing("cooling"), adding(endpoint("mot", "cube", 0))]
     now = json.decode<Effect>(preview(head(), steps).json_at("effect"))
     seen = Effect { ..now, harmed_beams: [] }
     expect now.harmed_beams == ["mot"]
 
-    with db.Pool = db.new_pool(), db.Db = test_db.of_scene() {
-      db.transaction(tx => tx.execute("""
-        insert into lab_change
-          (author_id, reason, edits, status, decided_by, decided_at, seen_revision, effect)
-        values (1, 'older', {json.AsText(steps)}, 'approved', 1, now(), 4, {json.AsText(seen)})
-        """))
-    }
+    run_sql("""
+      insert into lab_change
+        (author_id, reason, edits, status, decided_by, decided_at, seen_revision, effect)
+      values (1, 'older', {json.AsText(steps)}, 'approved', 1, now(), 4, {json.AsText(seen)})
+      """)
 
     expect head().get("/changes/1").json_at("effect") == json.encode(seen)
   })
@@ -1117,7 +1120,7 @@ fn first_proposal_in(reply: Reply) -> Text {
 test "a shifter may stay where it is, though it feeds a protected beam that's out of tolerance" {
   with_server(() => {
     ann = add_student("ann")
-    record_shared_shifter(ann)
+    record_all(ann, shared_shifter_parts())
     _ = record(ann, untuned_push())
     expect proposals_for_cooling(ann, 80_501).json_at("ruled_out")
       == `[{"shifter":"aom","why":"harms_protected","beam":"push"}]`
@@ -1125,15 +1128,14 @@ test "a shifter may stay where it is, though it feeds a protected beam that's ou
 
     advice = proposals_for_cooling(ann, 80_300)
     expect advice.json_at("ruled_out") == "[]" and first_proposal_in(advice) == "80000 -300 []"
-    id = ask(ann, json.decode<List<Edit>>(advice.json_at("proposals.0.edits"))).int_at("id")
-    expect review_and_approve(id).status() == 200
+    ask_and_approve(ann, edits_in(advice, "proposals.0"))
   })
 }
 
 test "the present setting is proposed unless another that's allowed comes closer" {
   with_server(() => {
     ann = add_student("ann")
-    record_shared_shifter(ann)
+    record_all(ann, shared_shifter_parts())
     _ = record(ann, endpoint("push", "cube", 80_400, output: 2, tolerance_khz: 100))
     expect first_proposal_in(proposals_for_cooling(ann, 80_150)) == "80000 -150 []"
     expect first_proposal_in(proposals_for_cooling(ann, 80_151)) == `80300 149 ["push"]`
@@ -1168,19 +1170,15 @@ test "ties that an older build stored work as before, and get a range by an appr
 
   with_server(() => {
     _ = record(head(), laser("master", 0))
-    with db.Pool = db.new_pool(), db.Db = test_db.of_scene() {
-      db.transaction(tx => {
-        tx.execute("insert into part values ('cooler', {moved}::text::jsonb)")
-        tx.execute("""
-          insert into lab_change
-            (author_id, reason, edits, status, decided_by, decided_at, seen_revision, effect)
-          values
-            (1, 'older', {stored_edits.replace(older_tie, moved)}::text::jsonb, 'approved', 1, now(),
-              0, {stored_effect}::text::jsonb),
-            (1, 'back', {stored_edits}::text::jsonb, 'pending', null, null, null, null)
-          """)
-      })
-    }
+    run_sql("insert into part values ('cooler', {moved}::text::jsonb)")
+    run_sql("""
+      insert into lab_change
+        (author_id, reason, edits, status, decided_by, decided_at, seen_revision, effect)
+      values
+        (1, 'older', {stored_edits.replace(older_tie, moved)}::text::jsonb, 'approved', 1, now(),
+          0, {stored_effect}::text::jsonb),
+        (1, 'back', {stored_edits}::text::jsonb, 'pending', null, null, null, null)
+      """)
 
     expect head().get("/parts").json_at("parts.1") == moved
     expect head().get("/changes/1").json_at("effect") == stored_effect
@@ -1197,18 +1195,13 @@ test "ties that an older build stored work as before, and get a range by an appr
   })
 }
 
-fn record_cooler_lab(client: TestClient) {
-  for part in cooler_parts() { expect record(client, part).status() == 201 }
-}
-
 test "a preview may set any offset for a tie whose range was taken away" {
   with_server(() => {
-    record_cooler_lab(head())
+    record_all(head(), cooler_parts())
     steps: List<Edit> = [set_offset("repumper", 0)]
     expect refusal_in(preview(head(), steps)) == "409 out_of_range repumper"
 
-    id = ask(head(), [replacing(tied("repumper", "cooler", 6_700_000))]).int_at("id")
-    expect review_and_approve(id).status() == 200
+    ask_and_approve(head(), [replacing(tied("repumper", "cooler", 6_700_000))])
     shown = preview(head(), steps)
     expect shown.status() == 200 and shown.int_at("effect.changed_beams.0.moved_khz") == -6_700_000
   })
@@ -1217,7 +1210,7 @@ test "a preview may set any offset for a tie whose range was taken away" {
 test "an offset is set within its tie's range, and as far as the protected beams allow" {
   with_server(() => {
     ann = add_student("ann")
-    record_cooler_lab(ann)
+    record_all(ann, cooler_parts())
     expect refusal_in(ask(ann, [set_offset("cooler", -159_799)])) == "409 harms_protected image"
     expect preview(ann, [set_offset("cooler", -120_000)]).status() == 200
     expect answer_in(preview(ann, [set_offset("cooler", -119_999)]))
@@ -1236,10 +1229,10 @@ test "an offset is set within its tie's range, and as far as the protected beams
 
 test "a pending offset can't be approved once its tie's range leaves it out" {
   with_server(() => {
-    record_cooler_lab(head())
+    record_all(head(), cooler_parts())
     id = ask(head(), [set_offset("cooler", -159_900)]).int_at("id")
     narrowing = replacing(ranged_tie("cooler", "master", -160_000, (-160_000, -159_901)))
-    expect review_and_approve(ask(head(), [narrowing]).int_at("id")).status() == 200
+    ask_and_approve(head(), [narrowing])
 
     expect head().get("/changes/{id}").text_at("obstacle.code") == "out_of_range"
     expect refusal_in(review_and_approve(id)) == "409 out_of_range cooler"
@@ -1251,7 +1244,7 @@ test "a pending offset can't be approved once its tie's range leaves it out" {
 test "a student retunes a beam by a plan when there's no proposal, and the others stay still" {
   with_server(() => {
     ann = add_student("ann")
-    record_cooler_lab(ann)
+    record_all(ann, cooler_parts())
     rows = stored_rows()
     proposed = ann.get("/beams/image/proposals?target_khz=20000")
     expect proposed.json_at("proposals") == "[]"
@@ -1268,8 +1261,7 @@ test "a student retunes a beam by a plan when there's no proposal, and the other
         + `{"op":"set_target","beam":"image","target_khz":20000}]}]`
     expect stored_rows() == rows
 
-    id = ask(ann, json.decode<List<Edit>>(advice.json_at("plans.0.edits"))).int_at("id")
-    expect review_and_approve(id).status() == 200
+    ask_and_approve(ann, edits_in(advice, "plans.0"))
     expect (khz_of("image"), khz_of("mot"), khz_of("repump")) == (20_000, -18_000, 6_540_000)
 
     // With no target, a plan keeps the one that the beam now has.
@@ -1280,7 +1272,7 @@ test "a student retunes a beam by a plan when there's no proposal, and the other
 
 test "the reply names the beam that rules a lead out, and those that a lead moves by itself" {
   with_server(() => {
-    record_cooler_lab(head())
+    record_all(head(), cooler_parts())
     _ = record(head(), endpoint("probe", "cube", -160_000, output: 3))
     expect head().get("/beams/image/plans?target_khz=20000").json_at("ruled_out.1")
       == `{"lead":"cooler","why":"harms_protected","beam":"probe"}`
@@ -1292,7 +1284,7 @@ test "the reply names the beam that rules a lead out, and those that a lead move
 test "plans are refused as proposals are, and a beam with no knob has none" {
   with_server(() => {
     ann = add_student("ann")
-    record_cooler_lab(ann)
+    record_all(ann, cooler_parts())
     expect unknown_field_in(ann.get("/beams/image/plans?target=1")) == "400 unknown_name target"
     expect anonymous().get("/beams/image/plans").status() == 401
     for (name, query, status) in [
@@ -1317,18 +1309,8 @@ test "plans are refused as proposals are, and a beam with no knob has none" {
 // ## Approving while students record parts
 
 // This is at revision 4, and the head has read change 1, which would move mot by 500.
-//
-// master - cube -1- mot-aom (twice) - mot
 fn set_up_mot_lab(student: TestClient) -> Seen {
-  for part in [
-    laser("master", 0),
-    splitter("cube", "master", [0.4, 0.3, 0.3]),
-    shifter("mot-aom", "cube", 80_000, passes: 2),
-    endpoint("mot", "mot-aom", 160_000, tolerance_khz: 1_000),
-  ] {
-    expect record(student, part).status() == 201
-  }
-
+  record_all(student, mot_parts())
   expect ask(student, [set_shift("mot-aom", 80_250)]).int_at("id") == 1
   look_at(1)
 }
@@ -1424,8 +1406,7 @@ test "a revision from before another approval is stale, and one from after it is
   with_server(() => {
     ann = add_student("ann")
     before = set_up_mot_lab(ann)
-    _ = ask(ann, [set_target("mot", 160_100)])
-    expect review_and_approve(2).status() == 200
+    ask_and_approve(ann, [set_target("mot", 160_100)])
     after = look_at(1)
     expect after.revision == 5
     _ = record(ann, laser("spare", 0))
@@ -1441,7 +1422,7 @@ test "an approval that changed nothing, or only added a part, still makes a revi
     first = set_up_mot_lab(head())
     _ = record(head(), laser("spare", 0))
     second = look_at(1)
-    expect review_and_approve(ask(head(), [step]).int_at("id")).status() == 200
+    ask_and_approve(head(), [step])
     _ = record(head(), laser("other", 0))
     for seen in [first, second] { expect_refusal(1, seen, "stale_revision") }
   })
@@ -1505,7 +1486,7 @@ test "a new beam that the change would move has to be read, and one that it woul
 
 test "the effect that's kept has its beams in the order that the head read" {
   with_server(() => {
-    record_rubidium_lab(head())
+    record_all(head(), rubidium_parts())
     _ = ask(head(), [set_shift("common", 80_100)])
     (seen, shown) = (look_at(1), head().get("/changes/1").json_at("effect"))
     _ = record(head(), tied("a-tie", "repump", 0))
@@ -1558,9 +1539,7 @@ test "a stored lab's last revision stands, and a write by an older build makes i
         return
       }
 
-      with db.Pool = db.new_pool(), db.Db = test_db.of_scene() {
-        db.transaction(tx => tx.execute("update lab set revision = 9"))
-      }
+      run_sql("update lab set revision = 9")
 
       for seen in [first, second] { expect_refusal(1, seen, "stale_revision") }
       expect review_and_approve(1).status() == 200
@@ -1570,14 +1549,9 @@ test "a stored lab's last revision stands, and a write by an older build makes i
 
 // ## Receipts
 
-// This is at revision 7.
-fn record_pickoff_lab() {
-  for part in pickoff_parts() { expect record(head(), part).status() == 201 }
-}
-
 test "a head who mistypes the id approves nothing" {
   with_server(() => {
-    record_pickoff_lab()
+    record_all(head(), pickoff_parts())
     seen = look_at(ask(head(), [set_shift("aom", 80_250)]).int_at("id"))
     _ = ask(head(), [removing("mot")])
 
@@ -1594,7 +1568,7 @@ test "a head who mistypes the id approves nothing" {
 
 test "a receipt is good for its own revision alone, even after a restart" {
   with_server(() => {
-    record_pickoff_lab()
+    record_all(head(), pickoff_parts())
     seen = look_at(ask(head(), [set_shift("aom", 80_250)]).int_at("id"))
     _ = record(add_student("ann"), laser("spare", 0))
     kill()
@@ -1609,7 +1583,7 @@ test "a receipt is good for its own revision alone, even after a restart" {
 test "a wrong receipt is refused after a decision or a stale revision, and before the edits" {
   receipt: Text = each("", "1.7", "\u{0}")
   with_server(() => {
-    record_pickoff_lab()
+    record_all(head(), pickoff_parts())
     _ = ask(head(), [adding(laser("spare", 1))])
     _ = record(head(), laser("spare", 2))
     expect_refusal(1, look_at(1), "name_taken")
@@ -1661,7 +1635,7 @@ fn cube_sharing(shares: Shares) -> Edit { replacing(splitter("cube", "master", s
 
 test "the head is warned of a tie that would lose its light, and may approve all the same" {
   with_server(() => {
-    record_pickoff_lab()
+    record_all(head(), pickoff_parts())
     expect preview(head(), [pickoff_passing(0.000001)]).json_at("effect.dark_ties") == "[]"
     expect preview(head(), [cube_sharing([0.5, 0, 0.25])]).json_at("effect.dark_ties") == `["rep"]`
 
@@ -1679,7 +1653,7 @@ test "the head is warned of a tie that would lose its light, and may approve all
 test "an approval is stale if it would darken a tie that was recorded since" {
   has_tie = each(true, false)
   with_server(() => {
-    record_pickoff_lab()
+    record_all(head(), pickoff_parts())
     _ = ask(head(), [cube_sharing([0.5, 0.25, 0])])
     shown = head().get("/changes/1")
     _ = record(head(), loss("tap", "cube", 0.5, output: 3))
@@ -1702,10 +1676,6 @@ fn aom_with(efficiency: Fraction) -> Edit {
   replacing(shifter("aom", "cube", 80_000, passes: 2, efficiency: efficiency))
 }
 
-fn ask_and_approve(steps: List<Edit>) {
-  expect review_and_approve(ask(head(), steps).int_at("id")).status() == 200
-}
-
 fn obstacle_to(id: Int) -> Text {
   review = head().get("/changes/{id}")
   expect not review.contains(`"effect"`)
@@ -1714,9 +1684,9 @@ fn obstacle_to(id: Int) -> Text {
 
 test "mending a shifter's efficiency doesn't undo a retune that was approved meanwhile" {
   with_server(() => {
-    record_pickoff_lab()
+    record_all(head(), pickoff_parts())
     _ = ask(add_student("ann"), [aom_with(0.7)])
-    ask_and_approve([set_shift("aom", 80_250)])
+    ask_and_approve(head(), [set_shift("aom", 80_250)])
 
     seen = look_at(1)
     expect_refusal(1, seen, "part_altered")
@@ -1724,7 +1694,7 @@ test "mending a shifter's efficiency doesn't undo a retune that was approved mea
     expect seen.revision == 8 and obstacle_to(1) == "part_altered aom"
     expect khz_of("mot") == 160_500
 
-    ask_and_approve([set_shift("aom", 80_000)])
+    ask_and_approve(head(), [set_shift("aom", 80_000)])
     expect head().get("/changes/1").text_at("effect.changed_parts.0.name") == "aom"
     expect review_and_approve(1).status() == 200
     expect khz_of("mot") == 160_000
@@ -1734,7 +1704,7 @@ test "mending a shifter's efficiency doesn't undo a retune that was approved mea
 
 test "a replace of a part that's gone keeps its own refusal, and other changes still stand" {
   with_server(() => {
-    record_pickoff_lab()
+    record_all(head(), pickoff_parts())
     for step in [
       set_shift("aom", 80_100),
       pickoff_passing(0.4),
@@ -1743,7 +1713,7 @@ test "a replace of a part that's gone keeps its own refusal, and other changes s
       expect ask(head(), [step]).status() == 201
     }
 
-    ask_and_approve([set_shift("aom", 80_250), removing("mot")])
+    ask_and_approve(head(), [set_shift("aom", 80_250), removing("mot")])
     expect obstacle_to(3) == "no_such_part mot"
     expect_refusal(3, look_at(3), "no_such_part")
     for id in [1, 2] { expect review_and_approve(id).status() == 200 }
@@ -1752,7 +1722,7 @@ test "a replace of a part that's gone keeps its own refusal, and other changes s
 
 test "of two replaces of one part that are asked for at once, only one is ever approved" {
   with_server(() => {
-    record_pickoff_lab()
+    record_all(head(), pickoff_parts())
     students = [add_student("ann"), add_student("bo")]
     _ = tasks.map_index(2, i => ask(students[i], [aom_with(if i == 0 { 0.7 } else { 0.6 })]))
     statuses = tasks.map_index(2, i => review_and_approve(i + 1).status())
@@ -1764,15 +1734,13 @@ test "of two replaces of one part that are asked for at once, only one is ever a
 
 test "a replace that an older build left pending is approved as before" {
   with_server(() => {
-    record_pickoff_lab()
+    record_all(head(), pickoff_parts())
     steps: List<Edit> = [aom_with(0.7)]
-    with db.Pool = db.new_pool(), db.Db = test_db.of_scene() {
-      db.transaction(tx => tx.execute("""
-        insert into lab_change (author_id, reason, edits) values (1, 'older', {json.AsText(steps)})
-        """))
-    }
+    run_sql("""
+      insert into lab_change (author_id, reason, edits) values (1, 'older', {json.AsText(steps)})
+      """)
 
-    ask_and_approve([set_shift("aom", 80_250)])
+    ask_and_approve(head(), [set_shift("aom", 80_250)])
     expect head().get("/changes/1").int_at("effect.changed_beams.0.moved_khz") == -500
     expect review_and_approve(1).status() == 200 and khz_of("mot") == 160_000
   })
@@ -1809,9 +1777,9 @@ test "a replace is held up just when its part has been altered, whatever the par
   ways = [0, 1].flat_map(n => ways_to_alter()[(Int(kind) + n) % ways_to_alter().size])
   steps = waiting.flat_map(pick => ways[Int(pick) % ways.size])
   with_server(() => {
-    record_pickoff_lab()
+    record_all(head(), pickoff_parts())
     expect ask(head(), steps).status() == 201
-    for pick in meanwhile { ask_and_approve(ways[Int(pick) % ways.size]) }
+    for pick in meanwhile { ask_and_approve(head(), ways[Int(pick) % ways.size]) }
 
     altered = model.altered(pickoff_parts(), listed_parts(), steps)
     if altered.is_empty() {
@@ -1840,19 +1808,17 @@ fn lead_up_to(max_khz: Int) -> Part {
 
 test "an effect names an experiment whose shifter is turned to hold its beam still" {
   with_server(() => {
-    record_pickoff_lab()
-    for part in [
+    record_all(head(), pickoff_parts())
+    record_all(head(), [
       lead_up_to(95_000),
       splitter("trio", "lead", [0.3, 0.3, 0.3]),
       endpoint("mine", "trio", 80_000, tolerance_khz: 100),
       shifter("their-aom", "trio", 80_000, output: 2),
       endpoint("theirs", "their-aom", 160_000, experiment: "ions", tolerance_khz: 100),
-    ] {
-      expect record(head(), part).status() == 201
-    }
+    ])
 
     plans = head().get("/beams/mine/plans?target_khz=90000")
-    planned = preview(head(), json.decode<List<Edit>>(plans.json_at("plans.0.edits")))
+    planned = preview(head(), edits_in(plans, "plans.0"))
     expect experiments_in(planned) == `["bec","ions"]`
     expect json.decode<List<Name>>(planned.json_at("effect.unchanged_beams")).has("theirs")
     expect experiments_in(preview(head(), [set_shift("aom", 80_250)])) == `["bec"]`
@@ -1869,7 +1835,7 @@ test "an effect names an experiment whose shifter is turned to hold its beam sti
 
 test "an effect names an experiment whose laser is tied to a part that's changed" {
   with_server(() => {
-    record_pickoff_lab()
+    record_all(head(), pickoff_parts())
     expect experiments_in(preview(head(), [pickoff_passing(0)])) == `["tweezers"]`
     expect experiments_in(preview(head(), [cube_sharing([0.5, 0, 0.25])])) == `["bec","tweezers"]`
     expect experiments_in(preview(head(), [pickoff_passing(0.5)])) == "[]"
@@ -1921,22 +1887,18 @@ test "after an upgrade, an approved change has the effect that it had, and a pen
       + "}]}"
 
   test_db.run(main, BeforeReceipts.steps, autostart: false, () => {
-    with db.Pool = db.new_pool(), db.Db = test_db.of_scene() {
-      db.transaction(tx => {
-        for part in parts {
-          tx.execute("insert into part values ({part.name()}, {json.AsText(part)})")
-        }
-
-        tx.execute("update lab set revision = 9")
-        tx.execute("""
-          insert into lab_change
-            (author_id, reason, edits, status, decided_by, decided_at, seen_revision, effect)
-          values
-            (1, 'mend', {json.AsText(mending)}, 'pending', null, null, null, null),
-            (1, 'darken', {json.AsText(darkening)}, 'approved', 1, now(), 8, {kept}::text::jsonb)
-          """)
-      })
+    for part in parts {
+      run_sql("insert into part values ({part.name()}, {json.AsText(part)})")
     }
+
+    run_sql("update lab set revision = 9")
+    run_sql("""
+      insert into lab_change
+        (author_id, reason, edits, status, decided_by, decided_at, seen_revision, effect)
+      values
+        (1, 'mend', {json.AsText(mending)}, 'pending', null, null, null, null),
+        (1, 'darken', {json.AsText(darkening)}, 'approved', 1, now(), 8, {kept}::text::jsonb)
+      """)
 
     start_this_version()
     expect head().get("/changes/2").json_at("effect") == kept

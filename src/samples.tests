@@ -151,3 +151,27 @@ pub fn pickoff_parts() -> List<Part> {
     endpoint("repump", "rep", 6_568_000, experiment: "tweezers", tolerance_khz: 3_000),
   ]
 }
+
+// The beam is protected, and exactly on its target. The cube's other two outputs are free.
+//
+// master - aom - cube -1- cooling
+pub fn shared_shifter_parts() -> List<Part> {
+  [
+    laser("master", 0),
+    shifter("aom", "master", 80_000),
+    splitter("cube", "aom", [0.4, 0.4, 0.2]),
+    endpoint("cooling", "cube", 80_000),
+  ]
+}
+
+// The beam is protected, and exactly on its target. The cube's other two outputs are free.
+//
+// master - cube -1- mot-aom (twice) - mot
+pub fn mot_parts() -> List<Part> {
+  [
+    laser("master", 0),
+    splitter("cube", "master", [0.4, 0.3, 0.3]),
+    shifter("mot-aom", "cube", 80_000, passes: 2),
+    endpoint("mot", "mot-aom", 160_000, tolerance_khz: 1_000),
+  ]
+}
