@@ -1,64 +1,33 @@
 // These tests run the real server beside an empty database, on a simulated network and clock.
 import error
-import json { Json }
-import keys { FakeKeys }
-import sql
+import json
 import tasks
 import server/access_test { Customer }
 import server/db { Schema }
-import server/scenarios {
-  Reply, TestClient, anonymous, as_user, becomes_true, connect_to, day, fill_in_path, kill,
-  served_routes, start, wait, write_bytes_until,
-}
 import server/request_search
+import server/scenarios {
+  Reply, TestClient, anonymous, becomes_true, connect_to, fill_in_path, kill, served_routes, start,
+  wait, write_bytes_until,
+}
 import server/test_db
-import server/two_worlds
-import ./beam { Beam }
 import ./edits { Edit }
 import ./effect { Effect }
 import ./model
-import ./part { Fraction, Name, Part, Shares, Shifter }
+import ./part { Name, Part, Shifter }
 import ./samples {
-  mot_parts, shared_shifter_parts, adding, cooler_parts, cooling_khz, endpoint, imaging_khz, laser,
-  loss, master_khz, pickoff_parts, ranged_tie, removing, replacing, rubidium_parts, set_offset,
-  set_shift, set_target, shifter, splitter, tied,
+  adding, aom_with, cooler_parts, cooling_khz, cube_sharing, endpoint, imaging_khz, laser, loss,
+  master_khz, mot_parts, new_laser, pickoff_parts, pickoff_passing, ranged_tie, rangeless_tie_json,
+  removing, replacing, rubidium_parts, set_offset, set_shift, set_target, shared_shifter_parts,
+  shifter, splitter, tied,
+}
+import ./scenes/helpers {
+  Seen, add_account, add_student, answer_in, approve, ask, ask_and_approve, change_json, edits_in,
+  every_write, expect_refusal, fill_in, head, khz_of, listed_beams, listed_parts, look_at,
+  obstacle_to, preview, record, record_all, refusal_in, review_and_approve, run_sql, seen_in,
+  stored_rows, token_of_new_account, unknown_field_in, with_token,
 }
 
-with scenarios
-
-const admin_token: Str = "the admin's token for tests"
-
-// The test database accepts any client, so its password is empty.
-with Keys, KeyChecks =
-  FakeKeys.with_keys([("DATABASE_URL", "".bytes), ("ADMIN_TOKEN", admin_token.bytes)])
-
-fn with_server(scene: fn()) { test_db.run(main, database.Migrations.steps, scene) }
-
-// Writes to the scene's database behind the server's back. It takes a statement and not a closure,
-// since a closure can't use a database that's opened here.
-fn run_sql(statement: sql.Statement) {
-  with db.Pool = db.new_pool(), db.Db = test_db.of_scene() {
-    db.transaction(tx => tx.execute(statement))
-  }
-}
-
-fn with_token(name: Str, token: Str) -> TestClient {
-  as_user(name).with_header("authorization", "Bearer {token}")
-}
-
-fn head() -> TestClient { with_token("head", admin_token) }
-
-fn add_student(name: Str) -> TestClient { add_account(name, :student) }
-
-fn add_account(name: Str, role: Role) -> TestClient {
-  with_token(name, token_of_new_account(name, role))
-}
-
-fn token_of_new_account(name: Str, role: Role) -> Text {
-  body = json.object().text("name", name).text("role", role.name).finish()
-  id = head().post("/accounts", body).int_at("id")
-  head().post("/accounts/{id}/token", "").text_at("token")
-}
+with main
 
 test "only a head hands out tokens, and a new token ends the last one" {
   with_server(() => {
@@ -147,16 +116,6 @@ test "a token that an older build stored for the first head is ended at startup"
   )
 }
 
-fn record(client: TestClient, part: Part) -> Reply { client.post("/parts", json.encode(part)) }
-
-fn record_all(client: TestClient, parts: [Part]) {
-  for part in parts { expect record(client, part).status() == 201 }
-}
-
-fn refusal_in(reply: Reply) -> Text {
-  "{reply.status()} {reply.text_at("code")} {reply.text_at("part")}"
-}
-
 test "recorded parts outlast a restart, and a refused one leaves no trace" {
   with_server(() => {
     ann = add_student("ann")
@@ -225,10 +184,6 @@ test "a beam's ancestry goes back across a tie to the reference laser" {
   })
 }
 
-fn preview(client: TestClient, steps: List<Edit>) -> Reply {
-  client.post("/previews", json.object().put("edits", steps).finish())
-}
-
 test "a preview shows the harm that an adjustment would do, and does none" {
   with_server(() => {
     ann = add_student("ann")
@@ -243,14 +198,6 @@ test "a preview shows the harm that an adjustment would do, and does none" {
     expect preview(ann, []).status() == 400
     expect ann.get("/beams").body == beams
   })
-}
-
-fn change_json(steps: List<Edit>) -> Text {
-  json.object().put("reason", "a test").put("edits", steps).finish()
-}
-
-fn ask(client: TestClient, steps: List<Edit>) -> Reply {
-  client.post("/changes", change_json(steps))
 }
 
 test "asking for a change does nothing yet, and a harmful one is refused" {
@@ -299,33 +246,6 @@ test "an author has at most 100 pending changes" {
     expect ask(ann, steps).status() == 201
   })
 }
-
-// What a head takes from reading a change, to approve it with.
-data Seen is Json { revision: Int, receipt: Text }
-
-fn seen_in(review: Reply) -> Seen {
-  Seen { revision: review.int_at("revision"), receipt: review.text_at("receipt") }
-}
-
-fn look_at(id: Int) -> Seen { seen_in(head().get("/changes/{id}")) }
-fn Seen.at(self, revision: Int) -> Seen { Seen { ..self, revision } }
-
-fn approve(client: TestClient, id: Int, seen: Seen) -> Reply {
-  client.post("/changes/{id}/approve", json.encode(seen))
-}
-
-fn review_and_approve(id: Int) -> Reply { approve(head(), id, look_at(id)) }
-
-fn ask_and_approve(author: TestClient, steps: List<Edit>) {
-  expect review_and_approve(ask(author, steps).int_at("id")).status() == 200
-}
-
-// The edits of one of a reply's proposals or plans, such as "plans.0".
-fn edits_in(reply: Reply, offer: Str) -> List<Edit> {
-  json.decode<List<Edit>>(reply.json_at("{offer}.edits"))
-}
-
-fn khz_of(beam: Str) -> Int { head().get("/beams/{beam}").int_at("beam.frequency_khz") }
 
 test "a head's approval does just what was shown, which is kept" {
   with_server(() => {
@@ -579,6 +499,7 @@ type Actions = List<Action> where it.size <= 12
 
 // What the head read of a change, and the parts that the lab then had.
 data Reading { given: Seen, effect: Text?, parts: List<Part> }
+
 data ModelChange { steps: List<Edit>, asked_on: List<Part>, seen: Reading, is_pending: Bool = true }
 
 data Model {
@@ -669,10 +590,6 @@ fn Model.approve(edit self, at: Size) {
   expect listed_beams().sorted_by(one => one.name[..]) == promised.sorted_by(one => one.name[..])
 }
 
-fn listed_beams() -> List<Beam> {
-  json.decode<List<Beam>>(head().get("/beams").json_at("beams"))
-}
-
 fn Model.expect_same_lab(self) {
   listed = head().get("/parts")
   parts = json.decode<List<Part>>(listed.json_at("parts"))
@@ -713,66 +630,6 @@ test "the stored lab agrees with a plain list of parts, whatever is asked and de
 }
 
 // ## Access
-
-fn set_up_student(name: Str) -> Customer {
-  student = add_student(name)
-  _ = record(student, laser("{name}-laser", 0))
-  _ = record(student, shifter("{name}-aom", "{name}-laser", 0))
-  _ = record(student, endpoint("{name}-beam", "{name}-aom", 0))
-  _ = student.get("/beams/{name}-beam")
-  _ = student.get("/beams/{name}-beam/proposals")
-  _ = student.get("/beams/{name}-beam/plans")
-  steps: List<Edit> = [set_shift("{name}-aom", 1)]
-  _ = preview(student, steps)
-  for _ in 0..3 { _ = ask(student, steps) }
-  ask_and_approve(student, steps)
-
-  // A student may record new parts, so only these are watched.
-  recorded: List<Text> = ["{name}-laser", "{name}-aom", "{name}-beam"]
-  Customer {
-    people: [student],
-    staff: [head()],
-    staff_only: ["/accounts/*", "/changes/:id/approve", "/changes/:id/reject"],
-    never_changes: [
-      ([student], "select * from part where name = any({recorded}) order by name"),
-      ([student], "select * from lab_change where status in ('approved', 'rejected') order by id"),
-      ([student], "select id, name, role, token_hash::text from account order by id"),
-    ],
-    never_sees: [([student], "select encode(token_hash, 'hex') from account")],
-  }
-}
-
-// This finds each route by itself, including any that's added later.
-test "no route lets a stranger in, or a student do a head's work" {
-  set_time_limit(5m)
-  access_test.run(with_server, set_up_student, [:shared("/*")], read_rows: test_db.rows)
-}
-
-// Each of these works for account 2, a head who has asked for change 1 in an empty lab, once
-// `fill_in` has given it what they read of that change.
-const every_write: List<(Text, Text, Text)> = [
-  ("POST", "/parts", `{"kind":"laser","name":"late","power_mw":1,"reference_khz":0}`),
-  ("POST", "/changes", change_json(new_laser())),
-  ("POST", "/changes/1/withdraw", `{ }`),
-  ("POST", "/changes/1/reject", `{ }`),
-  ("POST", "/changes/1/approve", "SEEN"),
-  ("POST", "/accounts", `{"name":"a friend","role":"head"}`),
-  ("POST", "/accounts/2/token", `{ }`),
-  ("POST", "/accounts/3/token", `{ }`),
-  ("DELETE", "/accounts/3/token", `{ }`),
-]
-
-fn fill_in(body: Str) -> Text { body.replace("SEEN", json.encode(look_at(1))) }
-
-fn new_laser() -> List<Edit> { [adding(laser("new", 0))] }
-
-fn stored_rows() -> List<List<Text?>> {
-  test_db.rows("""
-    select account::text from account union all select part::text from part
-    union all select lab::text from lab union all select lab_change::text from lab_change
-    order by 1
-    """)
-}
 
 // Where a request can be kept waiting after its token has been looked up.
 type Holdup = slow_body | busy_lab
@@ -845,41 +702,9 @@ test "no sequence of requests gets a 500" (seed: request_search.Seed) {
   request_search.run(with_server, seed, set_up_every_kind, requests: 60)
 }
 
-test "a student can't tell anything about the accounts, which only a head may list" {
-  set_time_limit(5m)
-  two_worlds.run(with_server, worlds => {
-    ann = add_student("ann")
-    _ = record(ann, laser("master", 0))
-    _ = record(ann, endpoint("probe", "master", 0))
-    _ = ask(ann, [set_target("probe", 1)])
-    _ = worlds.secretly(
-      owner: head(),
-      outsiders: [ann, anonymous()],
-      () => head().post("/accounts", `{"name":"Next year's head","role":"head"}`),
-    )
-  })
-}
-
-test "someone who has left can't tell what's recorded afterward" {
-  set_time_limit(5m)
-  two_worlds.run(with_server, worlds => {
-    bo = add_student("bo")
-    _ = record(bo, laser("master", 0))
-    _ = ask(bo, [replacing(laser("master", 1))])
-    _ = head().delete("/accounts/2/token")
-    _ = worlds.secretly(
-      owner: head(),
-      outsiders: [bo, anonymous()],
-      () => record(head(), endpoint("probe", "master", 0)),
-    )
-  })
-}
-
 // ## Requests that are at fault
 
 const too_large: Str = `413 {"error":"the request is too large"}`
-
-fn answer_in(reply: Reply) -> Text { "{reply.status()} {reply.body}" }
 
 test "a student's change may fill 64 KiB, and one that's larger is told so" {
   with_server(() => {
@@ -947,10 +772,6 @@ test "every write is refused at one byte over 64 KiB, and done at 64 KiB" {
     expect send_framed(eve, method, path, body.pad_end(65_536), framing).starts_with("20")
     expect stored_rows() != rows
   })
-}
-
-fn unknown_field_in(reply: Reply) -> Text {
-  "{reply.status()} {reply.text_at("code")} {reply.text_at("field")}"
 }
 
 test "a misspelled query field, or an empty target, is refused" {
@@ -1144,13 +965,10 @@ test "the present setting is proposed unless another that's allowed comes closer
 
 // ## A tie's range
 
-const older_tie: Str =
-  `{"kind":"tied_laser","name":"cooler","power_mw":100.000000,"tied_to":"master","offset_khz":5}`
-
 test "a tie is refused with half a range, or with its offset outside it" {
   with_server(() => {
     _ = record(head(), laser("master", 0))
-    with_range = older_tie.trim_suffix("}") + `,"min_offset_khz":0`
+    with_range = rangeless_tie_json.trim_suffix("}") + `,"min_offset_khz":0`
     expect head().post("/parts", with_range + "}").status() == 400
     expect head().post("/parts", with_range + `,"max_offset_khz":4}`).status() == 400
     expect head().post("/parts", with_range + `,"max_offset_khz":5}`).status() == 201
@@ -1159,11 +977,11 @@ test "a tie is refused with half a range, or with its offset outside it" {
 }
 
 test "ties that an older build stored work as before, and get a range by an approved change" {
-  moved = older_tie.replace(":5}", ":6}")
-  stored_edits = `[{"op":"replace","part":` + older_tie + "}]"
+  moved = rangeless_tie_json.replace(":5}", ":6}")
+  stored_edits = `[{"op":"replace","part":` + rangeless_tie_json + "}]"
   stored_effect = `{"experiments":[],"harmed_beams":[],"changed_beams":[],"unchanged_beams":[],`
     + `"changed_parts":[{"name":"cooler","before":`
-    + older_tie
+    + rangeless_tie_json
     + `,"after":`
     + moved
     + "}]}"
@@ -1175,7 +993,7 @@ test "ties that an older build stored work as before, and get a range by an appr
       insert into lab_change
         (author_id, reason, edits, status, decided_by, decided_at, seen_revision, effect)
       values
-        (1, 'older', {stored_edits.replace(older_tie, moved)}::text::jsonb, 'approved', 1, now(),
+        (1, 'older', {stored_edits.replace(rangeless_tie_json, moved)}::text::jsonb, 'approved', 1, now(),
           0, {stored_effect}::text::jsonb),
         (1, 'back', {stored_edits}::text::jsonb, 'pending', null, null, null, null)
       """)
@@ -1184,12 +1002,12 @@ test "ties that an older build stored work as before, and get a range by an appr
     expect head().get("/changes/1").json_at("effect") == stored_effect
     expect head().get("/changes/2").json_at("edits") == stored_edits
     expect review_and_approve(2).status() == 200
-    expect head().get("/parts").json_at("parts.1") == older_tie
+    expect head().get("/parts").json_at("parts.1") == rangeless_tie_json
 
     ranged = ranged_tie("cooler", "master", 5, (0, 9))
     expect refusal_in(record(head(), ranged)) == "409 name_taken cooler"
     id = ask(head(), [replacing(ranged)]).int_at("id")
-    expect head().get("/parts").json_at("parts.1") == older_tie
+    expect head().get("/parts").json_at("parts.1") == rangeless_tie_json
     expect review_and_approve(id).status() == 200
     expect head().get("/parts").json_at("parts.1") == json.encode(ranged)
   })
@@ -1327,10 +1145,6 @@ fn parts_at(revisions: [Int]) -> List<List<Part>?> {
   }
 }
 
-fn listed_parts() -> List<Part> {
-  json.decode<List<Part>>(head().get("/parts").json_at("parts"))
-}
-
 test "the lab can be read as it was at each revision since the last approval, and at no other" {
   with_server(() => {
     seen = set_up_mot_lab(head())
@@ -1347,13 +1161,6 @@ test "the lab can be read as it was at each revision since the last approval, an
     expect parts_at([5, 6, 7]) == listed
     expect parts_at([Int.min_value(), -1, 0, 1, 2, 3, 4, 8, Int.max_value()]).all(it => it is none)
   })
-}
-
-fn expect_refusal(id: Int, seen: Seen, code: Str) {
-  rows = stored_rows()
-  reply = approve(head(), id, seen)
-  expect reply.status() == 409 and reply.text_at("code") == code
-  expect stored_rows() == rows
 }
 
 test "an approval stands though a laser has been recorded since, and keeps that laser" {
@@ -1598,6 +1405,7 @@ test "a wrong receipt is refused after a decision or a stale revision, and befor
 
 // One of three changes, at one of three revisions.
 type Third = Int where 0 <= it <= 2
+
 data Sighting { change: Third, revision: Third }
 
 test "what was read of one change at one revision approves that, and nothing else" (
@@ -1626,12 +1434,6 @@ test "what was read of one change at one revision approves that, and nothing els
 }
 
 // ## Ties that lose their light
-
-fn pickoff_passing(transmission: Fraction) -> Edit {
-  replacing(loss("pickoff", "cube", transmission, output: 2))
-}
-
-fn cube_sharing(shares: Shares) -> Edit { replacing(splitter("cube", "master", shares)) }
 
 test "the head is warned of a tie that would lose its light, and may approve all the same" {
   with_server(() => {
@@ -1671,16 +1473,6 @@ test "an approval is stale if it would darken a tie that was recorded since" {
 }
 
 // ## A replace whose part is altered while it waits
-
-fn aom_with(efficiency: Fraction) -> Edit {
-  replacing(shifter("aom", "cube", 80_000, passes: 2, efficiency: efficiency))
-}
-
-fn obstacle_to(id: Int) -> Text {
-  review = head().get("/changes/{id}")
-  expect not review.contains(`"effect"`)
-  "{review.text_at("obstacle.code")} {review.text_at("obstacle.part")}"
-}
 
 test "mending a shifter's efficiency doesn't undo a retune that was approved meanwhile" {
   with_server(() => {
@@ -1847,6 +1639,7 @@ test "an effect names an experiment whose laser is tied to a part that's changed
 // What the builds f6929d3 and 05124e3 run as they start.
 type BeforeRanges {}
 BeforeRanges is Schema { steps = database.Migrations.steps[..9] }
+
 type BeforeReceipts {}
 BeforeReceipts is Schema { steps = database.Migrations.steps[..10] }
 

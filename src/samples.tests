@@ -62,6 +62,9 @@ pub fn endpoint(
   :endpoint(Endpoint { name, from, output, experiment, target_khz, tolerance_khz, protected })
 }
 
+pub const rangeless_tie_json: Str =
+  `{"kind":"tied_laser","name":"cooler","power_mw":100.000000,"tied_to":"master","offset_khz":5}`
+
 // ## Edits
 
 pub fn adding(part: Part) -> Edit { :add(WholePart { part }) }
@@ -79,6 +82,9 @@ pub fn set_offset(name: Name, offset_khz: Khz) -> Edit {
 pub fn set_target(beam: Name, target_khz: Khz) -> Edit {
   :set_target(NewTarget { beam, target_khz })
 }
+
+// A change that fits any lab.
+pub fn new_laser() -> List<Edit> { [adding(laser("new", 0))] }
 
 // ## Labs
 
@@ -150,6 +156,17 @@ pub fn pickoff_parts() -> List<Part> {
     tied("rep", "pickoff", 6_568_000, power_mw: 80),
     endpoint("repump", "rep", 6_568_000, experiment: "tweezers", tolerance_khz: 3_000),
   ]
+}
+
+// These three replace one of that lab's parts.
+pub fn pickoff_passing(transmission: Fraction) -> Edit {
+  replacing(loss("pickoff", "cube", transmission, output: 2))
+}
+
+pub fn cube_sharing(shares: Shares) -> Edit { replacing(splitter("cube", "master", shares)) }
+
+pub fn aom_with(efficiency: Fraction) -> Edit {
+  replacing(shifter("aom", "cube", 80_000, passes: 2, efficiency: efficiency))
 }
 
 // The beam is protected, and exactly on its target. The cube's other two outputs are free.
