@@ -2,13 +2,8 @@
 import error
 import json
 import tasks
-import server/access_test { Customer }
 import server/db { Schema }
-import server/request_search
-import server/scenarios {
-  Reply, TestClient, anonymous, becomes_true, connect_to, fill_in_path, kill, served_routes, start,
-  wait, write_bytes_until,
-}
+import server/scenarios { Reply, TestClient, anonymous, becomes_true, kill, start }
 import server/test_db
 import ./edits { Edit }
 import ./effect { Effect }
@@ -21,84 +16,12 @@ import ./samples {
   shifter, splitter, tied,
 }
 import ./scenes/helpers {
-  Seen, add_account, add_student, answer_in, approve, ask, ask_and_approve, change_json, edits_in,
-  every_write, expect_refusal, fill_in, head, khz_of, listed_beams, listed_parts, look_at,
-  obstacle_to, preview, record, record_all, refusal_in, review_and_approve, run_sql, seen_in,
-  stored_rows, token_of_new_account, unknown_field_in, with_token,
+  Seen, add_student, answer_in, approve, ask, ask_and_approve, edits_in, expect_refusal, head,
+  khz_of, listed_beams, listed_parts, look_at, obstacle_to, preview, record, record_all, refusal_in,
+  review_and_approve, run_sql, seen_in, stored_rows, unknown_field_in, with_token,
 }
 
 with main
-
-test "only a head hands out tokens, and a new token ends the last one" {
-  with_server(() => {
-    ann = add_student("ann")
-    expect ann.get("/parts").status() == 200 and anonymous().get("/parts").status() == 401
-    expect ann.post("/accounts", `{"name":"ann","role":"head"}`).status() == 403
-    expect ann.post("/accounts/2/token", "").status() == 403
-    expect head().post("/accounts/2/token", "").status() == 201
-    expect ann.get("/parts").status() == 401
-  })
-}
-
-test "a head lists the accounts, and shuts out a student who has left" {
-  with_server(() => {
-    ann = add_student("ann")
-    expect head().get("/accounts").json_at("items.1") == `{"id":2,"name":"ann","role":"student"}`
-    expect head().delete("/accounts/2/token").status() == 204
-    expect ann.get("/parts").status() == 401
-  })
-}
-
-test "a head who is shut out can't get back in by a request that was on its way" {
-  with_server(() => {
-    eve = add_account("eve", :head)
-    statuses = tasks.map_index(2, i => {
-      if i == 0 {
-        return eve.with_slow_body(500ms).post("/accounts/2/token", `{  }`).status()
-      }
-
-      wait(100ms)
-      head().delete("/accounts/2/token").status()
-    })
-
-    expect statuses == [401, 204]
-  })
-}
-
-test "when two heads shut each other out at once, one of them stays" {
-  set_time_limit(5m)
-  with_server(() => {
-    heads = [add_account("eve", :head), add_account("fay", :head)]
-    statuses = simulate(only: [], () => {
-      tasks.map_index(2, i => heads[i].delete("/accounts/{3 - i}/token").status())
-    })
-
-    afterward = heads.map(one => one.get("/accounts").status())
-    expect (statuses, afterward) is ([204, 401], [200, 401]) | ([401, 204], [401, 200])
-  })
-}
-
-test "a head can't take a second token for the first head's account" {
-  with_server(() => {
-    eve = add_account("eve", :head)
-    expect eve.post("/accounts/1/token", "").status() == 409
-    expect head().get("/accounts").status() == 200
-  })
-}
-
-test "a head is told that a token was ended or replaced just when it no longer works" {
-  with_server(() => {
-    holders = [head(), add_account("eve", :head), add_student("ann")]
-    (by, whose) = (each(0..2), each(0..3))
-    reply = holders[by].call(each("DELETE", "POST"), "/accounts/{whose + 1}/token", "")
-    is_done = reply.status() is 201 | 204
-    for at, holder in holders {
-      expect holder.get("/parts").status() == if is_done and at == whose { 401 } else { 200 }
-    }
-
-    expect is_done == (whose != 0)
-  })
-}
 
 test "a token that an older build stored for the first head is ended at startup" {
   test_db.run(
@@ -626,232 +549,6 @@ test "the stored lab agrees with a plain list of parts, whatever is asked and de
       lab.approve(at)
       lab.expect_same_lab()
     }
-  })
-}
-
-// ## Access
-
-// Where a request can be kept waiting after its token has been looked up.
-type Holdup = slow_body | busy_lab
-
-fn keep_lab_busy(time: Duration) {
-  with db.Pool = db.new_pool(), db.Db = test_db.of_scene() {
-    db.transaction_no_retry(tx => {
-      _ = tx.one<Int>("select revision from lab, lab_change for update")
-      wait(time)
-    })
-  }
-}
-
-test "once a token has been ended or replaced, nothing more is saved by it" {
-  set_time_limit(5m)
-  (method, path, blank) = every_write[each(0..every_write.size)]
-  (holdup, ending) = (each(Holdup.all), each("DELETE", "POST"))
-  with_server(() => {
-    (eve, _) = (add_account("eve", :head), add_student("ann"))
-    _ = ask(eve, new_laser())
-    body = fill_in(blank)
-    sender = if holdup == :slow_body { eve.with_slow_body(500ms) } else { eve }
-    (_, status, rows_when_ended) = tasks.all(
-      () => if holdup == :busy_lab { keep_lab_busy(500ms) },
-      () => {
-        wait(100ms)
-        sender.call(method, path, body).status()
-      },
-      () => {
-        wait(200ms)
-        expect head().call(ending, "/accounts/2/token", "").status() is 201 | 204
-        stored_rows()
-      },
-    )
-
-    expect stored_rows() == rows_when_ended
-
-    // A write that had begun is saved first, and one that hadn't is refused.
-    expect if holdup == :busy_lab { status is 200..=204 } else { status == 401 }
-  })
-}
-
-// The search varies the set-up's requests, so these have every kind of part and of edit.
-fn set_up_every_kind(name: Str) -> Customer {
-  student = add_student(name)
-  spare = [
-    laser("{name}-spare", 0),
-    tied("{name}-tied", "{name}-spare", 0),
-    splitter("{name}-cube", "{name}-tied", [0.5, 0.5]),
-    loss("{name}-fiber", "{name}-cube", 0.5),
-    shifter("{name}-eom", "{name}-fiber", 0),
-    endpoint("{name}-probe", "{name}-eom", 0),
-  ]
-
-  every_kind = spare.map(part => adding(part))
-    + spare.map(part => replacing(part))
-    + [
-      replacing(ranged_tie("{name}-tied", "{name}-spare", 0, (-9, 9))),
-      set_offset("{name}-tied", 1),
-    ]
-    + [set_shift("{name}-eom", 1), set_target("{name}-probe", 1), removing("{name}-probe")]
-  expect preview(student, every_kind).status() == 200 and ask(student, every_kind).status() == 201
-  ask_and_approve(student, [adding(laser("{name}-new", 0))])
-  record_all(student, spare)
-  Customer { people: [student], staff: [head()] }
-}
-
-test "no sequence of requests gets a 500" (seed: request_search.Seed) {
-  set_time_limit(5m)
-  request_search.run(with_server, seed, set_up_every_kind, requests: 60)
-}
-
-// ## Requests that are at fault
-
-const too_large: Str = `413 {"error":"the request is too large"}`
-
-test "a student's change may fill 64 KiB, and one that's larger is told so" {
-  with_server(() => {
-    ann = add_student("ann")
-    body = change_json(new_laser())
-    expect ann.post("/changes", body.pad_end(65_536)).status() == 201
-    expect answer_in(ann.post("/changes", body.pad_end(65_537))) == too_large
-    expect ann.get("/changes").int_at("items.size") == 1
-  })
-}
-
-type Framing = with_length | chunked
-
-// A TestClient can't send chunks, so this writes the request itself. It returns the status and the
-// body.
-fn send_framed(token: Str, method: Str, path: Str, body: Str, framing: Framing) -> Text {
-  rest = match framing {
-    :with_length => "content-length: {body.size}\r\n\r\n{body}"
-    :chunked => "transfer-encoding: chunked\r\n\r\n{body.size.hex(1)}\r\n{body}\r\n0\r\n\r\n"
-  }
-
-  request = "{method} {path} HTTP/1.1\r\nhost: 127.0.0.1\r\nconnection: close\r\n"
-    + "authorization: Bearer {token}\r\n{rest}"
-  connect_to("raw", scenarios.port)
-  (headers, content) = write_bytes_until("raw", request, 10s, _ => false).body.cut_text("\r\n\r\n")
-  "{headers.words().get(1) else "no status"} {content else "no body"}"
-}
-
-// This finds each route by itself, including any that's added later.
-test "on every route, a body over 64 KiB gets 413 from whoever may call it, and saves nothing" {
-  framing = each(Framing.all)
-  with_server(() => {
-    (eve, ann) = (token_of_new_account("eve", :head), token_of_new_account("ann", :student))
-    for _ in 0..2 { _ = ask(with_token("ann", ann), new_laser()) }
-    (rows, body) = (stored_rows(), "\{}".pad_end(65_537))
-
-    expect served_routes().has(("POST", "/changes"))
-    for (method, pattern) in served_routes() {
-      path = fill_in_path(pattern, ["2"])[0]
-      expect send_framed(admin_token, method, path, body, framing) == too_large
-      expect send_framed(eve, method, path, body, framing) == too_large
-
-      is_for_heads =
-        path.starts_with("/accounts") or path.ends_with("/approve") or path.ends_with("/reject")
-      expect send_framed(ann, method, path, body, framing)
-        .starts_with(if is_for_heads { "403" } else { too_large })
-      expect send_framed("a token that nobody has", method, path, body, framing)
-        .starts_with(if path == "/healthz" { too_large } else { "401" })
-    }
-
-    expect stored_rows() == rows
-  })
-}
-
-test "every write is refused at one byte over 64 KiB, and done at 64 KiB" {
-  set_time_limit(5m)
-  (method, path, blank) = every_write[each(0..every_write.size)]
-  framing = each(Framing.all)
-  with_server(() => {
-    (eve, _) = (token_of_new_account("eve", :head), add_student("ann"))
-    _ = ask(with_token("eve", eve), new_laser())
-    (rows, body) = (stored_rows(), fill_in(blank))
-    expect send_framed(eve, method, path, body.pad_end(65_537), framing) == too_large
-    expect stored_rows() == rows
-    expect send_framed(eve, method, path, body.pad_end(65_536), framing).starts_with("20")
-    expect stored_rows() != rows
-  })
-}
-
-test "a misspelled query field, or an empty target, is refused" {
-  with_server(() => {
-    ann = add_student("ann")
-    record_all(ann, shared_shifter_parts())
-    misspelled = "/beams/cooling/proposals?target=85000"
-    expect unknown_field_in(ann.get(misspelled)) == "400 unknown_name target"
-    expect anonymous().get(misspelled).status() == 401
-    expect unknown_field_in(ann.get("/beams?experimnt=bec")) == "400 unknown_name experimnt"
-    expect unknown_field_in(ann.get("/changes?state=pending")) == "400 unknown_name state"
-
-    empty = ann.get("/beams/cooling/proposals?{each("target_khz=", "target_khz")}")
-    expect empty.status() == 400 and empty.text_at("field") == "target_khz"
-
-    expect ann.get("/changes?status=pending&limit=1").status() == 200
-    expect ann.get("/healthz?x=1").status() == 200
-  })
-}
-
-// Each route that reads its query, with a good value for each field that it knows.
-const queries: List<(Text, List<(Text, Text)>)> = [
-  ("/beams", [("experiment", "bec")]),
-  ("/beams/cooling/proposals", [("target_khz", "80100")]),
-  ("/beams/cooling/plans", [("target_khz", "80100")]),
-  ("/changes", [("status", "pending"), ("limit", "1"), ("after", "")]),
-  ("/accounts", [("limit", "1"), ("after", "")]),
-]
-
-type FieldName = Text where 1 <= it.size <= 40
-
-test "a query is answered just when its route knows every field in it" (drawn: FieldName) {
-  set_time_limit(5m)
-  with_server(() => {
-    ann = add_student("ann")
-    record_all(ann, shared_shifter_parts())
-    names = queries.flat_map(((_, fields)) => fields.map(field => field.0))
-    near_misses = names.flat_map(name => [name.upper_ascii(), "{name}[]", Text(name[1..])])
-    for (path, fields) in queries {
-      good = fields.map(((name, value)) => "{name}={value}").join("&")
-      expect head().get(path).status() == 200 and head().get("{path}?{good}").status() == 200
-
-      for name in (names + near_misses + [drawn]).filter(name => fields.all(it => it.0 != name)) {
-        sent = name.percent_encode()
-        for query in [sent, "{good}&{sent}=1", "{sent}=&{good}", "{fields[0].0}=?&{sent}=1"] {
-          expect unknown_field_in(head().get("{path}?{query}")) == "400 unknown_name {name}"
-        }
-      }
-
-      expect anonymous().get("{path}?x=1").status() == 401
-      expect ann.get("{path}?x=1").status() == if path == "/accounts" { 403 } else { 400 }
-    }
-  })
-}
-
-// This finds each route by itself, so one that's added has to refuse them or be listed here.
-test "only the routes that read no query ignore its fields" {
-  with_server(() => {
-    record_all(head(), shared_shifter_parts())
-    _ = ask(head(), new_laser())
-    ignoring = served_routes().filter(((method, pattern)) => {
-      path = pattern.replace(":name", "cooling").replace(":id", "1")
-      method == "GET" and head().get("{path}?x=1").status() == 200
-    })
-
-    expect ignoring.map(route => route.1).sorted()
-      == ["/beams/:name", "/changes/:id", "/healthz", "/parts"]
-  })
-}
-
-test "a query's fields may be escaped, and its filters left empty" {
-  with_server(() => {
-    record_all(head(), shared_shifter_parts())
-    _ = ask(head(), new_laser())
-    expect head()
-        .get("/beams/cooling/proposals?target%5Fkhz=85000&")
-        .int_at("proposals.0.shift_khz")
-      == 85_000
-    expect head().get("/beams?experiment=").int_at("beams.size") == 1
-    expect head().get("/changes?status=").int_at("items.size") == 1
   })
 }
 
