@@ -13,3 +13,8 @@ with Keys, KeyChecks =
   FakeKeys.with_keys([("DATABASE_URL", "".bytes), ("ADMIN_TOKEN", admin_token.bytes)])
 
 pub fn with_server(scene: fn()) { test_db.run(main, database.Migrations.steps, scene) }
+
+// The database has had only these migrations, and the server isn't running yet.
+pub fn with_older_database(migrations: [db.Step], scene: fn()) {
+  test_db.run(main, migrations, autostart: false, scene)
+}

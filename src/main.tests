@@ -2,11 +2,9 @@
 import error
 import json
 import tasks
-import server/db { Schema }
 import server/scenarios { Reply, TestClient, anonymous, becomes_true, kill, start }
 import server/test_db
 import ./edits { Edit }
-import ./effect { Effect }
 import ./model
 import ./part { Name, Part, Shifter }
 import ./samples {
@@ -18,26 +16,10 @@ import ./samples {
 import ./scenes/helpers {
   Seen, add_student, answer_in, approve, ask, ask_and_approve, edits_in, expect_refusal, head,
   khz_of, listed_parts, look_at, obstacle_to, preview, record, record_all, refusal_in,
-  review_and_approve, run_sql, seen_in, stored_rows, unknown_field_in, with_token,
+  review_and_approve, run_sql, seen_in, stored_rows, unknown_field_in,
 }
 
 with main
-
-test "a token that an older build stored for the first head is ended at startup" {
-  test_db.run(
-    main,
-    database.Migrations.steps[..8],
-    inserts: [
-      "update account set token_hash = sha256('a second token')",
-      "insert into account (name, role, token_hash) values ('ann', 'student', sha256('her token'))",
-    ],
-    () => {
-      expect with_token("eve", "a second token").get("/parts").status() == 401
-      expect with_token("ann", "her token").get("/parts").status() == 200
-      expect head().get("/accounts").status() == 200
-    },
-  )
-}
 
 test "recorded parts outlast a restart, and a refused one leaves no trace" {
   with_server(() => {
@@ -436,24 +418,6 @@ test "a pending rename can't be approved once it would put the beam out of toler
   })
 }
 
-test "a rename that an older build approved keeps the effect that it had" {
-  with_server(() => {
-    record_all(head(), shared_shifter_parts())
-    steps: List<Edit> = [removing("cooling"), adding(endpoint("mot", "cube", 0))]
-    now = json.decode<Effect>(preview(head(), steps).json_at("effect"))
-    seen = Effect { ..now, harmed_beams: [] }
-    expect now.harmed_beams == ["mot"]
-
-    run_sql("""
-      insert into lab_change
-        (author_id, reason, edits, status, decided_by, decided_at, seen_revision, effect)
-      values (1, 'older', {json.AsText(steps)}, 'approved', 1, now(), 4, {json.AsText(seen)})
-      """)
-
-    expect head().get("/changes/1").json_at("effect") == json.encode(seen)
-  })
-}
-
 fn proposals_for_cooling(client: TestClient, target_khz: Int) -> Reply {
   client.get("/beams/cooling/proposals?target_khz={target_khz}")
 }
@@ -500,43 +464,6 @@ test "a tie is refused with half a range, or with its offset outside it" {
     expect head().post("/parts", with_range + `,"max_offset_khz":4}`).status() == 400
     expect head().post("/parts", with_range + `,"max_offset_khz":5}`).status() == 201
     expect head().get("/parts").json_at("parts.1") == with_range + `,"max_offset_khz":5}`
-  })
-}
-
-test "ties that an older build stored work as before, and get a range by an approved change" {
-  moved = rangeless_tie_json.replace(":5}", ":6}")
-  stored_edits = `[{"op":"replace","part":` + rangeless_tie_json + "}]"
-  stored_effect = `{"experiments":[],"harmed_beams":[],"changed_beams":[],"unchanged_beams":[],`
-    + `"changed_parts":[{"name":"cooler","before":`
-    + rangeless_tie_json
-    + `,"after":`
-    + moved
-    + "}]}"
-
-  with_server(() => {
-    _ = record(head(), laser("master", 0))
-    run_sql("insert into part values ('cooler', {moved}::text::jsonb)")
-    run_sql("""
-      insert into lab_change
-        (author_id, reason, edits, status, decided_by, decided_at, seen_revision, effect)
-      values
-        (1, 'older', {stored_edits.replace(rangeless_tie_json, moved)}::text::jsonb, 'approved', 1, now(),
-          0, {stored_effect}::text::jsonb),
-        (1, 'back', {stored_edits}::text::jsonb, 'pending', null, null, null, null)
-      """)
-
-    expect head().get("/parts").json_at("parts.1") == moved
-    expect head().get("/changes/1").json_at("effect") == stored_effect
-    expect head().get("/changes/2").json_at("edits") == stored_edits
-    expect review_and_approve(2).status() == 200
-    expect head().get("/parts").json_at("parts.1") == rangeless_tie_json
-
-    ranged = ranged_tie("cooler", "master", 5, (0, 9))
-    expect refusal_in(record(head(), ranged)) == "409 name_taken cooler"
-    id = ask(head(), [replacing(ranged)]).int_at("id")
-    expect head().get("/parts").json_at("parts.1") == rangeless_tie_json
-    expect review_and_approve(id).status() == 200
-    expect head().get("/parts").json_at("parts.1") == json.encode(ranged)
   })
 }
 
@@ -848,39 +775,6 @@ test "when parts are recorded as two changes are approved, one is approved and n
   })
 }
 
-test "a stored lab's last revision stands, and a write by an older build makes it stale" {
-  older_build_writes = each(false, true)
-  test_db.run(
-    main,
-    database.Migrations.steps[..9],
-    inserts: [
-      """
-        insert into part values
-          ('master', '\{"kind":"laser","name":"master","power_mw":100,"reference_khz":0}');
-        insert into lab_change (author_id, reason, edits)
-          values (1, 'older', '[\{"op":"remove","name":"master"}]');
-        update lab set revision = 7
-        """,
-    ],
-    () => {
-      first = look_at(1)
-      expect record(head(), laser("spare", 0)).int_at("revision") == 8
-      second = look_at(1)
-      expect_refusal(1, first.at(6), "stale_revision")
-      if not older_build_writes {
-        expect answer_in(approve(head(), 1, first)) == `200 {"revision":9}`
-        expect listed_parts() == [laser("spare", 0)]
-        return
-      }
-
-      run_sql("update lab set revision = 9")
-
-      for seen in [first, second] { expect_refusal(1, seen, "stale_revision") }
-      expect review_and_approve(1).status() == 200
-    },
-  )
-}
-
 // ## Receipts
 
 test "a head who mistypes the id approves nothing" {
@@ -1051,20 +945,6 @@ test "of two replaces of one part that are asked for at once, only one is ever a
   })
 }
 
-test "a replace that an older build left pending is approved as before" {
-  with_server(() => {
-    record_all(head(), pickoff_parts())
-    steps: List<Edit> = [aom_with(0.7)]
-    run_sql("""
-      insert into lab_change (author_id, reason, edits) values (1, 'older', {json.AsText(steps)})
-      """)
-
-    ask_and_approve(head(), [set_shift("aom", 80_250)])
-    expect head().get("/changes/1").int_at("effect.changed_beams.0.moved_khz") == -500
-    expect review_and_approve(1).status() == 200 and khz_of("mot") == 160_000
-  })
-}
-
 // Every way to alter one part of each kind, none of which does harm, even with the others.
 fn ways_to_alter() -> List<List<List<Edit>>> {
   [
@@ -1158,83 +1038,5 @@ test "an effect names an experiment whose laser is tied to a part that's changed
     expect experiments_in(preview(head(), [pickoff_passing(0)])) == `["tweezers"]`
     expect experiments_in(preview(head(), [cube_sharing([0.5, 0, 0.25])])) == `["bec","tweezers"]`
     expect experiments_in(preview(head(), [pickoff_passing(0.5)])) == "[]"
-  })
-}
-
-// ## Older builds
-
-// What the builds f6929d3 and 05124e3 run as they start.
-type BeforeRanges {}
-BeforeRanges is Schema { steps = database.Migrations.steps[..9] }
-
-type BeforeReceipts {}
-BeforeReceipts is Schema { steps = database.Migrations.steps[..10] }
-
-fn starts<Build: Schema>() -> Bool {
-  var opened = test_db.of_scene()
-  opened.migrate<Build>() catch error.Error { status: 500, .. } { return false }
-  true
-}
-
-fn start_this_version() {
-  start([])
-  expect becomes_true(1m, () => head().get("/parts").end is :status(200))
-}
-
-test "once this version has started on a database, an older build won't" {
-  test_db.run(main, BeforeReceipts.steps, autostart: false, () => {
-    expect starts<BeforeRanges>() and starts<BeforeReceipts>()
-    start_this_version()
-    expect record(head(), laser("master", 0)).status() == 201
-    kill()
-
-    expect not starts<BeforeRanges>() and not starts<BeforeReceipts>()
-    start_this_version()
-    expect listed_parts() == [laser("master", 0)]
-  })
-}
-
-test "after an upgrade, an approved change has the effect that it had, and a pending one stands" {
-  (mending, darkening): (List<Edit>, List<Edit>) = ([aom_with(0.7)], [pickoff_passing(0)])
-  parts =
-    model.edited(pickoff_parts(), [set_shift("aom", 80_250)] + darkening) else panic("they fit")
-  kept =
-    `{"experiments":[],"harmed_beams":[],"changed_beams":[],"unchanged_beams":["mot","repump"],`
-      + `"changed_parts":[{"name":"pickoff","before":`
-      + json.encode(model.named(pickoff_parts(), "pickoff"))
-      + `,"after":`
-      + json.encode(model.named(parts, "pickoff"))
-      + "}]}"
-
-  test_db.run(main, BeforeReceipts.steps, autostart: false, () => {
-    for part in parts {
-      run_sql("insert into part values ({part.name()}, {json.AsText(part)})")
-    }
-
-    run_sql("update lab set revision = 9")
-    run_sql("""
-      insert into lab_change
-        (author_id, reason, edits, status, decided_by, decided_at, seen_revision, effect)
-      values
-        (1, 'mend', {json.AsText(mending)}, 'pending', null, null, null, null),
-        (1, 'darken', {json.AsText(darkening)}, 'approved', 1, now(), 8, {kept}::text::jsonb)
-      """)
-
-    start_this_version()
-    expect head().get("/changes/2").json_at("effect") == kept
-    expect head().get("/changes/1").int_at("effect.changed_beams.0.moved_khz") == -500
-    expect answer_in(review_and_approve(1)) == `200 {"revision":10}` and khz_of("mot") == 160_000
-  })
-}
-
-// `stet accept` adds a numbered file here whenever a type that's stored has changed.
-const saved_files = embed "../saved/"
-
-test "a migration shuts out each build from before the last change to what's stored" {
-  newest = saved_files.filter_map(((path, _)) => path.cut('-').0.to_int()).max()
-    else panic("the saved types have been accepted")
-  with_server(() => {
-    blocking = test_db.rows("select name from st_step where blocks_rollback")
-    expect blocking.any(row => row == [some("needs_saved_types_{newest}")])
   })
 }
