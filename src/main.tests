@@ -2,92 +2,23 @@
 import error
 import json
 import tasks
-import server/scenarios { Reply, TestClient, anonymous, becomes_true, kill, start }
+import server/scenarios { Reply, TestClient, becomes_true, kill, start }
 import server/test_db
 import ./edits { Edit }
 import ./model
 import ./part { Name, Part, Shifter }
 import ./samples {
-  adding, aom_with, cooler_parts, cooling_khz, cube_sharing, endpoint, laser, loss, master_khz,
-  mot_parts, new_laser, pickoff_parts, pickoff_passing, ranged_tie, rangeless_tie_json, removing,
-  replacing, rubidium_parts, set_offset, set_shift, set_target, shared_shifter_parts, shifter,
-  splitter, tied,
+  adding, aom_with, cooler_parts, cooling_khz, cube_sharing, endpoint, laser, loss, mot_parts,
+  new_laser, pickoff_parts, pickoff_passing, ranged_tie, removing, replacing, rubidium_parts,
+  set_offset, set_shift, set_target, shared_shifter_parts, shifter, splitter, tied, untuned_push,
 }
 import ./scenes/helpers {
   Seen, add_student, answer_in, approve, ask, ask_and_approve, edits_in, expect_refusal, head,
   khz_of, listed_parts, look_at, obstacle_to, preview, record, record_all, refusal_in,
-  review_and_approve, run_sql, seen_in, stored_rows, unknown_field_in,
+  review_and_approve, run_sql, seen_in,
 }
 
 with main
-
-test "recorded parts outlast a restart, and a refused one leaves no trace" {
-  with_server(() => {
-    ann = add_student("ann")
-    expect ann.get("/parts").int_at("parts.size") == 0
-    record_all(ann, rubidium_parts())
-    expect refusal_in(record(ann, loss("x", "cube", 1))) == "409 output_taken x"
-    expect refusal_in(record(ann, laser("cube", 0))) == "409 name_taken cube"
-    greedy = `{"kind":"splitter","name":"x","from":"master","shares":[0.6,0.6]}`
-    expect ann.post("/parts", greedy).status() == 400
-
-    kill()
-    start([])
-    listed = ann.get("/parts")
-    expect listed.int_at("revision") == 10 and listed.int_at("parts.size") == 10
-    expect listed_parts().all(part => rubidium_parts().has(part))
-  })
-}
-
-test "when several students take one output at once, only one gets it" {
-  with_server(() => {
-    students = [add_student("ann"), add_student("bo"), add_student("cy")]
-    _ = record(students[0], laser("master", 0))
-    statuses = tasks.map_index(3, i => record(students[i], loss("fiber{i}", "master", 1)).status())
-    expect statuses.sorted() == [201, 409, 409]
-    expect head().get("/parts").int_at("revision") == 2
-  })
-}
-
-test "each beam has its frequency, its power and whether it's in tolerance" {
-  with_server(() => {
-    ann = add_student("ann")
-    record_all(ann, rubidium_parts())
-    _ = record(ann, laser("dipole-laser", 501, power_mw: 5_000))
-    _ = record(ann, endpoint("dipole", "dipole-laser", 0))
-
-    listed = ann.get("/beams")
-    expect listed.int_at("beams.size") == 4
-    expect listed.json_at("beams.0")
-      == `{"name":"cooling","experiment":"bec","frequency_khz":384230240000,"power_mw":76.800000,`
-        + `"target_khz":384230240000,"tolerance_khz":500,"protected":true,"in_tolerance":true}`
-    expect listed.json_at("beams.1.in_tolerance") == "false"
-
-    of_clock = ann.get("/beams?experiment=clock")
-    expect of_clock.int_at("beams.size") == 1 and of_clock.text_at("beams.0.name") == "repump"
-  })
-}
-
-test "a beam's ancestry goes back across a tie to the reference laser" {
-  with_server(() => {
-    record_all(head(), rubidium_parts())
-    shown = head().get("/beams/repump")
-    expect shown.int_at("beam.frequency_khz") == 384_236_914_683
-    expect shown.int_at("ancestry.size") == 5
-    for at, (name, added_khz) in [
-      ("master", 384_230_000_000),
-      ("common", 80_000),
-      ("cube", 0),
-      ("repump-laser", 6_834_683),
-      ("repump", 0),
-    ] {
-      expect shown.text_at("ancestry.{at}.part.name") == name
-      expect shown.int_at("ancestry.{at}.added_khz") == added_khz
-    }
-
-    expect head().get("/beams/cube").status() == 404 and head().get("/beams/x").status() == 404
-  })
-}
 
 test "a preview shows the harm that an adjustment would do, and does none" {
   with_server(() => {
@@ -306,49 +237,6 @@ test "an approval is saved whole or not at all, whatever fails" {
   })
 }
 
-test "a student retunes a beam by a proposal, and the gentlest comes first" {
-  with_server(() => {
-    ann = add_student("ann")
-    record_all(ann, rubidium_parts())
-    advice = ann.get("/beams/cooling/proposals?target_khz={cooling_khz + 1_001}")
-    expect advice.int_at("proposals.size") == 2 and advice.int_at("ruled_out.size") == 0
-    expect advice.text_at("proposals.0.shifter") == "cooling-aom"
-    expect advice.int_at("proposals.0.miss_khz") == -1
-    expect advice.text_at("proposals.1.shifter") == "common"
-    expect advice.json_at("proposals.1.also_moves") == `["imaging","repump"]`
-
-    ask_and_approve(ann, edits_in(advice, "proposals.1"))
-    expect khz_of("cooling") == cooling_khz + 1_001
-    expect ann.get("/beams/cooling").int_at("beam.target_khz") == cooling_khz + 1_001
-
-    // That took imaging out of tolerance, and its own shifter can bring it back.
-    mending = ann.get("/beams/imaging/proposals")
-    expect mending.json_at("proposals.0.edits")
-      == `[{"op":"set_shift","shifter":"imaging-aom","shift_khz":-111001}]`
-  })
-}
-
-test "when no shifter will do, each says why" {
-  with_server(() => {
-    record_all(head(), rubidium_parts())
-    advice = head().get("/beams/cooling/proposals?target_khz={cooling_khz + 30_000}")
-    expect advice.int_at("proposals.size") == 0
-    expect advice.json_at("ruled_out")
-      == `[{"shifter":"cooling-aom","why":"out_of_range"},{"shifter":"common","why":"out_of_range"}]`
-    expect head().get("/beams/repump/proposals?target_khz=384236919683").json_at("ruled_out")
-      == `[{"shifter":"common","why":"harms_protected","beam":"cooling"}]`
-
-    _ = record(head(), tied("clock-laser", "master", 0))
-    _ = record(head(), shifter("clock-aom", "clock-laser", 0, passes: 2))
-    _ = record(head(), endpoint("clock", "clock-aom", master_khz + 7, tolerance_khz: 0))
-    expect head().get("/beams/clock/proposals").json_at("ruled_out")
-      == `[{"shifter":"clock-aom","why":"between_steps"}]`
-
-    expect head().get("/beams/cube/proposals").status() == 404
-    expect head().get("/beams/cooling/proposals?target_khz=1.5").status() == 400
-  })
-}
-
 test "the database itself refuses to reopen a decided change, or to approve with no effect" {
   with_server(() => {
     record_all(head(), rubidium_parts())
@@ -365,11 +253,6 @@ test "the database itself refuses to reopen a decided change, or to approve with
 }
 
 // ## Beams that share a shifter
-
-// A protected beam that isn't tuned yet.
-fn untuned_push() -> Part {
-  endpoint("push", "cube", 85_000, output: 2, tolerance_khz: 100)
-}
 
 test "a protected beam can't be taken out of tolerance by a change that renames it" {
   protected = each(true, false)
@@ -418,54 +301,7 @@ test "a pending rename can't be approved once it would put the beam out of toler
   })
 }
 
-fn proposals_for_cooling(client: TestClient, target_khz: Int) -> Reply {
-  client.get("/beams/cooling/proposals?target_khz={target_khz}")
-}
-
-// The first proposal's setting, its miss and the other beams that it moves.
-fn first_proposal_in(reply: Reply) -> Text {
-  ["shift_khz", "miss_khz", "also_moves"]
-    .map(field => reply.json_at("proposals.0.{field}"))
-    .join(" ")
-}
-
-test "a shifter may stay where it is, though it feeds a protected beam that's out of tolerance" {
-  with_server(() => {
-    ann = add_student("ann")
-    record_all(ann, shared_shifter_parts())
-    _ = record(ann, untuned_push())
-    expect proposals_for_cooling(ann, 80_501).json_at("ruled_out")
-      == `[{"shifter":"aom","why":"harms_protected","beam":"push"}]`
-    expect first_proposal_in(proposals_for_cooling(ann, 85_000)) == `85000 0 ["push"]`
-
-    advice = proposals_for_cooling(ann, 80_300)
-    expect advice.json_at("ruled_out") == "[]" and first_proposal_in(advice) == "80000 -300 []"
-    ask_and_approve(ann, edits_in(advice, "proposals.0"))
-  })
-}
-
-test "the present setting is proposed unless another that's allowed comes closer" {
-  with_server(() => {
-    ann = add_student("ann")
-    record_all(ann, shared_shifter_parts())
-    _ = record(ann, endpoint("push", "cube", 80_400, output: 2, tolerance_khz: 100))
-    expect first_proposal_in(proposals_for_cooling(ann, 80_150)) == "80000 -150 []"
-    expect first_proposal_in(proposals_for_cooling(ann, 80_151)) == `80300 149 ["push"]`
-  })
-}
-
 // ## A tie's range
-
-test "a tie is refused with half a range, or with its offset outside it" {
-  with_server(() => {
-    _ = record(head(), laser("master", 0))
-    with_range = rangeless_tie_json.trim_suffix("}") + `,"min_offset_khz":0`
-    expect head().post("/parts", with_range + "}").status() == 400
-    expect head().post("/parts", with_range + `,"max_offset_khz":4}`).status() == 400
-    expect head().post("/parts", with_range + `,"max_offset_khz":5}`).status() == 201
-    expect head().get("/parts").json_at("parts.1") == with_range + `,"max_offset_khz":5}`
-  })
-}
 
 test "a preview may set any offset for a tie whose range was taken away" {
   with_server(() => {
@@ -508,73 +344,6 @@ test "a pending offset can't be approved once its tie's range leaves it out" {
 
     expect head().get("/changes/{id}").text_at("obstacle.code") == "out_of_range"
     expect refusal_in(review_and_approve(id)) == "409 out_of_range cooler"
-  })
-}
-
-// ## Plans
-
-test "a student retunes a beam by a plan when there's no proposal, and the others stay still" {
-  with_server(() => {
-    ann = add_student("ann")
-    record_all(ann, cooler_parts())
-    rows = stored_rows()
-    proposed = ann.get("/beams/image/proposals?target_khz=20000")
-    expect proposed.json_at("proposals") == "[]"
-    expect proposed.json_at("ruled_out") == `[{"shifter":"image-aom","why":"out_of_range"}]`
-
-    advice = ann.get("/beams/image/plans?target_khz=20000")
-    expect advice.int_at("revision") == 9 and advice.json_at("beam") == proposed.json_at("beam")
-    expect advice.json_at("ruled_out") == `[{"lead":"image-aom","why":"out_of_range"}]`
-    expect advice.json_at("plans")
-      == `[{"lead":"cooler","frequency_khz":20000,"miss_khz":0,"also_moves":[],"edits":[`
-        + `{"op":"set_offset","laser":"cooler","offset_khz":-140000},`
-        + `{"op":"set_shift","shifter":"mot-aom","shift_khz":61000},`
-        + `{"op":"set_offset","laser":"repumper","offset_khz":6680000},`
-        + `{"op":"set_target","beam":"image","target_khz":20000}]}]`
-    expect stored_rows() == rows
-
-    ask_and_approve(ann, edits_in(advice, "plans.0"))
-    expect (khz_of("image"), khz_of("mot"), khz_of("repump")) == (20_000, -18_000, 6_540_000)
-
-    // With no target, a plan keeps the one that the beam now has.
-    expect ann.get("/beams/image/plans").json_at("plans.1.edits")
-      == `[{"op":"set_offset","laser":"cooler","offset_khz":-140000}]`
-  })
-}
-
-test "the reply names the beam that rules a lead out, and those that a lead moves by itself" {
-  with_server(() => {
-    record_all(head(), cooler_parts())
-    _ = record(head(), endpoint("probe", "cube", -160_000, output: 3))
-    expect head().get("/beams/image/plans?target_khz=20000").json_at("ruled_out.1")
-      == `{"lead":"cooler","why":"harms_protected","beam":"probe"}`
-    expect head().get("/beams/repump/plans?target_khz=6542000").json_at("plans.1.also_moves")
-      == `["image","mot","probe"]`
-  })
-}
-
-test "plans are refused as proposals are, and a beam with no knob has none" {
-  with_server(() => {
-    ann = add_student("ann")
-    record_all(ann, cooler_parts())
-    expect unknown_field_in(ann.get("/beams/image/plans?target=1")) == "400 unknown_name target"
-    expect anonymous().get("/beams/image/plans").status() == 401
-    for (name, query, status) in [
-      ("image", "?target_khz=", 400),
-      ("image", "?target_khz=1.5", 400),
-      ("image", "?target_khz=5000000000001", 400),
-      ("cube", "?target=1", 400),
-      ("cube", "", 404),
-      ("x", "", 404),
-    ] {
-      refused = ann.get("/beams/{name}/plans{query}")
-      expect refused.status() == status
-      expect refused.body == ann.get("/beams/{name}/proposals{query}").body
-    }
-
-    _ = record(ann, endpoint("direct", "master", 0))
-    advice = ann.get("/beams/direct/plans?target_khz=1")
-    expect advice.json_at("plans") == "[]" and advice.json_at("ruled_out") == "[]"
   })
 }
 

@@ -181,6 +181,11 @@ pub fn shared_shifter_parts() -> List<Part> {
   ]
 }
 
+// A protected beam for that lab, which isn't tuned yet.
+pub fn untuned_push() -> Part {
+  endpoint("push", "cube", 85_000, output: 2, tolerance_khz: 100)
+}
+
 // The beam is protected, and exactly on its target. The cube's other two outputs are free.
 //
 // master - cube -1- mot-aom (twice) - mot
