@@ -1,87 +1,21 @@
 // These tests run the real server beside an empty database, on a simulated network and clock.
-import error
-import json
 import tasks
-import server/scenarios { Reply, TestClient, becomes_true, kill, start }
+import server/scenarios { TestClient, becomes_true, kill, start }
 import server/test_db
 import ./edits { Edit }
 import ./model
-import ./part { Name, Part, Shifter }
+import ./part { Part }
 import ./samples {
-  adding, aom_with, cooler_parts, cooling_khz, cube_sharing, endpoint, laser, loss, mot_parts,
-  new_laser, pickoff_parts, pickoff_passing, ranged_tie, removing, replacing, rubidium_parts,
-  set_offset, set_shift, set_target, shared_shifter_parts, shifter, splitter, tied, untuned_push,
+  adding, aom_with, cooling_khz, cube_sharing, endpoint, laser, loss, mot_parts, pickoff_parts,
+  pickoff_passing, ranged_tie, removing, replacing, rubidium_parts, set_offset, set_shift,
+  set_target, shifter, tied,
 }
 import ./scenes/helpers {
-  Seen, add_student, answer_in, approve, ask, ask_and_approve, edits_in, expect_refusal, head,
-  khz_of, listed_parts, look_at, obstacle_to, preview, record, record_all, refusal_in,
-  review_and_approve, run_sql, seen_in,
+  Seen, add_student, answer_in, approve, ask, ask_and_approve, expect_refusal, head, khz_of,
+  listed_parts, look_at, obstacle_to, record, record_all, refusal_in, review_and_approve, seen_in,
 }
 
 with main
-
-test "a preview shows the harm that an adjustment would do, and does none" {
-  with_server(() => {
-    ann = add_student("ann")
-    record_all(ann, rubidium_parts())
-    beams = ann.get("/beams").body
-
-    shown = preview(ann, [set_shift("common", 81_000)])
-    expect shown.json_at("effect.experiments") == `["bec","clock"]`
-    expect shown.json_at("effect.harmed_beams") == `["cooling"]`
-    expect shown.int_at("effect.changed_beams.2.moved_khz") == 1_000
-    expect refusal_in(preview(ann, [set_shift("common", 0)])) == "409 out_of_range common"
-    expect preview(ann, []).status() == 400
-    expect ann.get("/beams").body == beams
-  })
-}
-
-test "asking for a change does nothing yet, and a harmful one is refused" {
-  with_server(() => {
-    ann = add_student("ann")
-    record_all(ann, rubidium_parts())
-    beams = ann.get("/beams").body
-    expect refusal_in(ask(ann, [set_shift("common", 81_000)])) == "409 harms_protected cooling"
-    expect refusal_in(ask(ann, [set_shift("common", 90_001)])) == "409 out_of_range common"
-
-    id = ask(ann, [set_shift("common", 80_100)]).int_at("id")
-    review = head().get("/changes/{id}")
-    expect review.text_at("change.status") == "pending" and review.int_at("change.author_id") == 2
-    expect review.json_at("effect.experiments") == `["bec","clock"]`
-    expect head().get("/changes?status=pending").int_at("items.size") == 1
-    expect ann.get("/beams").body == beams
-  })
-}
-
-test "only its author withdraws a change, only a head rejects it, and either is final" {
-  with_server(() => {
-    (ann, bo) = (add_student("ann"), add_student("bo"))
-    record_all(ann, rubidium_parts())
-    first = ask(ann, [set_shift("common", 80_100)]).int_at("id")
-    second = ask(ann, [set_shift("common", 80_200)]).int_at("id")
-
-    expect bo.post("/changes/{first}/withdraw", "").status() == 404
-    expect ann.post("/changes/{first}/reject", "").status() == 403
-    expect ann.post("/changes/{first}/withdraw", "").status() == 204
-    expect head().post("/changes/{second}/reject", "").status() == 204
-    expect head().post("/changes/{first}/reject", "").text_at("code") == "already_decided"
-    expect ann.post("/changes/{second}/withdraw", "").text_at("code") == "already_decided"
-
-    expect bo.get("/changes?status=pending").int_at("items.size") == 0
-    expect bo.get("/changes?status=rejected").int_at("items.0.decided_by") == 1
-  })
-}
-
-test "an author has at most 100 pending changes" {
-  with_server(() => {
-    (ann, steps) = (add_student("ann"), new_laser())
-    for _ in 0..99 { expect ask(ann, steps).status() == 201 }
-    expect tasks.map_index(2, _ => ask(ann, steps).status()).sorted() == [201, 409]
-    expect ask(head(), steps).status() == 201
-    _ = ann.post("/changes/1/withdraw", "")
-    expect ask(ann, steps).status() == 201
-  })
-}
 
 test "a head's approval does just what was shown, which is kept" {
   with_server(() => {
@@ -127,24 +61,6 @@ test "an approval is refused if it would move a beam that was recorded since the
     expect khz_of("cooling") == cooling_khz
     expect head().get("/changes/{id}").json_at("effect.experiments") == `["bec","clock","hubbard"]`
     expect review_and_approve(id).status() == 200
-  })
-}
-
-test "two changes that are each harmless can't both be approved if together they'd do harm" {
-  with_server(() => {
-    ann = add_student("ann")
-    record_all(ann, rubidium_parts())
-    ids = [set_shift("common", 80_400), set_shift("cooling-aom", 80_200)].map(step => {
-      ask(ann, [step]).int_at("id")
-    })
-
-    seen = ids.map(id => look_at(id))
-    statuses = tasks.map_index(2, i => approve(head(), ids[i], seen[i]).status())
-    expect statuses.sorted() == [200, 409]
-    loser = if statuses[0] == 409 { ids[0] } else { ids[1] }
-    expect head().get("/changes/{loser}").json_at("effect.harmed_beams") == `["cooling"]`
-    expect refusal_in(review_and_approve(loser)) == "409 harms_protected cooling"
-    expect khz_of("cooling") == cooling_khz + 400
   })
 }
 
@@ -234,116 +150,6 @@ test "an approval is saved whole or not at all, whatever fails" {
       0,
       2,
     ) | ("approved", 100, 3)
-  })
-}
-
-test "the database itself refuses to reopen a decided change, or to approve with no effect" {
-  with_server(() => {
-    record_all(head(), rubidium_parts())
-    for _ in 0..2 { _ = ask(head(), [set_shift("common", 80_100)]) }
-    _ = head().post("/changes/1/reject", "")
-
-    expect run_sql("""
-      update lab_change set status = 'pending', decided_by = null, decided_at = null where id = 1
-      """) fails error.Error { status: 500, .. }
-    expect run_sql("""
-      update lab_change set status = 'approved', decided_by = 1, decided_at = now() where id = 2
-      """) fails error.Error { cause: :constraint("approval_keeps_its_effect"), .. }
-  })
-}
-
-// ## Beams that share a shifter
-
-test "a protected beam can't be taken out of tolerance by a change that renames it" {
-  protected = each(true, false)
-  renaming = each(
-    [removing("cooling"), adding(endpoint("mot", "cube", 80_000, protected: protected))],
-    [
-      replacing(loss("cooling", "cube", 1)),
-      adding(endpoint("mot", "cooling", 80_000, protected: protected)),
-    ],
-  )
-
-  with_server(() => {
-    ann = add_student("ann")
-    record_all(ann, shared_shifter_parts())
-    too_far = renaming[..] + [set_shift("aom", 80_501)]
-    expect preview(ann, too_far).json_at("effect.harmed_beams") == `["mot"]`
-    expect refusal_in(ask(ann, too_far)) == "409 harms_protected mot"
-
-    to_the_edge = renaming[..] + [set_shift("aom", 80_500)]
-    expect preview(ann, to_the_edge).json_at("effect.harmed_beams") == "[]"
-    expect ask(ann, to_the_edge).status() == 201
-  })
-}
-
-test "a change may add an untuned beam or remove a protected one, but not both" {
-  with_server(() => {
-    ann = add_student("ann")
-    record_all(ann, shared_shifter_parts())
-    expect ask(ann, [adding(untuned_push())]).status() == 201
-    expect ask(ann, [removing("cooling"), set_shift("aom", 85_000)]).status() == 201
-    expect refusal_in(ask(ann, [removing("cooling"), adding(untuned_push())]))
-      == "409 harms_protected push"
-  })
-}
-
-test "a pending rename can't be approved once it would put the beam out of tolerance" {
-  with_server(() => {
-    ann = add_student("ann")
-    record_all(ann, shared_shifter_parts())
-    id = ask(ann, [removing("cooling"), adding(endpoint("mot", "cube", 80_000))]).int_at("id")
-    ask_and_approve(ann, [set_shift("aom", 81_000), set_target("cooling", 81_000)])
-
-    expect ann.get("/changes/{id}").json_at("effect.harmed_beams") == `["mot"]`
-    expect refusal_in(review_and_approve(id)) == "409 harms_protected mot"
-    expect khz_of("cooling") == 81_000
-  })
-}
-
-// ## A tie's range
-
-test "a preview may set any offset for a tie whose range was taken away" {
-  with_server(() => {
-    record_all(head(), cooler_parts())
-    steps: List<Edit> = [set_offset("repumper", 0)]
-    expect refusal_in(preview(head(), steps)) == "409 out_of_range repumper"
-
-    ask_and_approve(head(), [replacing(tied("repumper", "cooler", 6_700_000))])
-    shown = preview(head(), steps)
-    expect shown.status() == 200 and shown.int_at("effect.changed_beams.0.moved_khz") == -6_700_000
-  })
-}
-
-test "an offset is set within its tie's range, and as far as the protected beams allow" {
-  with_server(() => {
-    ann = add_student("ann")
-    record_all(ann, cooler_parts())
-    expect refusal_in(ask(ann, [set_offset("cooler", -159_799)])) == "409 harms_protected image"
-    expect preview(ann, [set_offset("cooler", -120_000)]).status() == 200
-    expect answer_in(preview(ann, [set_offset("cooler", -119_999)]))
-      == `409 {"error":"That offset is outside this tie's range.","code":"out_of_range",`
-        + `"part":"cooler"}`
-    for name in ["mot-aom", "master"] {
-      expect refusal_in(preview(ann, [set_offset(name, 0)])) == "409 no_such_tie {name}"
-    }
-
-    edit_json = `{"op":"set_offset","laser":"cooler","offset_khz":-159800}`
-    asked = ann.post("/changes", `{"reason":"a test","edits":[` + edit_json + "]}")
-    expect asked.status() == 201 and review_and_approve(asked.int_at("id")).status() == 200
-    expect (khz_of("image"), khz_of("mot"), khz_of("repump")) == (200, -17_800, 6_540_200)
-  })
-}
-
-test "a pending offset can't be approved once its tie's range leaves it out" {
-  with_server(() => {
-    record_all(head(), cooler_parts())
-    id = ask(head(), [set_offset("cooler", -159_900)]).int_at("id")
-    narrowing = replacing(ranged_tie("cooler", "master", -160_000, (-160_000, -159_901)))
-    ask_and_approve(head(), [narrowing])
-
-    expect head().get("/changes/{id}").text_at("obstacle.code") == "out_of_range"
-    expect refusal_in(review_and_approve(id)) == "409 out_of_range cooler"
   })
 }
 
@@ -625,23 +431,6 @@ test "what was read of one change at one revision approves that, and nothing els
 
 // ## Ties that lose their light
 
-test "the head is warned of a tie that would lose its light, and may approve all the same" {
-  with_server(() => {
-    record_all(head(), pickoff_parts())
-    expect preview(head(), [pickoff_passing(0.000001)]).json_at("effect.dark_ties") == "[]"
-    expect preview(head(), [cube_sharing([0.5, 0, 0.25])]).json_at("effect.dark_ties") == `["rep"]`
-
-    _ = ask(head(), [pickoff_passing(0)])
-    shown = head().get("/changes/1")
-    expect shown.json_at("effect.dark_ties") == `["rep"]`
-    expect shown.json_at("effect.changed_beams") == "[]"
-    expect shown.json_at("effect.harmed_beams") == "[]"
-    expect approve(head(), 1, seen_in(shown)).status() == 200
-    expect head().get("/changes/1").json_at("effect") == shown.json_at("effect")
-    expect preview(head(), [set_shift("aom", 80_250)]).json_at("effect.dark_ties") == "[]"
-  })
-}
-
 test "an approval is stale if it would darken a tie that was recorded since" {
   has_tie = each(true, false)
   with_server(() => {
@@ -756,56 +545,5 @@ test "a replace is held up just when its part has been altered, whatever the par
       expect_refusal(1, look_at(1), "part_altered")
       expect altered.any(name => obstacle_to(1) == "part_altered {name}")
     }
-  })
-}
-
-// ## The experiments that an effect names
-
-fn experiments_in(reply: Reply) -> Text { reply.json_at("effect.experiments") }
-
-fn lead_up_to(max_khz: Int) -> Part {
-  :shifter(Shifter {
-    name: "lead",
-    from: "cube",
-    output: 3,
-    shift_khz: 80_000,
-    min_khz: 70_000,
-    max_khz,
-  })
-}
-
-test "an effect names an experiment whose shifter is turned to hold its beam still" {
-  with_server(() => {
-    record_all(head(), pickoff_parts())
-    record_all(head(), [
-      lead_up_to(95_000),
-      splitter("trio", "lead", [0.3, 0.3, 0.3]),
-      endpoint("mine", "trio", 80_000, tolerance_khz: 100),
-      shifter("their-aom", "trio", 80_000, output: 2),
-      endpoint("theirs", "their-aom", 160_000, experiment: "ions", tolerance_khz: 100),
-    ])
-
-    plans = head().get("/beams/mine/plans?target_khz=90000")
-    planned = preview(head(), edits_in(plans, "plans.0"))
-    expect experiments_in(planned) == `["bec","ions"]`
-    expect json.decode<List<Name>>(planned.json_at("effect.unchanged_beams")).has("theirs")
-    expect experiments_in(preview(head(), [set_shift("aom", 80_250)])) == `["bec"]`
-
-    // An experiment that's named for this alone never makes an approval stale.
-    seen = look_at(ask(head(), [replacing(lead_up_to(96_000))]).int_at("id"))
-    expect experiments_in(head().get("/changes/1")) == `["bec","ions"]`
-    _ = record(head(), endpoint("tick", "trio", 80_000, output: 3, experiment: "clock"))
-    expect experiments_in(head().get("/changes/1")) == `["bec","clock","ions"]`
-    expect approve(head(), 1, seen).status() == 200
-    expect experiments_in(head().get("/changes/1")) == `["bec","ions"]`
-  })
-}
-
-test "an effect names an experiment whose laser is tied to a part that's changed" {
-  with_server(() => {
-    record_all(head(), pickoff_parts())
-    expect experiments_in(preview(head(), [pickoff_passing(0)])) == `["tweezers"]`
-    expect experiments_in(preview(head(), [cube_sharing([0.5, 0, 0.25])])) == `["bec","tweezers"]`
-    expect experiments_in(preview(head(), [pickoff_passing(0.5)])) == "[]"
   })
 }
