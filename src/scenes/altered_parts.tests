@@ -5,11 +5,11 @@ import ../main { with_server }
 import ../model
 import ../samples {
   adding, aom_with, cube_sharing, endpoint, laser, loss, pickoff_parts, pickoff_passing, ranged_tie,
-  removing, replacing, set_offset, set_shift, set_target,
+  removing, replacing, set_offset, set_shift, set_target, shifter,
 }
 import ./helpers {
-  add_student, approve, ask, ask_and_approve, expect_refusal, head, khz_of, listed_parts, look_at,
-  obstacle_to, record_all, refusal_in, review_and_approve,
+  add_student, answer_in, approve, ask, ask_and_approve, expect_refusal, head, khz_of, listed_parts,
+  look_at, obstacle_to, record, record_all, refusal_in, review_and_approve, seen_in,
 }
 
 with main
@@ -49,6 +49,37 @@ test "a replace of a part that's gone keeps its own refusal, and other changes s
     expect obstacle_to(3) == "no_such_part mot"
     expect_refusal(3, look_at(3), "no_such_part")
     for id in [1, 2] { expect review_and_approve(id).status() == 200 }
+  })
+}
+
+test "a replace is held up though its part is just what it asks for, and a remove with an add isn't" {
+  with_server(() => {
+    record_all(head(), pickoff_parts())
+    mended = shifter("aom", "cube", 80_000, passes: 2, efficiency: 0.7)
+    for _ in 0..2 { _ = ask(head(), [replacing(mended)]) }
+    _ = ask(head(), [removing("aom"), adding(mended)])
+    expect review_and_approve(1).status() == 200
+    expect listed_parts().has(mended) and obstacle_to(2) == "part_altered aom"
+
+    ask_and_approve(head(), [set_shift("aom", 80_250)])
+    shown = head().get("/changes/3")
+    expect shown.text_at("effect.changed_beams.0.name") == "mot"
+    expect shown.int_at("effect.changed_beams.0.moved_khz") == -500
+    expect answer_in(approve(head(), 3, seen_in(shown))) == `200 {"revision":10}`
+  })
+}
+
+test "a part that's removed and recorded again as it was isn't altered, but has to be read again" {
+  with_server(() => {
+    record_all(head(), pickoff_parts())
+    _ = ask(head(), [replacing(endpoint("mot", "aom", 160_000, tolerance_khz: 900))])
+    ask_and_approve(head(), [removing("mot")])
+    blocked = look_at(1)
+    expect blocked.revision == 8 and obstacle_to(1) == "no_such_part mot"
+
+    expect record(head(), model.named(pickoff_parts(), "mot")).status() == 201
+    expect_refusal(1, blocked, "stale_revision")
+    expect answer_in(review_and_approve(1)) == `200 {"revision":10}`
   })
 }
 

@@ -1,9 +1,13 @@
-// Asking for a change, and dropping it.
+// Asking for changes, listing them and dropping them.
 import error
+import json
 import tasks
+import server/scenarios { Reply }
 import ../main { with_server }
-import ../samples { new_laser, rubidium_parts, set_shift }
-import ./helpers { add_student, ask, head, record_all, refusal_in, run_sql }
+import ../samples { new_laser, pickoff_parts, rubidium_parts, set_shift }
+import ./helpers {
+  add_student, answer_in, ask, head, record_all, refusal_in, review_and_approve, run_sql,
+}
 
 with main
 
@@ -51,6 +55,28 @@ test "only its author withdraws a change, only a head rejects it, and either is 
 
     expect bo.get("/changes?status=pending").int_at("items.size") == 0
     expect bo.get("/changes?status=rejected").int_at("items.0.decided_by") == 1
+  })
+}
+
+fn fields_in(reply: Reply) -> List<Text> { json.decode<Map<Text, json.RawJson>>(reply.body).keys() }
+
+test "changes are listed in pages, newest first, and outlast their author's token" {
+  with_server(() => {
+    ann = add_student("ann")
+    record_all(ann, pickoff_parts())
+    for shift_khz in [80_100, 80_200, 80_300] { _ = ask(ann, [set_shift("aom", shift_khz)]) }
+    expect head().post("/changes/2/reject", "").status() == 204
+    expect head().delete("/accounts/2/token").status() == 204
+
+    first = head().get("/changes?limit=2")
+    expect first.int_at("items.size") == 2
+    expect (first.int_at("items.0.id"), first.int_at("items.1.id")) == (3, 2)
+    last = head().get("/changes?limit=2&after={first.text_at("next")}")
+    expect last.int_at("items.size") == 1 and last.int_at("items.0.id") == 1
+    expect fields_in(last) == ["items"]
+
+    expect fields_in(head().get("/changes/2")) == ["change", "edits"]
+    expect answer_in(review_and_approve(3)) == `200 {"revision":8}`
   })
 }
 

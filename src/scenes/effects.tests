@@ -1,6 +1,7 @@
 // What the head is shown of a change.
 import json
 import server/scenarios { Reply }
+import ../effect { Effect }
 import ../main { with_server }
 import ../part { Name, Part, Shifter }
 import ../samples {
@@ -95,5 +96,18 @@ test "an effect names an experiment whose laser is tied to a part that's changed
     expect experiments_in(preview(head(), [pickoff_passing(0)])) == `["tweezers"]`
     expect experiments_in(preview(head(), [cube_sharing([0.5, 0, 0.25])])) == `["bec","tweezers"]`
     expect experiments_in(preview(head(), [pickoff_passing(0.5)])) == "[]"
+  })
+}
+
+test "an effect names both experiments when a beam goes from one to the other" {
+  with_server(() => {
+    record_all(head(), pickoff_parts())
+    given_away = endpoint("mot", "aom", 160_000, experiment: "ions", tolerance_khz: 1_000)
+    shown = preview(head(), [replacing(given_away)])
+    effect = json.decode<Effect>(shown.json_at("effect"))
+    expect effect.experiments == ["bec", "ions"] and effect.unchanged_beams == ["repump"]
+    expect effect.changed_beams.map(change => change.name) == ["mot"]
+    expect effect.changed_beams[0].moved_khz == 0 and effect.changed_beams[0].gained_mw == 0
+    expect effect.harmed_beams.is_empty() and effect.dark_ties == some([])
   })
 }

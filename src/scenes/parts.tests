@@ -2,8 +2,8 @@
 import tasks
 import server/scenarios { kill, start }
 import ../main { with_server }
-import ../samples { endpoint, laser, loss, rangeless_tie_json, rubidium_parts }
-import ./helpers { add_student, head, listed_parts, record, record_all, refusal_in }
+import ../samples { endpoint, laser, loss, pickoff_parts, rangeless_tie_json, rubidium_parts }
+import ./helpers { add_student, answer_in, head, listed_parts, record, record_all, refusal_in }
 
 with main
 
@@ -32,6 +32,29 @@ test "when several students take one output at once, only one gets it" {
     statuses = tasks.map_index(3, i => record(students[i], loss("fiber{i}", "master", 1)).status())
     expect statuses.sorted() == [201, 409, 409]
     expect head().get("/parts").int_at("revision") == 2
+  })
+}
+
+test "a part that's sent again with its key is recorded once, and the key is good for no other" {
+  with_server(() => {
+    record_all(head(), pickoff_parts())
+    retrying = head().with_header("idempotency-key", "one-part")
+    for _ in 0..2 {
+      expect answer_in(record(retrying, laser("spare", 0))) == `201 {"revision":8}`
+    }
+
+    reused = record(retrying, laser("other", 0))
+    expect reused.status() == 409 and reused.text_at("code") == "key_reused"
+    expect head().get("/parts").int_at("revision") == 8
+  })
+}
+
+test "a name can't begin with a dot" {
+  with_server(() => {
+    record_all(head(), pickoff_parts())
+    dotted = `{"kind":"laser","name":".spare","power_mw":100,"reference_khz":0}`
+    refused = head().post("/parts", dotted)
+    expect refused.status() == 400 and refused.text_at("field") == "name"
   })
 }
 

@@ -1,9 +1,11 @@
-// No change takes a protected beam out of tolerance, or a tie out of its range.
+// No change takes a protected beam out of tolerance, or a knob out of its range.
 import tasks
 import ../edits { Edit }
 import ../main { with_server }
+import ../model
+import ../part { Shifter, TiedLaser }
 import ../samples {
-  adding, cooler_parts, cooling_khz, endpoint, loss, ranged_tie, removing, replacing,
+  adding, cooler_parts, cooling_khz, endpoint, loss, pickoff_parts, ranged_tie, removing, replacing,
   rubidium_parts, set_offset, set_shift, set_target, shared_shifter_parts, tied, untuned_push,
 }
 import ./helpers {
@@ -80,7 +82,7 @@ test "a pending rename can't be approved once it would put the beam out of toler
   })
 }
 
-// ## A tie's range
+// ## Ranges
 
 test "a preview may set any offset for a tie whose range was taken away" {
   with_server(() => {
@@ -123,5 +125,30 @@ test "a pending offset can't be approved once its tie's range leaves it out" {
 
     expect head().get("/changes/{id}").text_at("obstacle.code") == "out_of_range"
     expect refusal_in(review_and_approve(id)) == "409 out_of_range cooler"
+  })
+}
+
+test "a pending shift and a pending offset that are out of range have one code, and a sentence each" {
+  with_server(() => {
+    record_all(head(), pickoff_parts())
+    _ = ask(head(), [set_shift("aom", 80_400)])
+    _ = ask(head(), [set_offset("rep", 6_569_000)])
+    :shifter(aom) = model.named(pickoff_parts(), "aom") else panic("it's a shifter")
+    :tied_laser(rep) = model.named(pickoff_parts(), "rep") else panic("it's a tie")
+    narrowed_rep = TiedLaser { ..rep, min_offset_khz: 6_567_000, max_offset_khz: 6_568_500 }
+    ask_and_approve(head(), [
+      replacing(:shifter(Shifter { ..aom, max_khz: 80_300 })),
+      replacing(:tied_laser(narrowed_rep)),
+    ])
+
+    obstacles = [
+      `{"error":"That shift is outside this shifter's range.","code":"out_of_range","part":"aom"}`,
+      `{"error":"That offset is outside this tie's range.","code":"out_of_range","part":"rep"}`,
+    ]
+
+    for at, obstacle in obstacles {
+      expect head().get("/changes/{at + 1}").json_at("obstacle") == obstacle
+      expect answer_in(review_and_approve(at + 1)) == "409 {obstacle}"
+    }
   })
 }

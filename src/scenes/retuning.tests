@@ -1,13 +1,14 @@
 // Proposals and plans, as a student asks for them and follows them.
 import server/scenarios { Reply, TestClient, anonymous }
 import ../main { with_server }
+import ../part { Name, Part }
 import ../samples {
-  cooler_parts, cooling_khz, endpoint, master_khz, rubidium_parts, shared_shifter_parts, shifter,
-  tied, untuned_push,
+  cooler_parts, cooling_khz, endpoint, master_khz, pickoff_parts, replacing, rubidium_parts,
+  shared_shifter_parts, shifter, splitter, tied, untuned_push,
 }
 import ./helpers {
-  add_student, ask_and_approve, edits_in, head, khz_of, record, record_all, stored_rows,
-  unknown_field_in,
+  add_student, ask_and_approve, edits_in, head, khz_of, listed_parts, record, record_all,
+  stored_rows, unknown_field_in,
 }
 
 with main
@@ -157,5 +158,43 @@ test "plans are refused as proposals are, and a beam with no knob has none" {
     _ = record(ann, endpoint("direct", "master", 0))
     advice = ann.get("/beams/direct/plans?target_khz=1")
     expect advice.json_at("plans") == "[]" and advice.json_at("ruled_out") == "[]"
+  })
+}
+
+// ## Both
+
+fn trio_beam(name: Name, output: Int, protected: Bool) -> Part {
+  endpoint(name, "trio", 80_000, output: output, tolerance_khz: 100, protected: protected)
+}
+
+test "proposals and plans name the other beams in the order of the parts" {
+  with_server(() => {
+    record_all(head(), pickoff_parts())
+    record_all(head(), [
+      shifter("lead", "cube", 80_000, output: 3),
+      splitter("trio", "lead", [0.3, 0.3, 0.3]),
+      trio_beam("mine", 1, protected: true),
+      trio_beam("zeta", 2, protected: false),
+      trio_beam("beta", 3, protected: false),
+      tied("a-lock", "zeta", 0),
+    ])
+
+    names = listed_parts().map(part => part.name())
+    expect names.filter(name => name == "zeta" or name == "beta") == ["zeta", "beta"]
+    for offers in ["proposals", "plans"] {
+      advice = head().get("/beams/mine/{offers}?target_khz=81000")
+      expect advice.int_at("{offers}.size") == 1
+      expect advice.json_at("{offers}.0.also_moves") == `["zeta","beta"]`
+    }
+
+    ask_and_approve(head(), [
+      replacing(trio_beam("zeta", 2, protected: true)),
+      replacing(trio_beam("beta", 3, protected: true)),
+    ])
+
+    expect head().get("/beams/mine/proposals?target_khz=81000").json_at("ruled_out")
+      == `[{"shifter":"lead","why":"harms_protected","beam":"zeta"}]`
+    expect head().get("/beams/mine/plans?target_khz=81000").json_at("ruled_out")
+      == `[{"lead":"lead","why":"harms_protected","beam":"zeta"}]`
   })
 }
