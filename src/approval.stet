@@ -8,6 +8,7 @@ import ./effect { Effect }
 import ./lab { Lab, includes, more_parts_give_same_light }
 import ./part { Name, Part }
 import ./refusal { Refusal }
+import ./harm
 
 // It comes with a pending change, and an approval gives it back. The time tells apart two changes
 // that had one id, as they may after a backup is restored.
@@ -114,7 +115,7 @@ pub fn judge(seen: Lab, now: Lab, steps: [Edit], originals: [Part]) -> Outcome {
   claim (fails Refusal(_))
     != (edits.apply(now, steps) returns next
       and are_unaltered(now, originals)
-      and effect.keeps_protected_beams(now, next))
+      and harm.keeps_protected_beams(now, next))
 
   // Parts that have nothing to do with the change never make the head look again.
   claim if includes(now, seen)
@@ -127,7 +128,7 @@ pub fn judge(seen: Lab, now: Lab, steps: [Edit], originals: [Part]) -> Outcome {
 
   after = edits.apply(now, steps)
   require_unaltered(now, originals)
-  effect.require_harmless(now, after)
+  harm.require_harmless(now, after)
   if seen == now { return Outcome { after, shown: effect.between(now, after) } }
 
   // Edits that didn't fit the lab then were shown with no effect at all.

@@ -16,6 +16,7 @@ import ./lab_store
 import ./part { Part }
 import ./query
 import ./refusal { Explanation, Refusal }
+import ./harm
 
 pub fn add_routes(edit router: http.Router<Caller>) {
   router.change("POST /changes", ask)
@@ -82,7 +83,7 @@ data Asked is Json, Row { id: Int }
 fn ask(author: Writer, edit tx: Tx, new: NewChange) -> Created<Asked> {
   // The lock also makes an author's requests take turns at the quota.
   locked = lab_store.lock(edit tx)
-  effect.require_harmless(locked.lab, edits.apply(locked.lab, new.edits)) catch Refusal(why) {
+  harm.require_harmless(locked.lab, edits.apply(locked.lab, new.edits)) catch Refusal(why) {
     fail why.error()
   }
 

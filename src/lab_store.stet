@@ -9,6 +9,7 @@ import ./effect
 import ./lab { Lab, fits, has_just, have_own_names }
 import ./part { Name, Part }
 import ./refusal { Refusal }
+import ./harm
 
 // The revision goes up by one with each write to the lab.
 pub data Stored { revision: Int, lab: Lab }
@@ -80,9 +81,9 @@ pub fn record(edit tx: Tx, _: Writer, take locked: Locked, part: Part) -> Int {
 // Stores the lab as a change leaves it, and returns the new revision. This is the only way to alter
 // or remove a recorded part.
 pub fn replace(edit tx: Tx, _: WritingHead, take locked: Locked, after: Lab) -> Int {
-  claim if succeeds { effect.keeps_protected_beams(old locked.lab, after) }
-  claim if succeeds { effect.spoils_no_beam(old locked.lab, after) }
-  claim if fails Refusal(_) { not effect.keeps_protected_beams(old locked.lab, after) }
+  claim if succeeds { harm.keeps_protected_beams(old locked.lab, after) }
+  claim if succeeds { harm.spoils_no_beam(old locked.lab, after) }
+  claim if fails Refusal(_) { not harm.keeps_protected_beams(old locked.lab, after) }
 
   // The rows that are written turn the lab's into those of `after`, and the revision moves on.
   claim before rewrite(_, writes) { writes.turn(old locked.lab, into: after) }
@@ -90,7 +91,7 @@ pub fn replace(edit tx: Tx, _: WritingHead, take locked: Locked, after: Lab) -> 
     rewrite returned _ and advance called and result == old locked.revision + 1
   }
 
-  effect.require_harmless(locked.lab, after)
+  harm.require_harmless(locked.lab, after)
   rewrite(edit tx, Writes.between(locked.lab, after))
   advance(edit tx, locked)
 }

@@ -3,7 +3,7 @@ part proofs/following_a_plan
 
 import json { Json }
 import ./edits { Edit, NewOffset, NewShift, NewTarget }
-import ./effect
+import ./harm
 import ./knob { Knob, turned }
 import ./lab { Lab, Node, goes_through }
 import ./part { Endpoint, Khz, Name, Part }

@@ -3,7 +3,7 @@ part proofs/carrying_out
 
 import json { Json }
 import ./edits { Edit, NewShift, NewTarget }
-import ./effect
+import ./harm
 import ./knob { turned }
 import ./lab { Lab, Node, goes_through }
 import ./part { Endpoint, Khz, Name, Part, ShiftKhz, Shifter }

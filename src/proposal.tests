@@ -1,5 +1,6 @@
 import ./model { Growths, Small }
 import ./samples { position, set_shift, set_target }
+import ./effect
 
 // Tries every setting of a shifter, and returns the least miss of those that the spec allows.
 fn least_miss(parts: [Part], shifter: Shifter, beam: Endpoint, target_khz: Int) -> Int? {

@@ -38,7 +38,7 @@ pub proof fn approvable_setting_is_allowed(
 ) {
   require does_the_job(lab, knob_at, aim, setting)
   require has_retuned_parts(after, lab, knob_at, aim, setting)
-  require effect.keeps_protected_beams(lab, after)
+  require harm.keeps_protected_beams(lab, after)
   claim is_allowed(lab, knob_at, aim, setting)
 
   if retune.knob_in(lab, knob_at) is some(knob) and setting != knob.setting {
@@ -54,7 +54,7 @@ pub proof fn approvable_setting_is_allowed(
 // The beam is where the proposal said, and within tolerance of its new target. Just the beams that
 // it named have moved with it, and no protected beam is harmed, so a head may approve it.
 spec fn delivers(proposal: Proposal, lab: Lab, aim: Aim, after: Lab) -> Bool {
-  effect.keeps_protected_beams(lab, after) and every at, was in lab.nodes {
+  harm.keeps_protected_beams(lab, after) and every at, was in lab.nodes {
     any now in after.nodes {
       now.part.name() == was.part.name() and is_as_promised(proposal, aim, at, was, now)
     }
@@ -139,7 +139,7 @@ proof fn edited_lab_delivers(lab: Lab, knob_at: Int, aim: Aim, proposal: Proposa
   prove every at, was in lab.nodes {
     every now in after.nodes {
       if now.part.name() == was.part.name() {
-        is_as_promised(proposal, aim, at, was, now) and effect.is_spared(was, now)
+        is_as_promised(proposal, aim, at, was, now) and harm.is_spared(was, now)
       }
     }
   } by {

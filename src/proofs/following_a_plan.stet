@@ -12,7 +12,7 @@ spec fn keeps_its_promise(plan: Plan, lab: Lab, lead_at: Int, aim: Aim) -> Bool 
 
 // No protected beam is harmed, so a head may approve it, and each beam is where the plan said.
 spec fn delivers(plan: Plan, lab: Lab, lead_at: Int, aim: Aim, after: Lab) -> Bool {
-  effect.keeps_protected_beams(lab, after) and every at, was in lab.nodes {
+  harm.keeps_protected_beams(lab, after) and every at, was in lab.nodes {
     any now in after.nodes {
       now.part.name() == was.part.name()
         and is_as_promised(plan, aim, at, was, now)
@@ -142,7 +142,7 @@ proof fn edited_lab_delivers(
     every now in after.nodes {
       if now.part.name() == was.part.name() {
         is_as_promised(plan, aim, at, was, now)
-          and effect.is_spared(was, now)
+          and harm.is_spared(was, now)
           and is_no_farther(lab, lead_at, lead_setting(plan), at, now)
       }
     }

@@ -103,11 +103,10 @@ test "an effect names both experiments when a beam goes from one to the other" {
   with_server(() => {
     record_all(head(), pickoff_parts())
     given_away = endpoint("mot", "aom", 160_000, experiment: "ions", tolerance_khz: 1_000)
-    shown = preview(head(), [replacing(given_away)])
-    effect = json.decode<Effect>(shown.json_at("effect"))
-    expect effect.experiments == ["bec", "ions"] and effect.unchanged_beams == ["repump"]
-    expect effect.changed_beams.map(change => change.name) == ["mot"]
-    expect effect.changed_beams[0].moved_khz == 0 and effect.changed_beams[0].gained_mw == 0
-    expect effect.harmed_beams.is_empty() and effect.dark_ties == some([])
+    shown = json.decode<Effect>(preview(head(), [replacing(given_away)]).json_at("effect"))
+    expect shown.experiments == ["bec", "ions"] and shown.unchanged_beams == ["repump"]
+    expect shown.changed_beams.map(change => change.name) == ["mot"]
+    expect shown.changed_beams[0].moved_khz == 0 and shown.changed_beams[0].gained_mw == 0
+    expect shown.harmed_beams.is_empty() and shown.dark_ties == some([])
   })
 }
