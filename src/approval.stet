@@ -9,6 +9,7 @@ import ./lab { Lab, includes, more_parts_give_same_light }
 import ./part { Name, Part }
 import ./refusal { Refusal }
 import ./harm
+import ./tie_light
 
 // It comes with a pending change, and an approval gives it back. The time tells apart two changes
 // that had one id, as they may after a backup is restored.
@@ -90,7 +91,7 @@ spec fn leaves_new_beams_alone(seen: Lab, now: Lab, after: Lab) -> Bool {
 
 spec fn leaves_new_ties_lit(seen: Lab, now: Lab, after: Lab) -> Bool {
   every name: Name {
-    if seen.part_named(name) is none { not effect.darkens(now, after, name) }
+    if seen.part_named(name) is none { not tie_light.darkens(now, after, name) }
   }
 }
 

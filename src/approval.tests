@@ -1,11 +1,11 @@
 import ./beam
-import ./model { Growths, Small }
-import ./part { Laser, Loss, Name, Part, Splitter, TiedLaser }
+import ./model { Growths }
 import ./refusal { Reason }
 import ./samples {
   adding, cooling_khz, endpoint, laser, loss, removing, replacing, rubidium_parts, set_shift,
   set_target, shifter, tied,
 }
+import ./wishes { Wishes }
 
 fn judge_after(recorded: [Part], steps: [Edit]) -> Outcome {
   judge(Lab.of(rubidium_parts()), Lab.of(rubidium_parts() + recorded), steps, [])
@@ -109,71 +109,18 @@ test "a change may replace a part that it adds itself" {
     == laser("spare", 1)
 }
 
-// Something to do to the part that `pick` chooses, which may be one that's recorded later.
-type Verb = retune | dim | block | retie | remove | follow
-data Wish { verb: Verb, pick: u8, amount: Small }
-type Wishes = List<Wish> where it.size <= 3
-
-fn Wish.step(self, parts: [Part]) -> Edit {
-  part = parts[Int(@pick) % parts.size]
-  name = model.name_of(part)
-  match (@verb, part) {
-    (:remove, _) => removing(name)
-    (:follow, _) => adding(tied("follows-{name}", name, @amount))
-    (:dim, :laser(it)) => replacing(:laser(Laser { ..it, power_mw: 50 }))
-    (:block, :laser(it)) => replacing(:laser(Laser { ..it, power_mw: 0 }))
-    (:block, :tied_laser(it)) => replacing(:tied_laser(TiedLaser { ..it, power_mw: 0 }))
-    (:block, :splitter(it)) => replacing(:splitter(Splitter { ..it, shares: [0, it.shares[1]] }))
-    (:block, :loss(it)) => replacing(:loss(Loss { ..it, transmission: 0 }))
-    (:retie, :tied_laser(it)) => {
-      tied_to = model.name_of(parts[@amount.abs() % parts.size])
-      replacing(:tied_laser(TiedLaser { ..it, tied_to }))
-    }
-    (_, :laser(it)) => replacing(:laser(Laser { ..it, reference_khz: it.reference_khz + @amount }))
-    (_, :endpoint(it)) => set_target(name, it.target_khz + @amount)
-    else => {
-      setting = model.settings(part).get(@amount.abs()) else return replacing(part)
-      model.setting_edit(part, setting)
-    }
-  }
-}
-
 fn beam_in(parts: [Part], name: Str) -> beam.Beam? { beam.named(Lab.of(parts), name) }
-
-test "an effect warns of the ties that a plain model leaves dark" (
-  growths: Growths,
-  wishes: Wishes,
-) {
-  // Every part has a tie, and there's one more laser that a tie can be moved to.
-  grown = [laser("unlit", 0, power_mw: 0)] + model.grow(growths)
-  parts = grown + grown.map(part => tied("on-{model.name_of(part)}", model.name_of(part), 0))
-  steps = wishes.map(wish => wish.step(parts))
-  edited = model.edited(parts, steps) else return
-  shown = effect.between(Lab.of(parts), Lab.of(edited))
-  expect shown.dark_ties.map(ties => ties.map(name => Text(name))) == model.dark_ties(parts, edited)
-}
-
-test "an effect names the experiments that a plain model finds behind a changed part" (
-  growths: Growths,
-  wishes: Wishes,
-) {
-  parts = model.grow(growths)
-  steps = wishes.map(wish => wish.step(parts))
-  edited = model.edited(parts, steps) else return
-  shown = effect.between(Lab.of(parts), Lab.of(edited))
-  expect shown.experiments.map(name => Text(name)) == model.experiments(parts, edited)
-}
 
 test "an approval stands just when its edits fit then and now, and leave new beams and ties alone" (
   growths: Growths,
   cut: u8,
-  wishes: Wishes,
+  wanted: Wishes,
 ) {
   // Each grown part comes after its source, so the last ones could have been recorded since.
   parts = model.grow(growths)
   seen = parts[..parts.size - Int(cut) % min(parts.size + 1, 6)]
   recorded = parts[seen.size..]
-  steps = wishes.map(wish => wish.step(parts))
+  steps = wanted.map(wish => wish.step(parts))
   (then, now) = (Lab.of(seen), Lab.of(parts.sorted_by(part => model.name_of(part))))
 
   allowed = model.allowed(parts, steps) else {

@@ -1,9 +1,10 @@
 // What a change does to every beam. This is what the lab head sees before approving it.
 import json { Json }
 import ./beam { Beam }
-import ./lab { Lab, Node, goes_through }
-import ./part { Millionths, Name, Part }
 import ./harm
+import ./lab { Lab, goes_through }
+import ./part { Millionths, Name, Part }
+import ./tie_light
 
 pub data Effect {
   experiments: List<Name>,   // Those with a beam that changes, or has a changed part on its path.
@@ -74,23 +75,9 @@ spec fn changes_path_to(before: Lab, after: Lab, at: Int) -> Bool {
   }
 }
 
-// Whether a laser's tie has light, or none if no tied laser has this name.
-pub spec fn has_tie_light(lab: Lab, name: Name) -> Bool? {
-  some(:tied_laser(laser)) = lab.part_named(name) else return none
-  any source in lab.nodes {
-    source.part.name() == laser.tied_to
-      and ((any output in source.outputs_mw { output > 0 })
-        or (source.part is :endpoint(_) and source.received_mw > 0))
-  }
-}
-
-pub spec fn darkens(before: Lab, after: Lab, name: Name) -> Bool {
-  has_tie_light(before, name) == some(true) and has_tie_light(after, name) == some(false)
-}
-
 pub spec fn Effect.warns_of_each_dark_tie(self, before: Lab, after: Lab) -> Bool {
   every name: Name {
-    if darkens(before, after, name) { @dark_ties is some(ties) and ties.has(name) }
+    if tie_light.darkens(before, after, name) { @dark_ties is some(ties) and ties.has(name) }
   }
 }
 
@@ -132,7 +119,7 @@ pub fn between(before: Lab, after: Lab) -> Effect {
 
   // They're also warned of just the ties that would lose their light, each once and by name.
   claim result.dark_ties is some(ties)
-    and (every name: Name { ties.has(name) == darkens(before, after, name) })
+    and (every name: Name { ties.has(name) == tie_light.darkens(before, after, name) })
     and every i in 1..ties.size { ties[i - 1] < ties[i] }
 
   (changed_beams, changed_parts) = (beam_changes(before, after), part_changes(before, after))
@@ -146,7 +133,7 @@ pub fn between(before: Lab, after: Lab) -> Effect {
       .filter(name => not changed_beams.any(change => change.name == name)),
     changed_beams,
     changed_parts,
-    dark_ties: dark_ties(before, after),
+    dark_ties: tie_light.dark_ties(before, after),
   }
 }
 
@@ -176,7 +163,7 @@ pub fn Effect.has_beam_changes_of(self, before: Lab, after: Lab) -> Bool {
 pub fn Effect.has_dark_ties_of(self, before: Lab, after: Lab) -> Bool {
   claim result == @warns_of_each_dark_tie(before, after)
 
-  dark_ties(before, after).all(name => @dark_ties is some(ties) and ties.has(name))
+  tie_light.dark_ties(before, after).all(name => @dark_ties is some(ties) and ties.has(name))
 }
 
 fn beam_names(lab: Lab) -> List<Name> {
@@ -263,38 +250,6 @@ fn names_in_either(before: Lab, after: Lab) -> List<Name> {
   }
 
   names
-}
-
-fn dark_ties(before: Lab, after: Lab) -> List<Name> {
-  claim every name: Name { result.has(name) == darkens(before, after, name) }
-  claim every i in 1..result.size { result[i - 1] < result[i] }
-
-  was_lit = ties_in(before, lit: true)
-  ties_in(after, lit: false).keys().filter(name => was_lit.has(name)).sorted()
-}
-
-fn ties_in(lab: Lab, lit: Bool) -> Set<Name> {
-  claim every name: Name { result.has(name) == (has_tie_light(lab, name) == some(lit)) }
-
-  var ties = Set<Name>()
-  for at, node in lab.nodes {
-    invariant every name: Name {
-      ties.has(name)
-        == (has_tie_light(lab, name) == some(lit)
-          and any done in lab.nodes[..at] { done.part.name() == name })
-    }
-
-    if node.part is :tied_laser(laser) and node.upstream is some(source) {
-      if is_lit(lab.nodes[source]) == lit { ties.add(laser.name) }
-    }
-  }
-
-  ties
-}
-
-fn is_lit(node: Node) -> Bool {
-  if node.part is :endpoint(_) { return node.received_mw > 0 }
-  node.outputs_mw.any(output => output > 0)
 }
 
 // A beam that goes from one experiment to another counts for both.

@@ -1,7 +1,7 @@
 import ./edits { Edit }
-import ./samples {
-  adding, endpoint, laser, loss, removing, replacing, rubidium_parts, set_shift, splitter, tied,
-}
+import ./model { Growths }
+import ./samples { adding, endpoint, loss, removing, replacing, rubidium_parts, set_shift }
+import ./wishes { Wishes }
 
 // The effect on the rubidium lab, once it has had the edits in `already`.
 pub fn effect_of(steps: [Edit], already: [Edit] = []) -> Effect {
@@ -35,26 +35,13 @@ test "a beam that's removed or added is shown" {
   expect effect.experiments == ["clock", "lattice"] and effect.harmed_beams == ["probe"]
 }
 
-test "a tie has light from any output of a splitter, or from a beam that gets any" {
-  already = [adding(tied("follower", "imaging", 0)), adding(tied("echo", "follower", 0))]
-  expect effect_of([replacing(splitter("cube", "common", [0, 0.2]))], already).dark_ties == some([])
-  expect effect_of([replacing(splitter("cube", "common", [0.75, 0]))], already).dark_ties
-    == some(["follower"])
-  expect effect_of([replacing(splitter("cube", "common", [0, 0]))], already).dark_ties
-    == some(["follower", "repump-laser"])
-}
-
-test "a tie that's moved into the dark is named, and one that's new, gone or dark already isn't" {
-  already = [adding(laser("off", 0, power_mw: 0)), adding(tied("idle", "off", 0))]
-  moving = replacing(tied("repump-laser", "off", 0))
-  expect effect_of([moving], already).dark_ties == some(["repump-laser"])
-
-  step = each(
-    adding(tied("new", "off", 0)),
-    replacing(tied("master", "off", 0)),
-    replacing(laser("repump-laser", 0)),
-    replacing(tied("idle", "off", 1)),
-  )
-
-  expect effect_of([step], already).dark_ties == some([])
+test "an effect names the experiments that a plain model finds behind a changed part" (
+  growths: Growths,
+  wanted: Wishes,
+) {
+  parts = model.grow(growths)
+  steps = wanted.map(wish => wish.step(parts))
+  edited = model.edited(parts, steps) else return
+  shown = between(Lab.of(parts), Lab.of(edited))
+  expect shown.experiments.map(name => Text(name)) == model.experiments(parts, edited)
 }

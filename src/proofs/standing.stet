@@ -75,7 +75,7 @@ proof fn same_beams_change(seen: Lab, now: Lab, steps: [Edit], promised: Lab, af
 
 proof fn same_tie_in_larger_lab(lab: Lab, more: Lab, name: Name) {
   require includes(more, lab), lab.part_named(name) == more.part_named(name)
-  claim effect.has_tie_light(lab, name) == effect.has_tie_light(more, name)
+  claim tie_light.has_tie_light(lab, name) == tie_light.has_tie_light(more, name)
 
   more_parts_give_same_light(lab, more)
 }
@@ -84,7 +84,7 @@ proof fn same_ties_go_dark(seen: Lab, now: Lab, steps: [Edit], promised: Lab, af
   require lead_to(seen, steps, promised), lead_to(now, steps, after), includes(now, seen)
   claim every name: Name {
     if seen.part_named(name) is not none {
-      effect.darkens(seen, promised, name) == effect.darkens(now, after, name)
+      tie_light.darkens(seen, promised, name) == tie_light.darkens(now, after, name)
     }
   } by {
     old_parts_end_alike(seen, now, steps, promised, after)
