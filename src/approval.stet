@@ -4,11 +4,11 @@ part proofs/standing
 
 import ./beam
 import ./edits { Edit, each_suits, lead_to, part_after }
-import ./effect { Effect }
+import ./effect { Effect, are_beam_changes }
+import ./harm
 import ./lab { Lab, includes, more_parts_give_same_light }
 import ./part { Name, Part }
 import ./refusal { Refusal }
-import ./harm
 import ./tie_light
 
 // It comes with a pending change, and an approval gives it back. The time tells apart two changes
@@ -106,11 +106,14 @@ pub fn judge(seen: Lab, now: Lab, steps: [Edit], originals: [Part]) -> Outcome {
   }
 
   // No beam changes but as the head was shown, and no part that was recorded since is lost.
-  claim if succeeds { result.shown.tells_of_each_beam(now, result.after) }
+  claim if succeeds {
+    are_beam_changes(result.shown.changed_beams, now, result.after)
+  }
+
   claim if succeeds { keeps_new_parts(seen, now, result.after) }
 
   // No tie loses its light unless the head was warned.
-  claim if succeeds { result.shown.warns_of_each_dark_tie(now, result.after) }
+  claim if succeeds { warns_of_each_dark_tie(result.shown, now, result.after) }
 
   // It gets a Refusal just when asking would, or a part that it replaces has been altered.
   claim (fails Refusal(_))
@@ -137,18 +140,41 @@ pub fn judge(seen: Lab, now: Lab, steps: [Edit], originals: [Part]) -> Outcome {
   shown = effect.between(seen, promised)
   proof new_parts_are_left_alone(seen, now, steps, promised, after)
   prove if includes(now, seen) and leaves_new_beams_alone(seen, now, after) {
-    shown.tells_of_each_beam(now, after)
+    are_beam_changes(shown.changed_beams, now, after)
   } by {
     same_beams_change(seen, now, steps, promised, after)
   }
 
   prove if includes(now, seen) and leaves_new_ties_lit(seen, now, after) {
-    shown.warns_of_each_dark_tie(now, after)
+    warns_of_each_dark_tie(shown, now, after)
   } by {
     same_ties_go_dark(seen, now, steps, promised, after)
   }
 
-  if not shown.has_beam_changes_of(now, after) { fail Stale {} }
-  if not shown.has_dark_ties_of(now, after) { fail Stale {} }
+  if not has_same_beam_changes(shown, now, after) { fail Stale {} }
+  if not covers_dark_ties(shown, now, after) { fail Stale {} }
   Outcome { after, shown }
+}
+
+// The effect has to have just the beams that would change. Their order doesn't count, since
+// recording a part can change it.
+fn has_same_beam_changes(shown: Effect, before: Lab, after: Lab) -> Bool {
+  claim result == are_beam_changes(shown.changed_beams, before, after)
+
+  changes = effect.beam_changes(before, after)
+  changes.all(change => shown.changed_beams.has(change))
+    and shown.changed_beams.all(change => changes.has(change))
+}
+
+pub spec fn warns_of_each_dark_tie(shown: Effect, before: Lab, after: Lab) -> Bool {
+  every name: Name {
+    if tie_light.darkens(before, after, name) { shown.dark_ties is some(ties) and ties.has(name) }
+  }
+}
+
+// The effect has to name each tie that would go dark, and may name others too.
+fn covers_dark_ties(shown: Effect, before: Lab, after: Lab) -> Bool {
+  claim result == warns_of_each_dark_tie(shown, before, after)
+
+  tie_light.dark_ties(before, after).all(name => shown.dark_ties is some(ties) and ties.has(name))
 }

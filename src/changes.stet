@@ -11,12 +11,12 @@ import ./access { Caller, Member, Writer, WritingHead }
 import ./approval { Outcome, Stale }
 import ./edits { Edit, Edits }
 import ./effect { Effect }
+import ./harm
 import ./lab { Lab }
 import ./lab_store
 import ./part { Part }
 import ./query
 import ./refusal { Explanation, Refusal }
-import ./harm
 
 pub fn add_routes(edit router: http.Router<Caller>) {
   router.change("POST /changes", ask)
@@ -238,8 +238,8 @@ fn approve(head: WritingHead, edit tx: Tx, id: Int, given: Approval) -> Approved
     marked == id
       and revision == given.revision
       and (any lab_store.replace(_, _, current, after) returned _ {
-        kept.tells_of_each_beam(current.lab, after)
-          and kept.warns_of_each_dark_tie(current.lab, after)
+        effect.are_beam_changes(kept.changed_beams, current.lab, after)
+          and approval.warns_of_each_dark_tie(kept, current.lab, after)
       })
       and any lab_store.look_back(_, _, _) returned some(earlier) {
         any lock_pending(_, _, _) returned change {

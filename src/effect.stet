@@ -1,4 +1,5 @@
-// What a change does to every beam. This is what the lab head sees before approving it.
+// Describes what a change does to every beam. This is what the lab head sees before approving it.
+// Its two warnings come from harm.stet and tie_light.stet.
 import json { Json }
 import ./beam { Beam }
 import ./harm
@@ -17,85 +18,8 @@ pub data Effect {
 
 pub Effect is Json { is_saved = true }
 
-// A beam that's added has no `before`, and one that's removed has no `after`. Neither has the
-// differences.
-pub data BeamChange {
-  name: Name,
-  moved_khz: Int?,
-  gained_mw: Millionths?,
-  before: Beam?,
-  after: Beam?,
-}
-
-spec fn BeamChange.shows_a_difference(self) -> Bool {
-  @before != @after
-    and if @before is some(was) and @after is some(now) {
-      @moved_khz is some(moved)
-        and was.frequency_khz + moved == now.frequency_khz
-        and @gained_mw is some(gained)
-        and was.power_mw.units + gained.units == now.power_mw.units
-    } else {
-      @moved_khz is none and @gained_mw is none
-    }
-}
-
-spec fn BeamChange.concerns(self, experiment: Name) -> Bool {
-  @before?.experiment == experiment or @after?.experiment == experiment
-}
-
-pub data PartChange { name: Name, before: Part?, after: Part? }
-
-// Each part that differs is listed once, with what it was and what it will be, and no other is.
-pub spec fn are_part_changes(changes: [PartChange], before: Lab, after: Lab) -> Bool {
-  changes.all_distinct(change => change.name)
-    and (every change in changes {
-      change.before == before.part_named(change.name)
-        and change.after == after.part_named(change.name)
-        and change.before != change.after
-    })
-    and every name: Name {
-      if before.part_named(name) != after.part_named(name) {
-        any change in changes { change.name == name }
-      }
-    }
-}
-
-// One of the experiment's beams has a part on its path that the change alters or removes.
-spec fn changes_a_path_of(before: Lab, after: Lab, experiment: Name) -> Bool {
-  any at, node in before.nodes {
-    node.part is :endpoint(end)
-      and end.experiment == experiment
-      and changes_path_to(before, after, at)
-  }
-}
-
-spec fn changes_path_to(before: Lab, after: Lab, at: Int) -> Bool {
-  any up, node in before.nodes {
-    goes_through(before.nodes, at, up) and after.part_named(node.part.name()) != node.part
-  }
-}
-
-pub spec fn Effect.warns_of_each_dark_tie(self, before: Lab, after: Lab) -> Bool {
-  every name: Name {
-    if tie_light.darkens(before, after, name) { @dark_ties is some(ties) and ties.has(name) }
-  }
-}
-
 pub fn between(before: Lab, after: Lab) -> Effect {
-  // No beam changes, comes or goes without being listed, with what it was and what it will be.
-  claim every name: Name {
-    if beam.named(before, name) != beam.named(after, name) {
-      any change in result.changed_beams { change.name == name }
-    }
-  }
-
-  claim every change in result.changed_beams {
-    change.before == beam.named(before, change.name)
-      and change.after == beam.named(after, change.name)
-  }
-
-  // The rest of what the head sees is true too.
-  claim every change in result.changed_beams { change.shows_a_difference() }
+  claim are_beam_changes(result.changed_beams, before, after)
   claim result.changed_beams.all_distinct(change => change.name)
   claim every name: Name {
     result.unchanged_beams.has(name)
@@ -137,54 +61,47 @@ pub fn between(before: Lab, after: Lab) -> Effect {
   }
 }
 
-// The effect lists just the beams that differ between two labs, as they are in each.
-pub spec fn Effect.tells_of_each_beam(self, before: Lab, after: Lab) -> Bool {
+// ## Beams
+
+// A beam that's added has no `before`, and one that's removed has no `after`. Neither has the
+// differences.
+pub data BeamChange {
+  name: Name,
+  moved_khz: Int?,
+  gained_mw: Millionths?,
+  before: Beam?,
+  after: Beam?,
+}
+
+spec fn BeamChange.shows_a_difference(self) -> Bool {
+  @before != @after
+    and if @before is some(was) and @after is some(now) {
+      @moved_khz is some(moved)
+        and was.frequency_khz + moved == now.frequency_khz
+        and @gained_mw is some(gained)
+        and was.power_mw.units + gained.units == now.power_mw.units
+    } else {
+      @moved_khz is none and @gained_mw is none
+    }
+}
+
+// Each beam that changes, comes or goes is listed, with what it was and what it will be, and no
+// other is.
+pub spec fn are_beam_changes(changes: [BeamChange], before: Lab, after: Lab) -> Bool {
   (every name: Name {
     if beam.named(before, name) != beam.named(after, name) {
-      any change in @changed_beams { change.name == name }
+      any change in changes { change.name == name }
     }
   })
-    and every change in @changed_beams {
+    and every change in changes {
       change.before == beam.named(before, change.name)
         and change.after == beam.named(after, change.name)
         and change.shows_a_difference()
     }
 }
 
-// The beams' order doesn't count, since recording a part can change it.
-pub fn Effect.has_beam_changes_of(self, before: Lab, after: Lab) -> Bool {
-  claim result == @tells_of_each_beam(before, after)
-
-  changes = beam_changes(before, after)
-  changes.all(change => @changed_beams.has(change))
-    and @changed_beams.all(change => changes.has(change))
-}
-
-pub fn Effect.has_dark_ties_of(self, before: Lab, after: Lab) -> Bool {
-  claim result == @warns_of_each_dark_tie(before, after)
-
-  tie_light.dark_ties(before, after).all(name => @dark_ties is some(ties) and ties.has(name))
-}
-
-fn beam_names(lab: Lab) -> List<Name> {
-  claim every name: Name { result.has(name) == (beam.named(lab, name) is not none) }
-
-  beam.all(lab).map(one => one.name)
-}
-
-fn beam_changes(before: Lab, after: Lab) -> List<BeamChange> {
-  claim every name: Name {
-    if beam.named(before, name) != beam.named(after, name) {
-      any change in result { change.name == name }
-    }
-  }
-
-  claim every change in result {
-    change.before == beam.named(before, change.name)
-      and change.after == beam.named(after, change.name)
-      and change.shows_a_difference()
-  }
-
+pub fn beam_changes(before: Lab, after: Lab) -> List<BeamChange> {
+  claim are_beam_changes(result, before, after)
   claim result.all_distinct(change => change.name)
 
   var changes = List<BeamChange>()
@@ -212,6 +129,31 @@ fn BeamChange.of(name: Name, before: Beam?, after: Beam?) -> BeamChange {
   }
 
   change
+}
+
+fn beam_names(lab: Lab) -> List<Name> {
+  claim every name: Name { result.has(name) == (beam.named(lab, name) is not none) }
+
+  beam.all(lab).map(one => one.name)
+}
+
+// ## Parts
+
+pub data PartChange { name: Name, before: Part?, after: Part? }
+
+// Each part that differs is listed once, with what it was and what it will be, and no other is.
+pub spec fn are_part_changes(changes: [PartChange], before: Lab, after: Lab) -> Bool {
+  changes.all_distinct(change => change.name)
+    and (every change in changes {
+      change.before == before.part_named(change.name)
+        and change.after == after.part_named(change.name)
+        and change.before != change.after
+    })
+    and every name: Name {
+      if before.part_named(name) != after.part_named(name) {
+        any change in changes { change.name == name }
+      }
+    }
 }
 
 pub fn part_changes(before: Lab, after: Lab) -> List<PartChange> {
@@ -252,6 +194,12 @@ fn names_in_either(before: Lab, after: Lab) -> List<Name> {
   names
 }
 
+// ## Experiments
+
+spec fn BeamChange.concerns(self, experiment: Name) -> Bool {
+  @before?.experiment == experiment or @after?.experiment == experiment
+}
+
 // A beam that goes from one experiment to another counts for both.
 fn experiments_in(changes: [BeamChange]) -> Set<Name> {
   claim every experiment: Name {
@@ -269,6 +217,21 @@ fn experiments_in(changes: [BeamChange]) -> Set<Name> {
   }
 
   experiments
+}
+
+// One of the experiment's beams has a part on its path that the change alters or removes.
+spec fn changes_a_path_of(before: Lab, after: Lab, experiment: Name) -> Bool {
+  any at, node in before.nodes {
+    node.part is :endpoint(end)
+      and end.experiment == experiment
+      and changes_path_to(before, after, at)
+  }
+}
+
+spec fn changes_path_to(before: Lab, after: Lab, at: Int) -> Bool {
+  any up, node in before.nodes {
+    goes_through(before.nodes, at, up) and after.part_named(node.part.name()) != node.part
+  }
 }
 
 // The paths in `after` needn't be followed too. A beam's path only differs there if one of the

@@ -6,10 +6,10 @@ import server/db { Tx }
 import server/row
 import ./access { Writer, WritingHead }
 import ./effect
+import ./harm
 import ./lab { Lab, fits, has_just, have_own_names }
 import ./part { Name, Part }
 import ./refusal { Refusal }
-import ./harm
 
 // The revision goes up by one with each write to the lab.
 pub data Stored { revision: Int, lab: Lab }
