@@ -11,6 +11,8 @@ import ./part { Name, Part }
 import ./refusal { Refusal }
 import ./tie_light
 
+// ## Receipts
+
 // It comes with a pending change, and an approval gives it back. The time tells apart two changes
 // that had one id, as they may after a backup is restored.
 pub fn receipt(id: Int, asked_at: Moment, revision: Int) -> Text {
@@ -21,6 +23,8 @@ pub fn receipt(id: Int, asked_at: Moment, revision: Int) -> Text {
 pub proof fn receipts_differ(a: (Int, Moment, Int), b: (Int, Moment, Int)) {
   claim if receipt(a.0, a.1, a.2) == receipt(b.0, b.1, b.2) { a == b }
 }
+
+// ## Parts that are altered while a change waits
 
 // The parts that the edits replace, as the lab has them. A change keeps these when it's asked for.
 pub fn originals_in(lab: Lab, steps: [Edit]) -> List<Part> {
@@ -41,7 +45,15 @@ pub spec fn are_unaltered(lab: Lab, originals: [Part]) -> Bool {
   every part in originals { lab.part_named(part.name()) == part }
 }
 
-pub fn require_unaltered(lab: Lab, originals: [Part]) {
+// The lab that a pending change would lead to. Its Refusal is both the obstacle that the change
+// shows and the 409 that its approval gets.
+pub fn apply_pending(lab: Lab, steps: [Edit], originals: [Part]) -> Lab {
+  after = edits.apply(lab, steps)
+  require_unaltered(lab, originals)
+  after
+}
+
+fn require_unaltered(lab: Lab, originals: [Part]) {
   claim succeeds == are_unaltered(lab, originals)
   claim if fails Refusal(why) {
     why.reason == :part_altered
@@ -53,7 +65,7 @@ pub fn require_unaltered(lab: Lab, originals: [Part]) {
   }
 }
 
-// The harm itself: a replace only ever takes the place of what was there when it was asked for.
+// That check is enough: a replace only takes the place of what was there when it was asked for.
 pub proof fn replace_undoes_nothing(asked_on: Lab, now: Lab, steps: [Edit], at: Size) {
   require each_suits(asked_on, steps), each_suits(now, steps)
   require at < steps.size, steps[at] is :replace(_)
@@ -66,6 +78,8 @@ pub proof fn replace_undoes_nothing(asked_on: Lab, now: Lab, steps: [Edit], at: 
     no_edit_names_a_new_part(asked_on, now, steps[..at], name)
   }
 }
+
+// ## Parts that are recorded after the head has looked
 
 // The head has to read the effect again.
 pub data Stale {}
@@ -130,27 +144,14 @@ pub fn judge(seen: Lab, now: Lab, steps: [Edit], originals: [Part]) -> Outcome {
     never fails Stale(_)
   }
 
-  after = edits.apply(now, steps)
-  require_unaltered(now, originals)
+  after = apply_pending(now, steps, originals)
   harm.require_harmless(now, after)
   if seen == now { return Outcome { after, shown: effect.between(now, after) } }
 
   // Edits that didn't fit the lab then were shown with no effect at all.
   promised = edits.apply(seen, steps) catch Refusal(_) { fail Stale {} }
   shown = effect.between(seen, promised)
-  proof new_parts_are_left_alone(seen, now, steps, promised, after)
-  prove if includes(now, seen) and leaves_new_beams_alone(seen, now, after) {
-    are_beam_changes(shown.changed_beams, now, after)
-  } by {
-    same_beams_change(seen, now, steps, promised, after)
-  }
-
-  prove if includes(now, seen) and leaves_new_ties_lit(seen, now, after) {
-    warns_of_each_dark_tie(shown, now, after)
-  } by {
-    same_ties_go_dark(seen, now, steps, promised, after)
-  }
-
+  proof what_was_shown_stands(seen, now, steps, promised, after, shown)
   if not has_same_beam_changes(shown, now, after) { fail Stale {} }
   if not covers_dark_ties(shown, now, after) { fail Stale {} }
   Outcome { after, shown }

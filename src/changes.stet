@@ -51,6 +51,7 @@ fn Summary.receipt_at(self, revision: Int) -> Text { approval.receipt(@id, @aske
 // A list that's stored as JSON needs a type of its own.
 type StoredEdits = distinct List<Edit>
 StoredEdits is Json { is_saved = true }
+
 type StoredParts = distinct List<Part>
 StoredParts is Json { is_saved = true }
 
@@ -62,15 +63,11 @@ data Change is Row {
   effect: json.AsText<Effect>?,
 }
 
+fn Change.steps(self) -> [Edit] { @edits.value.value }
+
 // A change that an older build took has none, so no altered part holds it up.
 fn Change.original_parts(self) -> [Part] {
   if @originals is some(stored) { stored.value.value } else { [] }
-}
-
-fn Change.apply_to(self, lab: Lab) -> Lab {
-  after = edits.apply(lab, @edits.value.value)
-  approval.require_unaltered(lab, @original_parts())
-  after
 }
 
 // ## Asking
@@ -135,7 +132,7 @@ fn show_change(member: Member, edit tx: Tx, id: Int) -> Review {
     any find_change(_, _, asked) returned change {
       asked == id
         and result.change == change.summary
-        and result.edits == change.edits.value.value
+        and result.edits == change.steps()
         and if change.summary.status != :pending {
           result.revision == change.seen_revision and result.effect == change.effect?.value
         }
@@ -159,14 +156,14 @@ fn show_change(member: Member, edit tx: Tx, id: Int) -> Review {
   }
 
   change = find_change(edit tx, member, id)
-  review = Review { change: change.summary, edits: change.edits.value.value }
+  review = Review { change: change.summary, edits: change.steps() }
   if change.summary.status != :pending {
     return Review { ..review, revision: change.seen_revision, effect: change.effect?.value }
   }
 
   lab_store.Stored { revision, lab } = lab_store.load(edit tx)
   receipt = change.summary.receipt_at(revision)
-  after = change.apply_to(lab) catch Refusal(why) {
+  after = approval.apply_pending(lab, change.steps(), change.original_parts()) catch Refusal(why) {
     return Review { ..review, revision, receipt, obstacle: why.explain() }
   }
 
@@ -192,41 +189,23 @@ fn reject(head: WritingHead, edit tx: Tx, id: Int) {
 
 // What came with the effect which the head has seen.
 data Approval is Json { revision: Int, receipt: Text }
+
 data Approved is Json { revision: Int }
 
 // A change's edits are fixed, so the lab at that revision gives the effect that the head read.
 fn approve(head: WritingHead, edit tx: Tx, id: Int, given: Approval) -> Approved {
-  claim before lab_store.replace(_, _, current, _) {
-    any lab_store.look_back(_, from, revision) returned some(_) {
-      from == current and revision == given.revision
-    }
-  }
-
-  // The head has read this very change, at that revision.
-  claim before lab_store.replace(_, _, _, _) {
-    any lock_pending(_, _, asked) returned change {
-      asked == id and given.receipt == change.summary.receipt_at(given.revision)
-    }
-  }
-
-  // The lab that's stored is the one that this change's edits lead to, from the lab that's locked.
+  // The head has read this very change at that revision. The lab that's stored is the one that its
+  // edits lead to, and they undo no later change and lose no part that was recorded since.
   claim before lab_store.replace(_, _, current, after) {
     any lock_pending(_, _, asked) returned change {
-      asked == id and edits.lead_to(current.lab, change.edits.value.value, after)
-    }
-  }
-
-  // Each part that it replaces is as the change has kept it from when it was asked for.
-  claim before lab_store.replace(_, _, current, _) {
-    any lock_pending(_, _, _) returned change {
-      approval.are_unaltered(current.lab, change.original_parts())
-    }
-  }
-
-  // It has every part that was recorded since the head's revision, as it was recorded.
-  claim before lab_store.replace(_, _, current, after) {
-    any lab_store.look_back(_, _, _) returned some(earlier) {
-      approval.keeps_new_parts(earlier, current.lab, after)
+      any lab_store.look_back(_, from, revision) returned some(earlier) {
+        (asked, revision) == (id, given.revision)
+          and from == current
+          and given.receipt == change.summary.receipt_at(revision)
+          and edits.lead_to(current.lab, change.steps(), after)
+          and approval.are_unaltered(current.lab, change.original_parts())
+          and approval.keeps_new_parts(earlier, current.lab, after)
+      }
     }
   }
 
@@ -243,7 +222,7 @@ fn approve(head: WritingHead, edit tx: Tx, id: Int, given: Approval) -> Approved
       })
       and any lab_store.look_back(_, _, _) returned some(earlier) {
         any lock_pending(_, _, _) returned change {
-          edits.apply(earlier, change.edits.value.value) returns promised
+          edits.apply(earlier, change.steps()) returns promised
             and kept == effect.between(earlier, promised)
         }
       }
@@ -256,7 +235,7 @@ fn approve(head: WritingHead, edit tx: Tx, id: Int, given: Approval) -> Approved
     fail error.conflict("That receipt is for another change or revision.", code: "wrong_receipt")
   }
 
-  (steps, originals) = (change.edits.value.value, change.original_parts())
+  (steps, originals) = (change.steps(), change.original_parts())
   Outcome { after, shown } = approval.judge(seen, locked.lab, steps, originals) catch e {
     match e {
       Refusal(why) => fail why.error()

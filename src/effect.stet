@@ -49,6 +49,9 @@ pub fn between(before: Lab, after: Lab) -> Effect {
   (changed_beams, changed_parts) = (beam_changes(before, after), part_changes(before, after))
   experiments =
     experiments_in(changed_beams).union(experiments_behind(changed_parts, before, after))
+  prove every experiment: Name {
+    experiments.keys().sorted().has(experiment) == experiments.has(experiment)
+  }
 
   Effect {
     experiments: experiments.keys().sorted(),

@@ -1,6 +1,36 @@
 // Why edits that fit a lab both before and after some parts are recorded do the same in each.
 part of approval
 
+// The new parts are kept, and if the edits leave their light alone, the effect that the head read
+// is still true.
+proof fn what_was_shown_stands(
+  seen: Lab,
+  now: Lab,
+  steps: [Edit],
+  promised: Lab,
+  after: Lab,
+  shown: Effect,
+) {
+  require lead_to(seen, steps, promised), lead_to(now, steps, after)
+  require are_beam_changes(shown.changed_beams, seen, promised)
+  require warns_of_each_dark_tie(shown, seen, promised)
+  claim keeps_new_parts(seen, now, after) by {
+    new_parts_are_left_alone(seen, now, steps, promised, after)
+  }
+
+  claim if includes(now, seen) and leaves_new_beams_alone(seen, now, after) {
+    are_beam_changes(shown.changed_beams, now, after)
+  } by {
+    same_beams_change(seen, now, steps, promised, after)
+  }
+
+  claim if includes(now, seen) and leaves_new_ties_lit(seen, now, after) {
+    warns_of_each_dark_tie(shown, now, after)
+  } by {
+    same_ties_go_dark(seen, now, steps, promised, after)
+  }
+}
+
 // The first edit to name a new part would fit only one of the two labs.
 proof fn no_edit_names_a_new_part(seen: Lab, now: Lab, steps: [Edit], name: Name) {
   require each_suits(seen, steps), each_suits(now, steps)
