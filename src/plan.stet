@@ -2,16 +2,14 @@
 part proofs/following_a_plan
 
 import json { Json }
-import ./edits { Edit, NewOffset, NewShift, NewTarget }
+import ./edits { Edit, NewOffset, NewShift }
 import ./harm
 import ./knob { Knob, turned }
 import ./lab { Lab, Node, goes_through }
+import ./offer { Advice, RuledOut }
 import ./part { Endpoint, Khz, Name, Part }
-import ./proposal { Why }
 import ./retune { Aim, khz_if }
 import ./tuning { Turn }
-
-pub data Advice { plans: List<Plan>, ruled_out: List<RuledOut> }
 
 pub data Plan {
   lead: Name,
@@ -22,9 +20,6 @@ pub data Plan {
 }
 
 pub Plan is Json
-
-pub data RuledOut { lead: Name, why: Why, beam: Name? = none }
-pub RuledOut is Json
 
 type Outcome = planned(Plan) | ruled_out(RuledOut)
 
@@ -54,7 +49,7 @@ spec fn is_true(one: RuledOut, lab: Lab, aim: Aim) -> Bool {
 spec fn explains(one: RuledOut, lab: Lab, lead_at: Int, aim: Aim) -> Bool {
   comes_near = retune.can_come_near(lab, lead_at, aim)
   reaches = any setting: Int { retune.does_the_job(lab, lead_at, aim, setting) }
-  is_lead(lab, lead_at, aim, one.lead)
+  is_lead(lab, lead_at, aim, one.knob)
     and (every setting: Int { not retune.is_allowed(lab, lead_at, aim, setting) })
     and match one.why {
       :between_steps => one.beam is none and not comes_near
@@ -69,7 +64,7 @@ spec fn explains(one: RuledOut, lab: Lab, lead_at: Int, aim: Aim) -> Bool {
 }
 
 spec fn answer_for(plans: [Plan], ruled_out: [RuledOut], lead: Str) -> Bool {
-  (any plan in plans { plan.lead == lead }) or any one in ruled_out { one.lead == lead }
+  (any plan in plans { plan.lead == lead }) or any one in ruled_out { one.knob == lead }
 }
 
 spec fn rank(plan: Plan) -> (Int, Int, Int) {
@@ -78,15 +73,15 @@ spec fn rank(plan: Plan) -> (Int, Int, Int) {
 
 // The first plan moves the fewest other beams. After that come the smallest miss, the fewest edits
 // and the lead that's nearest the beam.
-pub fn advise(lab: Lab, aim: Aim) -> Advice {
-  claim every plan in result.plans { is_sound(plan, lab, aim) }
+pub fn advise(lab: Lab, aim: Aim) -> Advice<Plan> {
+  claim every plan in result.offers { is_sound(plan, lab, aim) }
   claim every one in result.ruled_out { is_true(one, lab, aim) }
-  claim every i in 1..result.plans.size { rank(result.plans[i - 1]) <= rank(result.plans[i]) }
+  claim every i in 1..result.offers.size { rank(result.offers[i - 1]) <= rank(result.offers[i]) }
 
   // No knob on the beam's path is left out.
   claim every at, node in lab.nodes {
     if is_lead(lab, at, aim, node.part.name()) {
-      answer_for(result.plans, result.ruled_out, node.part.name())
+      answer_for(result.offers, result.ruled_out, node.part.name())
     }
   }
 
@@ -118,7 +113,7 @@ pub fn advise(lab: Lab, aim: Aim) -> Advice {
   // The sort is stable, so plans that are otherwise equal stay in order of nearness.
   plans.sort_by(plan => (plan.also_moves.size, plan.miss_khz.abs(), plan.edits.size))
 
-  Advice { plans, ruled_out }
+  Advice { offers: plans, ruled_out }
 }
 
 fn try_lead(lab: Lab, lead_at: Size, aim: Aim, may_help: [Bool]) -> Outcome {
@@ -130,8 +125,13 @@ fn try_lead(lab: Lab, lead_at: Size, aim: Aim, may_help: [Bool]) -> Outcome {
   knob = Knob.of(lab.nodes[lead_at].part) else panic("only a knob leads")
   lead = lab.nodes[lead_at].part.name()
   alone = retune.judge(lab, lead_at, aim)
-  if alone is :between_steps { return :ruled_out(RuledOut { lead, why: :between_steps }) }
-  if alone is :out_of_range { return :ruled_out(RuledOut { lead, why: :out_of_range }) }
+  if alone is :between_steps {
+    return :ruled_out(RuledOut { knob: lead, why: :between_steps })
+  }
+
+  if alone is :out_of_range {
+    return :ruled_out(RuledOut { knob: lead, why: :out_of_range })
+  }
 
   closest = knob.closest(aim.target_khz - lab.nodes[aim.beam].khz)
   proof retune.moves_together(lab, lead_at, aim.beam)
@@ -151,7 +151,7 @@ fn try_lead(lab: Lab, lead_at: Size, aim: Aim, may_help: [Bool]) -> Outcome {
     return :planned(describe(lab, lead_at, aim, lone_turns))
   }
 
-  :ruled_out(RuledOut { lead, why: :harms_protected, beam: lab.nodes[harmed].part.name() })
+  :ruled_out(RuledOut { knob: lead, why: :harms_protected, beam: lab.nodes[harmed].part.name() })
 }
 
 // The tuning does the job, harms no beam, and moves nothing farther than its lead would alone.
@@ -187,7 +187,7 @@ fn describe(lab: Lab, lead_at: Size, aim: Aim, turns: [Turn]) -> Plan {
     lead: lab.nodes[lead_at].part.name(),
     frequency_khz,
     miss_khz: frequency_khz - aim.target_khz,
-    also_moves: other_beams_moved(lab, turns, aim.beam),
+    also_moves: offer.other_beams(lab, aim.beam, at => turns[at].moved_khz != 0),
     edits: edits_for(lab, lead_at, aim, turns),
   }
 
@@ -206,25 +206,6 @@ spec fn are_moved(names: [Name], lab: Lab, turns: [Turn], beam_at: Int) -> Bool 
     names.has(node.part.name())
       == (at != beam_at and node.part is :endpoint(_) and turns[at].moved_khz != 0)
   }
-}
-
-fn other_beams_moved(lab: Lab, turns: [Turn], beam_at: Size) -> List<Name> {
-  proved require turns.size == lab.nodes.size
-  claim are_moved(result, lab, turns, beam_at)
-
-  var names = List<Name>()
-  for at, node in lab.nodes {
-    invariant every i, one in lab.nodes {
-      names.has(one.part.name())
-        == (i < at and i != beam_at and one.part is :endpoint(_) and turns[i].moved_khz != 0)
-    }
-
-    if at != beam_at and turns[at].moved_khz != 0 and node.part is :endpoint(other) {
-      names.push(other.name)
-    }
-  }
-
-  names
 }
 
 // The edit gives the part at `at` its setting, or its new target.
@@ -274,11 +255,7 @@ fn edits_for(lab: Lab, lead_at: Size, aim: Aim, turns: [Turn]) -> List<Edit> {
     if turns[at].setting is not none { knobs.has(at) and mentions(steps, node.part.name()) }
   }
 
-  :endpoint(beam) = lab.nodes[aim.beam].part else panic("only a beam is retuned")
-  if aim.target_khz != beam.target_khz {
-    steps.push(:set_target(NewTarget { beam: beam.name, target_khz: aim.target_khz }))
-  }
-
+  offer.add_target(edit steps, lab, aim)
   steps
 }
 

@@ -6,7 +6,7 @@ import ./samples {
   cooler_parts, endpoint, laser, position, ranged_tie, set_target, shifter, splitter, tied,
 }
 
-fn advice_for(lab: Lab, beam: Str, target_khz: Int) -> Advice {
+fn advice_for(lab: Lab, beam: Str, target_khz: Int) -> Advice<Plan> {
   advise(lab, Aim { beam: position(lab, beam), target_khz })
 }
 
@@ -22,12 +22,12 @@ fn in_words(step: Edit) -> Text {
 // A line for each plan, and then one for each lead that's ruled out.
 fn answers(beam: Str, target_khz: Int, parts: [Part] = cooler_parts()) -> List<Text> {
   advice = advice_for(Lab.of(parts), beam, target_khz)
-  plans = advice.plans.map(plan => {
+  plans = advice.offers.map(plan => {
     steps = plan.edits.map(step => in_words(step)).join(", ")
     "{steps}; miss {plan.miss_khz}; moves [{plan.also_moves.sorted().join(" ")}]"
   })
 
-  plans + advice.ruled_out.map(one => Text("{one.lead} {one.why} {one.beam else ""}".trim()))
+  plans + advice.ruled_out.map(one => Text("{one.knob} {one.why} {one.beam else ""}".trim()))
 }
 
 test "a lock is moved when the beam's own shifter runs out of range" {
@@ -230,12 +230,12 @@ fn check_advice(parts: [Part], move: Int) -> List<Searched> {
     leads = model.path(parts, beam.name)
       .map(name => model.named(parts, name))
       .filter(part => not model.settings(part).is_empty())
-    expect advice.plans.size + advice.ruled_out.size == leads.size
+    expect advice.offers.size + advice.ruled_out.size == leads.size
 
     found = leads.map(lead => search(parts, lead, beam, target_khz))
     var plans = List<(Size, Plan)>()
     for nearness, one in found {
-      refused = advice.ruled_out.first_where(it => it.lead == model.name_of(leads[nearness]))
+      refused = advice.ruled_out.first_where(it => it.knob == model.name_of(leads[nearness]))
       match one {
         :made_up(plan) | :alone(plan) => plans.push((nearness, plan))
         :between_steps => expect refused is some(RuledOut { why: :between_steps, beam: none, .. })
@@ -249,8 +249,8 @@ fn check_advice(parts: [Part], move: Int) -> List<Searched> {
     plans.sort_by(
       ((nearness, it)) => (it.also_moves.size, it.miss_khz.abs(), it.edits.size, nearness)
     )
-    expect advice.plans == plans.map(one => one.1)
-    for plan in advice.plans { check_promise(lab, parts, beam, plan) }
+    expect advice.offers == plans.map(one => one.1)
+    for plan in advice.offers { check_promise(lab, parts, beam, plan) }
     found
   })
 }

@@ -6,10 +6,9 @@ import ./edits { Edit, NewShift, NewTarget }
 import ./harm
 import ./knob { turned }
 import ./lab { Lab, Node, goes_through }
+import ./offer { Advice, RuledOut }
 import ./part { Endpoint, Khz, Name, Part, ShiftKhz, Shifter }
 import ./retune { Aim, does_the_job, is_allowed, keeps_others_in_tolerance, khz_if, miss }
-
-pub data Advice { proposals: List<Proposal>, ruled_out: List<RuledOut> }
 
 pub data Proposal {
   shifter: Name,
@@ -21,10 +20,6 @@ pub data Proposal {
 }
 
 pub Proposal is Json
-
-pub type Why = between_steps | out_of_range | harms_protected
-pub data RuledOut { shifter: Name, why: Why, beam: Name? = none }
-pub RuledOut is Json
 
 // The proposal names the shifter at this position, and tells the truth about its setting.
 spec fn describes(proposal: Proposal, lab: Lab, at: Int, aim: Aim) -> Bool {
@@ -88,14 +83,14 @@ spec fn names(proposals: [Proposal], shifter: Str) -> Bool {
 }
 
 spec fn rules_out(ruled_out: [RuledOut], shifter: Str) -> Bool {
-  any one in ruled_out { one.shifter == shifter }
+  any one in ruled_out { one.knob == shifter }
 }
 
 // It names the shifter at this position, and gives a true reason why that won't do.
 spec fn explains(one: RuledOut, lab: Lab, at: Int, aim: Aim) -> Bool {
   comes_near = retune.can_come_near(lab, at, aim)
   lab.nodes.get(at)?.part is some(:shifter(shifter))
-    and one.shifter == shifter.name
+    and one.knob == shifter.name
     and goes_through(lab.nodes, aim.beam, at)
     and match one.why {
       :between_steps => one.beam is none and not comes_near
@@ -113,25 +108,25 @@ spec fn is_true(one: RuledOut, lab: Lab, aim: Aim) -> Bool {
 }
 
 // The first proposal moves the fewest other beams, and of those comes closest to the target.
-pub fn advise(lab: Lab, aim: Aim) -> Advice {
-  claim every proposal in result.proposals { is_sound(proposal, lab, aim) }
+pub fn advise(lab: Lab, aim: Aim) -> Advice<Proposal> {
+  claim every proposal in result.offers { is_sound(proposal, lab, aim) }
 
   // Every shifter on the beam's path that could do it is proposed.
   claim every at, node in lab.nodes {
     if goes_through(lab.nodes, aim.beam, at) and has_a_setting(lab, at, aim) {
-      names(result.proposals, node.part.name())
+      names(result.offers, node.part.name())
     }
   }
 
-  claim every i in 1..result.proposals.size {
-    (result.proposals[i - 1].also_moves.size, result.proposals[i - 1].miss_khz.abs())
-      <= (result.proposals[i].also_moves.size, result.proposals[i].miss_khz.abs())
+  claim every i in 1..result.offers.size {
+    (result.offers[i - 1].also_moves.size, result.offers[i - 1].miss_khz.abs())
+      <= (result.offers[i].also_moves.size, result.offers[i].miss_khz.abs())
   }
 
   // A shifter is only ruled out if it has no setting that would do.
   claim every one in result.ruled_out {
     any at, node in lab.nodes {
-      node.part.name() == one.shifter and not has_a_setting(lab, at, aim)
+      node.part.name() == one.knob and not has_a_setting(lab, at, aim)
     }
   }
 
@@ -139,7 +134,7 @@ pub fn advise(lab: Lab, aim: Aim) -> Advice {
   claim every one in result.ruled_out { is_true(one, lab, aim) }
   claim every at, node in lab.nodes {
     if goes_through(lab.nodes, aim.beam, at) and node.part is :shifter(shifter) {
-      names(result.proposals, shifter.name) or rules_out(result.ruled_out, shifter.name)
+      names(result.offers, shifter.name) or rules_out(result.ruled_out, shifter.name)
     }
   }
 
@@ -159,11 +154,11 @@ pub fn advise(lab: Lab, aim: Aim) -> Advice {
     :shifter(shifter) = lab.nodes[at].part else continue
     match retune.judge(lab, at, aim) {
       :set_to(shift_khz) => proposals.push(describe(lab, at, aim, shift_khz))
-      :between_steps => ruled_out.push(RuledOut { shifter: shifter.name, why: :between_steps })
-      :out_of_range => ruled_out.push(RuledOut { shifter: shifter.name, why: :out_of_range })
+      :between_steps => ruled_out.push(RuledOut { knob: shifter.name, why: :between_steps })
+      :out_of_range => ruled_out.push(RuledOut { knob: shifter.name, why: :out_of_range })
       :blocked_by(other) => {
         beam = lab.nodes[other].part.name()
-        ruled_out.push(RuledOut { shifter: shifter.name, why: :harms_protected, beam })
+        ruled_out.push(RuledOut { knob: shifter.name, why: :harms_protected, beam })
       }
     }
   }
@@ -180,7 +175,7 @@ pub fn advise(lab: Lab, aim: Aim) -> Advice {
 
   proposals.sort_by(proposal => (proposal.also_moves.size, proposal.miss_khz.abs()))
 
-  Advice { proposals, ruled_out }
+  Advice { offers: proposals, ruled_out }
 }
 
 fn describe(lab: Lab, shifter_at: Size, aim: Aim, shift_khz: ShiftKhz) -> Proposal {
@@ -188,7 +183,6 @@ fn describe(lab: Lab, shifter_at: Size, aim: Aim, shift_khz: ShiftKhz) -> Propos
   claim result.shift_khz == shift_khz and describes(result, lab, shifter_at, aim)
 
   :shifter(shifter) = lab.nodes[shifter_at].part else panic("only a shifter is proposed")
-  :endpoint(endpoint) = lab.nodes[aim.beam].part else panic("only a beam is retuned")
   proof retune.moves_together(lab, shifter_at, aim.beam)
   move_khz = (shift_khz - shifter.shift_khz) * shifter.passes
   frequency_khz = lab.nodes[aim.beam].khz + move_khz
@@ -201,8 +195,12 @@ fn describe(lab: Lab, shifter_at: Size, aim: Aim, shift_khz: ShiftKhz) -> Propos
   }
 
   var edits: List<Edit> = [:set_shift(NewShift { shifter: shifter.name, shift_khz })]
-  if aim.target_khz != endpoint.target_khz {
-    edits.push(:set_target(NewTarget { beam: endpoint.name, target_khz: aim.target_khz }))
+  offer.add_target(edit edits, lab, aim)
+
+  var also_moves = List<Name>()
+  if move_khz != 0 {
+    is_behind = lab.behind(shifter_at)
+    also_moves = offer.other_beams(lab, aim.beam, at => is_behind[at])
   }
 
   Proposal {
@@ -210,31 +208,7 @@ fn describe(lab: Lab, shifter_at: Size, aim: Aim, shift_khz: ShiftKhz) -> Propos
     shift_khz,
     frequency_khz,
     miss_khz: frequency_khz - aim.target_khz,
-    also_moves: if move_khz == 0 { [] } else { other_beams_behind(lab, shifter_at, aim.beam) },
+    also_moves,
     edits,
   }
-}
-
-fn other_beams_behind(lab: Lab, shifter_at: Size, beam_at: Size) -> List<Name> {
-  claim every at, node in lab.nodes {
-    result.has(node.part.name())
-      == (at != beam_at and node.part is :endpoint(_) and goes_through(lab.nodes, at, shifter_at))
-  }
-
-  claim every name in result {
-    any node in lab.nodes { node.part.name() == name }
-  }
-
-  is_behind = lab.behind(shifter_at)
-  var names = List<Name>()
-  for at, node in lab.nodes {
-    invariant every i, one in lab.nodes {
-      names.has(one.part.name())
-        == (i < at and i != beam_at and one.part is :endpoint(_) and is_behind[i])
-    }
-
-    if at != beam_at and is_behind[at] and node.part is :endpoint(other) { names.push(other.name) }
-  }
-
-  names
 }

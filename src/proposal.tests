@@ -28,7 +28,7 @@ fn can_move(parts: [Part], shifter: Shifter, beam: Endpoint) -> Bool {
   model.khz(nudged, beam.name) != model.khz(parts, beam.name)
 }
 
-fn advice_for(lab: Lab, beam: Endpoint, target_khz: Int) -> Advice {
+fn advice_for(lab: Lab, beam: Endpoint, target_khz: Int) -> Advice<Proposal> {
   advise(lab, Aim { beam: position(lab, beam.name), target_khz })
 }
 
@@ -41,15 +41,15 @@ test "the proposals are those that a search of every setting finds" (
   for beam in model.endpoints(parts) {
     target_khz = model.khz(parts, beam.name) + move
     advice = advice_for(lab, beam, target_khz)
-    expect advice.proposals.map(one => (one.also_moves.size, one.miss_khz.abs())).is_sorted()
+    expect advice.offers.map(one => (one.also_moves.size, one.miss_khz.abs())).is_sorted()
 
     for part in parts {
       :shifter(shifter) = part else continue
       is_on_path = can_move(parts, shifter, beam)
       expected = if is_on_path { least_miss(parts, shifter, beam, target_khz) } else { none }
-      proposed = advice.proposals.first_where(one => one.shifter == shifter.name)
+      proposed = advice.offers.first_where(one => one.shifter == shifter.name)
       expect proposed.map(one => one.miss_khz.abs()) == expected
-      expect advice.ruled_out.any(one => one.shifter == shifter.name)
+      expect advice.ruled_out.any(one => one.knob == shifter.name)
         == (is_on_path and expected is none)
     }
   }
@@ -59,7 +59,7 @@ test "a proposal's edits do what it says, and harm no beam" (growths: Growths, m
   parts = model.grow(growths)
   lab = Lab.of(parts)
   for beam in model.endpoints(parts) {
-    for proposal in advice_for(lab, beam, model.khz(parts, beam.name) + move).proposals {
+    for proposal in advice_for(lab, beam, model.khz(parts, beam.name) + move).offers {
       after = edits.apply(lab, proposal.edits)
       adjusted = after.nodes.map(node => node.part)
       expect model.khz(adjusted, beam.name) == proposal.frequency_khz
@@ -102,7 +102,7 @@ test "each shifter is proposed at the best setting that a head could approve, if
   lab = Lab.of(parts)
   for beam in model.endpoints(parts) {
     target_khz = model.khz(parts, beam.name) + move
-    proposals = advice_for(lab, beam, target_khz).proposals
+    proposals = advice_for(lab, beam, target_khz).offers
     for part in parts {
       if part is :shifter(shifter) and can_move(parts, shifter, beam) {
         expect proposals.first_where(one => one.shifter == shifter.name)?.shift_khz
