@@ -5,7 +5,7 @@
 // - A frequency is wrong, light is made or counted twice, or ties form a loop. The claims on Lab,
 //   in lab.stet, rule those out, and proofs/power.stet adds up the whole lab's light.
 // - A proposal leaves a shifter's range or spoils a protected beam. See the claims on
-//   `proposal.advise`, and proofs/carrying_out.stet for the lab that its edits lead to.
+//   `proposal.advise`, and proofs/following_a_proposal.stet for the lab that its edits lead to.
 // - A shifter is ruled out though a head could approve a setting that does the job. See the same
 //   claims, and `approvable_setting_is_allowed`.
 // - A plan misses what it promised, spoils a protected beam, or moves one farther than its lead

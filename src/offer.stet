@@ -1,9 +1,14 @@
 // What proposals and plans have in common. Each is an offer to retune one beam, which begins with
 // one knob on its path.
+part proofs/keeping_a_promise
+
 import ./edits { Edit, NewTarget }
-import ./lab { Lab }
-import ./part { Name }
+import ./harm
+import ./knob { turned }
+import ./lab { Lab, Node }
+import ./part { Endpoint, Khz, Name, Part }
 import ./retune { Aim }
+import ./tuning { Turn }
 
 // The best offer comes first. Each knob that was tried is in one list or the other.
 pub data Advice<Offer> { offers: List<Offer>, ruled_out: List<RuledOut> }

@@ -3,11 +3,10 @@ part proofs/following_a_plan
 
 import json { Json }
 import ./edits { Edit, NewOffset, NewShift }
-import ./harm
-import ./knob { Knob, turned }
+import ./knob { Knob }
 import ./lab { Lab, Node, goes_through }
-import ./offer { Advice, RuledOut }
-import ./part { Endpoint, Khz, Name, Part }
+import ./offer { Advice, Promise, RuledOut, carry_out, delivers, is_called_for, mentions }
+import ./part { Khz, Name, Part }
 import ./retune { Aim, khz_if }
 import ./tuning { Turn }
 
@@ -156,25 +155,17 @@ fn try_lead(lab: Lab, lead_at: Size, aim: Aim, may_help: [Bool]) -> Outcome {
 
 // The tuning does the job, harms no beam, and moves nothing farther than its lead would alone.
 spec fn is_fit_to_offer(lab: Lab, lead_at: Int, aim: Aim, turns: [Turn]) -> Bool {
-  tuning.is_tuning(lab, turns)
+  offer.is_safe_retune(lab, aim, turns)
     and turns.get(lead_at)?.setting is some(setting)
-    and lab.nodes.get(aim.beam) is some(mine)
-    and mine.part is :endpoint(beam)
-    and (mine.khz + turns[aim.beam].moved_khz - aim.target_khz).abs() <= beam.tolerance_khz
-    and (every at, node in lab.nodes { at == aim.beam or not tuning.is_harmed(node, turns[at]) })
     and every at, turn in turns {
       turn.moved_khz.abs() <= tuning.lone_move(lab, lead_at, setting, at).abs()
     }
 }
 
 spec fn describes(plan: Plan, lab: Lab, lead_at: Int, aim: Aim, turns: [Turn]) -> Bool {
-  carry_out(plan.edits, lab, aim, turns)
-    and aim.beam < turns.size
+  offer.states_tuning(plan.promise(), lab, aim, turns)
     and turns.get(lead_at)?.setting is some(setting)
     and setting == lead_setting(plan)
-    and plan.frequency_khz == lab.nodes[aim.beam].khz + turns[aim.beam].moved_khz
-    and plan.miss_khz == plan.frequency_khz - aim.target_khz
-    and are_moved(plan.also_moves, lab, turns, aim.beam)
 }
 
 fn describe(lab: Lab, lead_at: Size, aim: Aim, turns: [Turn]) -> Plan {
@@ -191,44 +182,14 @@ fn describe(lab: Lab, lead_at: Size, aim: Aim, turns: [Turn]) -> Plan {
     edits: edits_for(lab, lead_at, aim, turns),
   }
 
-  proof edits_give_tuned_parts(lab, aim, turns, plan.edits)
+  proof offer.tuning_keeps_promise(lab, aim, turns, plan.promise())
   prove every after: Lab {
-    if edits.lead_to(lab, plan.edits, after) { delivers(plan, lab, lead_at, aim, after) }
+    if edits.lead_to(lab, plan.edits, after) { leaves_nothing_farther(plan, lab, lead_at, after) }
   } by {
-    edited_lab_delivers(lab, lead_at, aim, turns, plan, after)
+    making_up_never_hurts(lab, lead_at, aim, turns, plan, after)
   }
 
   plan
-}
-
-spec fn are_moved(names: [Name], lab: Lab, turns: [Turn], beam_at: Int) -> Bool {
-  turns.size == lab.nodes.size and every at, node in lab.nodes {
-    names.has(node.part.name())
-      == (at != beam_at and node.part is :endpoint(_) and turns[at].moved_khz != 0)
-  }
-}
-
-// The edit gives the part at `at` its setting, or its new target.
-spec fn is_called_for(step: Edit, part: Part, at: Int, aim: Aim, turn: Turn) -> Bool {
-  step.subject() == part.name() and match step {
-    :set_shift(new) => part is :shifter(_) and turn.setting is some(it) and it == new.shift_khz
-    :set_offset(new) => part is :tied_laser(_) and turn.setting == new.offset_khz
-    :set_target(new) => part is :endpoint(_) and at == aim.beam and new.target_khz == aim.target_khz
-    :add(_) | :replace(_) | :remove(_) => false
-  }
-}
-
-spec fn are_called_for(steps: [Edit], lab: Lab, aim: Aim, turns: [Turn]) -> Bool {
-  turns.size == lab.nodes.size and every step in steps {
-    any at, node in lab.nodes { is_called_for(step, node.part, at, aim, turns[at]) }
-  }
-}
-
-// Each edit is called for, and no part that has to change lacks one.
-spec fn carry_out(steps: [Edit], lab: Lab, aim: Aim, turns: [Turn]) -> Bool {
-  are_called_for(steps, lab, aim, turns) and every at, node in lab.nodes {
-    mentions(steps, node.part.name()) or tuned(node.part, at, aim, turns[at]) == node.part
-  }
 }
 
 // The lead's setting comes first, then the other knobs' by name, and last the target if it's new.

@@ -1,14 +1,13 @@
 // Tries each shifter on a beam's path, and words the answers for a student.
-part proofs/carrying_out
+part proofs/following_a_proposal
 
 import json { Json }
 import ./edits { Edit, NewShift, NewTarget }
-import ./harm
-import ./knob { turned }
-import ./lab { Lab, Node, goes_through }
-import ./offer { Advice, RuledOut }
-import ./part { Endpoint, Khz, Name, Part, ShiftKhz, Shifter }
+import ./lab { Lab, goes_through }
+import ./offer { Advice, Promise, RuledOut, delivers }
+import ./part { Endpoint, Name, ShiftKhz }
 import ./retune { Aim, does_the_job, is_allowed, keeps_others_in_tolerance, khz_if, miss }
+import ./tuning
 
 pub data Proposal {
   shifter: Name,

@@ -1,4 +1,5 @@
 import ./model { Growths, Small }
+import ./part { Part, Shifter }
 import ./samples { position, set_shift, set_target }
 import ./effect
 

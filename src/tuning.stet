@@ -46,6 +46,31 @@ pub spec fn lone_move(lab: Lab, lead_at: Int, setting: Int, at: Int) -> Int {
   }
 }
 
+// The tuning that turns only the lead.
+pub spec fn lone_turns(lab: Lab, lead_at: Int, setting: Khz) -> [Turn] {
+  range_list(0, lab.nodes.size).map(at => Turn {
+    setting: if at == lead_at { setting } else { none },
+    moved_khz: lone_move(lab, lead_at, setting, at),
+  })
+}
+
+// It moves each part to `khz_if`, which a knob's settings are judged by.
+pub proof fn lone_turns_add_up(lab: Lab, lead_at: Int, setting: Khz) {
+  require knob_in(lab, lead_at) is some(knob) and knob.min_khz <= setting <= knob.max_khz
+  claim is_tuning(lab, lone_turns(lab, lead_at, setting))
+  claim every at, node in lab.nodes {
+    retune.khz_if(lab.nodes, at, lead_at, setting)
+      == node.khz + lone_move(lab, lead_at, setting, at)
+  } by {
+    retune.moves_together(lab, lead_at, at)
+  }
+
+  turns = lone_turns(lab, lead_at, setting)
+  prove every at, node in lab.nodes { adds_up(node, turns[at], drift(turns, node)) } by {
+    retune.only_looks_upstream(lab.nodes, node.upstream else 0, lead_at)
+  }
+}
+
 pub spec fn has_no_helper(lab: Lab, may_help: [Bool], at: Int) -> Bool {
   every step, is_helper in may_help { not (is_helper and goes_through(lab.nodes, at, step)) }
 }
