@@ -4,8 +4,8 @@ part proofs/keeping_a_promise
 
 import ./edits { Edit, NewTarget }
 import ./harm
-import ./knob { turned }
-import ./lab { Lab, Node }
+import ./knob { Knob, turned }
+import ./lab { Lab, Node, goes_through }
 import ./part { Endpoint, Khz, Name, Part }
 import ./retune { Aim }
 import ./tuning { Turn }
@@ -17,6 +17,29 @@ pub type Why = between_steps | out_of_range | harms_protected
 
 // Only `harms_protected` comes with a beam.
 pub data RuledOut { knob: Name, why: Why, beam: Name? = none }
+
+pub spec fn is_knob_on_path(lab: Lab, at: Int, aim: Aim, name: Str) -> Bool {
+  lab.nodes.get(at) is some(node)
+    and node.part.name() == name
+    and Knob.of(node.part) is not none
+    and goes_through(lab.nodes, aim.beam, at)
+}
+
+// It names the knob at this position, which has no setting of its own that's allowed, and the
+// reason that it gives is true. Its `beam` is only said here to be another protected one.
+pub spec fn RuledOut.explains(self, lab: Lab, knob_at: Int, aim: Aim) -> Bool {
+  comes_near = retune.can_come_near(lab, knob_at, aim)
+  reaches = any setting: Int { retune.does_the_job(lab, knob_at, aim, setting) }
+  is_knob_on_path(lab, knob_at, aim, @knob)
+    and (every setting: Int { not retune.is_allowed(lab, knob_at, aim, setting) })
+    and match @why {
+      :between_steps => @beam is none and not comes_near
+      :out_of_range => @beam is none and comes_near and not reaches
+      :harms_protected => reaches and any at, node in lab.nodes {
+        at != aim.beam and node.part is :endpoint(other) and other.protected and @beam == other.name
+      }
+    }
+}
 
 // An offer's edits end with the beam's target, if that's new.
 pub fn add_target(edit steps: List<Edit>, lab: Lab, aim: Aim) {

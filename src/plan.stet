@@ -5,7 +5,9 @@ import json { Json }
 import ./edits { Edit, NewOffset, NewShift }
 import ./knob { Knob }
 import ./lab { Lab, Node, goes_through }
-import ./offer { Advice, Promise, RuledOut, carry_out, delivers, is_called_for, mentions }
+import ./offer {
+  Advice, Promise, RuledOut, carry_out, delivers, is_called_for, is_knob_on_path, mentions,
+}
 import ./part { Khz, Name, Part }
 import ./retune { Aim, khz_if }
 import ./tuning { Turn }
@@ -27,39 +29,14 @@ spec fn is_sound(plan: Plan, lab: Lab, aim: Aim) -> Bool {
 }
 
 spec fn is_sound_for(plan: Plan, lab: Lab, lead_at: Int, aim: Aim) -> Bool {
-  is_lead(lab, lead_at, aim, plan.lead)
+  is_knob_on_path(lab, lead_at, aim, plan.lead)
     and plan.edits.first() is some(first)
     and first.subject() == plan.lead
     and keeps_its_promise(plan, lab, lead_at, aim)
 }
 
-spec fn is_lead(lab: Lab, at: Int, aim: Aim, name: Str) -> Bool {
-  lab.nodes.get(at) is some(node)
-    and node.part.name() == name
-    and Knob.of(node.part) is not none
-    and goes_through(lab.nodes, aim.beam, at)
-}
-
 spec fn is_true(one: RuledOut, lab: Lab, aim: Aim) -> Bool {
-  any lead_at in 0..lab.nodes.size { explains(one, lab, lead_at, aim) }
-}
-
-// The lead has no setting that a proposal could take, and the reason that's given is true.
-spec fn explains(one: RuledOut, lab: Lab, lead_at: Int, aim: Aim) -> Bool {
-  comes_near = retune.can_come_near(lab, lead_at, aim)
-  reaches = any setting: Int { retune.does_the_job(lab, lead_at, aim, setting) }
-  is_lead(lab, lead_at, aim, one.knob)
-    and (every setting: Int { not retune.is_allowed(lab, lead_at, aim, setting) })
-    and match one.why {
-      :between_steps => one.beam is none and not comes_near
-      :out_of_range => one.beam is none and comes_near and not reaches
-      :harms_protected => reaches and any at, node in lab.nodes {
-        at != aim.beam
-          and node.part is :endpoint(other)
-          and other.protected
-          and one.beam == other.name
-      }
-    }
+  any lead_at in 0..lab.nodes.size { one.explains(lab, lead_at, aim) }
 }
 
 spec fn answer_for(plans: [Plan], ruled_out: [RuledOut], lead: Str) -> Bool {
@@ -79,7 +56,7 @@ pub fn advise(lab: Lab, aim: Aim) -> Advice<Plan> {
 
   // No knob on the beam's path is left out.
   claim every at, node in lab.nodes {
-    if is_lead(lab, at, aim, node.part.name()) {
+    if is_knob_on_path(lab, at, aim, node.part.name()) {
       answer_for(result.offers, result.ruled_out, node.part.name())
     }
   }
@@ -106,7 +83,9 @@ pub fn advise(lab: Lab, aim: Aim) -> Advice<Plan> {
   }
 
   prove every at, node in lab.nodes {
-    if is_lead(lab, at, aim, node.part.name()) { answer_for(plans, ruled_out, node.part.name()) }
+    if is_knob_on_path(lab, at, aim, node.part.name()) {
+      answer_for(plans, ruled_out, node.part.name())
+    }
   }
 
   // The sort is stable, so plans that are otherwise equal stay in order of nearness.
@@ -119,7 +98,7 @@ fn try_lead(lab: Lab, lead_at: Size, aim: Aim, may_help: [Bool]) -> Outcome {
   proved require goes_through(lab.nodes, aim.beam, lead_at)
   proved require may_help.size == lab.nodes.size and tuning.has_no_helper(lab, may_help, aim.beam)
   claim if result is :planned(plan) { is_sound_for(plan, lab, lead_at, aim) }
-  claim if result is :ruled_out(one) { explains(one, lab, lead_at, aim) }
+  claim if result is :ruled_out(one) { one.explains(lab, lead_at, aim) }
 
   knob = Knob.of(lab.nodes[lead_at].part) else panic("only a knob leads")
   lead = lab.nodes[lead_at].part.name()

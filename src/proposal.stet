@@ -6,7 +6,7 @@ import ./edits { Edit, NewShift, NewTarget }
 import ./lab { Lab, goes_through }
 import ./offer { Advice, Promise, RuledOut, delivers }
 import ./part { Endpoint, Name, ShiftKhz }
-import ./retune { Aim, does_the_job, is_allowed, keeps_others_in_tolerance, khz_if, miss }
+import ./retune { Aim, is_allowed, keeps_others_in_tolerance, khz_if, miss }
 import ./tuning
 
 pub data Proposal {
@@ -85,25 +85,17 @@ spec fn rules_out(ruled_out: [RuledOut], shifter: Str) -> Bool {
   any one in ruled_out { one.knob == shifter }
 }
 
-// It names the shifter at this position, and gives a true reason why that won't do.
-spec fn explains(one: RuledOut, lab: Lab, at: Int, aim: Aim) -> Bool {
-  comes_near = retune.can_come_near(lab, at, aim)
-  lab.nodes.get(at)?.part is some(:shifter(shifter))
-    and one.knob == shifter.name
-    and goes_through(lab.nodes, aim.beam, at)
-    and match one.why {
-      :between_steps => one.beam is none and not comes_near
-      :out_of_range => one.beam is none
-        and comes_near
-        and not any setting: Int { does_the_job(lab, at, aim, setting) }
-      :harms_protected => any other, node in lab.nodes {
-        one.beam == node.part.name() and retune.is_in_the_way(lab, at, aim, other)
-      }
-    }
-}
-
+// Unlike a plan's, the beam that's named is one that's in the way of the shifter alone.
 spec fn is_true(one: RuledOut, lab: Lab, aim: Aim) -> Bool {
-  any at in 0..lab.nodes.size { explains(one, lab, at, aim) }
+  any at, node in lab.nodes {
+    node.part is :shifter(_)
+      and one.explains(lab, at, aim)
+      and if one.why == :harms_protected {
+        any other, end in lab.nodes {
+          one.beam == end.part.name() and retune.is_in_the_way(lab, at, aim, other)
+        }
+      }
+  }
 }
 
 // The first proposal moves the fewest other beams, and of those comes closest to the target.

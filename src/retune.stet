@@ -80,7 +80,7 @@ pub spec fn is_in_the_way(lab: Lab, knob_at: Int, aim: Aim, at: Int) -> Bool {
     }
 }
 
-// The harm that an adjustment must never do, wherever in the lab the other beam is.
+// Every other protected beam that was in tolerance stays in it, wherever in the lab it is.
 pub spec fn keeps_others_in_tolerance(lab: Lab, knob_at: Int, aim: Aim, setting: Int) -> Bool {
   every at, node in lab.nodes {
     if at != aim.beam
