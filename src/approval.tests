@@ -90,7 +90,7 @@ test "an approval is stale if its edits only fit because of a new part" {
 
 test "an altered part is refused after edits that don't fit, and before harm or a new beam" {
   (step, reason) = each(
-    (set_shift("imaging-aom", 0), Reason.out_of_range),
+    (set_shift("imaging-aom", 0), Reason.bad_shift),
     (set_shift("cooling-aom", 81_000), Reason.part_altered),
     (set_shift("cooling-aom", 80_001), Reason.part_altered),
   )

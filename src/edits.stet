@@ -172,7 +172,7 @@ fn Edit.apply_to(self, edit parts: Map<Text, Part>) {
     :set_shift(NewShift { shifter: name, shift_khz }) => {
       some(:shifter(shifter)) = parts.get(name)
         else fail Refusal { part: name, reason: :no_such_shifter }
-      if not shifter.reaches(shift_khz) { fail Refusal { part: name, reason: :out_of_range } }
+      if not shifter.reaches(shift_khz) { fail Refusal { part: name, reason: :bad_shift } }
       parts[name] = :shifter(Shifter { ..shifter, shift_khz })
     }
     :set_target(NewTarget { beam: name, target_khz }) => {

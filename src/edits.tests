@@ -37,7 +37,7 @@ test "a part can only be removed along with what depends on it" {
 test "an edit that doesn't fit the lab is refused" {
   expect edited([set_shift("common", each(69_999, 90_001))]) fails Refusal {
     part: "common",
-    reason: :out_of_range,
+    reason: :bad_shift,
   }
 
   expect edited([set_shift(each("cube", "x"), 0)]) fails Refusal { reason: :no_such_shifter, .. }
