@@ -1,6 +1,6 @@
 // Recording parts, and reading the beams that they make.
 import tasks
-import server/scenarios { kill, start }
+import server/scenarios { kill, move_clock, start }
 import ../main { with_server }
 import ../samples { endpoint, laser, loss, pickoff_parts, rangeless_tie_json, rubidium_parts }
 import ./helpers { add_student, answer_in, head, listed_parts, record, record_all, refusal_in }
@@ -46,6 +46,20 @@ test "a part that's sent again with its key is recorded once, and the key is goo
     reused = record(retrying, laser("other", 0))
     expect reused.status() == 409 and reused.text_at("code") == "key_reused"
     expect head().get("/parts").int_at("revision") == 8
+  })
+}
+
+test "a key belongs to one account, and lasts a day" {
+  with_server(() => {
+    (ann, bo) = (add_student("ann"), add_student("bo"))
+    retrying = ann.with_header("idempotency-key", "one-part")
+    expect record(retrying, laser("spare", 0)).status() == 201
+    expect record(bo.with_header("idempotency-key", "one-part"), laser("other", 0)).status() == 201
+
+    move_clock(23h)
+    expect answer_in(record(retrying, laser("spare", 0))) == `201 {"revision":1}`
+    move_clock(2h)
+    expect refusal_in(record(retrying, laser("spare", 0))) == "409 name_taken spare"
   })
 }
 
