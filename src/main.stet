@@ -4,14 +4,15 @@
 // What must never happen, and what stops it. NOTES.md has these rules in full.
 // - A frequency is wrong, light is made or counted twice, or ties form a loop. The claims on Lab,
 //   in lab.stet, rule those out, and proofs/power.stet adds up the whole lab's light.
-// - A proposal leaves a shifter's range or spoils a protected beam. See the claims on
-//   `proposal.advise`, and proofs/following_a_proposal.stet for the lab that its edits lead to.
-// - A shifter is ruled out though a head could approve a setting that does the job. See the same
-//   claims, and `approvable_setting_is_allowed`.
-// - A plan misses what it promised, spoils a protected beam, or moves one farther than its lead
-//   would alone. See the claims on `plan.advise`, and proofs/following_a_plan.stet.
+// - A proposal or a plan misses what it promised, leaves a knob's range or spoils a protected beam.
+//   See the claims on `proposal.advise` and `plan.advise`, and proofs/keeping_a_promise.stet for
+//   the lab that their edits lead to.
+// - A knob is ruled out though a head could approve a setting that does the job. See the same
+//   claims, and `offer.approvable_setting_is_allowed`.
+// - A plan moves a beam farther than its lead would alone. See proofs/following_a_plan.stet.
 // - A shifter or a tie is left outside its range. Their types, in part.stet, rule that out.
-// - An approval spoils a protected beam, even under a new name. `lab_store.replace` refuses that.
+// - An approval spoils a protected beam, even under a new name. `lab_store.replace` refuses that,
+//   by the rules in harm.stet.
 // - A change is approved that no head read. `changes.approve` needs the receipt that came with it,
 //   and `approval.receipt` gives no two changes or revisions the same one.
 // - A beam changes in a way that no head saw. Only `changes.approve` replaces parts, and only if
