@@ -63,7 +63,12 @@ data Change is Row {
   effect: json.AsText<Effect>?,
 }
 
-fn Change.steps(self) -> [Edit] { @edits.value.value }
+fn Change.steps(self) -> [Edit] {
+  // The claims on showing and approving read a change's edits through this function.
+  claim result == @edits.value.value
+
+  @edits.value.value
+}
 
 // A change that an older build took has none, so no altered part holds it up.
 fn Change.original_parts(self) -> [Part] {
