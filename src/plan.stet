@@ -112,6 +112,8 @@ fn try_lead(lab: Lab, lead_at: Size, aim: Aim, may_help: [Bool]) -> Outcome {
   }
 
   closest = knob.closest(aim.target_khz - lab.nodes[aim.beam].khz)
+
+  // The beam moves just as the lead does, so the closest setting does the job if any does.
   proof retune.moves_together(lab, lead_at, aim.beam)
   prove retune.does_the_job(lab, lead_at, aim, closest)
   turns = tuning.turn(lab, lead_at, closest, may_help)

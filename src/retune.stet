@@ -205,7 +205,7 @@ pub fn judge(lab: Lab, knob_at: Size, aim: Aim) -> Verdict {
     goes_through(lab.nodes, at, knob_at)
       or khz_if(lab.nodes, at, knob_at, best) == lab.nodes[at].khz
   } by {
-    moves_together(lab, knob_at, at)
+    moves_together(lab, knob_at, at)  // A knob moves nothing that isn't behind it.
   }
 
   :set_to(best)
