@@ -36,6 +36,9 @@ fn set_up_every_kind(name: Str) -> Customer {
   expect preview(student, every_kind).status() == 200 and ask(student, every_kind).status() == 201
   ask_and_approve(student, [adding(laser("{name}-new", 0))])
   record_all(student, spare)
+
+  // Unlike a new part, this can be asked for and approved again when the search replays it.
+  ask_and_approve(student, [set_shift("{name}-eom", 1)])
   Customer { people: [student], staff: [head()] }
 }
 
